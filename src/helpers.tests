@@ -1,0 +1,24 @@
+// Short ways for tests to describe processes. Times are in milliseconds.
+import ./lives { BootTime, Life, ProcessId, Stamp }
+
+pub const interval = 100
+
+// The machine started at 2027-01-01T00:00:00Z.
+pub fn stamp(boot: BootTime) -> Stamp {
+  Stamp { boot, wall: Moment.from_seconds(1_798_761_600) + Duration.from_ms(boot) }
+}
+
+// A process that was seen from its start until `last_seen`, and is still alive.
+pub fn alive(pid: Int, started: BootTime, last_seen: BootTime) -> Life {
+  Life {
+    id: ProcessId { pid, started },
+    first_seen: stamp(started),
+    last_seen: stamp(last_seen),
+    gone_by: none,
+  }
+}
+
+// The same, for one that was missing from the next sample.
+pub fn ended(pid: Int, started: BootTime, last_seen: BootTime) -> Life {
+  Life { ..alive(pid, started, last_seen), gone_by: stamp(last_seen + interval) }
+}

@@ -1,0 +1,92 @@
+// Links the processes of one role into lines of succession. A pool of four workers has four lines,
+// and each step along a line is a restart.
+import ./lives { Life }
+
+// The times for which two processes were known to be alive have more than an instant in common, or
+// one sample may have had both.
+pub spec fn were_alive_together(a: Life, b: Life) -> Bool {
+  (a.first_seen.boot <= b.last_seen.boot and b.first_seen.boot <= a.last_seen.boot)
+    or (a.id.started < b.last_seen.boot and b.id.started < a.last_seen.boot)
+}
+
+pub fn can_replace(earlier: Life, later: Life) -> Bool {
+  claim if result { not were_alive_together(earlier, later) }
+
+  earlier.has_ended()
+    and earlier.last_seen.boot <= later.id.started
+    and earlier.last_seen.boot < later.first_seen.boot
+}
+
+pub type Line { pub readonly lives: List<Life> } where lives.size > 0
+  claim every j in 0..@lives.size {
+    every i in 0..j { can_replace(@lives[i], @lives[j]) }
+  }
+
+fn Line.founder(self) -> Life { @lives[0] }
+fn Line.latest(self) -> Life { @lives[@lives.size - 1] }
+
+// No two processes of a line, however far apart, were seen alive together.
+pub proof fn line_never_overlaps(line: Line) {
+  claim every j in 0..line.lives.size {
+    every i in 0..j { not were_alive_together(line.lives[i], line.lives[j]) }
+  }
+}
+
+pub fn link(lives: [Life]) -> List<Line> {
+  // Each process is in exactly one line, once, and no line has any other.
+  claim every life: Life {
+    result.sum(line => line.lives.count_of(life)) == lives.count_of(life)
+  }
+
+  // `ended` has the lines whose latest process ends, in the order that they were last seen.
+  var lines = List<Line>(), ended = List<Size>()
+  by_start = lives.sorted_by(life => (life.id.started, life.first_seen.boot))
+  for done, life in by_start {
+    invariant every other: Life {
+      lines.sum(line => line.lives.count_of(other)) == by_start[..done].count_of(other)
+    }
+
+    vacancy = take_vacancy(lines, edit ended, life)
+    position = vacancy else lines.size
+    if vacancy is none {
+      lines.push(Line { lives: [life] })
+    } else {
+      lines[position].lives.push(life)
+    }
+
+    if life.has_ended() {
+      at = ended.partition_point(line => lines[line].latest().last_seen.boot <= life.last_seen.boot)
+      ended.insert(at, position)
+    }
+  }
+
+  lines
+}
+
+// Picks the line that `newcomer` continues. That's the one which fell vacant most recently, since a
+// supervisor is quick to replace a worker, and an older vacancy may be from a pool that shrank.
+fn take_vacancy(lines: [Line], edit ended: List<Size>, newcomer: Life) -> Size? {
+  claim if result is some(line) {
+    line < lines.size and can_replace(lines[line].latest(), newcomer)
+  }
+
+  loop {
+    vacant = ended.partition_point(line => can_replace(lines[line].latest(), newcomer))
+    if vacant == 0 { return none }
+    line = ended.remove(vacant - 1)
+    if not handed_over(lines, lines[line].latest(), newcomer) { return line }
+  }
+}
+
+// In a graceful reload, B starts before A stops, and at the next one, C starts before B stops. A
+// and C were never alive together, but C doesn't replace A, because B did. So A has handed over if
+// an extra worker came during its life, and then ran on in its place for longer than the two
+// overlapped.
+fn handed_over(lines: [Line], leaver: Life, newcomer: Life) -> Bool {
+  left = leaver.last_seen.boot
+  founded = lines.partition_point(line => line.founder().id.started <= left)
+  extra = (lines[..founded].last() else return false).founder()
+  overlap = left - extra.id.started
+  extra.id.started > leaver.id.started
+    and min(extra.last_seen.boot, newcomer.id.started) - left > overlap
+}
