@@ -1,0 +1,76 @@
+// Adds up what each sample changed, into one life for each process.
+import ./lives { Life, ProcessId, Stamp }
+
+// A program and its arguments.
+pub type Command = List<Text> where it.size > 0
+
+pub data Sighting { id: ProcessId, command: Command }
+
+// How the sample taken `at` differs from the one taken at `previous`. For the first sample, the two
+// times are the same.
+pub data Change {
+  previous: Stamp,
+  at: Stamp,
+  seen: List<Sighting> = [],  // the processes that are new, or have become another program
+  gone: List<ProcessId> = [],
+}
+
+// A change that can't follow those before it.
+pub data Inconsistent {}
+
+// `command` is a position in `History.commands`, since a crash loop repeats one many times.
+type Entry { command: Size, first_seen: Stamp, end: End? }
+data End { last_seen: Stamp, gone_by: Stamp }
+
+pub type History {
+  pub readonly start: Stamp,
+  pub readonly latest: Stamp,
+  pub readonly longest_gap: Duration = 0s,  // between two samples
+  commands: Map<Command, Size> = Map(),
+  entries: Map<ProcessId, Entry> = Map(),
+}
+
+pub fn History.new(start: Stamp) -> History { History { start, latest: start } }
+
+fn History.admits(self, change: Change) -> Bool {
+  is_later = change.previous.boot < change.at.boot
+  @latest.boot <= change.previous.boot <= change.at.boot
+    and change.seen.all(sighting => sighting.id.started <= change.at.boot)
+    and change.gone.all(id => is_later and @entries.get(id) is some(entry) and entry.end is none)
+}
+
+pub fn History.apply(edit self, change: Change) {
+  claim if fails { identical(self, old self) }
+
+  if not @admits(change) { fail Inconsistent {} }
+  for id in change.gone {
+    @entries[id].end = End { last_seen: change.previous, gone_by: change.at }
+  }
+
+  for sighting in change.seen {
+    command = @commands.get_or_insert(sighting.command, @commands.size)
+
+    // A process that's already known keeps its one life, even if it was out of sight for a while.
+    first_seen = @entries.get(sighting.id)?.first_seen else change.at
+    @entries[sighting.id] = Entry { command, first_seen, end: none }
+  }
+
+  @longest_gap = max(@longest_gap, Duration.from_ms(change.at.boot - change.previous.boot))
+  @latest = change.at
+}
+
+// Gives each process once, under the last program that it became.
+pub fn History.lives_by_command(self) -> List<(Command, List<Life>)> {
+  var groups = @commands.keys().map(command => (command, List<Life>()))
+  for id, entry in @entries {
+    groups[entry.command].1.push(Life {
+      id,
+      first_seen: entry.first_seen,
+      last_seen: entry.end?.last_seen else @latest,
+      gone_by: entry.end?.gone_by,
+    })
+  }
+
+  groups.retain(((_, group)) => not group.is_empty())
+  groups
+}

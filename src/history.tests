@@ -1,0 +1,67 @@
+import ./helpers { alive, ended, stamp }
+
+const first = ProcessId { pid: 7, started: 0 }
+const second = ProcessId { pid: 7, started: 600 }
+
+fn change(at: Int, seen: [(ProcessId, Str)], take gone: List<ProcessId> = []) -> Change {
+  Change {
+    previous: stamp(max(at - 100, 0)),
+    at: stamp(at),
+    seen: seen.map(((id, program)) => Sighting { id, command: [program] }),
+    gone,
+  }
+}
+
+fn history_of(changes: [Change]) -> History {
+  var history = History.new(stamp(0))
+  for each in changes { history.apply(each) }
+  history
+}
+
+fn only_lives(history: History, program: Str) -> List<Life> {
+  [(command, found)] = history.lives_by_command() else panic("expected one command")
+  expect command == [program]
+  found
+}
+
+test "a life lasts until the sample before the one that missed it, or else the latest" {
+  history = history_of([
+    change(0, [(first, "collector")]),
+    change(600, [(second, "collector")], [first]),
+    change(900, []),
+  ])
+  expect only_lives(history, "collector") == [ended(7, 0, 500), alive(7, 600, 900)]
+  expect history.longest_gap == 100ms
+}
+
+test "a wrapper that becomes the real program is one process" {
+  history = history_of([change(0, [(first, "sh")]), change(100, [(first, "collector")])])
+  expect only_lives(history, "collector") == [alive(7, 0, 100)]
+}
+
+test "a process that comes back into sight never died" {
+  history = history_of([
+    change(0, [(first, "collector")]),
+    change(100, [], [first]),
+    change(200, [(first, "collector")]),
+  ])
+  expect only_lives(history, "collector") == [alive(7, 0, 200)]
+}
+
+test "impossible changes are refused" {
+  var history = history_of([change(0, [(first, "collector")]), change(300, [], [first])])
+  expect history.apply(change(200, [])) fails Inconsistent {}
+  expect history.apply(change(400, [], [first])) fails Inconsistent {}
+  expect history.apply(change(400, [], [second])) fails Inconsistent {}
+  expect history.apply(change(400, [(second, "collector")])) fails Inconsistent {}
+}
+
+test "whatever changes are admitted, each process has one valid life" (changes: List<Change>) {
+  var history = History.new(stamp(0)), ids = Set<ProcessId>()
+  for each in changes {
+    history.apply(each) catch _ { continue }
+    for sighting in each.seen { ids.add(sighting.id) }
+  }
+
+  expect history.lives_by_command().sum(((_, group)) => group.size) == ids.size
+}
