@@ -22,3 +22,17 @@ pub fn alive(pid: Int, started: BootTime, last_seen: BootTime) -> Life {
 pub fn ended(pid: Int, started: BootTime, last_seen: BootTime) -> Life {
   Life { ..alive(pid, started, last_seen), gone_by: stamp(last_seen + interval) }
 }
+
+// A line of /proc/PID/stat.
+pub fn stat_line(
+  pid: Int,
+  name: Str,
+  parent: Int,
+  started: Int,
+  state: Str = "S",
+  threads: Int = 1,
+  flags: Int = 0x400000,
+) -> Text {
+  "{pid} ({name}) {state} {parent} 1 1 0 -1 {flags} 100 0 0 0 0 0 0 0 20 0 {threads} 0 "
+    + "{started / 10} 3133440 379 18446744073709551615 1 1 140729546030080 0 0 0 0 0 0 0 0 0 17 1\n"
+}

@@ -1,8 +1,9 @@
 // Adds up what each sample changed, into one life for each process.
 import ./lives { Life, ProcessId, Stamp }
 
-// A program and its arguments.
-pub type Command = List<Text> where it.size > 0
+// A program and its arguments. A fork that hasn't run a program of its own, such as a subshell,
+// shows its parent's words, and `is_fork` keeps it from passing for its parent.
+pub data Command { words: List<Text>, is_fork: Bool = false } where words.size > 0
 
 pub data Sighting { id: ProcessId, command: Command }
 

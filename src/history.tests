@@ -7,7 +7,7 @@ fn change(at: Int, seen: [(ProcessId, Str)], take gone: List<ProcessId> = []) ->
   Change {
     previous: stamp(max(at - 100, 0)),
     at: stamp(at),
-    seen: seen.map(((id, program)) => Sighting { id, command: [program] }),
+    seen: seen.map(((id, program)) => Sighting { id, command: Command { words: [program] } }),
     gone,
   }
 }
@@ -20,7 +20,7 @@ fn history_of(changes: [Change]) -> History {
 
 fn only_lives(history: History, program: Str) -> List<Life> {
   [(command, found)] = history.lives_by_command() else panic("expected one command")
-  expect command == [program]
+  expect command.words == [program]
   found
 }
 
