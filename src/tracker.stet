@@ -1,0 +1,80 @@
+// Follows a supervisor's descendants from one scan to the next.
+import ./history { Change, Command, Sighting }
+import ./lives { ProcessId, Stamp }
+import ./procfs { Image, Scan, Status }
+
+// `depth` is 1 for the supervisor's children. `program` is none until its command could be read.
+data Tracked { depth: Size, program: Program? }
+data Program { image: Image, command: Command }
+
+pub type Tracker {
+  supervisor: ProcessId,
+  own_pid: Int,
+  max_depth: Int?,
+  previous: Stamp? = none,
+  tracked: Map<ProcessId, Tracked> = Map(),
+}
+
+pub fn Tracker.new(supervisor: ProcessId, own_pid: Int, max_depth: Int?) -> Tracker {
+  Tracker { supervisor, own_pid, max_depth }
+}
+
+// Returns each descendant once, with its depth. One that's already tracked stays so when its parent
+// dies and it's adopted elsewhere, since it's still alive.
+fn Tracker.descendants(self, scan: Scan) -> List<(Status, Size)> {
+  var children = Map<Int, List<Size>>(), family = List<(Status, Size)>()
+  for index, process in scan.processes {
+    if process.id == @supervisor {
+      family.push((process, 0))
+    } else if @tracked.get(process.id) is some(known) {
+      family.push((process, known.depth))
+    } else if process.id.pid != @own_pid {
+      children.get_or_insert(process.parent, []).push(index)
+    }
+  }
+
+  var next = 0
+  while next < family.size {
+    (parent, depth) = (family[next].0.id, family[next].1)
+    next += 1
+    if depth == @max_depth { continue }
+    for index in children.swap_remove(parent.pid) else [] {
+      // A child that's older than its parent belonged to an earlier holder of that ID.
+      child = scan.processes[index]
+      if child.id.started >= parent.started { family.push((child, depth + 1)) }
+    }
+  }
+
+  family.retain(((process, _)) => process.id != @supervisor)
+  family
+}
+
+// Says how `scan` differs from the one before. A command is read only when a process is new or runs
+// another program, so a worker that shows its progress in its title keeps its role.
+pub fn Tracker.advance<E>(
+  edit self,
+  scan: Scan,
+  read_command: fn(Status) -> Command? fails E,
+) -> Change {
+  claim if fails { identical(self, old self) }
+
+  var change = Change { previous: @previous else scan.at, at: scan.at }
+  var tracked = Map<ProcessId, Tracked>()
+  for (process, depth) in @descendants(scan) {
+    var program = @tracked.get(process.id)?.program
+    if program?.image != process.image and read_command(process) is some(command) {
+      if program?.command != command { change.seen.push(Sighting { id: process.id, command }) }
+      program = Program { image: process.image, command }
+    }
+
+    tracked[process.id] = Tracked { depth, program }
+  }
+
+  for id, known in @tracked {
+    if known.program is not none and not tracked.has(id) { change.gone.push(id) }
+  }
+
+  @previous = scan.at
+  @tracked = tracked
+  change
+}
