@@ -5,6 +5,9 @@ import ./lives { Life, ProcessId, Stamp }
 // shows its parent's words, and `is_fork` keeps it from passing for its parent.
 pub data Command { words: List<Text>, is_fork: Bool = false } where words.size > 0
 
+// One watch of the supervisor that has this process ID and name.
+pub data Session { pid: Int, name: Text, interval: Duration, start: Stamp }
+
 pub data Sighting { id: ProcessId, command: Command }
 
 // How the sample taken `at` differs from the one taken at `previous`. For the first sample, the two
@@ -24,14 +27,14 @@ type Entry { command: Size, first_seen: Stamp, end: End? }
 data End { last_seen: Stamp, gone_by: Stamp }
 
 pub type History {
-  pub readonly start: Stamp,
+  pub readonly session: Session,
   pub readonly latest: Stamp,
   pub readonly longest_gap: Duration = 0s,  // between two samples
   commands: Map<Command, Size> = Map(),
   entries: Map<ProcessId, Entry> = Map(),
 }
 
-pub fn History.new(start: Stamp) -> History { History { start, latest: start } }
+pub fn History.new(session: Session) -> History { History { session, latest: session.start } }
 
 fn History.admits(self, change: Change) -> Bool {
   is_later = change.previous.boot < change.at.boot

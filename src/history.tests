@@ -1,5 +1,6 @@
 import ./helpers { alive, ended, stamp }
 
+const session = Session { pid: 1, name: "init", interval: 100ms, start: stamp(0) }
 const first = ProcessId { pid: 7, started: 0 }
 const second = ProcessId { pid: 7, started: 600 }
 
@@ -13,7 +14,7 @@ fn change(at: Int, seen: [(ProcessId, Str)], take gone: List<ProcessId> = []) ->
 }
 
 fn history_of(changes: [Change]) -> History {
-  var history = History.new(stamp(0))
+  var history = History.new(session)
   for each in changes { history.apply(each) }
   history
 }
@@ -57,7 +58,7 @@ test "impossible changes are refused" {
 }
 
 test "whatever changes are admitted, each process has one valid life" (changes: List<Change>) {
-  var history = History.new(stamp(0)), ids = Set<ProcessId>()
+  var history = History.new(session), ids = Set<ProcessId>()
   for each in changes {
     history.apply(each) catch _ { continue }
     for sighting in each.seen { ids.add(sighting.id) }

@@ -23,7 +23,7 @@ pub type Line { pub readonly lives: List<Life> } where lives.size > 0
   }
 
 fn Line.founder(self) -> Life { @lives[0] }
-fn Line.latest(self) -> Life { @lives[@lives.size - 1] }
+pub fn Line.latest(self) -> Life { @lives[@lives.size - 1] }
 
 // No two processes of a line, however far apart, were seen alive together.
 pub proof fn line_never_overlaps(line: Line) {

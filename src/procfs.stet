@@ -6,7 +6,7 @@ import ./history { Command }
 import ./lives { BootTime, ProcessId, Stamp }
 
 // Linux gives start times in hundredths of a second, whatever its own tick rate is.
-const tick_ms = 10
+pub const tick_ms = 10
 
 // PF_FORKNOEXEC, among the kernel's flags for a process.
 const forked_without_exec = 0x40

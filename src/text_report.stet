@@ -1,0 +1,41 @@
+// Lays out a report for people to read.
+import printf
+import unicode
+import zone
+import ./history { History }
+import ./roles { Role }
+
+// Rounds down, and keeps about three digits.
+fn length(time: Duration) -> Text {
+  seconds = time.seconds()
+  if time < 10s { return "{seconds}.{(time.ms() % 1000 / 10).zero_pad(2)}s" }
+  if time < 1m { return "{seconds}.{time.ms() % 1000 / 100}s" }
+  if time < 1h { return "{seconds / 60}m{(seconds % 60).zero_pad(2)}s" }
+  if time < 24h { return "{seconds / 3600}h{(seconds / 60 % 60).zero_pad(2)}m" }
+  "{seconds / 86_400}d{(seconds / 3600 % 24).zero_pad(2)}h"
+}
+
+fn date(moment: Moment) -> Text { zone.format("%Y-%m-%dT%H:%M:%SZ", moment) }
+
+fn heading(history: History) -> Text {
+  session = history.session
+  watched = Duration.from_ms(history.latest.boot - session.start.boot)
+  "Watched {printf.replace_control_chars(session.name)} (pid {session.pid}) "
+    + "for {length(watched)} from {date(session.start.wall)}.\n"
+    + "Counts are minimums. Samples were up to {length(history.longest_gap)} apart, "
+    + "and a shorter life can go unseen.\n"
+}
+
+fn role_table(all: [Role]) -> Text {
+  if all.is_empty() { return "No descendants were seen.\n" }
+  var rows: List<List<Text>> = [["ALIVE", "RESTARTS", "ROLE"]]
+  for role in all {
+    rows.push(["{role.alive()}", ">={role.restarts()}", roles.label(role.command)])
+  }
+
+  unicode.format_table(rows, [:right, :right])
+}
+
+pub fn render(history: History, all: [Role]) -> Text {
+  [heading(history), role_table(all)].join("\n")
+}

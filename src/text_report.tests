@@ -1,0 +1,8 @@
+test length {
+  0s       => "0.00s"
+  9999ms   => "9.99s"
+  40_190ms => "40.1s"
+  61s      => "1m01s"
+  7500s    => "2h05m"
+  49h      => "2d01h"
+}
