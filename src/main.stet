@@ -5,13 +5,14 @@ import cli
 import io
 import sockets
 import ./history { History }
+import ./naming { Naming }
 import ./observer { Plan }
 import ./roles
 import ./text_report
 
 // Finds the crash loops that an eager supervisor hides.
 type Greenlight =
-  | watch(pid: Pid, Sampling)  // sample a supervisor's descendants, then report
+  | watch(pid: Pid, Sampling, Reporting)  // sample a supervisor's descendants, then report
 
 data Sampling {
   interval: Interval = 200ms,  // the time between samples
@@ -19,7 +20,19 @@ data Sampling {
   depth: Depth?,               // follow only N generations, where 1 is the supervisor's children
 }
 
+data Reporting {
+  volatile: List<cli.AnyText>,  // an option whose value changes with each run
+  volatile_word: List<cli.AnyText>,  // an argument that does, with * for the part that changes
+  ignore: List<Text>,  // a program or a whole command to leave out, with * for any text
+}
+
 Greenlight is cli.Cli
+
+Reporting is cli.Cli {
+  volatile as "--volatile OPTION"
+  volatile_word as "--volatile-word PATTERN"
+  ignore as "--ignore PATTERN"
+}
 
 Sampling is cli.Cli {
   interval as "--interval TIME", duration as "--for TIME", depth as "--depth N"
@@ -34,6 +47,14 @@ const trouble: u8 = 2
 
 fn Sampling.plan(self, pid: Pid) -> Plan {
   Plan { pid, interval: @interval, duration: @duration, max_depth: @depth }
+}
+
+fn Reporting.naming(self) -> Naming {
+  Naming {
+    volatile_options: @volatile.map(option => option.text()),
+    volatile_words: @volatile_word.map(pattern => pattern.text()),
+    ignored: @ignore,
+  }
 }
 
 // A signal is the usual way to end a watch, so it isn't passed on.
@@ -54,14 +75,14 @@ fn watch(plan: Plan) -> History {
   })
 }
 
-fn print_report(history: History) -> u8 {
-  io.write_stdout(text_report.render(history, roles.of(history)))
+fn print_report(history: History, options: Reporting) -> u8 {
+  io.write_stdout(text_report.render(history, roles.of(history, options.naming())))
   0
 }
 
 fn run(command: Greenlight) -> u8 {
   match command {
-    :watch(pid, sampling) => print_report(watch(sampling.plan(pid)))
+    :watch(pid, sampling, reporting) => print_report(watch(sampling.plan(pid)), reporting)
   }
 }
 

@@ -25,13 +25,13 @@ fn with_supervisor(scene: fn()) {
 // Two collectors, of which one is reborn every forty seconds, three times.
 fn play_crash_loop(arguments: Str) -> HostProcess {
   spawn(11, "collector --site north")
-  spawn(20, "collector --site south")
+  spawn(20, "collector --site south --run-id 20")
   observer = start_command(arguments)
   wait(100ms)
   for pid in 20..23 {
     wait(40s)
     end(pid)
-    spawn(pid + 1, "collector --site south")
+    spawn(pid + 1, "collector --site south --run-id {pid + 1}")
   }
 
   wait(10s)
@@ -50,9 +50,24 @@ test "a crash loop behind a supervisor, watched until Ctrl-C" with scenarios {
 
       ALIVE  RESTARTS  ROLE
           1       >=0  collector --site north
-          1       >=3  collector --site south
+          1       >=3  collector --site south --run-id *
 
       """
+  })
+}
+
+test "the operator can say what's volatile, and what to leave out" with scenarios {
+  with_supervisor(() => {
+    observer =
+      start_command("watch 10 --for 3s --volatile --port --volatile-word job* --ignore sleep")
+    spawn(11, "sleep 5")
+    spawn(12, "uploader --port 41000 job81")
+    wait(1100ms)
+    end(12)
+    spawn(13, "uploader --port 39000 job17")
+    expect observer.wait_for_exit(5s) == 0
+    expect observer.stdout().contains(">=1") and not observer.stdout().contains("sleep")
+    expect observer.stdout().contains("uploader --port * job*\n")
   })
 }
 

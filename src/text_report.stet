@@ -30,7 +30,7 @@ fn role_table(all: [Role]) -> Text {
   if all.is_empty() { return "No descendants were seen.\n" }
   var rows: List<List<Text>> = [["ALIVE", "RESTARTS", "ROLE"]]
   for role in all {
-    rows.push(["{role.alive()}", ">={role.restarts()}", roles.label(role.command)])
+    rows.push(["{role.alive()}", ">={role.restarts()}", role.label()])
   }
 
   unicode.format_table(rows, [:right, :right])

@@ -1,0 +1,58 @@
+// Decides which words of a command name its role. An argument is stable unless it's known not to
+// be. A guess from its looks would merge collectors that differ only by a serial number or a UUID.
+import glob
+import shlex
+import ./history { Command }
+
+// Options whose values belong to one run of any program.
+const usual_volatile_options: List<Text> = [
+  "attempt", "fd", "nonce", "parent-pid", "pid", "ppid", "run-id", "session-id",
+  "started-at", "timestamp",
+]
+
+pub data Naming {
+  volatile_options: List<Text> = [],  // names, with or without their dashes
+  volatile_words: List<Text> = [],    // patterns
+  ignored: List<Text> = [],           // patterns
+}
+
+// Spells --run_id, -run-id and run-id the same way.
+fn plain_name(option: Str) -> Text { option.trim_chars("-").replace("_", "-") }
+
+fn Naming.is_volatile_option(self, word: Str) -> Bool {
+  if not word.starts_with("-") { return false }
+  name = plain_name(word)
+  usual_volatile_options.has(name) or @volatile_options.any(option => plain_name(option) == name)
+}
+
+fn Naming.stable_word(self, before: Str, word: Str) -> Text {
+  if @is_volatile_option(before) and not word.starts_with("-") { return "*" }
+  if word.cut('=') is (option, some(_)) and @is_volatile_option(option) { return "{option}=*" }
+  @volatile_words.first_where(pattern => glob.matches_wildcard(pattern, word)) else word
+}
+
+// Returns the command with a wildcard in place of whatever changes from one run to the next.
+pub fn Naming.stable(self, command: Command) -> Command {
+  words = List.filled_by(command.words.size, at => {
+    @stable_word(command.words.get(at - 1) else "", command.words[at])
+  })
+
+  Command { words, is_fork: command.is_fork }
+}
+
+pub fn Naming.ignores(self, command: Command) -> Bool {
+  (folder, file) = command.words[0].cut_last('/')
+  line = command.words.join(" ")
+  @ignored.any(pattern => {
+    glob.matches_wildcard(pattern, file else folder) or glob.matches_wildcard(pattern, line)
+  })
+}
+
+// Quotes a word only if it would otherwise run into its neighbors.
+pub fn label(command: Command) -> Text {
+  words = command.words.map(word => {
+    if word.is_empty() or word.has(' ') or word.has('\'') { shlex.quote(word) } else { copy word }
+  })
+
+  if command.is_fork { words.join(" ") + " (fork)" } else { words.join(" ") }
+}

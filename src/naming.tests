@@ -1,0 +1,30 @@
+fn command(line: Str) -> Command { Command { words: line.split(' ').map(word => copy word) } }
+
+fn stable(line: Str) -> Text {
+  naming = Naming { volatile_options: ["token", "-p"], volatile_words: ["/tmp/job.*"] }
+  label(naming.stable(command(line)))
+}
+
+test stable {
+  "c --site 7 --run-id 9f"     => "c --site 7 --run-id *"
+  "c --run_id=9f --site=7"     => "c --run_id=* --site=7"
+  "c --run-id=9f north"        => "c --run-id=* north"
+  "c --pid --site 7"           => "c --pid --site 7"
+  "c --pid"                    => "c --pid"
+  "c pid 7"                    => "c pid 7"
+  "c --token abc -p 80"        => "c --token * -p *"
+  "c /tmp/job.x81 /tmp/a.conf" => "c /tmp/job.* /tmp/a.conf"
+  "c --serial 1900123456"      => "c --serial 1900123456"
+}
+
+test "a pattern ignores a program by its file's name or its whole command" {
+  naming = Naming { ignored: ["sleep", "curl *health*"] }
+  expect naming.ignores(command("sleep 5")) and naming.ignores(command("/bin/sleep 5"))
+  expect naming.ignores(command("curl -s localhost/healthz"))
+  expect not naming.ignores(command("collector sleep")) and not naming.ignores(command("curl x"))
+}
+
+test "a label shows where the words end, and what's a fork" {
+  expect label(Command { words: ["sh", "-c", "exit 1", ""], is_fork: true })
+    == "sh -c 'exit 1' '' (fork)"
+}
