@@ -36,6 +36,8 @@ pub type History {
 
 pub fn History.new(session: Session) -> History { History { session, latest: session.start } }
 
+pub fn History.watched(self) -> Duration { Duration.from_ms(@latest.boot - @session.start.boot) }
+
 fn History.admits(self, change: Change) -> Bool {
   is_later = change.previous.boot < change.at.boot
   @latest.boot <= change.previous.boot <= change.at.boot

@@ -21,3 +21,6 @@ pub data Life {
     gone_by is not some(gone) or last_seen.boot < gone.boot
 
 pub fn Life.has_ended(self) -> Bool { @gone_by is not none }
+
+// The least that it can have lived.
+pub fn Life.min_age(self) -> Duration { Duration.from_ms(@last_seen.boot - @id.started) }

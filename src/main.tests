@@ -48,9 +48,9 @@ test "a crash loop behind a supervisor, watched until Ctrl-C" with scenarios {
       Watched supervisord (pid 10) for 2m10s from 2027-03-01T09:00:00Z.
       Counts are minimums. Samples were up to 0.20s apart, and a shorter life can go unseen.
 
-      ALIVE  RESTARTS  ROLE
-          1       >=0  collector --site north
-          1       >=3  collector --site south --run-id *
+      ALIVE  RESTARTS      UP  THIS RUN  LONGEST  ROLE
+          1       >=0  100.0%     2m10s    2m10s  collector --site north
+          1       >=3   99.7%     9.90s    40.0s  collector --site south --run-id *
 
       """
   })

@@ -3,12 +3,31 @@ import ./history { Command, History }
 import ./lines { Line }
 import ./lives { Life }
 import ./naming { Naming }
+import ./uptime
 
 pub data Role { command: Command, lines: List<Line> }
 
 pub fn Role.label(self) -> Text { naming.label(@command) }
 pub fn Role.alive(self) -> Int { @lines.count(line => not line.latest().has_ended()) }
 pub fn Role.restarts(self) -> Int { @lines.sum(line => line.lives.size - 1) }
+pub fn Role.lives(self) -> List<Life> { @lines.flat_map(line => line.lives) }
+
+// In a pool, this is the age of the youngest worker.
+pub fn Role.current_run(self) -> Duration? {
+  @lines
+    .map(line => line.latest())
+    .filter(life => not life.has_ended())
+    .map(life => life.min_age())
+    .min()
+}
+
+pub fn Role.longest_run(self) -> Duration {
+  @lives().map(life => life.min_age()).max() else panic("a role has a process")
+}
+
+pub fn Role.uptime(self, history: History) -> Duration {
+  Duration.from_ms(uptime.known_up(@lives(), history.session.start.boot, history.latest.boot))
+}
 
 pub fn of(history: History, names: Naming) -> List<Role> {
   var by_role = Map<Command, List<Life>>()

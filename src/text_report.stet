@@ -19,23 +19,36 @@ fn date(moment: Moment) -> Text { zone.format("%Y-%m-%dT%H:%M:%SZ", moment) }
 
 fn heading(history: History) -> Text {
   session = history.session
-  watched = Duration.from_ms(history.latest.boot - session.start.boot)
   "Watched {printf.replace_control_chars(session.name)} (pid {session.pid}) "
-    + "for {length(watched)} from {date(session.start.wall)}.\n"
+    + "for {length(history.watched())} from {date(session.start.wall)}.\n"
     + "Counts are minimums. Samples were up to {length(history.longest_gap)} apart, "
     + "and a shorter life can go unseen.\n"
 }
 
-fn role_table(all: [Role]) -> Text {
+// Rounds down, so that 100% means that the role was never down.
+fn percentage(part: Duration, whole: Duration) -> Text {
+  if whole == 0s { return "-" }
+  tenths = part.ms() * 1000 / whole.ms()
+  "{tenths / 10}.{tenths % 10}%"
+}
+
+fn role_table(history: History, all: [Role]) -> Text {
   if all.is_empty() { return "No descendants were seen.\n" }
-  var rows: List<List<Text>> = [["ALIVE", "RESTARTS", "ROLE"]]
+  var rows: List<List<Text>> = [["ALIVE", "RESTARTS", "UP", "THIS RUN", "LONGEST", "ROLE"]]
   for role in all {
-    rows.push(["{role.alive()}", ">={role.restarts()}", role.label()])
+    rows.push([
+      "{role.alive()}",
+      ">={role.restarts()}",
+      percentage(role.uptime(history), history.watched()),
+      role.current_run().map(length) else "down",
+      length(role.longest_run()),
+      role.label(),
+    ])
   }
 
-  unicode.format_table(rows, [:right, :right])
+  unicode.format_table(rows, [:right, :right, :right, :right, :right])
 }
 
 pub fn render(history: History, all: [Role]) -> Text {
-  [heading(history), role_table(all)].join("\n")
+  [heading(history), role_table(history, all)].join("\n")
 }

@@ -6,3 +6,9 @@ test length {
   7500s    => "2h05m"
   49h      => "2d01h"
 }
+
+test percentage {
+  1h, 1h          => "100.0%"
+  3_599_999ms, 1h => "99.9%"
+  0s, 0s          => "-"
+}
