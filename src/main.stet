@@ -5,6 +5,7 @@ import cli
 import io
 import sockets
 import ./history { History }
+import ./maintenance { Period }
 import ./naming { Naming }
 import ./observer { Plan }
 import ./roles
@@ -21,6 +22,7 @@ data Sampling {
 }
 
 data Reporting {
+  maintenance: List<Period>,  // when restarts are planned, as in 2027-01-07T02:00:00Z/30m
   volatile: List<cli.AnyText>,  // an option whose value changes with each run
   volatile_word: List<cli.AnyText>,  // an argument that does, with * for the part that changes
   ignore: List<Text>,  // a program or a whole command to leave out, with * for any text
@@ -29,6 +31,7 @@ data Reporting {
 Greenlight is cli.Cli
 
 Reporting is cli.Cli {
+  maintenance as "--maintenance PERIOD"
   volatile as "--volatile OPTION"
   volatile_word as "--volatile-word PATTERN"
   ignore as "--ignore PATTERN"
@@ -76,7 +79,9 @@ fn watch(plan: Plan) -> History {
 }
 
 fn print_report(history: History, options: Reporting) -> u8 {
-  io.write_stdout(text_report.render(history, roles.of(history, options.naming())))
+  io.write_stdout(
+    text_report.render(history, roles.of(history, options.naming(), options.maintenance))
+  )
   0
 }
 

@@ -48,11 +48,19 @@ test "a crash loop behind a supervisor, watched until Ctrl-C" with scenarios {
       Watched supervisord (pid 10) for 2m10s from 2027-03-01T09:00:00Z.
       Counts are minimums. Samples were up to 0.20s apart, and a shorter life can go unseen.
 
-      ALIVE  RESTARTS      UP  THIS RUN  LONGEST  ROLE
-          1       >=0  100.0%     2m10s    2m10s  collector --site north
-          1       >=3   99.7%     9.90s    40.0s  collector --site south --run-id *
+      ALIVE  RESTARTS  PLANNED      UP  THIS RUN  LONGEST  ROLE
+          1       >=0      >=0  100.0%     2m10s    2m10s  collector --site north
+          1       >=3      >=0   99.7%     9.90s    40.0s  collector --site south --run-id *
 
       """
+  })
+}
+
+test "restarts in a maintenance period are counted as planned" with scenarios {
+  with_supervisor(() => {
+    observer = play_crash_loop("watch 10 --for 130s --maintenance 2027-03-01T09:01:00Z/2m")
+    expect observer.wait_for_exit(1s) == 0
+    expect observer.stdout().contains(">=3      >=2")
   })
 }
 
@@ -109,6 +117,7 @@ test "mistakes on the command line" with scenarios {
   with_supervisor(() => {
     expect run_command("watch 77")
       == CommandResult { exit_code: 2, stderr: "greenlight: no running process has the ID 77\n" }
+    expect run_command("watch 10 --maintenance tonight").stderr.contains("START/END")
     for arguments in ["", "watch", "watch 0", "watch 10 --interval 1ms", "watch 10 --for 0s"] {
       expect run_command(arguments).exit_code == 2
     }

@@ -2,14 +2,25 @@
 import ./history { Command, History }
 import ./lines { Line }
 import ./lives { Life }
+import ./maintenance { Period }
 import ./naming { Naming }
+import ./restarts { Crash }
 import ./uptime
 
-pub data Role { command: Command, lines: List<Line> }
+// `crashes` are the restarts outside maintenance, in the order that they happened.
+pub data Role { command: Command, lines: List<Line>, crashes: List<Crash> }
+
+pub fn Role.new(take command: Command, lives: [Life], periods: [Period]) -> Role {
+  linked = lines.link(lives)
+  var crashes = restarts.unplanned(linked.flat_map(line => restarts.along(line)), periods)
+  crashes.sort_by_int(crash => crash.restart.ended.last_seen.boot)
+  Role { command, lines: linked, crashes }
+}
 
 pub fn Role.label(self) -> Text { naming.label(@command) }
 pub fn Role.alive(self) -> Int { @lines.count(line => not line.latest().has_ended()) }
 pub fn Role.restarts(self) -> Int { @lines.sum(line => line.lives.size - 1) }
+pub fn Role.planned(self) -> Int { @restarts() - @crashes.size }
 pub fn Role.lives(self) -> List<Life> { @lines.flat_map(line => line.lives) }
 
 // In a pool, this is the age of the youngest worker.
@@ -29,7 +40,7 @@ pub fn Role.uptime(self, history: History) -> Duration {
   Duration.from_ms(uptime.known_up(@lives(), history.session.start.boot, history.latest.boot))
 }
 
-pub fn of(history: History, names: Naming) -> List<Role> {
+pub fn of(history: History, names: Naming, periods: [Period]) -> List<Role> {
   var by_role = Map<Command, List<Life>>()
   for (command, group) in take history.lives_by_command() {
     if not names.ignores(command) {
@@ -37,7 +48,7 @@ pub fn of(history: History, names: Naming) -> List<Role> {
     }
   }
 
-  var roles = by_role.map((command, group) => Role { command, lines: lines.link(group) })
+  var roles = by_role.map((command, group) => Role.new(command, group, periods))
   roles.sort_by(role => (role.command.words[..], role.command.is_fork))
   roles
 }

@@ -34,11 +34,14 @@ fn percentage(part: Duration, whole: Duration) -> Text {
 
 fn role_table(history: History, all: [Role]) -> Text {
   if all.is_empty() { return "No descendants were seen.\n" }
-  var rows: List<List<Text>> = [["ALIVE", "RESTARTS", "UP", "THIS RUN", "LONGEST", "ROLE"]]
+  var rows: List<List<Text>> = [
+    ["ALIVE", "RESTARTS", "PLANNED", "UP", "THIS RUN", "LONGEST", "ROLE"],
+  ]
   for role in all {
     rows.push([
       "{role.alive()}",
       ">={role.restarts()}",
+      ">={role.planned()}",
       percentage(role.uptime(history), history.watched()),
       role.current_run().map(length) else "down",
       length(role.longest_run()),
@@ -46,7 +49,7 @@ fn role_table(history: History, all: [Role]) -> Text {
     ])
   }
 
-  unicode.format_table(rows, [:right, :right, :right, :right, :right])
+  unicode.format_table(rows, [unicode.Align.right; 6])
 }
 
 pub fn render(history: History, all: [Role]) -> Text {
