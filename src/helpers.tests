@@ -1,5 +1,8 @@
 // Short ways for tests to describe processes. Times are in milliseconds.
+import ./history { Command }
 import ./lives { BootTime, Life, ProcessId, Stamp }
+import ./maintenance { Period }
+import ./roles { Role }
 
 pub const interval = 100
 
@@ -21,6 +24,18 @@ pub fn alive(pid: Int, started: BootTime, last_seen: BootTime) -> Life {
 // The same, for one that was missing from the next sample.
 pub fn ended(pid: Int, started: BootTime, last_seen: BootTime) -> Life {
   Life { ..alive(pid, started, last_seen), gone_by: stamp(last_seen + interval) }
+}
+
+// A role whose processes die at these ages, each replaced by the next sample.
+pub fn role_living(name: Str, ages: [Int], periods: [Period] = []) -> Role {
+  var all = List<Life>(), started = 0
+  for age in ages {
+    all.push(ended(all.size, started, started + age))
+    started += age + interval
+  }
+
+  all.push(alive(all.size, started, started))
+  Role.new(Command { words: [name] }, all, periods)
 }
 
 // A line of /proc/PID/stat.

@@ -4,6 +4,7 @@
 import cli
 import io
 import sockets
+import ./findings { Criteria, Repeats }
 import ./history { History }
 import ./maintenance { Period }
 import ./naming { Naming }
@@ -26,6 +27,8 @@ data Reporting {
   volatile: List<cli.AnyText>,  // an option whose value changes with each run
   volatile_word: List<cli.AnyText>,  // an argument that does, with * for the part that changes
   ignore: List<Text>,  // a program or a whole command to leave out, with * for any text
+  repeats: Repeats = 3,  // how many times something has to happen to be a pattern
+  startup: Length = 2s,  // a death at up to this age is a crash at startup
 }
 
 Greenlight is cli.Cli
@@ -35,6 +38,8 @@ Reporting is cli.Cli {
   volatile as "--volatile OPTION"
   volatile_word as "--volatile-word PATTERN"
   ignore as "--ignore PATTERN"
+  repeats as "--repeats N"
+  startup as "--startup TIME"
 }
 
 Sampling is cli.Cli {
@@ -46,6 +51,8 @@ type Depth = Int where it >= 1
 type Length = Duration where it > 0s, "must be more than 0s"
 type Interval = Duration where it >= 10ms, "must be at least 10ms, the kernel's precision"
 
+// Exit codes
+const suspicious: u8 = 1
 const trouble: u8 = 2
 
 fn Sampling.plan(self, pid: Pid) -> Plan {
@@ -58,6 +65,10 @@ fn Reporting.naming(self) -> Naming {
     volatile_words: @volatile_word.map(pattern => pattern.text()),
     ignored: @ignore,
   }
+}
+
+fn Reporting.criteria(self, interval: Duration) -> Criteria {
+  Criteria { repeats: @repeats, startup: @startup, interval }
 }
 
 // A signal is the usual way to end a watch, so it isn't passed on.
@@ -79,10 +90,10 @@ fn watch(plan: Plan) -> History {
 }
 
 fn print_report(history: History, options: Reporting) -> u8 {
-  io.write_stdout(
-    text_report.render(history, roles.of(history, options.naming(), options.maintenance))
-  )
-  0
+  all = roles.of(history, options.naming(), options.maintenance)
+  found = findings.find(all, options.criteria(history.session.interval))
+  io.write_stdout(text_report.render(history, all, found))
+  if found.is_empty() { 0 } else { suspicious }
 }
 
 fn run(command: Greenlight) -> u8 {

@@ -42,7 +42,7 @@ test "a crash loop behind a supervisor, watched until Ctrl-C" with scenarios {
   with_supervisor(() => {
     observer = play_crash_loop("watch 10")
     observer.signal(each(:int, :term, :hup))
-    expect observer.wait_for_exit(1s) == 0
+    expect observer.wait_for_exit(1s) == 1
     expect observer.stderr() == ""
     expect observer.stdout() == """
       Watched supervisord (pid 10) for 2m10s from 2027-03-01T09:00:00Z.
@@ -52,15 +52,20 @@ test "a crash loop behind a supervisor, watched until Ctrl-C" with scenarios {
           1       >=0      >=0  100.0%     2m10s    2m10s  collector --site north
           1       >=3      >=0   99.7%     9.90s    40.0s  collector --site south --run-id *
 
+      Suspicious patterns:
+      - Dies at a fixed age: collector --site south --run-id *
+        At least 3 deaths at ages from 39.9s to 40.2s, the latest at 2027-03-01T09:02:00Z.
+
       """
   })
 }
 
-test "restarts in a maintenance period are counted as planned" with scenarios {
+test "restarts in a maintenance period are counted, but raise no finding" with scenarios {
   with_supervisor(() => {
     observer = play_crash_loop("watch 10 --for 130s --maintenance 2027-03-01T09:01:00Z/2m")
     expect observer.wait_for_exit(1s) == 0
     expect observer.stdout().contains(">=3      >=2")
+    expect observer.stdout().ends_with("No suspicious patterns.\n")
   })
 }
 

@@ -1,6 +1,6 @@
 // Reads the restarts off lines of succession, and tells crashes from planned ones.
 import ./lines { Line, were_alive_together }
-import ./lives { Life }
+import ./lives { Life, Stamp }
 import ./maintenance { Period }
 
 pub type Restart { pub readonly ended: Life, pub readonly replacement: Life }
@@ -22,6 +22,16 @@ pub fn along(line: Line) -> List<Restart> {
 // A restart outside every maintenance period. Findings are made from these alone, and only
 // `unplanned` can create one.
 pub type Crash { pub readonly restart: Restart }
+
+pub fn Crash.gone_by(self) -> Stamp {
+  @restart.ended.gone_by else panic("a restart follows a death")
+}
+
+pub fn Crash.min_age(self) -> Duration { @restart.ended.min_age() }
+
+pub fn Crash.max_age(self) -> Duration {
+  Duration.from_ms(@gone_by().boot - @restart.ended.id.started)
+}
 
 // The death and the new start both happened at some such instant.
 spec fn may_have_been_at(restart: Restart, instant: Moment) -> Bool {

@@ -2,6 +2,7 @@
 import printf
 import unicode
 import zone
+import ./findings { CrashLoop, Finding }
 import ./history { History }
 import ./roles { Role }
 
@@ -19,7 +20,7 @@ fn date(moment: Moment) -> Text { zone.format("%Y-%m-%dT%H:%M:%SZ", moment) }
 
 fn heading(history: History) -> Text {
   session = history.session
-  "Watched {printf.replace_control_chars(session.name)} (pid {session.pid}) "
+  "Watched {shown(session.name)} (pid {session.pid}) "
     + "for {length(history.watched())} from {date(session.start.wall)}.\n"
     + "Counts are minimums. Samples were up to {length(history.longest_gap)} apart, "
     + "and a shorter life can go unseen.\n"
@@ -52,6 +53,27 @@ fn role_table(history: History, all: [Role]) -> Text {
   unicode.format_table(rows, [unicode.Align.right; 6])
 }
 
-pub fn render(history: History, all: [Role]) -> Text {
-  [heading(history), role_table(history, all)].join("\n")
+// Commands are other people's text, and could hold a terminal's escape codes.
+fn shown(role: Str) -> Text { printf.replace_control_chars(role) }
+
+fn crash_loop(title: Str, pattern: CrashLoop) -> Text {
+  deaths = pattern.deaths
+  "- {title}: {shown(pattern.role)}\n"
+    + "  At least {deaths.count} deaths at ages from {length(deaths.youngest)} "
+    + "to {length(deaths.oldest)}, the latest at {date(deaths.latest)}.\n"
+}
+
+fn finding_list(found: [Finding]) -> Text {
+  if found.is_empty() { return "No suspicious patterns.\n" }
+  entries = found.map(finding => match finding {
+    :startup(pattern) => crash_loop("Crashes at startup", pattern)
+    :fixed_age(pattern) => crash_loop("Dies at a fixed age", pattern)
+    :irregular(pattern) => crash_loop("Keeps restarting", pattern)
+  })
+
+  "Suspicious patterns:\n" + entries.join("")
+}
+
+pub fn render(history: History, all: [Role], found: [Finding]) -> Text {
+  [heading(history), role_table(history, all), finding_list(found)].join("\n")
 }

@@ -1,0 +1,57 @@
+import ./helpers { interval, role_living, stamp }
+import ./maintenance { Period }
+
+const usual = Criteria { repeats: 3, startup: 2s, interval: Duration.from_ms(interval) }
+
+fn describe(found: [Finding]) -> Text {
+  found
+    .map(finding => match finding {
+      :startup(pattern) => "startup {pattern.deaths.count}"
+      :fixed_age(pattern) => "fixed age {pattern.deaths.count}"
+      :irregular(pattern) => "irregular {pattern.deaths.count}"
+    })
+    .join(", ")
+}
+
+fn verdict(ages: [Int]) -> Text { describe(find([role_living("collector", ages)], usual)) }
+
+test verdict {
+  []                                => ""
+  [40_000, 40_000]                  => ""
+  [300, 0, 1900]                    => "startup 3"
+  [300, 0, 2000]                    => "irregular 3"
+  [40_000, 40_300, 39_900]          => "fixed age 3"
+  [900_000, 40_000, 42_200, 40_000] => "fixed age 3"
+  [40_000, 42_300, 40_000]          => "irregular 3"
+  [40_000, 100, 40_000, 200, 100, 40_000, 100] => "startup 4, fixed age 3"
+  [40_000, 5000, 40_000, 90_000, 40_000, 17_000] => "irregular 6"
+}
+
+test "ages that sampling can't measure aren't called fixed" {
+  role = role_living("collector", [40_000, 40_000, 40_000])
+  expect describe(find([role], Criteria { ..usual, interval: 30s })) == "irregular 3"
+}
+
+test "a finding gives the range of ages, and when the last crash was noticed" {
+  expect find([role_living("collector", [40_000, 40_300, 39_900])], usual) is [:fixed_age(pattern)]
+    and pattern.deaths
+      == Deaths { count: 3, youngest: 39_900ms, oldest: 40_400ms, latest: stamp(120_500).wall }
+}
+
+test "planned restarts neither make a pattern nor add to one" {
+  periods = [Period { start: stamp(0).wall, end: stamp(90_000).wall }]
+  expect find([role_living("collector", [40_000; 4], periods)], usual).is_empty()
+  expect describe(find([role_living("collector", [40_000; 5], periods)], usual)) == "fixed age 3"
+}
+
+type Age = Int where 0 <= it <= 100_000
+
+test "enough crashes always raise a finding, which counts no more than there were" (
+  ages: List<Age>,
+) {
+  found = find([role_living("collector", ages.map(age => Int(age)))], usual)
+  expect found.is_empty() == (ages.size < 3)
+  expect found.sum(finding => match finding {
+    :startup(pattern) | :fixed_age(pattern) | :irregular(pattern) => pattern.deaths.count
+  }) <= ages.size
+}
