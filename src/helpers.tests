@@ -38,6 +38,15 @@ pub fn role_living(name: Str, ages: [Int], periods: [Period] = []) -> Role {
   Role.new(Command { words: [name] }, all, periods)
 }
 
+// A role whose processes are last seen at these times.
+pub fn role_dying(name: Str, times: [Int], periods: [Period] = []) -> Role {
+  ages = List.filled_by(times.size, at => {
+    if at == 0 { times[0] } else { times[at] - times[at - 1] - interval }
+  })
+
+  role_living(name, ages, periods)
+}
+
 // A line of /proc/PID/stat.
 pub fn stat_line(
   pid: Int,

@@ -1,0 +1,91 @@
+// Finds the roles that fail together more often than chance would have it. In a fleet where many
+// roles crash often, some deaths are always close in time.
+import graph
+import ./lives { BootTime, Stamp }
+import ./restarts { Crash }
+
+// The risk that's accepted, in one report, of coupling two roles that crash at random.
+const accepted_risk = 0.05
+
+// The first crash in a bout of them. A pool that dies at once, or a worker that can't start until
+// its broker is back, has failed once. `role` is a position in the list of roles.
+pub data Onset { role: Size, last_seen: BootTime, gone_by: Stamp }
+
+// The furthest apart that two deaths can have been.
+pub fn spread(a: Onset, b: Onset) -> Duration {
+  Duration.from_ms(max(a.gone_by.boot, b.gone_by.boot) - min(a.last_seen, b.last_seen))
+}
+
+// `crashes` have to be in order.
+pub fn onsets(role: Size, crashes: [Crash], window: Duration) -> List<Onset> {
+  var found = List<Onset>(), previous: Onset? = none
+  for crash in crashes {
+    death = Onset { role, last_seen: crash.restart.ended.last_seen.boot, gone_by: crash.gone_by() }
+    if previous is not some(before) or spread(before, death) > window { found.push(death) }
+    previous = death
+  }
+
+  found
+}
+
+// How many of one role's onsets had one of another's beside them, and how closely.
+data Meetings { count: Size = 0, widest: Duration = 0s, last_counted: Int = -1 }
+
+// Returns a role's meetings with each role that it met. `timeline` has every role's onsets in
+// order.
+fn meetings(own: [Onset], timeline: [Onset], role_count: Size, window: Duration) -> List<Meetings> {
+  var with_role = List.filled(role_count, Meetings {})
+  for index, onset in own {
+    from = timeline.partition_point(other => other.last_seen < onset.gone_by.boot - window.ms())
+    for other in timeline[from..] {
+      if other.last_seen > onset.last_seen + window.ms() { break }
+      apart = spread(onset, other)
+      edit met = with_role[other.role]
+      if apart <= window and met.last_counted != index {
+        met = Meetings { count: met.count + 1, widest: max(met.widest, apart), last_counted: index }
+      }
+    }
+  }
+
+  with_role
+}
+
+// Returns the logarithms of 0!, 1! and so on up to `last`!.
+fn log_factorials(last: Size) -> List<F64> {
+  var logs: List<F64> = [0.0]
+  for n in 1..=last { logs.push(logs[n - 1] + F64(n).ln()) }
+  logs
+}
+
+// Returns groups of two or more roles, by their positions in `by_role`.
+pub fn groups(
+  by_role: [List<Onset>],
+  repeats: Int,
+  window: Duration,
+  watched: Duration,
+) -> List<List<Size>> {
+  candidates = by_role.filter(own => own.size >= repeats)
+  var timeline = candidates.flat_map(own => own)
+  timeline.sort_by_int(onset => onset.last_seen)
+  pairs = F64(candidates.size) * F64(candidates.size - 1) / 2.0
+  logs = log_factorials(candidates.map(own => own.size).max() else return [])
+
+  var coupled = graph.UnionFind.new()
+  for own in candidates {
+    role = own[0].role
+    for other, met in meetings(own, timeline, by_role.size, window) {
+      if other == role or met.count < repeats or met.count * 2 < own.size { continue }
+
+      // A random instant is that close to one of the other role's onsets with a chance of at most
+      // p. So k of n instants are with a chance of at most C(n, k) * p^k.
+      p = F64(by_role[other].size) * 2.0 * met.widest.float_seconds() / watched.float_seconds()
+      log_ways = logs[own.size] - logs[met.count] - logs[own.size - met.count]
+      chance = (log_ways + F64(met.count) * p.ln()).exp()
+      if chance * pairs <= accepted_risk { _ = coupled.union(role, other) }
+    }
+  }
+
+  var members = Map<Size, List<Size>>()
+  for role in 0..by_role.size { members.get_or_insert(coupled.find(role), []).push(role) }
+  members.values().filter(group => group.size > 1)
+}
