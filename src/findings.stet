@@ -1,19 +1,37 @@
 // Draws up the list of suspicious patterns.
 import ./ages
+import ./coupling
 import ./restarts { Crash }
 import ./roles { Role }
+import ./waves
 
 // One event is no pattern.
 pub type Repeats = Int where it >= 2
 
-pub data Criteria { repeats: Repeats, startup: Duration, interval: Duration }
+pub data Criteria { repeats: Repeats, startup: Duration, wave_window: Duration, interval: Duration }
 
 // A summary of the crashes behind a finding. Each came at an age from `youngest` to `oldest`.
 pub data Deaths { count: Size, youngest: Duration, oldest: Duration, latest: Moment }
 
 pub data CrashLoop { role: Text, deaths: Deaths }
 
-pub type Finding = startup(CrashLoop) | fixed_age(CrashLoop) | irregular(CrashLoop)
+pub data Leader { role: Text, waves_begun: Size }
+
+pub data WaveGroup {
+  roles: List<Text>,
+  count: Size,
+  leader: Leader?,
+  longest: Duration,
+  latest: Moment,
+  // Roles that each die at one age, and were started together, look just like a wave.
+  may_be_in_step: Bool,
+}
+
+pub type Finding =
+  | waves(WaveGroup)
+  | startup(CrashLoop)
+  | fixed_age(CrashLoop)
+  | irregular(CrashLoop)
 
 // Returns none if there are too few crashes to be a pattern.
 fn summarize(crashes: [Crash], repeats: Repeats) -> Deaths? {
@@ -34,17 +52,42 @@ fn crash_loop(role: Role, crashes: [Crash], criteria: Criteria) -> CrashLoop? {
   CrashLoop { role: role.label(), deaths }
 }
 
-pub fn find(roles: [Role], criteria: Criteria) -> List<Finding> {
+// A role's crashes at startup, and those at a fixed age.
+fn age_patterns(role: Role, criteria: Criteria) -> List<Finding> {
+  young = ages.at_startup(role.crashes, criteria.startup)
+  alike = ages.at_fixed_age(role.crashes, criteria.startup, criteria.interval)
   var found = List<Finding>()
-  for role in roles {
-    young = crash_loop(role, ages.at_startup(role.crashes, criteria.startup), criteria)
-    alike = ages.at_fixed_age(role.crashes, criteria.startup, criteria.interval)
-    fixed = crash_loop(role, alike, criteria)
-    if young is some(pattern) { found.push(:startup(pattern)) }
-    if fixed is some(pattern) { found.push(:fixed_age(pattern)) }
+  if crash_loop(role, young, criteria) is some(pattern) { found.push(:startup(pattern)) }
+  if crash_loop(role, alike, criteria) is some(pattern) { found.push(:fixed_age(pattern)) }
+  found
+}
+
+pub fn find(roles: [Role], watched: Duration, criteria: Criteria) -> List<Finding> {
+  by_age = roles.map(role => age_patterns(role, criteria))
+  onsets =
+    List.filled_by(roles.size, at => coupling.onsets(at, roles[at].crashes, criteria.wave_window))
+
+  var found = List<Finding>(), is_in_wave = List.filled(roles.size, false)
+  for group in waves.find(onsets, criteria.repeats, criteria.wave_window, watched) {
+    for at in group.roles { is_in_wave[at] = true }
+    found.push(:waves(WaveGroup {
+      roles: group.roles.map(at => roles[at].label()),
+      count: group.count,
+      leader: group.leader.map(first => Leader {
+        role: roles[first.role].label(),
+        waves_begun: first.waves_begun,
+      }),
+      longest: group.longest,
+      latest: group.latest,
+      may_be_in_step: group.roles.all(at => by_age[at].any(finding => finding is :fixed_age(_))),
+    }))
+  }
+
+  for at, role in roles {
+    found.extend(by_age[at])
 
     // A crash loop that fits no pattern is still a crash loop.
-    is_explained = young is not none or fixed is not none
+    is_explained = is_in_wave[at] or not by_age[at].is_empty()
     if not is_explained and crash_loop(role, role.crashes, criteria) is some(pattern) {
       found.push(:irregular(pattern))
     }

@@ -1,11 +1,18 @@
-import ./helpers { interval, role_living, stamp }
+import ./helpers { interval, role_dying, role_living, stamp }
 import ./maintenance { Period }
 
-const usual = Criteria { repeats: 3, startup: 2s, interval: Duration.from_ms(interval) }
+const usual = Criteria {
+  repeats: 3,
+  startup: 2s,
+  wave_window: 2s,
+  interval: Duration.from_ms(interval),
+}
 
 fn describe(found: [Finding]) -> Text {
   found
     .map(finding => match finding {
+      :waves(group) =>
+        "waves from {group.leader?.role else "nobody"} in step {group.may_be_in_step}"
       :startup(pattern) => "startup {pattern.deaths.count}"
       :fixed_age(pattern) => "fixed age {pattern.deaths.count}"
       :irregular(pattern) => "irregular {pattern.deaths.count}"
@@ -13,7 +20,7 @@ fn describe(found: [Finding]) -> Text {
     .join(", ")
 }
 
-fn verdict(ages: [Int]) -> Text { describe(find([role_living("collector", ages)], usual)) }
+fn verdict(ages: [Int]) -> Text { describe(find([role_living("collector", ages)], 1h, usual)) }
 
 test verdict {
   []                                => ""
@@ -29,19 +36,37 @@ test verdict {
 
 test "ages that sampling can't measure aren't called fixed" {
   role = role_living("collector", [40_000, 40_000, 40_000])
-  expect describe(find([role], Criteria { ..usual, interval: 30s })) == "irregular 3"
+  expect describe(find([role], 1h, Criteria { ..usual, interval: 30s })) == "irregular 3"
 }
 
 test "a finding gives the range of ages, and when the last crash was noticed" {
-  expect find([role_living("collector", [40_000, 40_300, 39_900])], usual) is [:fixed_age(pattern)]
+  expect find([role_living("collector", [40_000, 40_300, 39_900])], 1h, usual)
+      is [:fixed_age(pattern)]
     and pattern.deaths
       == Deaths { count: 3, youngest: 39_900ms, oldest: 40_400ms, latest: stamp(120_500).wall }
 }
 
 test "planned restarts neither make a pattern nor add to one" {
   periods = [Period { start: stamp(0).wall, end: stamp(90_000).wall }]
-  expect find([role_living("collector", [40_000; 4], periods)], usual).is_empty()
-  expect describe(find([role_living("collector", [40_000; 5], periods)], usual)) == "fixed age 3"
+  expect find([role_living("collector", [40_000; 4], periods)], 1h, usual).is_empty()
+  expect describe(find([role_living("collector", [40_000; 5], periods)], 1h, usual))
+    == "fixed age 3"
+}
+
+fn broker_and_follower(times: [Int], periods: [Period] = []) -> Text {
+  follower = role_dying("collector", times.map(time => time + 500), periods)
+  describe(find([follower, role_dying("broker", times, periods)], 1h, usual))
+}
+
+test "a wave explains its roles' crashes, unless their ages do too" {
+  expect broker_and_follower([10_000, 70_000, 95_000]) == "waves from broker in step false"
+  expect broker_and_follower([40_000, 80_000, 120_000])
+    == "waves from broker in step true, fixed age 3, fixed age 3"
+}
+
+test "a planned restart of everything is no wave" {
+  periods = [Period { start: stamp(60_000).wall, end: stamp(80_000).wall }]
+  expect broker_and_follower([10_000, 70_000, 95_000], periods) == ""
 }
 
 type Age = Int where 0 <= it <= 100_000
@@ -49,9 +74,10 @@ type Age = Int where 0 <= it <= 100_000
 test "enough crashes always raise a finding, which counts no more than there were" (
   ages: List<Age>,
 ) {
-  found = find([role_living("collector", ages.map(age => Int(age)))], usual)
+  found = find([role_living("collector", ages.map(age => Int(age)))], 1h, usual)
   expect found.is_empty() == (ages.size < 3)
   expect found.sum(finding => match finding {
+    :waves(_) => panic("one role makes no wave")
     :startup(pattern) | :fixed_age(pattern) | :irregular(pattern) => pattern.deaths.count
   }) <= ages.size
 }

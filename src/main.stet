@@ -29,6 +29,7 @@ data Reporting {
   ignore: List<Text>,  // a program or a whole command to leave out, with * for any text
   repeats: Repeats = 3,  // how many times something has to happen to be a pattern
   startup: Length = 2s,  // a death at up to this age is a crash at startup
+  wave_window: Length = 2s,  // deaths up to this far apart may be one wave
 }
 
 Greenlight is cli.Cli
@@ -40,6 +41,7 @@ Reporting is cli.Cli {
   ignore as "--ignore PATTERN"
   repeats as "--repeats N"
   startup as "--startup TIME"
+  wave_window as "--wave-window TIME"
 }
 
 Sampling is cli.Cli {
@@ -68,7 +70,7 @@ fn Reporting.naming(self) -> Naming {
 }
 
 fn Reporting.criteria(self, interval: Duration) -> Criteria {
-  Criteria { repeats: @repeats, startup: @startup, interval }
+  Criteria { repeats: @repeats, startup: @startup, wave_window: @wave_window, interval }
 }
 
 // A signal is the usual way to end a watch, so it isn't passed on.
@@ -91,7 +93,7 @@ fn watch(plan: Plan) -> History {
 
 fn print_report(history: History, options: Reporting) -> u8 {
   all = roles.of(history, options.naming(), options.maintenance)
-  found = findings.find(all, options.criteria(history.session.interval))
+  found = findings.find(all, history.watched(), options.criteria(history.session.interval))
   io.write_stdout(text_report.render(history, all, found))
   if found.is_empty() { 0 } else { suspicious }
 }

@@ -60,6 +60,52 @@ test "a crash loop behind a supervisor, watched until Ctrl-C" with scenarios {
   })
 }
 
+// A broker dies three times, and takes two collectors with it after `delay`.
+fn play_waves(arguments: Str, delay: Duration) -> HostProcess {
+  observer = start_command(arguments)
+  for round, pause in [10_100ms, 30s, 20s, 5s] {
+    broker = 100 + round * 10
+    if round > 0 { end(broker - 10) }
+    spawn(broker, "broker")
+    if round > 0 { wait(delay) }
+    for site in 1..=2 {
+      if round > 0 { end(broker - 10 + site) }
+      spawn(broker + site, "collector {site}")
+    }
+
+    wait(pause)
+  }
+
+  observer.signal(:int)
+  expect observer.wait_for_exit(1s) == 1
+  observer
+}
+
+test "waves that begin with one role" with scenarios {
+  with_supervisor(() => {
+    expect play_waves("watch 10", 600ms).stdout().cut_text("patterns:\n").1 == """
+      - Waves that begin with: broker
+        It went first in 3 of 3 waves seen, each over within 0.80s, the latest at 2027-03-01T09:01:01Z.
+          collector 1
+          collector 2
+
+      """
+  })
+}
+
+test "waves too quick to show an order" with scenarios {
+  with_supervisor(() => {
+    expect play_waves("watch 10", 0s).stdout().cut_text("patterns:\n").1 == """
+      - Roles that fail together
+        No one role went first in enough of 3 waves seen, each over within 0.20s, the latest at 2027-03-01T09:01:00Z.
+          broker
+          collector 1
+          collector 2
+
+      """
+  })
+}
+
 test "restarts in a maintenance period are counted, but raise no finding" with scenarios {
   with_supervisor(() => {
     observer = play_crash_loop("watch 10 --for 130s --maintenance 2027-03-01T09:01:00Z/2m")

@@ -2,7 +2,7 @@
 import printf
 import unicode
 import zone
-import ./findings { CrashLoop, Finding }
+import ./findings { CrashLoop, Finding, WaveGroup }
 import ./history { History }
 import ./roles { Role }
 
@@ -63,9 +63,30 @@ fn crash_loop(title: Str, pattern: CrashLoop) -> Text {
     + "to {length(deaths.oldest)}, the latest at {date(deaths.latest)}.\n"
 }
 
+fn waves(group: WaveGroup) -> Text {
+  var text = if group.leader is some(leader) {
+    "- Waves that begin with: {shown(leader.role)}\n"
+      + "  It went first in {leader.waves_begun} of {group.count} waves seen"
+  } else {
+    "- Roles that fail together\n  No one role went first in enough of {group.count} waves seen"
+  }
+
+  text.add(", each over within {length(group.longest)}, the latest at {date(group.latest)}.\n")
+  for role in group.roles {
+    if role != group.leader?.role { text.add("    {shown(role)}\n") }
+  }
+
+  if group.may_be_in_step {
+    text.add("  Each of these dies at a fixed age, so they may only be in step.\n")
+  }
+
+  text
+}
+
 fn finding_list(found: [Finding]) -> Text {
   if found.is_empty() { return "No suspicious patterns.\n" }
   entries = found.map(finding => match finding {
+    :waves(group) => waves(group)
     :startup(pattern) => crash_loop("Crashes at startup", pattern)
     :fixed_age(pattern) => crash_loop("Dies at a fixed age", pattern)
     :irregular(pattern) => crash_loop("Keeps restarting", pattern)
