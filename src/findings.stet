@@ -1,6 +1,9 @@
 // Draws up the list of suspicious patterns.
 import ./ages
 import ./coupling
+import ./lookalikes
+import ./maintenance { Period }
+import ./naming
 import ./restarts { Crash }
 import ./roles { Role }
 import ./waves
@@ -8,7 +11,13 @@ import ./waves
 // One event is no pattern.
 pub type Repeats = Int where it >= 2
 
-pub data Criteria { repeats: Repeats, startup: Duration, wave_window: Duration, interval: Duration }
+pub data Criteria {
+  repeats: Repeats,
+  startup: Duration,
+  wave_window: Duration,
+  interval: Duration,
+  maintenance: List<Period> = [],
+}
 
 // A summary of the crashes behind a finding. Each came at an age from `youngest` to `oldest`.
 pub data Deaths { count: Size, youngest: Duration, oldest: Duration, latest: Moment }
@@ -27,11 +36,15 @@ pub data WaveGroup {
   may_be_in_step: Bool,
 }
 
+// Processes that followed one another, with arguments that differ where `pattern` has a *.
+pub data ChangingArguments { pattern: Text, commands: List<Text> }
+
 pub type Finding =
   | waves(WaveGroup)
   | startup(CrashLoop)
   | fixed_age(CrashLoop)
   | irregular(CrashLoop)
+  | changing_arguments(ChangingArguments)
 
 // Returns none if there are too few crashes to be a pattern.
 fn summarize(crashes: [Crash], repeats: Repeats) -> Deaths? {
@@ -91,6 +104,13 @@ pub fn find(roles: [Role], watched: Duration, criteria: Criteria) -> List<Findin
     if not is_explained and crash_loop(role, role.crashes, criteria) is some(pattern) {
       found.push(:irregular(pattern))
     }
+  }
+
+  for run in lookalikes.find(roles, criteria.maintenance, criteria.repeats) {
+    found.push(:changing_arguments(ChangingArguments {
+      pattern: naming.label(run.pattern),
+      commands: run.commands.map(naming.label),
+    }))
   }
 
   found

@@ -15,6 +15,7 @@ fn describe(found: [Finding]) -> Text {
         "waves from {group.leader?.role else "nobody"} in step {group.may_be_in_step}"
       :startup(pattern) => "startup {pattern.deaths.count}"
       :fixed_age(pattern) => "fixed age {pattern.deaths.count}"
+      :changing_arguments(run) => "changing {run.pattern}"
       :irregular(pattern) => "irregular {pattern.deaths.count}"
     })
     .join(", ")
@@ -77,7 +78,7 @@ test "enough crashes always raise a finding, which counts no more than there wer
   found = find([role_living("collector", ages.map(age => Int(age)))], 1h, usual)
   expect found.is_empty() == (ages.size < 3)
   expect found.sum(finding => match finding {
-    :waves(_) => panic("one role makes no wave")
+    :waves(_) | :changing_arguments(_) => panic("that takes several roles")
     :startup(pattern) | :fixed_age(pattern) | :irregular(pattern) => pattern.deaths.count
   }) <= ages.size
 }

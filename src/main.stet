@@ -70,7 +70,13 @@ fn Reporting.naming(self) -> Naming {
 }
 
 fn Reporting.criteria(self, interval: Duration) -> Criteria {
-  Criteria { repeats: @repeats, startup: @startup, wave_window: @wave_window, interval }
+  Criteria {
+    repeats: @repeats,
+    startup: @startup,
+    wave_window: @wave_window,
+    interval,
+    maintenance: @maintenance,
+  }
 }
 
 // A signal is the usual way to end a watch, so it isn't passed on.

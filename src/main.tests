@@ -130,6 +130,29 @@ test "the operator can say what's volatile, and what to leave out" with scenario
   })
 }
 
+test "an undeclared volatile argument doesn't hide a crash loop" with scenarios {
+  with_supervisor(() => {
+    observer = start_command("watch 10 --for 5s")
+    for pid in 20..24 {
+      if pid > 20 { end(pid - 1) }
+      spawn(pid, "uploader --token t{pid}")
+      wait(1050ms)
+    }
+
+    expect observer.wait_for_exit(5s) == 1
+    expect observer.stdout().cut_text("ROLE\n").1 == """
+          1       >=0      >=0  37.0%     1.85s    1.85s  uploader --token t23
+
+      Suspicious patterns:
+      - May be a crash loop: uploader --token *
+        4 processes followed one another, with different arguments at each *. The table omits those that ended.
+        If they're one role, say so with --volatile or --volatile-word. The first was:
+          uploader --token t20
+
+      """
+  })
+}
+
 test "a watch ends by itself when its time is up" with scenarios {
   with_supervisor(() => {
     result = run_command("watch 10 --for 3s --interval 2s")

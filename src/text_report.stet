@@ -2,7 +2,7 @@
 import printf
 import unicode
 import zone
-import ./findings { CrashLoop, Finding, WaveGroup }
+import ./findings { ChangingArguments, CrashLoop, Finding, WaveGroup }
 import ./history { History }
 import ./roles { Role }
 
@@ -33,12 +33,20 @@ fn percentage(part: Duration, whole: Duration) -> Text {
   "{tenths / 10}.{tenths % 10}%"
 }
 
-fn role_table(history: History, all: [Role]) -> Text {
+fn role_table(history: History, all: [Role], found: [Finding]) -> Text {
   if all.is_empty() { return "No descendants were seen.\n" }
+
+  // A row for each of these would bury the real roles.
+  var lookalikes = Set<Text>()
+  for finding in found {
+    if finding is :changing_arguments(run) { lookalikes.extend(run.commands) }
+  }
+
   var rows: List<List<Text>> = [
     ["ALIVE", "RESTARTS", "PLANNED", "UP", "THIS RUN", "LONGEST", "ROLE"],
   ]
   for role in all {
+    if role.alive() == 0 and lookalikes.has(role.label()) { continue }
     rows.push([
       "{role.alive()}",
       ">={role.restarts()}",
@@ -83,6 +91,14 @@ fn waves(group: WaveGroup) -> Text {
   text
 }
 
+fn changing_arguments(run: ChangingArguments) -> Text {
+  "- May be a crash loop: {shown(run.pattern)}\n"
+    + "  {run.commands.size} processes followed one another, with different arguments at each *. "
+    + "The table omits those that ended.\n"
+    + "  If they're one role, say so with --volatile or --volatile-word. The first was:\n"
+    + "    {shown(run.commands[0])}\n"
+}
+
 fn finding_list(found: [Finding]) -> Text {
   if found.is_empty() { return "No suspicious patterns.\n" }
   entries = found.map(finding => match finding {
@@ -90,11 +106,12 @@ fn finding_list(found: [Finding]) -> Text {
     :startup(pattern) => crash_loop("Crashes at startup", pattern)
     :fixed_age(pattern) => crash_loop("Dies at a fixed age", pattern)
     :irregular(pattern) => crash_loop("Keeps restarting", pattern)
+    :changing_arguments(run) => changing_arguments(run)
   })
 
   "Suspicious patterns:\n" + entries.join("")
 }
 
 pub fn render(history: History, all: [Role], found: [Finding]) -> Text {
-  [heading(history), role_table(history, all), finding_list(found)].join("\n")
+  [heading(history), role_table(history, all, found), finding_list(found)].join("\n")
 }
