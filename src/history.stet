@@ -1,4 +1,6 @@
 // Adds up what each sample changed, into one life for each process.
+import json { Json }
+import time
 import ./lives { Life, ProcessId, Stamp }
 
 // A program and its arguments. A fork that hasn't run a program of its own, such as a subshell,
@@ -6,7 +8,8 @@ import ./lives { Life, ProcessId, Stamp }
 pub data Command { words: List<Text>, is_fork: Bool = false } where words.size > 0
 
 // One watch of the supervisor that has this process ID and name.
-pub data Session { pid: Int, name: Text, interval: Duration, start: Stamp }
+pub data Session { pid: Int, name: Text, interval: time.Milliseconds, start: Stamp }
+  where interval > 0s
 
 pub data Sighting { id: ProcessId, command: Command }
 
@@ -18,6 +21,9 @@ pub data Change {
   seen: List<Sighting> = [],  // the processes that are new, or have become another program
   gone: List<ProcessId> = [],
 }
+
+pub Session is Json { is_saved = true }
+pub Change is Json
 
 // A change that can't follow those before it.
 pub data Inconsistent {}

@@ -1,20 +1,29 @@
 // greenlight watch PID
+// greenlight record PID JOURNAL
+// greenlight report JOURNAL
 //
 // Finds the crash loops that a supervisor hides by restarting its workers at once.
 import cli
 import io
 import sockets
+import tasks
 import ./findings { Criteria, Repeats }
-import ./history { History }
+import ./history { Change, History }
+import ./journal
 import ./maintenance { Period }
 import ./naming { Naming }
 import ./observer { Plan }
 import ./roles
 import ./text_report
 
+// It starts no program, and signals no process.
+claim never uses programs
+
 // Finds the crash loops that an eager supervisor hides.
 type Greenlight =
   | watch(pid: Pid, Sampling, Reporting)  // sample a supervisor's descendants, then report
+  | record(pid: Pid, journal: cli.File, Sampling)  // sample them into a new journal
+  | report(journal: cli.File, Reporting)  // report on a journal, even one that's being recorded
 
 data Sampling {
   interval: Interval = 200ms,  // the time between samples
@@ -87,13 +96,28 @@ fn until_stopped<R, E>(work: fn() -> R fails E) -> R {
 fn watch(plan: Plan) -> History {
   until_stopped(() => {
     var (samples, session, first) = observer.start(plan)
-    var history = History.new(session), next: history.Change? = first
+    var history = History.new(session), next: Change? = first
     while next is some(change) {
       history.apply(change) catch _ { panic("the observer's changes follow one another") }
       next = samples.next()
     }
 
     history
+  })
+}
+
+fn record(plan: Plan, path: Path) {
+  // A signal ends the sampling, but mustn't cut a write short.
+  until_stopped(() => {
+    var (samples, session, first) = observer.start(plan)
+    var writer = tasks.uncanceled(forever, () => journal.create(path, session))
+    var next: Change? = first
+    while next is some(change) {
+      tasks.uncanceled(forever, () => writer.add(change))
+      next = samples.next()
+    }
+
+    tasks.uncanceled(forever, () => writer.flush())
   })
 }
 
@@ -104,9 +128,21 @@ fn print_report(history: History, options: Reporting) -> u8 {
   if found.is_empty() { 0 } else { suspicious }
 }
 
+fn report(path: Path, options: Reporting) -> u8 {
+  replay = journal.replay(path)
+  exit_code = print_report(replay.history, options)
+  line = replay.damaged_line else return exit_code
+  io.report(trouble, "greenlight: line {line} of the journal is damaged, so the report stops there")
+}
+
 fn run(command: Greenlight) -> u8 {
   match command {
     :watch(pid, sampling, reporting) => print_report(watch(sampling.plan(pid)), reporting)
+    :record(pid, file, sampling) => {
+      record(sampling.plan(pid), file.path())
+      0
+    }
+    :report(file, reporting) => report(file.path(), reporting)
   }
 }
 

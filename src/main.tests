@@ -130,6 +130,57 @@ test "the operator can say what's volatile, and what to leave out" with scenario
   })
 }
 
+test "a journal's report is the same as a watch's, and can be had while it's recorded"
+    with scenarios {
+  with_supervisor(() => {
+    spawn(11, "collector --site north")
+    spawn(20, "collector --site south --run-id 20")
+    recorder = start_command("record 10 journal")
+    watcher = play_crash_loop("watch 10")
+    expect run_command("report journal").stdout.contains("Dies at a fixed age")
+
+    watcher.signal(:term)
+    recorder.signal(:term)
+    expect watcher.wait_for_exit(1s) == 1 and recorder.wait_for_exit(1s) == 0
+    expect run_command("report journal") == CommandResult { exit_code: 1, stdout: watcher.stdout() }
+
+    // Maintenance can be declared after the fact.
+    expect run_command("report journal --maintenance 2027-03-01T09:00:00Z/1h").exit_code == 0
+  })
+}
+
+test "whatever fails while recording, the journal never shows a restart that didn't happen"
+    with scenarios {
+  with_supervisor(() => {
+    spawn(11, "collector")
+    simulate(() => {
+      recorder = start_command("record 10 journal --interval 1s --for 12s")
+      wait(2500ms)
+      end(11)
+      spawn(12, "collector")
+      _ = recorder.wait_for_exit(1m)
+    })
+
+    if scenarios.read_file("journal") is not none {
+      result = run_command("report journal")
+      expect result.exit_code == 0 and not result.stdout.contains(">=2")
+    }
+  })
+}
+
+test "trouble with a journal" with scenarios {
+  with_supervisor(() => {
+    expect run_command("record 10 journal --for 1s") == CommandResult {}
+    expect run_command("record 10 journal").stderr.contains("exists")
+    expect run_command("report absent").exit_code == 2
+
+    write_file("journal", (scenarios.read_file("journal") else "").replace("previous", "?"))
+    damaged = run_command("report journal")
+    expect damaged.exit_code == 2 and damaged.stdout.starts_with("Watched supervisord")
+    expect damaged.stderr.contains("line 2 of the journal is damaged")
+  })
+}
+
 test "an undeclared volatile argument doesn't hide a crash loop" with scenarios {
   with_supervisor(() => {
     observer = start_command("watch 10 --for 5s")

@@ -1,0 +1,84 @@
+// Keeps a watch in a file, so that it can run for weeks in little memory, and be reported on at any
+// time. The file has a line of JSON for the session, and then one for each batch of changes. Each
+// line is synced before the next is written, so a power cut can only tear the last.
+import io
+import json { Json }
+import ./history { Change, History, Session }
+import ./lives { BootTime }
+
+// The time between batches. It's about the most by which a report lags, or that a crash loses.
+const batch_ms = 5000
+
+data Batch { changes: List<Change> }
+Batch is Json { is_saved = true }
+
+pub type Writer {
+  file: io.File,
+  flushed_at: BootTime? = none,
+  longest_gap: Int = 0,
+  pending: List<Change> = [],
+  // The latest change, if all that it says is that the watch has come this far.
+  quiet: Change? = none,
+}
+
+// Never replaces a file. The journal is private, since command lines can hold secrets.
+pub fn create(path: Path, session: Session) -> Writer {
+  io.save_new_private(path, json.encode(session) + "\n")
+  Writer { file: io.open_to_write(path, create: false) }
+}
+
+pub fn Writer.add(edit self, take change: Change) {
+  now = change.at.boot
+  gap = now - change.previous.boot
+  if change.seen.is_empty() and change.gone.is_empty() and gap <= @longest_gap {
+    @quiet = change
+  } else {
+    @pending.push(change)
+    @quiet = none
+    @longest_gap = max(@longest_gap, gap)
+  }
+
+  if @flushed_at is not some(then) or now - then >= batch_ms {
+    @flush()
+    @flushed_at = now
+  }
+}
+
+pub fn Writer.flush(edit self) {
+  if @quiet.take() is some(change) { @pending.push(change) }
+  if @pending.is_empty() { return }
+  @file.add(json.encode(Batch { changes: replace(edit @pending, []) }) + "\n")
+  @file.sync()
+}
+
+pub data NotAJournal {}
+
+NotAJournal is Shown {
+  fn text(self) -> LogLine { "that file isn't a journal made by `greenlight record`" }
+}
+
+// If a line is damaged, `history` stops before it, since what follows would miss its deaths.
+pub data Replay { history: History, damaged_line: Int? }
+
+pub fn replay(path: Path) -> Replay {
+  var input = io.reader(path)
+  session = json.decode<Session>(input.read_line() else []) catch json.Error(_) {
+    fail NotAJournal {}
+  }
+
+  var history = History.new(session), line_number = 1
+  while input.read_line() is some(line) {
+    line_number += 1
+    batch = json.decode<Batch>(line) catch _ {
+      // The last line may be cut short, by a crash or because it's being written right now.
+      is_last = input.read_line() is none
+      return Replay { history, damaged_line: if is_last { none } else { line_number } }
+    }
+
+    for change in batch.changes {
+      history.apply(change) catch _ { return Replay { history, damaged_line: line_number } }
+    }
+  }
+
+  Replay { history, damaged_line: none }
+}
