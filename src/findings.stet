@@ -1,4 +1,6 @@
 // Draws up the list of suspicious patterns.
+import json { Json }
+import time
 import ./ages
 import ./coupling
 import ./lookalikes
@@ -20,7 +22,7 @@ pub data Criteria {
 }
 
 // A summary of the crashes behind a finding. Each came at an age from `youngest` to `oldest`.
-pub data Deaths { count: Size, youngest: Duration, oldest: Duration, latest: Moment }
+pub data Deaths { count: Size, youngest: time.Seconds, oldest: time.Seconds, latest: Moment }
 
 pub data CrashLoop { role: Text, deaths: Deaths }
 
@@ -30,7 +32,7 @@ pub data WaveGroup {
   roles: List<Text>,
   count: Size,
   leader: Leader?,
-  longest: Duration,
+  longest: time.Seconds,
   latest: Moment,
   // Roles that each die at one age, and were started together, look just like a wave.
   may_be_in_step: Bool,
@@ -45,6 +47,8 @@ pub type Finding =
   | fixed_age(CrashLoop)
   | irregular(CrashLoop)
   | changing_arguments(ChangingArguments)
+
+pub Finding is Json { tag = :member("kind") }
 
 // Returns none if there are too few crashes to be a pattern.
 fn summarize(crashes: [Crash], repeats: Repeats) -> Deaths? {

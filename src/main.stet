@@ -10,6 +10,7 @@ import tasks
 import ./findings { Criteria, Repeats }
 import ./history { Change, History }
 import ./journal
+import ./json_report
 import ./maintenance { Period }
 import ./naming { Naming }
 import ./observer { Plan }
@@ -39,6 +40,7 @@ data Reporting {
   repeats: Repeats = 3,  // how many times something has to happen to be a pattern
   startup: Length = 2s,  // a death at up to this age is a crash at startup
   wave_window: Length = 2s,  // deaths up to this far apart may be one wave
+  json: Bool,  // print the report as JSON
 }
 
 Greenlight is cli.Cli
@@ -124,7 +126,13 @@ fn record(plan: Plan, path: Path) {
 fn print_report(history: History, options: Reporting) -> u8 {
   all = roles.of(history, options.naming(), options.maintenance)
   found = findings.find(all, history.watched(), options.criteria(history.session.interval))
-  io.write_stdout(text_report.render(history, all, found))
+  io.write_stdout(
+    if options.json {
+      json_report.render(history, all, found)
+    } else {
+      text_report.render(history, all, found)
+    }
+  )
   if found.is_empty() { 0 } else { suspicious }
 }
 

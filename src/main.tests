@@ -60,6 +60,23 @@ test "a crash loop behind a supervisor, watched until Ctrl-C" with scenarios {
   })
 }
 
+test "the same report as JSON" with scenarios {
+  with_supervisor(() => {
+    observer = play_crash_loop("watch 10 --for 130s --json")
+    expect observer.wait_for_exit(1s) == 1
+    expect observer.stdout()
+      == `{"supervisor_pid":10,"supervisor_name":"supervisord","start":"2027-03-01T09:00:00.005302Z",`
+        + `"watched":130,"longest_gap":0.2,"roles":[`
+        + `{"role":"collector --site north","alive":1,"min_restarts":0,"min_planned":0,`
+        + `"min_uptime":130,"this_run":130,"longest_run":130,"lines":[[11]]},`
+        + `{"role":"collector --site south --run-id *","alive":1,"min_restarts":3,"min_planned":0,`
+        + `"min_uptime":129.7,"this_run":9.9,"longest_run":40,"lines":[[20,21,22,23]]}],`
+        + `"findings":[{"kind":"fixed_age","role":"collector --site south --run-id *",`
+        + `"deaths":{"count":3,"youngest":39.9,"oldest":40.2,"latest":"2027-03-01T09:02:00.205302Z"}}]}`
+        + "\n"
+  })
+}
+
 // A broker dies three times, and takes two collectors with it after `delay`.
 fn play_waves(arguments: Str, delay: Duration) -> HostProcess {
   observer = start_command(arguments)
