@@ -1,6 +1,7 @@
 // Keeps a watch in a file, so that it can run for weeks in little memory, and be reported on at any
 // time. The file has a line of JSON for the session, and then one for each batch of changes. Each
 // line is synced before the next is written, so a power cut can only tear the last.
+import cores
 import io
 import json { Json }
 import ./history { Change, History, Session }
@@ -13,7 +14,7 @@ data Batch { changes: List<Change> }
 Batch is Json { is_saved = true }
 
 pub type Writer {
-  file: io.File,
+  path: Path,
   flushed_at: BootTime? = none,
   longest_gap: Int = 0,
   pending: List<Change> = [],
@@ -24,7 +25,7 @@ pub type Writer {
 // Never replaces a file. The journal is private, since command lines can hold secrets.
 pub fn create(path: Path, session: Session) -> Writer {
   io.save_new_private(path, json.encode(session) + "\n")
-  Writer { file: io.open_to_write(path, create: false) }
+  Writer { path }
 }
 
 pub fn Writer.add(edit self, take change: Change) {
@@ -44,11 +45,19 @@ pub fn Writer.add(edit self, take change: Change) {
   }
 }
 
+// Other tasks keep running, however slow the disk is.
+fn append(path: Path, line: Str) {
+  cores.without_blocking(() => {
+    file = io.open_to_write(path, create: false)
+    file.add(line)
+    file.sync()
+  })
+}
+
 pub fn Writer.flush(edit self) {
   if @quiet.take() is some(change) { @pending.push(change) }
   if @pending.is_empty() { return }
-  @file.add(json.encode(Batch { changes: replace(edit @pending, []) }) + "\n")
-  @file.sync()
+  append(@path, json.encode(Batch { changes: replace(edit @pending, []) }) + "\n")
 }
 
 pub data NotAJournal {}

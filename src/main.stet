@@ -5,6 +5,7 @@
 // Finds the crash loops that a supervisor hides by restarting its workers at once.
 import cli
 import io
+import queue
 import sockets
 import tasks
 import ./findings { Criteria, Repeats }
@@ -108,18 +109,28 @@ fn watch(plan: Plan) -> History {
   })
 }
 
+// How many samples may wait for the disk before sampling has to wait too.
+const max_backlog = 10_000
+
+// Writing has a task of its own, since a sync can take longer than a worker lives. A signal ends
+// the sampling, and what was sampled is still written.
 fn record(plan: Plan, path: Path) {
-  // A signal ends the sampling, but mustn't cut a write short.
   until_stopped(() => {
     var (samples, session, first) = observer.start(plan)
-    var writer = tasks.uncanceled(forever, () => journal.create(path, session))
-    var next: Change? = first
-    while next is some(change) {
-      tasks.uncanceled(forever, () => writer.add(change))
-      next = samples.next()
-    }
-
-    tasks.uncanceled(forever, () => writer.flush())
+    queue.Queue<Change>.new(max_backlog).with_handle(backlog => {
+      _ = tasks.all(
+        () => {
+          var next: Change? = first
+          while next is some(change) and queue.put(backlog, change) { next = samples.next() }
+          queue.close(backlog)
+        },
+        () => tasks.uncanceled(forever, () => {
+          var writer = journal.create(path, session)
+          while queue.pop(backlog) is :ok(change) { writer.add(change) }
+          writer.flush()
+        }),
+      )
+    })
   })
 }
 

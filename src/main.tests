@@ -185,6 +185,28 @@ test "whatever fails while recording, the journal never shows a restart that did
   })
 }
 
+test "a slow disk doesn't hold up sampling" with scenarios {
+  with_supervisor(() => {
+    recorder = start_command("record 10 journal --for 20s")
+    wait(1s)
+    scenarios.set_disk_fault(:stalled("journal"))
+    wait(10s)
+    scenarios.set_disk_fault(:ok)
+    expect recorder.wait_for_exit(1m) == 0
+    expect run_command("report journal").stdout.contains("up to 0.20s apart")
+  })
+}
+
+test "a full disk ends the recording" with scenarios {
+  with_supervisor(() => {
+    recorder = start_command("record 10 journal")
+    wait(1s)
+    main_host().edit_disk(disk => disk.free_bytes = 0)
+    expect recorder.wait_for_exit(1h) == 2 and recorder.stderr().contains("full")
+    expect run_command("report journal").exit_code == 0
+  })
+}
+
 test "trouble with a journal" with scenarios {
   with_supervisor(() => {
     expect run_command("record 10 journal --for 1s") == CommandResult {}
