@@ -6,6 +6,10 @@ pub fn at_startup(crashes: [Crash], startup: Duration) -> List<Crash> {
   crashes.filter(crash => crash.max_age() <= startup)
 }
 
+pub fn after_startup(crashes: [Crash], startup: Duration) -> List<Crash> {
+  crashes.filter(crash => crash.max_age() > startup)
+}
+
 // How far two ages may differ and still be the same age: 5%, and the blur of sampling.
 fn tolerance(age: Duration, interval: Duration) -> Duration { age / 20 + interval * 2 }
 
@@ -18,7 +22,7 @@ fn has_precise_age(crash: Crash, interval: Duration) -> Bool {
 // Returns the crashes that came at one age, if they're most of those after startup. Among enough
 // random ages a few always agree, so a mere handful isn't a pattern.
 pub fn at_fixed_age(crashes: [Crash], startup: Duration, interval: Duration) -> List<Crash> {
-  later = crashes.filter(crash => crash.max_age() > startup)
+  later = after_startup(crashes, startup)
   var by_age = later.filter(crash => has_precise_age(crash, interval))
   by_age.sort_by_int(crash => crash.min_age().ms())
 

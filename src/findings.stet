@@ -8,7 +8,7 @@ import ./maintenance { Period }
 import ./naming
 import ./restarts { Crash }
 import ./roles { Role }
-import ./waves
+import ./waves { Waves }
 
 // One event is no pattern.
 pub type Repeats = Int where it >= 2
@@ -69,45 +69,57 @@ fn crash_loop(role: Role, crashes: [Crash], criteria: Criteria) -> CrashLoop? {
   CrashLoop { role: role.label(), deaths }
 }
 
-// A role's crashes at startup, and those at a fixed age.
-fn age_patterns(role: Role, criteria: Criteria) -> List<Finding> {
-  young = ages.at_startup(role.crashes, criteria.startup)
-  alike = ages.at_fixed_age(role.crashes, criteria.startup, criteria.interval)
+fn fixed_age(role: Role, criteria: Criteria) -> CrashLoop? {
+  crash_loop(role, ages.at_fixed_age(role.crashes, criteria.startup, criteria.interval), criteria)
+}
+
+fn role_findings(role: Role, is_mostly_in_waves: Bool, criteria: Criteria) -> List<Finding> {
   var found = List<Finding>()
-  if crash_loop(role, young, criteria) is some(pattern) { found.push(:startup(pattern)) }
-  if crash_loop(role, alike, criteria) is some(pattern) { found.push(:fixed_age(pattern)) }
+  young = crash_loop(role, ages.at_startup(role.crashes, criteria.startup), criteria)
+  if young is some(pattern) { found.push(:startup(pattern)) }
+
+  if fixed_age(role, criteria) is some(pattern) {
+    found.push(:fixed_age(pattern))
+  } else if not is_mostly_in_waves {
+    // A crash loop that fits no pattern is still a crash loop.
+    rest = if young is none {
+      role.crashes
+    } else {
+      ages.after_startup(role.crashes, criteria.startup)
+    }
+
+    if crash_loop(role, rest, criteria) is some(pattern) { found.push(:irregular(pattern)) }
+  }
+
   found
 }
 
+fn wave_group(group: Waves, roles: [Role], criteria: Criteria) -> WaveGroup {
+  WaveGroup {
+    roles: group.roles.map(at => roles[at].label()),
+    count: group.count,
+    leader: group.leader.map(first => Leader {
+      role: roles[first.role].label(),
+      waves_begun: first.waves_begun,
+    }),
+    longest: group.longest,
+    latest: group.latest,
+    may_be_in_step: group.roles.all(at => fixed_age(roles[at], criteria) is not none),
+  }
+}
+
 pub fn find(roles: [Role], watched: Duration, criteria: Criteria) -> List<Finding> {
-  by_age = roles.map(role => age_patterns(role, criteria))
   onsets =
     List.filled_by(roles.size, at => coupling.onsets(at, roles[at].crashes, criteria.wave_window))
 
-  var found = List<Finding>(), is_in_wave = List.filled(roles.size, false)
+  var found = List<Finding>(), is_mostly_in_waves = List.filled(roles.size, false)
   for group in waves.find(onsets, criteria.repeats, criteria.wave_window, watched) {
-    for at in group.roles { is_in_wave[at] = true }
-    found.push(:waves(WaveGroup {
-      roles: group.roles.map(at => roles[at].label()),
-      count: group.count,
-      leader: group.leader.map(first => Leader {
-        role: roles[first.role].label(),
-        waves_begun: first.waves_begun,
-      }),
-      longest: group.longest,
-      latest: group.latest,
-      may_be_in_step: group.roles.all(at => by_age[at].any(finding => finding is :fixed_age(_))),
-    }))
+    found.push(:waves(wave_group(group, roles, criteria)))
+    for at in group.roles { is_mostly_in_waves[at] = group.count * 2 > onsets[at].size }
   }
 
   for at, role in roles {
-    found.extend(by_age[at])
-
-    // A crash loop that fits no pattern is still a crash loop.
-    is_explained = is_in_wave[at] or not by_age[at].is_empty()
-    if not is_explained and crash_loop(role, role.crashes, criteria) is some(pattern) {
-      found.push(:irregular(pattern))
-    }
+    found.append(role_findings(role, is_mostly_in_waves[at], criteria))
   }
 
   for run in lookalikes.find(roles, criteria.maintenance, criteria.repeats) {

@@ -24,15 +24,16 @@ fn describe(found: [Finding]) -> Text {
 fn verdict(ages: [Int]) -> Text { describe(find([role_living("collector", ages)], 1h, usual)) }
 
 test verdict {
-  []                                => ""
-  [40_000, 40_000]                  => ""
-  [300, 0, 1900]                    => "startup 3"
-  [300, 0, 2000]                    => "irregular 3"
-  [40_000, 40_300, 39_900]          => "fixed age 3"
-  [900_000, 40_000, 42_200, 40_000] => "fixed age 3"
-  [40_000, 42_300, 40_000]          => "irregular 3"
+  []                                    => ""
+  [40_000, 40_000]                      => ""
+  [300, 0, 1900]                        => "startup 3"
+  [300, 0, 2000]                        => "irregular 3"
+  [40_000, 40_300, 39_900]              => "fixed age 3"
+  [900_000, 40_000, 42_200, 40_000]     => "fixed age 3"
+  [40_000, 42_300, 40_000]              => "irregular 3"
   [40_000, 100, 40_000, 200, 100, 40_000, 100] => "startup 4, fixed age 3"
   [40_000, 5000, 40_000, 90_000, 40_000, 17_000] => "irregular 6"
+  [100, 5000, 100, 90_000, 100, 17_000] => "startup 3, irregular 3"
 }
 
 test "ages that sampling can't measure aren't called fixed" {
@@ -63,6 +64,13 @@ test "a wave explains its roles' crashes, unless their ages do too" {
   expect broker_and_follower([10_000, 70_000, 95_000]) == "waves from broker in step false"
   expect broker_and_follower([40_000, 80_000, 120_000])
     == "waves from broker in step true, fixed age 3, fixed age 3"
+}
+
+test "a few waves don't explain a follower's many other crashes" {
+  broker = role_dying("broker", [10_000, 70_000, 95_000])
+  follower = role_dying("collector", [10_500, 70_500, 95_500, 200_000, 600_000, 1_500_000])
+  expect describe(find([broker, follower], 1h, usual))
+    == "waves from broker in step false, irregular 6"
 }
 
 test "a planned restart of everything is no wave" {
