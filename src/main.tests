@@ -243,6 +243,20 @@ test "an undeclared volatile argument doesn't hide a crash loop" with scenarios 
   })
 }
 
+test "a worker can't put escape codes in a report" with scenarios {
+  with_supervisor(() => {
+    observer = start_command("watch 10 --for 5s")
+    for pid in 20..24 {
+      if pid > 20 { end(pid - 1) }
+      spawn(pid, "uploader \u{1b}[2J")
+      wait(1050ms)
+    }
+
+    expect observer.wait_for_exit(5s) == 1
+    expect observer.stdout().count("uploader \u{fffd}[2J") == 2
+  })
+}
+
 test "a watch ends by itself when its time is up" with scenarios {
   with_supervisor(() => {
     result = run_command("watch 10 --for 3s --interval 2s")
