@@ -3,11 +3,46 @@
 ## Open questions about the spec
 - **Is every exit a crash?** Only a parent learns why its child ended, so the observer can't tell.
   For now, any process that ends and is replaced counts, unless that falls in a maintenance period.
+  So do a scheduled job and a worker's helper, until they're left out with `--ignore` or `--depth`.
+- **Which arguments are stable?** For now, all but a short list of options and those that the operator
+  declares. A UUID or a long number may be a site's identity, so nothing is guessed from its looks.
+- **Do maintenance periods recur, or apply to some roles only?** For now, each is one stretch of time
+  that covers every role.
 
 ## Rules that must always hold
 1. A process belongs to exactly one line of succession, even if its process ID is used again.
 2. Two workers that were seen alive together are never counted as a crash and a restart.
 3. A restart within a declared maintenance period raises no finding.
-4. No count is higher than what was observed, and no role gets uptime that it wasn't known to have.
+4. No count is higher than what was observed, and no role gets uptime that it wasn't known to have,
+   to within the kernel's 10 ms.
 5. A role is only said to begin a wave if it was seen to go first.
 6. Watching does nothing to the watched: no process is signaled, traced or started.
+
+## Other rules
+- A zombie is dead. A stopped process is alive, and so is one whose main thread alone has ended.
+- An orphan is still followed. One that leaves the family before it's ever sampled is not.
+- A process counts under the last program that it ran, with the arguments that it was first seen with
+  there. A fork that runs no program of its own is a role apart, marked "(fork)".
+- A role doesn't depend on its parent, its environment or its folder.
+- A replacement continues the line that fell vacant most recently, however long ago that was.
+- A graceful reload is no restart: a worker has handed over if an extra one came during its life, and
+  then ran on for longer than they overlapped. A pool that crashes in that very rhythm is undercounted.
+- A death with no replacement is no restart and raises no finding. A role with none alive shows "down".
+- A restart is planned if any moment from the last sighting to the replacement's first is in a period,
+  counting both ends. Planned downtime still lowers UP.
+- UP is a share of the whole watch, even for a role that came partway. THIS RUN and LONGEST include a
+  process's time before the watch.
+- A fixed age has to cover most of a role's crashes after startup, and be at least about 5 intervals.
+- A role's crashes that follow each other within the wave window are one failure, so a role that
+  crashes faster than that is in no wave. The window has to be two intervals or more to show an order.
+- Two roles fail together if they meet in at least half of one's failures, and chance would explain
+  that in under 1 report in 20. So a larger fleet or a shorter watch takes more waves.
+- Roles that each die at a fixed age can't be told from a wave. The finding says that they may only be
+  in step.
+- A sample that can't be read whole is skipped, with a message, and shows as a longer gap.
+- SIGINT, SIGTERM and SIGHUP end a watch or a recording normally.
+- A journal holds one watch, is never overwritten, and is readable by its owner alone. It lags by about
+  5 seconds. Recording stops with exit code 2 if the journal is moved or can't be written.
+- A journal's last line is ignored if it's torn. At any other damage, the report covers what came
+  before, and the exit code is 2.
+- Times are printed in UTC. A period has to give its offset, or Z.
