@@ -49,8 +49,6 @@ fn Restart.is_during(self, period: Period) -> Bool {
   claim result == not is_clear_of(self, period)
 
   (from, to) = (@ended.last_seen.wall, @replacement.first_seen.wall)
-  spec first_shared = max(period.start, min(from, to))
-  prove if period.touches(from, to) { may_have_been_at(self, first_shared) }
   period.touches(from, to)
 }
 

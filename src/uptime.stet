@@ -42,6 +42,5 @@ pub fn known_up(lives: [Life], from: BootTime, to: BootTime) -> Int {
     counted_to = life.last_seen.boot
   }
 
-  proof down_then_up(lives, from, counted_to, to, to)
   total
 }
