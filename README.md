@@ -64,8 +64,8 @@ interval more than it really did. THIS RUN is the age of the role's youngest pro
   other restart does count.
 - Given its processes' starts and last sightings, a role's uptime is exactly the time for which at
   least one was known to be alive.
-- A role is named as beginning waves only if, in most of them, it was gone while each other process
-  that died in the wave was still seen alive.
+- A role is named as beginning waves only if, in most of them, its death had been seen before the
+  wave's other failures can have begun.
 
 The compiler also checks that the program can't start or signal a process.
 
