@@ -8,6 +8,7 @@ import ./history { Change, History, Session }
 import ./lives { BootTime }
 
 // The time between batches. It's about the most by which a report lags, or that a crash loses.
+// `comes_next` relies on it, so it's a part of the format.
 const batch_ms = 5000
 
 data Batch { changes: List<Change> }
@@ -69,6 +70,15 @@ NotAJournal is Shown {
 // If a line is damaged, `history` stops before it, since what follows would miss its deaths.
 pub data Replay { history: History, damaged_line: Int? }
 
+// Samples in which nothing changed are left out, so a batch needn't begin where the last one ended.
+// But a batch is closed by the first sample that comes `batch_ms` after that, so a gap of that
+// length means that one was lost. The first batch begins with the session's own sample.
+fn Batch.comes_next(self, history: History, is_first: Bool) -> Bool {
+  first = @changes.first() else return false
+  if is_first { return first.at == history.session.start }
+  first.previous.boot - history.latest.boot < batch_ms
+}
+
 pub fn replay(path: Path) -> Replay {
   var input = io.reader(path)
   session = json.decode<Session>(input.read_line() else []) catch json.Error(_) {
@@ -82,6 +92,10 @@ pub fn replay(path: Path) -> Replay {
       // The last line may be cut short, by a crash or because it's being written right now.
       is_last = input.read_line() is none
       return Replay { history, damaged_line: if is_last { none } else { line_number } }
+    }
+
+    if not batch.comes_next(history, is_first: line_number == 2) {
+      return Replay { history, damaged_line: line_number }
     }
 
     for change in batch.changes {

@@ -8,15 +8,18 @@ with Fs, Disk, FileInfo, FileControl = FakeDisk.new()
 const session = Session { pid: 1, name: "init", interval: 100ms, start: stamp(0) }
 
 type Pause = Int where 1 <= it <= 6000
-data Step { pause: Pause, restarts: Bool }
+type Event = nothing | restart | death
+data Step { pause: Pause, event: Event }
 
-// Writes a journal of one worker, and returns the history that a watch would have had.
+// Writes a journal of one worker, and returns the history that a watch would have had. The first
+// step is the sample that the session starts with, so it has no pause.
 fn record(steps: [Step], finishes: Bool = true) -> History {
   var writer = create("journal", session), history = History.new(session), worker: ProcessId? = none
-  for step in steps {
-    var change = Change { previous: history.latest, at: stamp(history.latest.boot + step.pause) }
-    if step.restarts {
-      if worker is some(id) { change.gone.push(id) }
+  for index, step in steps {
+    now = if index == 0 { 0 } else { history.latest.boot + step.pause }
+    var change = Change { previous: history.latest, at: stamp(now) }
+    if step.event is not :nothing and worker.take() is some(id) { change.gone.push(id) }
+    if step.event is :restart {
       id = ProcessId { pid: 7, started: change.at.boot }
       change.seen.push(Sighting { id, command: Command { words: ["collector", "a\n\"b"] } })
       worker = id
@@ -30,9 +33,9 @@ fn record(steps: [Step], finishes: Bool = true) -> History {
   history
 }
 
-const restart = Step { pause: 100, restarts: true }
-const slow_restart = Step { pause: 5000, restarts: true }
-const quiet = Step { pause: 100, restarts: false }
+const restart = Step { pause: 100, event: :restart }
+const slow_restart = Step { pause: 5000, event: :restart }
+const quiet = Step { pause: 100, event: :nothing }
 
 test "a journal gives back the very history that was watched" (steps: List<Step>) {
   watched = record(steps)
@@ -47,27 +50,54 @@ test "a quiet minute takes a line for each batch" {
 test "a power cut loses no more than the time since the last batch" {
   _ = record([restart; 125], finishes: false)
   Disk.restart(each(0..10))
-  expect replay("journal").history.latest.boot == 10_100
+  expect replay("journal").history.latest.boot == 10_000
 }
 
 test "a journal that's cut anywhere reads as its whole lines" {
-  _ = record([slow_restart; 3])
+  _ = record([slow_restart; 4])
   whole = io.read("journal")
   for size in whole.find_or_end('\n')..whole.size {
     Fs.files["cut"] = whole[..size]
     read = replay("cut")
     batches = whole[..size + 1].count(byte => byte == '\n') - 1
-    expect read.damaged_line is none and read.history.latest.boot == batches * 5000
+    expect read.damaged_line is none and read.history.latest.boot == max(batches - 1, 0) * 5000
   }
 }
 
 test "a line that's garbled or lost is reported, and nothing after it is believed" {
-  _ = record([slow_restart; 4])
+  _ = record([slow_restart; 5])
   var lines = io.read_text("journal").lines().map(line => copy line)
-  if each(true, false) { lines[2] = "\{garbled" } else { _ = lines.remove(2) }
+  if each(true, false) { lines[3] = "\{garbled" } else { _ = lines.remove(3) }
   Fs.files["journal"] = lines.join("\n").bytes
   read = replay("journal")
-  expect read.damaged_line == 3 and read.history.latest.boot == 5000
+  expect read.damaged_line == 4 and read.history.latest.boot == 5000
+}
+
+fn replay_lines(lines: [Str]) -> Replay {
+  Fs.files["edited"] = lines.join("\n").bytes
+  replay("edited")
+}
+
+fn expect_each_loss_reported(journal: Str) {
+  lines = journal.lines()
+  for from in 1..lines.size {
+    before = replay_lines(lines[..from])
+    expect before.damaged_line is none
+    for to in from + 1..min(from + 4, lines.size) {
+      expect replay_lines(lines[..from] + lines[to..])
+        == Replay { history: before.history, damaged_line: from + 1 }
+    }
+  }
+}
+
+test "lost lines are reported, whatever they held" (steps: List<Step>) {
+  _ = record(steps)
+  expect_each_loss_reported(io.read_text("journal"))
+}
+
+test "a lost line is reported even if all that it held was a birth, a death or nothing" {
+  _ = record([restart] + [quiet; 70] + [Step { pause: 100, event: :death }] + [quiet; 130])
+  expect_each_loss_reported(io.read_text("journal"))
 }
 
 test "no file is replaced, or mistaken for a journal" {

@@ -220,6 +220,23 @@ test "trouble with a journal" with scenarios {
   })
 }
 
+test "losing the line with a death in it doesn't leave the worker alive" with scenarios {
+  with_supervisor(() => {
+    spawn(11, "sleep 7")
+    recorder = start_command("record 10 journal --for 20s")
+    wait(7100ms)
+    end(11)
+    expect recorder.wait_for_exit(1m) == 0
+    expect run_command("report journal").stdout.contains("35.0%      down")
+
+    lines = (scenarios.read_file("journal") else "").lines().map(line => copy line)
+    write_file("journal", lines.filter(line => not line.contains(`"gone":[{`)).join("\n"))
+    damaged = run_command("report journal")
+    expect damaged.exit_code == 2 and damaged.stdout.contains("for 5.00s from")
+    expect damaged.stderr.contains("line 4 of the journal is damaged")
+  })
+}
+
 test "an undeclared volatile argument doesn't hide a crash loop" with scenarios {
   with_supervisor(() => {
     observer = start_command("watch 10 --for 5s")
