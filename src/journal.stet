@@ -2,6 +2,7 @@
 // time. The file has a line of JSON for the session, and then one for each batch of changes. Each
 // line is synced before the next is written, so a power cut can only tear the last.
 import cores
+import crc
 import io
 import json { Json }
 import ./history { Change, History, Session }
@@ -14,6 +15,25 @@ const batch_ms = 5000
 data Batch { changes: List<Change> }
 Batch is Json { is_saved = true }
 
+// Each line's last member is a checksum of what comes before it, since a changed digit or name can
+// leave valid JSON. The journals of earlier versions have none.
+type Checksum = right | wrong | absent
+
+const checksum_name = `,"crc32":`
+
+fn ending_for(start: [u8]) -> Text { "{checksum_name}{crc.crc32(0, start)}}" }
+
+fn with_checksum(object: Str) -> Text {
+  start = object.trim_suffix("}")
+  "{start}{ending_for(start)}\n"
+}
+
+fn checksum_of(line: [u8]) -> Checksum {
+  comma = line.find_last(',') else return :absent
+  if not line[comma..].starts_with(checksum_name) { return :absent }
+  if line[comma..] == ending_for(line[..comma]).bytes { :right } else { :wrong }
+}
+
 pub type Writer {
   path: Path,
   flushed_at: BootTime? = none,
@@ -25,7 +45,7 @@ pub type Writer {
 
 // Never replaces a file. The journal is private, since command lines can hold secrets.
 pub fn create(path: Path, session: Session) -> Writer {
-  io.save_new_private(path, json.encode(session) + "\n")
+  io.save_new_private(path, with_checksum(json.encode(session)))
   Writer { path }
 }
 
@@ -58,13 +78,15 @@ fn append(path: Path, line: Str) {
 pub fn Writer.flush(edit self) {
   if @quiet.take() is some(change) { @pending.push(change) }
   if @pending.is_empty() { return }
-  append(@path, json.encode(Batch { changes: replace(edit @pending, []) }) + "\n")
+  append(@path, with_checksum(json.encode(Batch { changes: replace(edit @pending, []) })))
 }
 
 pub data NotAJournal {}
 
 NotAJournal is Shown {
-  fn text(self) -> LogLine { "that file isn't a journal made by `greenlight record`" }
+  fn text(self) -> LogLine {
+    "that file isn't a journal made by `greenlight record`, or its first line is damaged"
+  }
 }
 
 // If a line is damaged, `history` stops before it, since what follows would miss its deaths.
@@ -81,9 +103,10 @@ fn Batch.comes_next(self, history: History, is_first: Bool) -> Bool {
 
 pub fn replay(path: Path) -> Replay {
   var input = io.reader(path)
-  session = json.decode<Session>(input.read_line() else []) catch json.Error(_) {
-    fail NotAJournal {}
-  }
+  header = input.read_line() else fail NotAJournal {}
+  session = json.decode<Session>(header) catch json.Error(_) { fail NotAJournal {} }
+  expected = checksum_of(header)
+  if expected is :wrong { fail NotAJournal {} }
 
   var history = History.new(session), line_number = 1
   while input.read_line() is some(line) {
@@ -94,7 +117,7 @@ pub fn replay(path: Path) -> Replay {
       return Replay { history, damaged_line: if is_last { none } else { line_number } }
     }
 
-    if not batch.comes_next(history, is_first: line_number == 2) {
+    if checksum_of(line) != expected or not batch.comes_next(history, is_first: line_number == 2) {
       return Replay { history, damaged_line: line_number }
     }
 

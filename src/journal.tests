@@ -100,6 +100,43 @@ test "a lost line is reported even if all that it held was a birth, a death or n
   expect_each_loss_reported(io.read_text("journal"))
 }
 
+test "a change to any byte before the last line is reported, and its line isn't believed" {
+  _ = record([restart, slow_restart, Step { pause: 5000, event: :death }, slow_restart])
+  text = io.read_text("journal")
+  lines = text.lines()
+  number = each(1..lines.size)
+  start = lines[..number - 1].sum(line => line.size + 1)
+  for at in start..start + lines[number - 1].size {
+    var damaged = copy text.bytes
+    damaged[at] ^= 1
+    Fs.files["damaged"] = damaged
+    read = replay("damaged") catch NotAJournal(_) {
+      expect number == 1
+      continue
+    }
+
+    // If it's the checksum's name that changed, the header looks like an earlier version's.
+    before = max(number - 1, 1)
+    expect read
+      == Replay { history: replay_lines(lines[..before]).history, damaged_line: before + 1 }
+  }
+}
+
+test "a last line that's whole but changed isn't taken for a torn one" {
+  _ = record([restart, Step { pause: 5000, event: :death }])
+  lines = io.read_text("journal").lines().map(line => copy line)
+  read = replay_lines([lines[0], lines[1], lines[2].replace("gone", "gond")])
+  expect read.damaged_line == 3 and read.history.latest.boot == 0
+}
+
+test "a journal from before there were checksums is read, and its lost lines are reported" {
+  watched = record([restart] + [quiet; 70] + [restart] + [quiet; 130])
+  earlier = io.read_text("journal").lines().map(line => "{line.cut_last(',').0}}").join("\n")
+  expect not earlier.contains("crc32")
+  expect replay_lines(earlier.lines()) == Replay { history: watched, damaged_line: none }
+  expect_each_loss_reported(earlier)
+}
+
 test "no file is replaced, or mistaken for a journal" {
   Fs.files["journal"] = each("", "notes\n").bytes
   expect record([]) fails io.Error { reason: :exists, .. }

@@ -7,6 +7,7 @@ import os
 import random
 import subprocess
 import time
+import zlib
 
 PROGRAM = os.environ["PROGRAM"]
 INTERVAL, DAY = 200, 86_400_000
@@ -16,6 +17,11 @@ random.seed(1)
 def stamp(boot):
     wall = datetime.datetime(2027, 1, 1) + datetime.timedelta(milliseconds=boot)
     return {"boot": boot, "wall": wall.isoformat() + "Z"}
+
+
+def line(value):
+    start = json.dumps(value)[:-1]
+    return f'{start},"crc32":{zlib.crc32(start.encode())}}}'
 
 
 def times(least, mean):
@@ -36,7 +42,7 @@ for role, all_times in deaths.items():
         births.setdefault(when, []).append(role)
 
 with open("journal", "w") as journal:
-    print(json.dumps({"pid": 1, "name": "init", "interval": INTERVAL, "start": stamp(0)}), file=journal)
+    print(line({"pid": 1, "name": "init", "interval": INTERVAL, "start": stamp(0)}), file=journal)
     alive, pid = {}, 0
     for now, born in sorted(births.items()):
         gone = [alive[role] for role in born if role in alive]
@@ -45,7 +51,7 @@ with open("journal", "w") as journal:
             alive[role] = {"pid": pid, "started": now}
         seen = [{"id": alive[role], "command": {"words": role.split()}} for role in born]
         change = {"previous": stamp(max(now - INTERVAL, 0)), "at": stamp(now), "seen": seen, "gone": gone}
-        print(json.dumps({"changes": [change]}), file=journal)
+        print(line({"changes": [change]}), file=journal)
 
 began = time.monotonic()
 result = subprocess.run([PROGRAM, "report", "journal", "--json"], stdout=subprocess.PIPE)
