@@ -48,11 +48,14 @@ pub fn Naming.ignores(self, command: Command) -> Bool {
   })
 }
 
-// Quotes a word only if it would otherwise run into its neighbors.
+const fork_mark = "(fork)"
+
+// Quotes a word only if it would otherwise run into its neighbors, or pass for the mark of a fork.
 pub fn label(command: Command) -> Text {
   words = command.words.map(word => {
-    if word.is_empty() or word.has(' ') or word.has('\'') { shlex.quote(word) } else { copy word }
+    is_unclear = word.is_empty() or word.has(' ') or word.has('\'') or word == fork_mark
+    if is_unclear { shlex.quote(word) } else { copy word }
   })
 
-  if command.is_fork { words.join(" ") + " (fork)" } else { words.join(" ") }
+  if command.is_fork { words.join(" ") + " " + fork_mark } else { words.join(" ") }
 }

@@ -28,3 +28,28 @@ test "a label shows where the words end, and what's a fork" {
   expect label(Command { words: ["sh", "-c", "exit 1", ""], is_fork: true })
     == "sh -c 'exit 1' '' (fork)"
 }
+
+type Piece = letter | space | quote | double_quote | mark | next_word
+
+table spelling(piece: Piece) -> Str {
+  :letter       => "a"
+  :space        => " "
+  :quote        => "'"
+  :double_quote => "\""
+  :mark         => "(fork)"
+  :next_word    => "\n"
+}
+
+test "no two short commands have one label" {
+  var texts: List<Text> = [""], labels = Set<Text>()
+  for length in 0..=4 {
+    for text in texts {
+      words = text.split('\n').map(word => copy word)
+      for is_fork in [false, true] { expect labels.add(label(Command { words, is_fork })) }
+    }
+
+    if length < 4 {
+      texts = texts.flat_map(text => Piece.all.map(piece => text + spelling(piece)))
+    }
+  }
+}
