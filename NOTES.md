@@ -35,6 +35,8 @@
 - A fixed age has to cover most of a role's crashes after startup, and be at least about 5 intervals.
 - A role's crashes that follow each other within the wave window are one failure, so a role that
   crashes faster than that is in no wave. The window has to be two intervals or more to show an order.
+- A death doesn't begin a wave if another of the group's roles crashed up to a wave window before it,
+  even as a late retry in an earlier failure.
 - Two roles fail together if they meet in at least half of one's failures, and chance would explain
   that in under 1 report in 20. So a larger fleet or a shorter watch takes more waves.
 - Roles that each die at a fixed age can't be told from a wave. The finding says that they may only be
@@ -43,6 +45,10 @@
 - SIGINT, SIGTERM and SIGHUP end a watch or a recording normally.
 - A journal holds one watch, is never overwritten, and is readable by its owner alone. It lags by about
   5 seconds. Recording stops with exit code 2 if the journal is moved or can't be written.
-- A journal's last line is ignored if it's torn. At any other damage, the report covers what came
-  before, and the exit code is 2.
+- A journal's last line is ignored if it's torn. At any other damage, such as a lost line or a changed
+  byte, the report covers what came before, and the exit code is 2. If the first line is damaged,
+  there's no report.
+- A journal that has lost its end reads as a shorter watch, since it could still be being recorded.
+- A journal from before lines had checksums is still read. Its lost lines are noticed, but a change
+  that leaves a line valid may not be.
 - Times are printed in UTC. A period has to give its offset, or Z.

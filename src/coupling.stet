@@ -7,20 +7,31 @@ import ./restarts { Crash }
 // The risk that's accepted, in one report, of coupling two roles that crash at random.
 const accepted_risk = 0.05
 
-// The first crash in a bout of them. A pool that dies at once, or a worker that can't start until
-// its broker is back, has failed once. `role` is a position in the list of roles.
-pub data Onset { role: Size, last_seen: BootTime, gone_by: Stamp }
+// When one crash happened. `role` is a position in the list of roles.
+pub data Death { role: Size, last_seen: BootTime, gone_by: Stamp }
+
+pub fn Death.of(role: Size, crash: Crash) -> Death {
+  Death { role, last_seen: crash.restart.ended.last_seen.boot, gone_by: crash.gone_by() }
+}
 
 // The furthest apart that two deaths can have been.
-pub fn spread(a: Onset, b: Onset) -> Duration {
+pub fn spread(a: Death, b: Death) -> Duration {
   Duration.from_ms(max(a.gone_by.boot, b.gone_by.boot) - min(a.last_seen, b.last_seen))
 }
 
-// `crashes` have to be in order.
-pub fn onsets(role: Size, crashes: [Crash], window: Duration) -> List<Onset> {
-  var found = List<Onset>(), previous: Onset? = none
+// Returns the part of `timeline` that can be within `window` of `death`. It has to be in order.
+pub fn around(timeline: [Death], death: Death, window: Duration) -> [Death] {
+  from = timeline.partition_point(other => other.last_seen < death.gone_by.boot - window.ms())
+  rest = timeline[from..]
+  rest[..rest.partition_point(other => other.last_seen <= death.last_seen + window.ms())]
+}
+
+// An onset is the first crash in a bout of them. A pool that dies at once, or a worker that can't
+// start until its broker is back, has failed once. `crashes` have to be in order.
+pub fn onsets(role: Size, crashes: [Crash], window: Duration) -> List<Death> {
+  var found = List<Death>(), previous: Death? = none
   for crash in crashes {
-    death = Onset { role, last_seen: crash.restart.ended.last_seen.boot, gone_by: crash.gone_by() }
+    death = Death.of(role, crash)
     if previous is not some(before) or spread(before, death) > window { found.push(death) }
     previous = death
   }
@@ -33,12 +44,10 @@ data Meetings { count: Size = 0, widest: Duration = 0s, last_counted: Int = -1 }
 
 // Returns a role's meetings with each role that it met. `timeline` has every role's onsets in
 // order.
-fn meetings(own: [Onset], timeline: [Onset], role_count: Size, window: Duration) -> List<Meetings> {
+fn meetings(own: [Death], timeline: [Death], role_count: Size, window: Duration) -> List<Meetings> {
   var with_role = List.filled(role_count, Meetings {})
   for index, onset in own {
-    from = timeline.partition_point(other => other.last_seen < onset.gone_by.boot - window.ms())
-    for other in timeline[from..] {
-      if other.last_seen > onset.last_seen + window.ms() { break }
+    for other in around(timeline, onset, window) {
       apart = spread(onset, other)
       edit met = with_role[other.role]
       if apart <= window and met.last_counted != index {
@@ -59,7 +68,7 @@ fn log_factorials(last: Size) -> List<F64> {
 
 // Returns groups of two or more roles, by their positions in `by_role`.
 pub fn groups(
-  by_role: [List<Onset>],
+  by_role: [List<Death>],
   repeats: Int,
   window: Duration,
   watched: Duration,

@@ -2,7 +2,6 @@
 import json { Json }
 import time
 import ./ages
-import ./coupling
 import ./lookalikes
 import ./maintenance { Period }
 import ./naming
@@ -109,13 +108,10 @@ fn wave_group(group: Waves, roles: [Role], criteria: Criteria) -> WaveGroup {
 }
 
 pub fn find(roles: [Role], watched: Duration, criteria: Criteria) -> List<Finding> {
-  onsets =
-    List.filled_by(roles.size, at => coupling.onsets(at, roles[at].crashes, criteria.wave_window))
-
   var found = List<Finding>(), is_mostly_in_waves = List.filled(roles.size, false)
-  for group in waves.find(onsets, criteria.repeats, criteria.wave_window, watched) {
+  for group in waves.find(roles, criteria.repeats, criteria.wave_window, watched) {
     found.push(:waves(wave_group(group, roles, criteria)))
-    for at in group.roles { is_mostly_in_waves[at] = group.count * 2 > onsets[at].size }
+    for at in group.explained { is_mostly_in_waves[at] = true }
   }
 
   for at, role in roles {

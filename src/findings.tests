@@ -90,3 +90,12 @@ test "enough crashes always raise a finding, which counts no more than there wer
     :startup(pattern) | :fixed_age(pattern) | :irregular(pattern) => pattern.deaths.count
   }) <= ages.size
 }
+
+test "a role doesn't begin a wave if another had just crashed, even in a bout that began earlier" {
+  outages = [100_000, 700_000, 950_000]
+
+  // The broker backs off, so that its last retry is a failure of its own.
+  broker = role_dying("broker", outages.flat_map(at => [at, at + 1200, at + 3000, at + 5200]))
+  collector = role_dying("collector", outages.map(at => at + 3500))
+  expect describe(find([broker, collector], 1h, usual)).starts_with("waves from nobody")
+}

@@ -2,11 +2,7 @@ import ./helpers { role_dying, stamp }
 
 // Each role is given by the times of its deaths, in a watch of an hour.
 fn waves_in(deaths: [List<Int>]) -> List<Waves> {
-  by_role = List.filled_by(deaths.size, role => {
-    coupling.onsets(role, role_dying("collector", deaths[role]).crashes, 2s)
-  })
-
-  find(by_role, 3, 2s, 1h)
+  find(deaths.map(times => role_dying("collector", times)), 3, 2s, 1h)
 }
 
 // Deaths that come this long after each of a series of outages.
@@ -18,6 +14,7 @@ test "a wave begins with the role that goes first" {
   expect waves_in([delayed([500; 3]), delayed([0; 3]), delayed([100; 3])]) == [
     Waves {
       roles: [0, 1, 2],
+      explained: [0, 1, 2],
       count: 3,
       leader: Leader { role: 1, waves_begun: 3 },
       longest: 600ms,
