@@ -45,7 +45,7 @@ pub fn find(roles: [Role], periods: [Period], repeats: Int) -> List<Run> {
   var by_pattern = Map<Command, List<Command>>()
   for _, alike in by_shape {
     for line in lines.link(alike) {
-      if restarts.unplanned(restarts.along(line), periods).size < repeats { continue }
+      if restarts.crashes(line, periods).size < repeats { continue }
       commands = line.lives.map(life => roles[role_of[life.id]].command)
       by_pattern.get_or_insert(pattern(commands), []).append(commands)
     }

@@ -34,19 +34,24 @@ pub fn Crash.max_age(self) -> Duration {
 }
 
 // The death and the new start both happened at some such instant.
-spec fn may_have_been_at(restart: Restart, instant: Moment) -> Bool {
-  restart.ended.last_seen.wall <= instant <= restart.replacement.first_seen.wall
-    or restart.replacement.first_seen.wall <= instant <= restart.ended.last_seen.wall
+spec fn may_have_been_at(ended: Life, replacement: Life, instant: Moment) -> Bool {
+  ended.last_seen.wall <= instant <= replacement.first_seen.wall
+    or replacement.first_seen.wall <= instant <= ended.last_seen.wall
 }
 
-spec fn is_clear_of(restart: Restart, period: Period) -> Bool {
+spec fn is_clear_of(ended: Life, replacement: Life, period: Period) -> Bool {
   every instant: Moment {
-    not (may_have_been_at(restart, instant) and period.start <= instant <= period.end)
+    not (may_have_been_at(ended, replacement, instant) and period.start <= instant <= period.end)
   }
 }
 
+// No part of the restart can have been in a maintenance period.
+pub spec fn is_unplanned(ended: Life, replacement: Life, periods: [Period]) -> Bool {
+  every period in periods { is_clear_of(ended, replacement, period) }
+}
+
 fn Restart.is_during(self, period: Period) -> Bool {
-  claim result == not is_clear_of(self, period)
+  claim result == not is_clear_of(@ended, @replacement, period)
 
   (from, to) = (@ended.last_seen.wall, @replacement.first_seen.wall)
   period.touches(from, to)
@@ -54,15 +59,45 @@ fn Restart.is_during(self, period: Period) -> Bool {
 
 // A restart gets the benefit of the doubt if any part of it may have been in a period.
 pub fn unplanned(restarts: [Restart], periods: [Period]) -> List<Crash> {
-  claim every crash in result {
-    restarts.has(crash.restart) and every period in periods { is_clear_of(crash.restart, period) }
-  }
-
-  // Maintenance hides nothing else.
-  claim result.size
-    == restarts.count(restart => every period in periods { is_clear_of(restart, period) })
+  // Each unplanned restart is one crash, and nothing else is.
+  claim result.map(crash => crash.restart)
+    == restarts.filter(restart => is_unplanned(restart.ended, restart.replacement, periods))
 
   restarts
     .filter(restart => not periods.any(period => restart.is_during(period)))
     .map(restart => Crash { restart })
+}
+
+// Each process of a line, paired with the next.
+pub spec fn steps(line: Line) -> [(Life, Life)] {
+  range_list(0, line.lives.size - 1).map(at => (line.lives[at], line.lives[at + 1]))
+}
+
+pub spec fn unplanned_steps(line: Line, periods: [Period]) -> [(Life, Life)] {
+  steps(line).filter(step => is_unplanned(step.0, step.1, periods))
+}
+
+pub spec fn as_steps(crashes: [Crash]) -> [(Life, Life)] {
+  crashes.map(crash => (crash.restart.ended, crash.restart.replacement))
+}
+
+pub fn crashes(line: Line, periods: [Period]) -> List<Crash> {
+  claim as_steps(result) == unplanned_steps(line, periods)
+
+  all = along(line)
+  found = unplanned(all, periods)
+  prove all.map(restart => (restart.ended, restart.replacement)) == steps(line)
+  proof steps_of_unplanned(all, periods)
+  prove as_steps(found)
+    == found.map(crash => crash.restart).map(restart => (restart.ended, restart.replacement))
+  found
+}
+
+proof fn steps_of_unplanned(all: [Restart], periods: [Period]) {
+  claim all
+      .filter(restart => is_unplanned(restart.ended, restart.replacement, periods))
+      .map(restart => (restart.ended, restart.replacement))
+    == all
+      .map(restart => (restart.ended, restart.replacement))
+      .filter(step => is_unplanned(step.0, step.1, periods))
 }

@@ -10,10 +10,33 @@ import ./uptime
 // `crashes` are the restarts outside maintenance, in the order that they happened.
 pub data Role { command: Command, lines: List<Line>, crashes: List<Crash> }
 
+// Each step along its lines that was clear of maintenance is one crash, and nothing else is.
+pub spec fn Role.has_crashes_outside(self, periods: [Period]) -> Bool {
+  is_permutation(
+    restarts.as_steps(@crashes),
+    @lines.flat_map(line => restarts.unplanned_steps(line, periods)),
+  )
+}
+
 pub fn Role.new(take command: Command, lives: [Life], periods: [Period]) -> Role {
+  claim result.has_crashes_outside(periods)
+
   linked = lines.link(lives)
-  var crashes = restarts.unplanned(linked.flat_map(line => restarts.along(line)), periods)
+  var crashes = List<Crash>()
+  for done, line in linked {
+    invariant restarts.as_steps(crashes)
+      == linked[..done].flat_map(each => restarts.unplanned_steps(each, periods))
+
+    crashes.append(restarts.crashes(line, periods))
+  }
+
+  spec unsorted = crashes
   crashes.sort_by_int(crash => crash.restart.ended.last_seen.boot)
+  proof permutation_map(
+    crashes,
+    unsorted,
+    crash => (crash.restart.ended, crash.restart.replacement),
+  )
   Role { command, lines: linked, crashes }
 }
 
