@@ -22,6 +22,10 @@ pub data Change {
   gone: List<ProcessId> = [],
 }
 
+pub spec fn Change.shows(self, id: ProcessId) -> Bool {
+  any sighting in @seen { sighting.id == id }
+}
+
 pub Session is Json { is_saved = true }
 pub Change is Json
 
@@ -39,6 +43,26 @@ pub type History {
   commands: Map<Command, Size> = Map(),
   entries: Map<ProcessId, Entry> = Map(),
 }
+  claim every position, entry in @commands.entry_list() { entry.value == position }
+  claim every _, entry in @entries { entry.command < @commands.size }
+
+// The last program that a process was seen to run, or none if it was never seen.
+pub spec fn History.command_of(self, id: ProcessId) -> Command? {
+  entry = try @entries.get(id)
+  @commands.entry_list().get(entry.command)?.key
+}
+
+// The process was seen, and has just these sightings.
+pub spec fn History.saw(self, life: Life) -> Bool {
+  @entries.get(life.id) is some(entry)
+    and life.first_seen == entry.first_seen
+    and life.last_seen == (entry.end?.last_seen else @latest)
+    and life.gone_by == entry.end?.gone_by
+}
+
+pub spec fn History.saw_die(self, id: ProcessId) -> Bool {
+  @entries.get(id) is some(entry) and entry.end is not none
+}
 
 pub fn History.new(session: Session) -> History { History { session, latest: session.start } }
 
@@ -53,6 +77,32 @@ fn History.admits(self, change: Change) -> Bool {
 
 pub fn History.apply(edit self, change: Change) {
   claim if fails { identical(self, old self) }
+  claim fails == not (old self).admits(change)
+
+  // No process is forgotten or made up, and one is dead only if a sample missed it, and none has
+  // had it since.
+  claim every id: ProcessId {
+    if succeeds {
+      (@command_of(id) is not none) == ((old self).command_of(id) is not none or change.shows(id))
+    }
+  }
+
+  claim every id: ProcessId {
+    if succeeds {
+      @saw_die(id) == (((old self).saw_die(id) or change.gone.has(id)) and not change.shows(id))
+    }
+  }
+
+  // A first sighting never moves, and a death lies between the two samples that showed it.
+  claim if succeeds {
+    @latest == change.at and every id, entry in @entries {
+      before = (old @entries).get(id)
+      entry.first_seen == (before?.first_seen else change.at)
+        and if entry.end is some(end) {
+          end == (before?.end else End { last_seen: change.previous, gone_by: change.at })
+        }
+    }
+  }
 
   if not @admits(change) { fail Inconsistent {} }
   for id in change.gone {
@@ -73,8 +123,27 @@ pub fn History.apply(edit self, change: Change) {
 
 // Gives each process once, under the last program that it became.
 pub fn History.lives_by_command(self) -> List<(Command, List<Life>)> {
+  claim every id: ProcessId {
+    result.sum(group => group.1.count(life => life.id == id)) == Int(@command_of(id) is not none)
+  }
+
+  claim every group in result {
+    every life in group.1 { @saw(life) and @command_of(life.id) == group.0 }
+  }
+
   var groups = @commands.keys().map(command => (command, List<Life>()))
   for id, entry in @entries {
+    invariant groups.size == @commands.size
+    invariant every at, group in groups { group.0 == @commands.entry_list()[at].key }
+    invariant every other: ProcessId {
+      groups.sum(group => group.1.count(life => life.id == other))
+        == Int(@entries.has(other) and not _rest.has(other))
+    }
+
+    invariant every group in groups {
+      every life in group.1 { @saw(life) and @command_of(life.id) == group.0 }
+    }
+
     groups[entry.command].1.push(Life {
       id,
       first_seen: entry.first_seen,

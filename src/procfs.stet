@@ -24,6 +24,10 @@ pub data Status { id: ProcessId, parent: Int, state: State, image: Image }
 // look at.
 pub data Scan { at: Stamp, processes: List<Status>, hidden: Size = 0 }
 
+pub spec fn Scan.has(self, id: ProcessId) -> Bool {
+  any process in @processes { process.id == id }
+}
+
 // Reads /proc/PID/stat. The name in its parentheses may have any bytes, even spaces and a ")".
 fn parse_status(line: [u8]) -> Status? {
   (pid, some(after_pid)) = line.cut_bytes(" (") else return none

@@ -14,6 +14,12 @@ pub type Tracker {
   previous: Stamp? = none,
   tracked: Map<ProcessId, Tracked> = Map(),
 }
+  claim not @tracked.has(@supervisor)
+
+// The process has been reported as seen, and not yet as gone.
+spec fn Tracker.has_reported(self, id: ProcessId) -> Bool {
+  @tracked.get(id) is some(known) and known.program is not none
+}
 
 pub fn Tracker.new(supervisor: ProcessId, own_pid: Int, max_depth: Int?) -> Tracker {
   Tracker { supervisor, own_pid, max_depth }
@@ -22,6 +28,13 @@ pub fn Tracker.new(supervisor: ProcessId, own_pid: Int, max_depth: Int?) -> Trac
 // Returns each descendant once, with its depth. One that's already tracked stays so when its parent
 // dies and it's adopted elsewhere, since it's still alive.
 fn Tracker.descendants(self, scan: Scan) -> List<(Status, Size)> {
+  claim every member in result { scan.has(member.0.id) and member.0.id != @supervisor }
+  claim every process in scan.processes {
+    if @tracked.has(process.id) and process.id != @supervisor {
+      any member in result { member.0.id == process.id }
+    }
+  }
+
   var children = Map<Int, List<Size>>(), family = List<(Status, Size)>()
   for index, process in scan.processes {
     if process.id == @supervisor {
@@ -58,9 +71,39 @@ pub fn Tracker.advance<E>(
 ) -> Change {
   claim if fails { identical(self, old self) }
 
+  // A process that has been reported is said to be gone just when a scan doesn't have it.
+  claim every id: ProcessId {
+    if succeeds {
+      result.gone.has(id) == ((old self).has_reported(id) and not scan.has(id))
+    }
+  }
+
+  claim every id: ProcessId {
+    if succeeds {
+      @has_reported(id) == (result.shows(id) or ((old self).has_reported(id) and scan.has(id)))
+    }
+  }
+
+  claim if succeeds {
+    result.at == scan.at
+      and result.previous == (old @previous else scan.at)
+      and @previous == scan.at
+      and every sighting in result.seen { scan.has(sighting.id) }
+  }
+
   var change = Change { previous: @previous else scan.at, at: scan.at }
   var tracked = Map<ProcessId, Tracked>()
-  for (process, depth) in @descendants(scan) {
+  family = @descendants(scan)
+  for done, (process, depth) in family {
+    invariant change.gone.is_empty()
+    invariant every i in 0..done { tracked.has(family[i].0.id) }
+    invariant every id, _ in tracked { scan.has(id) and id != @supervisor }
+    invariant every sighting in change.seen { tracked.has(sighting.id) }
+    invariant every id, known in tracked {
+      (known.program is not none) == (change.shows(id) or @has_reported(id))
+    }
+
+    if tracked.has(process.id) { continue }
     var program = @tracked.get(process.id)?.program
     if program?.image != process.image and read_command(process) is some(command) {
       if program?.command != command { change.seen.push(Sighting { id: process.id, command }) }
@@ -70,7 +113,15 @@ pub fn Tracker.advance<E>(
     tracked[process.id] = Tracked { depth, program }
   }
 
+  prove every id, _ in @tracked { tracked.has(id) == scan.has(id) }
+  spec seen = change.seen
   for id, known in @tracked {
+    invariant change.seen == seen
+    invariant every other: ProcessId {
+      change.gone.has(other)
+        == (@has_reported(other) and not tracked.has(other) and not _rest.has(other))
+    }
+
     if known.program is not none and not tracked.has(id) { change.gone.push(id) }
   }
 
