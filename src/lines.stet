@@ -1,5 +1,6 @@
 // Links the processes of one role into lines of succession. A pool of four workers has four lines,
 // and each step along a line is a restart.
+import ./counting
 import ./lives { Life }
 
 // The times for which two processes were known to be alive have more than an instant in common, or
@@ -30,6 +31,36 @@ pub proof fn line_never_overlaps(line: Line) {
   claim every j in 0..line.lives.size {
     every i in 0..j { not were_alive_together(line.lives[i], line.lives[j]) }
   }
+}
+
+// Every process of a line but the latest was seen to end.
+pub proof fn only_latest_lives(line: Line) {
+  claim line.lives.count(life => not life.has_ended()) == Int(not line.latest().has_ended())
+  claim line.lives.count(life => life.has_ended()) >= line.lives.size - 1
+
+  earlier = line.lives[..line.lives.size - 1]
+  prove every i in 0..earlier.size { can_replace(line.lives[i], line.latest()) }
+  prove every life in earlier { life.has_ended() }
+  prove line.lives == earlier + [line.latest()]
+}
+
+// Lines that have just these processes give the same count of any kind of process.
+pub proof fn counts_agree(lines: [Line], lives: [Life], test: fn(Life) -> Bool) {
+  require every life: Life {
+    lines.sum(line => line.lives.count_of(life)) == lives.count_of(life)
+  }
+
+  claim lines.sum(line => line.lives.count(test)) == lives.count(test)
+
+  all = lines.flat_map(line => line.lives)
+  prove every life: Life {
+    all.count_of(life) == lines.sum(line => line.lives.count_of(life))
+  } by {
+    counting.copies_by_pieces(lines, line => line.lives, life)
+  }
+
+  prove is_permutation(all, lives)
+  counting.by_pieces(lines, line => line.lives, test)
 }
 
 pub fn link(lives: [Life]) -> List<Line> {

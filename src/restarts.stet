@@ -101,3 +101,15 @@ proof fn steps_of_unplanned(all: [Restart], periods: [Period]) {
       .map(restart => (restart.ended, restart.replacement))
       .filter(step => is_unplanned(step.0, step.1, periods))
 }
+
+pub proof fn planned_or_not(lines: [Line], periods: [Period]) {
+  claim lines.sum(line => steps(line).size)
+    == lines.sum(line => unplanned_steps(line, periods).size)
+      + lines.sum(line => steps(line).count(step => not is_unplanned(step.0, step.1, periods)))
+
+  prove every line in lines {
+    steps(line).size
+      == unplanned_steps(line, periods).size
+        + steps(line).count(step => not is_unplanned(step.0, step.1, periods))
+  }
+}

@@ -1,7 +1,8 @@
 // Sorts processes into roles, by program and stable arguments.
+import ./counting
 import ./history { Command, History }
 import ./lines { Line }
-import ./lives { Life }
+import ./lives { Life, ProcessId }
 import ./maintenance { Period }
 import ./naming { Naming }
 import ./restarts { Crash }
@@ -9,6 +10,15 @@ import ./uptime
 
 // `crashes` are the restarts outside maintenance, in the order that they happened.
 pub data Role { command: Command, lines: List<Line>, crashes: List<Crash> }
+
+// How many times a process appears in the role's lines.
+pub spec fn Role.holds(self, id: ProcessId) -> Int {
+  @lines.sum(line => line.lives.count(life => life.id == id))
+}
+
+pub spec fn Role.deaths(self) -> Int {
+  @lines.sum(line => line.lives.count(life => life.has_ended()))
+}
 
 // Each step along its lines that was clear of maintenance is one crash, and nothing else is.
 pub spec fn Role.has_crashes_outside(self, periods: [Period]) -> Bool {
@@ -19,9 +29,22 @@ pub spec fn Role.has_crashes_outside(self, periods: [Period]) -> Bool {
 }
 
 pub fn Role.new(take command: Command, lives: [Life], periods: [Period]) -> Role {
+  claim result.command == command
+  claim every id: ProcessId { result.holds(id) == lives.count(life => life.id == id) }
+  claim every line in result.lines {
+    every life in line.lives { lives.has(life) }
+  }
+
   claim result.has_crashes_outside(periods)
 
   linked = lines.link(lives)
+  prove every id: ProcessId {
+    linked.sum(line => line.lives.count(life => life.id == id))
+      == lives.count(life => life.id == id)
+  } by {
+    lines.counts_agree(linked, lives, life => life.id == id)
+  }
+
   var crashes = List<Crash>()
   for done, line in linked {
     invariant restarts.as_steps(crashes)
@@ -41,9 +64,74 @@ pub fn Role.new(take command: Command, lives: [Life], periods: [Period]) -> Role
 }
 
 pub fn Role.label(self) -> Text { naming.label(@command) }
-pub fn Role.alive(self) -> Int { @lines.count(line => not line.latest().has_ended()) }
-pub fn Role.restarts(self) -> Int { @lines.sum(line => line.lives.size - 1) }
-pub fn Role.planned(self) -> Int { @restarts() - @crashes.size }
+
+pub fn Role.alive(self) -> Int {
+  claim result == @lines.sum(line => line.lives.count(life => not life.has_ended()))
+
+  prove every line in @lines {
+    line.lives.count(life => not life.has_ended()) == Int(not line.latest().has_ended())
+  } by {
+    lines.only_latest_lives(line)
+  }
+
+  @lines.count(line => not line.latest().has_ended())
+}
+
+pub fn Role.restarts(self) -> Int {
+  claim result == @lines.sum(line => restarts.steps(line).size)
+  claim result <= @deaths()
+
+  prove every line in @lines {
+    line.lives.size - 1 <= line.lives.count(life => life.has_ended())
+  } by {
+    lines.only_latest_lives(line)
+  }
+
+  @lines.sum(line => line.lives.size - 1)
+}
+
+pub fn Role.planned(self) -> Int {
+  claim every periods: List<Period> {
+    if @has_crashes_outside(periods) {
+      result == @lines.sum(
+        line => restarts.steps(line)
+          .count(step => not restarts.is_unplanned(step.0, step.1, periods))
+      )
+    }
+  }
+
+  prove every periods: List<Period> {
+    if @has_crashes_outside(periods) {
+      @crashes.size == @lines.sum(line => restarts.unplanned_steps(line, periods).size)
+    }
+  } by {
+    crash_count(self, periods)
+  }
+
+  prove every periods: List<Period> {
+    @lines.sum(line => restarts.steps(line).size)
+      == @lines.sum(line => restarts.unplanned_steps(line, periods).size) + @lines.sum(
+        line => restarts.steps(line)
+          .count(step => not restarts.is_unplanned(step.0, step.1, periods))
+      )
+  } by {
+    restarts.planned_or_not(@lines, periods)
+  }
+
+  @restarts() - @crashes.size
+}
+
+pub proof fn crash_count(role: Role, periods: [Period]) {
+  require role.has_crashes_outside(periods)
+  claim role.crashes.size == role.lines.sum(line => restarts.unplanned_steps(line, periods).size)
+
+  counting.size_by_pieces(role.lines, line => restarts.unplanned_steps(line, periods))
+  permutation_size(
+    restarts.as_steps(role.crashes),
+    role.lines.flat_map(line => restarts.unplanned_steps(line, periods)),
+  )
+}
+
 pub fn Role.lives(self) -> List<Life> { @lines.flat_map(line => line.lives) }
 
 // In a pool, this is the age of the youngest worker.
@@ -60,18 +148,97 @@ pub fn Role.longest_run(self) -> Duration {
 }
 
 pub fn Role.uptime(self, history: History) -> Duration {
+  claim result.ms() == uptime.known_up_between(
+    @lines.flat_map(line => line.lives),
+    history.session.start.boot,
+    history.latest.boot,
+  )
+
   Duration.from_ms(uptime.known_up(@lives(), history.session.start.boot, history.latest.boot))
 }
 
-pub fn of(history: History, names: Naming, periods: [Period]) -> List<Role> {
+// The process was seen, and isn't left out by `--ignore`.
+pub spec fn is_reported(id: ProcessId, history: History, names: Naming) -> Bool {
+  history.command_of(id) is some(command) and not names.ignores(command)
+}
+
+// These are the process's real sightings, and `role` is the stable part of its last command.
+pub spec fn belongs_to(life: Life, role: Command, history: History, names: Naming) -> Bool {
+  history.saw(life)
+    and history.command_of(life.id) is some(command)
+    and names.stable(command) == role
+}
+
+fn lives_by_role(history: History, names: Naming) -> Map<Command, List<Life>> {
+  claim every id: ProcessId {
+    result.entry_list().sum(entry => entry.value.count(life => life.id == id))
+      == Int(is_reported(id, history, names))
+  }
+
+  claim every role, group in result {
+    every life in group { belongs_to(life, role, history, names) }
+  }
+
   var by_role = Map<Command, List<Life>>()
-  for (command, group) in take history.lives_by_command() {
+  groups = history.lives_by_command()
+  spec all = groups
+  for done, (command, group) in take groups {
+    invariant every id: ProcessId {
+      by_role.entry_list().sum(entry => entry.value.count(life => life.id == id))
+        == if is_reported(id, history, names) {
+          all[..done].sum(each => each.1.count(life => life.id == id))
+        } else {
+          0
+        }
+    }
+
+    invariant every role, held in by_role {
+      every life in held { belongs_to(life, role, history, names) }
+    }
+
+    prove every life in group { history.saw(life) and history.command_of(life.id) == command }
+    prove every id: ProcessId {
+      history.command_of(id) == command or group.count(life => life.id == id) == 0
+    }
+
     if not names.ignores(command) {
       by_role.get_or_insert(names.stable(command), []).append(group)
     }
   }
 
+  by_role
+}
+
+pub fn of(history: History, names: Naming, periods: [Period]) -> List<Role> {
+  claim every id: ProcessId {
+    result.sum(role => role.holds(id)) == Int(is_reported(id, history, names))
+  }
+
+  claim every role in result {
+    role.has_crashes_outside(periods) and every line in role.lines {
+      every life in line.lives { belongs_to(life, role.command, history, names) }
+    }
+  }
+
+  // No role is split in two.
+  claim every j in 0..result.size {
+    every i in 0..j { result[i].command != result[j].command }
+  }
+
+  by_role = lives_by_role(history, names)
   var roles = by_role.map((command, group) => Role.new(command, group, periods))
+  prove roles.size == by_role.size
+  prove every id: ProcessId {
+    every at in 0..roles.size {
+      roles[at].holds(id) == by_role.entry_list()[at].value.count(life => life.id == id)
+    }
+  }
+
+  prove every id: ProcessId {
+    roles.sum(role => role.holds(id))
+      == by_role.entry_list().sum(entry => entry.value.count(life => life.id == id))
+  }
+
   roles.sort_by(role => (role.command.words[..], role.command.is_fork))
   roles
 }

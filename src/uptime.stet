@@ -6,7 +6,7 @@ spec fn is_known_up(lives: [Life], instant: Int) -> Bool {
 }
 
 // Counts the milliseconds one at a time.
-spec fn known_up_between(lives: [Life], from: Int, to: Int) -> Int {
+pub spec fn known_up_between(lives: [Life], from: Int, to: Int) -> Int {
   decreases to - from
 
   if to <= from { return 0 }
