@@ -12,3 +12,22 @@ pub proof fn size_by_pieces<T: Exact, U: Exact>(items: [T], piece: fn(T) -> [U])
 pub proof fn copies_by_pieces<T: Exact, U: Exact>(items: [T], piece: fn(T) -> [U], wanted: U) {
   claim items.flat_map(piece).count_of(wanted) == items.sum(item => piece(item).count_of(wanted))
 }
+
+// Each item of `part` is in `whole`, at least as many times.
+pub spec fn is_part_of<T: Exact>(part: [T], whole: [T]) -> Bool {
+  every item in part { part.count_of(item) <= whole.count_of(item) }
+}
+
+pub proof fn part_counts_less<T: Exact>(part: [T], whole: [T], test: fn(T) -> Bool) {
+  require is_part_of(part, whole)
+  claim part.count(test) <= whole.count(test) and part.size <= whole.size
+  decreases part.size
+
+  if part.size == 0 { return }
+  last = part[part.size - 1]
+  rest = part[..part.size - 1]
+  count_of_identical(whole, last)
+  at = whole.find_where(item => identical(item, last)) else return
+  prove every item in rest { rest.count_of(item) <= whole.without(at).count_of(item) }
+  part_counts_less(rest, whole.without(at), test)
+}

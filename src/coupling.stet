@@ -8,10 +8,29 @@ import ./restarts { Crash }
 const accepted_risk = 0.05
 
 // When one crash happened. `role` is a position in the list of roles.
-pub data Death { role: Size, last_seen: BootTime, gone_by: Stamp }
+pub data Death { role: Size, last_seen: BootTime, gone_by: Stamp } where last_seen < gone_by.boot
 
 pub fn Death.of(role: Size, crash: Crash) -> Death {
+  claim result.role == role
+    and result.last_seen == crash.restart.ended.last_seen.boot
+    and result.gone_by == crash.restart.ended.gone_by
+
   Death { role, last_seen: crash.restart.ended.last_seen.boot, gone_by: crash.gone_by() }
+}
+
+pub spec fn deaths_of(role: Size, crashes: [Crash]) -> [Death] {
+  crashes.map(crash => Death.of(role, crash))
+}
+
+pub spec fn is_in_order(timeline: [Death]) -> Bool {
+  every j in 0..timeline.size {
+    every i in 0..j { timeline[i].last_seen <= timeline[j].last_seen }
+  }
+}
+
+// Both deaths are known to lie in one stretch of time that's no longer than `window`.
+pub spec fn are_close(a: Death, b: Death, window: Duration) -> Bool {
+  max(a.gone_by.boot, b.gone_by.boot) - min(a.last_seen, b.last_seen) <= window.ms()
 }
 
 // The furthest apart that two deaths can have been.
@@ -21,6 +40,13 @@ pub fn spread(a: Death, b: Death) -> Duration {
 
 // Returns the part of `timeline` that can be within `window` of `death`. It has to be in order.
 pub fn around(timeline: [Death], death: Death, window: Duration) -> [Death] {
+  claim every other in result { timeline.has(other) }
+  claim if is_in_order(timeline) {
+    every other in timeline {
+      if are_close(death, other, window) { result.has(other) }
+    }
+  }
+
   from = timeline.partition_point(other => other.last_seen < death.gone_by.boot - window.ms())
   rest = timeline[from..]
   rest[..rest.partition_point(other => other.last_seen <= death.last_seen + window.ms())]
@@ -29,8 +55,16 @@ pub fn around(timeline: [Death], death: Death, window: Duration) -> [Death] {
 // An onset is the first crash in a bout of them. A pool that dies at once, or a worker that can't
 // start until its broker is back, has failed once. `crashes` have to be in order.
 pub fn onsets(role: Size, crashes: [Crash], window: Duration) -> List<Death> {
+  claim every death: Death {
+    result.count_of(death) <= deaths_of(role, crashes).count_of(death)
+  }
+
   var found = List<Death>(), previous: Death? = none
-  for crash in crashes {
+  for done, crash in crashes {
+    invariant every other: Death {
+      found.count_of(other) <= deaths_of(role, crashes[..done]).count_of(other)
+    }
+
     death = Death.of(role, crash)
     if previous is not some(before) or spread(before, death) > window { found.push(death) }
     previous = death
@@ -66,6 +100,13 @@ fn log_factorials(last: Size) -> List<F64> {
   logs
 }
 
+// Different positions in a list of that many roles.
+pub spec fn is_set_of_roles(group: [Size], role_count: Int) -> Bool {
+  every j in 0..group.size {
+    group[j] < role_count and every i in 0..j { group[i] < group[j] }
+  }
+}
+
 // Returns groups of two or more roles, by their positions in `by_role`.
 pub fn groups(
   by_role: [List<Death>],
@@ -73,6 +114,8 @@ pub fn groups(
   window: Duration,
   watched: Duration,
 ) -> List<List<Size>> {
+  claim every group in result { is_set_of_roles(group, by_role.size) }
+
   candidates = by_role.filter(own => own.size >= repeats)
   var timeline = candidates.flat_map(own => own)
   timeline.sort_by_int(onset => onset.last_seen)
@@ -95,6 +138,11 @@ pub fn groups(
   }
 
   var members = Map<Size, List<Size>>()
-  for role in 0..by_role.size { members.get_or_insert(coupled.find(role), []).push(role) }
+  for role in 0..by_role.size {
+    invariant every _, group in members { is_set_of_roles(group, role) }
+
+    members.get_or_insert(coupled.find(role), []).push(role)
+  }
+
   members.values().filter(group => group.size > 1)
 }

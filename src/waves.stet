@@ -1,5 +1,6 @@
 // Splits the failures of coupled roles into waves, and asks which role begins them.
-import ./coupling { Death }
+import ./counting
+import ./coupling { Death, are_close }
 import ./roles { Role }
 
 // Waves that keep going through the same roles, which are given by their positions in a list.
@@ -13,6 +14,36 @@ pub data Waves {
 }
 
 pub data Leader { role: Size, waves_begun: Size }
+
+// Every crash of these roles. None of them was in a maintenance period.
+pub spec fn deaths_among(members: [Size], roles: [Role]) -> [Death] {
+  members.flat_map(at => coupling.deaths_of(at, roles.get(at)?.crashes else []))
+}
+
+// Another role crashed close to this death, and whichever did was still alive after it was seen.
+pub spec fn went_first(first: Death, deaths: [Death], window: Duration) -> Bool {
+  (any other in deaths { other.role != first.role and are_close(first, other, window) })
+    and every other in deaths {
+      if other.role != first.role and are_close(first, other, window) {
+        first.gone_by.boot <= other.last_seen
+      }
+    }
+}
+
+// Each wave takes two crashes, and a leader went first in most of the waves.
+pub spec fn Waves.is_borne_out(self, roles: [Role], repeats: Int, window: Duration) -> Bool {
+  deaths = deaths_among(@roles, roles)
+  coupling.is_set_of_roles(@roles, roles.size)
+    and repeats <= @count
+    and @count * 2 <= deaths.size
+    and if @leader is some(found) {
+      @roles.has(found.role)
+        and repeats <= found.waves_begun <= @count
+        and found.waves_begun * 2 > @count
+        and found.waves_begun
+          <= deaths.count(death => death.role == found.role and went_first(death, deaths, window))
+    }
+}
 
 // Onsets in order, each within the window of the one before.
 type Wave = List<Death> where it.size >= 2
@@ -33,9 +64,19 @@ fn first_to_go(wave: Wave) -> Death? {
 }
 
 fn split(take timeline: List<Death>, window: Duration) -> List<Wave> {
+  claim result.size * 2 <= (old timeline).size
+  claim every death: Death {
+    result.count(wave => wave[0] == death) <= (old timeline).count_of(death)
+  }
+
   timeline.sort_by_int(onset => onset.last_seen)
   var found = List<Wave>(), start = 0
-  for end in 1..=timeline.size {
+  for end in 1..timeline.size + 1 {
+    invariant 0 <= start < end and start <= timeline.size and found.size * 2 <= start
+    invariant every death: Death {
+      found.count(wave => wave[0] == death) <= timeline[..start].count_of(death)
+    }
+
     if end < timeline.size and coupling.spread(timeline[end - 1], timeline[end]) <= window {
       continue
     }
@@ -50,6 +91,8 @@ fn split(take timeline: List<Death>, window: Duration) -> List<Wave> {
 // A wave has only onsets, so it can leave out a crash that came just before it, late in a long
 // bout. `deaths` has every crash of the wave's roles, in order.
 fn is_ahead_of_others(first: Death, deaths: [Death], window: Duration) -> Bool {
+  claim if coupling.is_in_order(deaths) { result == went_first(first, deaths, window) }
+
   beside = coupling.around(deaths, first, window)
     .filter(other => other.role != first.role and coupling.spread(first, other) <= window)
   not beside.is_empty() and beside.all(other => first.gone_by.boot <= other.last_seen)
@@ -62,8 +105,23 @@ fn beginnings(all: [Wave], take deaths: List<Death>, window: Duration) -> List<D
     any wave in all { first_to_go(wave) == first }
   }
 
+  claim every first in result { went_first(first, old deaths, window) }
+  claim every death: Death {
+    result.count_of(death) <= all.count(wave => wave[0] == death)
+  }
+
   deaths.sort_by_int(death => death.last_seen)
-  all.filter_map(first_to_go).filter(first => is_ahead_of_others(first, deaths, window))
+  var firsts = List<Death>()
+  for done, wave in all {
+    invariant every death: Death {
+      firsts.count_of(death) <= all[..done].count(each => each[0] == death)
+    }
+
+    first = first_to_go(wave) else continue
+    if is_ahead_of_others(first, deaths, window) { firsts.push(first) }
+  }
+
+  firsts
 }
 
 // Two roles that fail from one cause will each be first now and then, so a leader needs a majority.
@@ -86,19 +144,106 @@ fn leader(firsts: [Death], wave_count: Size, repeats: Int) -> Leader? {
   }
 }
 
-pub fn find(roles: [Role], repeats: Int, window: Duration, watched: Duration) -> List<Waves> {
-  onsets = List.filled_by(roles.size, at => coupling.onsets(at, roles[at].crashes, window))
-  coupling.groups(onsets, repeats, window, watched).filter_map(members => {
-    all = split(members.flat_map(at => onsets[at]), window)
-    if all.size < repeats { return none }
-    deaths = members.flat_map(at => roles[at].crashes.map(crash => Death.of(at, crash)))
-    Waves {
-      roles: members,
-      explained: members.filter(at => all.size * 2 > onsets[at].size),
-      count: all.size,
-      leader: leader(beginnings(all, deaths, window), all.size, repeats),
-      longest: try all.map(wave => coupling.spread(wave[0], wave[wave.size - 1])).max(),
-      latest: try all.map(wave => wave[0].gone_by.wall).max(),
+fn all_deaths(members: [Size], roles: [Role]) -> List<Death> {
+  claim result == deaths_among(members, roles)
+
+  var deaths = List<Death>()
+  for done, at in members {
+    invariant deaths == deaths_among(members[..done], roles)
+
+    deaths.append(roles[at].crashes.map(crash => Death.of(at, crash)))
+  }
+
+  deaths
+}
+
+spec fn are_onsets_of(onsets: [List<Death>], roles: [Role]) -> Bool {
+  onsets.size == roles.size and every at, role in roles {
+    every death: Death {
+      onsets[at].count_of(death) <= coupling.deaths_of(at, role.crashes).count_of(death)
     }
-  })
+  }
+}
+
+proof fn onsets_are_deaths(members: [Size], roles: [Role], onsets: [List<Death>]) {
+  require are_onsets_of(onsets, roles), every at in members { at < roles.size }
+  claim every death: Death {
+    members.flat_map(at => onsets[at]).count_of(death)
+      <= deaths_among(members, roles).count_of(death)
+  }
+
+  claim members.flat_map(at => onsets[at]).size <= deaths_among(members, roles).size
+  claim every death in deaths_among(members, roles) { members.has(death.role) }
+
+  prove every death: Death {
+    members.flat_map(at => onsets[at]).count_of(death)
+      <= deaths_among(members, roles).count_of(death)
+  } by {
+    flat_map_same(members, at => onsets[at], members, at => onsets.get(at) else [])
+    counting.copies_by_pieces(members, at => onsets.get(at) else [], death)
+    counting.copies_by_pieces(
+      members,
+      at => coupling.deaths_of(at, roles.get(at)?.crashes else []),
+      death,
+    )
+  }
+
+  counting.part_counts_less(
+    members.flat_map(at => onsets[at]),
+    deaths_among(members, roles),
+    death => true,
+  )
+}
+
+// Returns none if these roles had too few waves. `onsets` has each role's.
+fn waves_of(
+  members: List<Size>,
+  roles: [Role],
+  onsets: [List<Death>],
+  repeats: Int,
+  window: Duration,
+) -> Waves? {
+  proved require coupling.is_set_of_roles(members, roles.size) and are_onsets_of(onsets, roles)
+  claim if result is some(found) {
+    found.is_borne_out(roles, repeats, window)
+      and every at in found.explained { found.roles.has(at) }
+  }
+
+  spec deaths = deaths_among(members, roles)
+  all = split(members.flat_map(at => onsets[at]), window)
+  if all.size < repeats { return none }
+  firsts = beginnings(all, all_deaths(members, roles), window)
+  proof onsets_are_deaths(members, roles, onsets)
+  prove every death: Death { firsts.count_of(death) <= deaths.count_of(death) }
+  prove every role: Size {
+    firsts.count(first => first.role == role)
+      <= deaths.count(death => death.role == role and went_first(death, deaths, window))
+  } by {
+    counting.part_counts_less(
+      firsts,
+      deaths,
+      death => death.role == role and went_first(death, deaths, window),
+    )
+  }
+
+  prove every death in firsts { deaths.has(death) }
+  Waves {
+    roles: members,
+    explained: members.filter(at => all.size * 2 > onsets[at].size),
+    count: all.size,
+    leader: leader(firsts, all.size, repeats),
+    longest: try all.map(wave => coupling.spread(wave[0], wave[wave.size - 1])).max(),
+    latest: try all.map(wave => wave[0].gone_by.wall).max(),
+  }
+}
+
+pub fn find(roles: [Role], repeats: Int, window: Duration, watched: Duration) -> List<Waves> {
+  claim every found in result {
+    found.is_borne_out(roles, repeats, window)
+      and every at in found.explained { found.roles.has(at) }
+  }
+
+  onsets = List.filled_by(roles.size, at => coupling.onsets(at, roles[at].crashes, window))
+  coupling.groups(onsets, repeats, window, watched)
+    .filter_map(members => waves_of(members, roles, onsets, repeats, window))
 }
