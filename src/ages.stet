@@ -22,6 +22,8 @@ fn has_precise_age(crash: Crash, interval: Duration) -> Bool {
 // Returns the crashes that came at one age, if they're most of those after startup. Among enough
 // random ages a few always agree, so a mere handful isn't a pattern.
 pub fn at_fixed_age(crashes: [Crash], startup: Duration, interval: Duration) -> List<Crash> {
+  claim result.size <= crashes.count(crash => crash.max_age() > startup)
+
   later = after_startup(crashes, startup)
   var by_age = later.filter(crash => has_precise_age(crash, interval))
   by_age.sort_by_int(crash => crash.min_age().ms())

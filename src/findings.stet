@@ -2,7 +2,7 @@
 import json { Json }
 import time
 import ./ages
-import ./lookalikes
+import ./lookalikes { Run }
 import ./maintenance { Period }
 import ./naming
 import ./restarts { Crash }
@@ -49,6 +49,54 @@ pub type Finding =
 
 pub Finding is Json { tag = :member("kind") }
 
+// The finding rests on enough restarts outside maintenance, and counts no more than there were.
+pub spec fn Finding.is_borne_out(self, roles: [Role], criteria: Criteria) -> Bool {
+  match self {
+    :startup(pattern) | :fixed_age(pattern) | :irregular(pattern) => any role in roles {
+      pattern.fits(role, criteria.repeats)
+    }
+    :waves(group) => any found: Waves {
+      found.is_borne_out(roles, criteria.repeats, criteria.wave_window)
+        and group.describes(found, roles)
+    }
+    :changing_arguments(changing) => any run: Run {
+      run.is_borne_out(roles, criteria.maintenance, criteria.repeats)
+        and changing.commands.size == run.commands.size
+    }
+  }
+}
+
+spec fn CrashLoop.fits(self, role: Role, repeats: Int) -> Bool {
+  @role == role.label and repeats <= @deaths.count <= role.crashes.size
+}
+
+// It has those waves' counts, and names the roles at their positions.
+spec fn WaveGroup.describes(self, found: Waves, roles: [Role]) -> Bool {
+  @count == found.count
+    and @roles.size == found.roles.size
+    and (every i, at in found.roles { roles.get(at)?.label == @roles[i] })
+    and (@leader is none) == (found.leader is none)
+    and if @leader is some(named) and found.leader is some(first) {
+      roles.get(first.role)?.label == named.role and named.waves_begun == first.waves_begun
+    }
+}
+
+pub spec fn Finding.names(self, role: Role) -> Bool {
+  match self {
+    :startup(pattern) | :fixed_age(pattern) | :irregular(pattern) => pattern.role == role.label
+    :waves(group) => group.roles.has(role.label)
+    :changing_arguments(_) => false
+  }
+}
+
+// The deaths that a finding about one role counts.
+spec fn Finding.death_count(self) -> Int {
+  match self {
+    :startup(pattern) | :fixed_age(pattern) | :irregular(pattern) => pattern.deaths.count
+    :waves(_) | :changing_arguments(_) => 0
+  }
+}
+
 // Returns none if there are too few crashes to be a pattern.
 fn summarize(crashes: [Crash], repeats: Repeats) -> Deaths? {
   claim (result is not none) == (crashes.size >= repeats)
@@ -65,7 +113,7 @@ fn summarize(crashes: [Crash], repeats: Repeats) -> Deaths? {
 
 fn crash_loop(role: Role, crashes: [Crash], criteria: Criteria) -> CrashLoop? {
   deaths = try summarize(crashes, criteria.repeats)
-  CrashLoop { role: role.label(), deaths }
+  CrashLoop { role: role.label, deaths }
 }
 
 fn fixed_age(role: Role, criteria: Criteria) -> CrashLoop? {
@@ -73,6 +121,15 @@ fn fixed_age(role: Role, criteria: Criteria) -> CrashLoop? {
 }
 
 fn role_findings(role: Role, is_mostly_in_waves: Bool, criteria: Criteria) -> List<Finding> {
+  claim every finding in result {
+    finding is :startup(pattern) | :fixed_age(pattern) | :irregular(pattern)
+      and pattern.fits(role, criteria.repeats)
+  }
+
+  // No death is counted in two patterns.
+  claim result.sum(finding => finding.death_count()) <= role.crashes.size
+  claim if role.crashes.size >= criteria.repeats and not is_mostly_in_waves { result.size > 0 }
+
   var found = List<Finding>()
   young = crash_loop(role, ages.at_startup(role.crashes, criteria.startup), criteria)
   if young is some(pattern) { found.push(:startup(pattern)) }
@@ -94,11 +151,13 @@ fn role_findings(role: Role, is_mostly_in_waves: Bool, criteria: Criteria) -> Li
 }
 
 fn wave_group(group: Waves, roles: [Role], criteria: Criteria) -> WaveGroup {
+  claim result.describes(group, roles)
+
   WaveGroup {
-    roles: group.roles.map(at => roles[at].label()),
+    roles: group.roles.map(at => roles[at].label),
     count: group.count,
     leader: group.leader.map(first => Leader {
-      role: roles[first.role].label(),
+      role: roles[first.role].label,
       waves_begun: first.waves_begun,
     }),
     longest: group.longest,
@@ -108,17 +167,48 @@ fn wave_group(group: Waves, roles: [Role], criteria: Criteria) -> WaveGroup {
 }
 
 pub fn find(roles: [Role], watched: Duration, criteria: Criteria) -> List<Finding> {
+  claim every finding in result { finding.is_borne_out(roles, criteria) }
+
+  // A role that has crashed often enough is never passed over.
+  claim every role in roles {
+    if role.crashes.size >= criteria.repeats {
+      any finding in result { finding.names(role) }
+    }
+  }
+
   var found = List<Finding>(), is_mostly_in_waves = List.filled(roles.size, false)
   for group in waves.find(roles, criteria.repeats, criteria.wave_window, watched) {
+    invariant every finding in found { finding.is_borne_out(roles, criteria) }
+    invariant is_mostly_in_waves.size == roles.size
+    invariant every at, role in roles {
+      if is_mostly_in_waves[at] {
+        any finding in found { finding.names(role) }
+      }
+    }
+
     found.push(:waves(wave_group(group, roles, criteria)))
     for at in group.explained { is_mostly_in_waves[at] = true }
   }
 
   for at, role in roles {
+    invariant every finding in found { finding.is_borne_out(roles, criteria) }
+    invariant every i, each in roles {
+      if is_mostly_in_waves[i] or (i < at and each.crashes.size >= criteria.repeats) {
+        any finding in found { finding.names(each) }
+      }
+    }
+
     found.append(role_findings(role, is_mostly_in_waves[at], criteria))
   }
 
   for run in lookalikes.find(roles, criteria.maintenance, criteria.repeats) {
+    invariant every finding in found { finding.is_borne_out(roles, criteria) }
+    invariant every role in roles {
+      if role.crashes.size >= criteria.repeats {
+        any finding in found { finding.names(role) }
+      }
+    }
+
     found.push(:changing_arguments(ChangingArguments {
       pattern: naming.label(run.pattern),
       commands: run.commands.map(naming.label),

@@ -34,7 +34,7 @@ pub fn render(history: History, all: [Role], found: [Finding]) -> Text {
     watched: history.watched(),
     longest_gap: history.longest_gap,
     roles: all.map(role => RoleReport {
-      role: role.label(),
+      role: role.label,
       alive: role.alive(),
       min_restarts: role.restarts(),
       min_planned: role.planned(),

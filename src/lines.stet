@@ -26,6 +26,12 @@ pub type Line { pub readonly lives: List<Life> } where lives.size > 0
 fn Line.founder(self) -> Life { @lives[0] }
 pub fn Line.latest(self) -> Life { @lives[@lives.size - 1] }
 
+pub spec fn copies_in(lines: [Line], life: Life) -> Int {
+  claim result >= 0
+
+  lines.sum(line => line.lives.count_of(life))
+}
+
 // No two processes of a line, however far apart, were seen alive together.
 pub proof fn line_never_overlaps(line: Line) {
   claim every j in 0..line.lives.size {

@@ -2,14 +2,29 @@
 // process each. This finds such runs, so that the operator can declare it. They aren't counted as
 // restarts, since they could as well be separate jobs.
 import ./history { Command }
-import ./lines
+import ./lines { Line, copies_in }
 import ./lives { Life, ProcessId }
 import ./maintenance { Period }
 import ./restarts
 import ./roles { Role }
 
 // `pattern` has a * wherever the commands differ.
-pub data Run { pattern: Command, commands: List<Command> }
+pub data Run { pattern: Command, lines: List<Line>, commands: List<Command> }
+
+// It has one command for each process in its lines. Those are the roles' own, with none used twice,
+// and each line has enough restarts outside maintenance.
+pub spec fn Run.is_borne_out(self, roles: [Role], periods: [Period], repeats: Int) -> Bool {
+  @lines.size > 0
+    and @commands.size == @lines.sum(line => line.lives.size)
+    and are_suspect(@lines, roles, periods, repeats)
+}
+
+spec fn are_suspect(found: [Line], roles: [Role], periods: [Period], repeats: Int) -> Bool {
+  (every line in found { restarts.unplanned_steps(line, periods).size >= repeats })
+    and every life: Life {
+      copies_in(found, life) <= roles.sum(role => copies_in(role.lines, life))
+    }
+}
 
 // Keeps just the program and the names of its options.
 fn shape(command: Command) -> Command {
@@ -33,23 +48,81 @@ fn pattern(commands: [Command]) -> Command {
   Command { words, is_fork: first.is_fork }
 }
 
-pub fn find(roles: [Role], periods: [Period], repeats: Int) -> List<Run> {
-  var by_shape = Map<Command, List<Life>>(), role_of = Map<ProcessId, Size>()
-  for at, role in roles {
-    [line] = role.lines else continue
-    [only] = line.lives else continue
-    by_shape.get_or_insert(shape(role.command), []).push(only)
-    role_of[only.id] = at
+// Returns none if the role has had several.
+fn only_life(role: Role) -> Life? {
+  claim every life: Life { Int(result == life) <= copies_in(role.lines, life) }
+
+  [line] = role.lines else return none
+  [only] = line.lives else return none
+  only
+}
+
+fn only_lives_by_shape(roles: [Role]) -> List<List<Life>> {
+  claim every life: Life {
+    result.sum(alike => alike.count_of(life)) <= roles.sum(role => copies_in(role.lines, life))
   }
 
-  var by_pattern = Map<Command, List<Command>>()
-  for _, alike in by_shape {
-    for line in lines.link(alike) {
-      if restarts.crashes(line, periods).size < repeats { continue }
-      commands = line.lives.map(life => roles[role_of[life.id]].command)
-      by_pattern.get_or_insert(pattern(commands), []).append(commands)
+  var by_shape = Map<Command, List<Life>>()
+  for done, role in roles {
+    invariant every life: Life {
+      by_shape.values().sum(alike => alike.count_of(life))
+        <= roles[..done].sum(each => copies_in(each.lines, life))
     }
+
+    if only_life(role) is some(only) { by_shape.get_or_insert(shape(role.command), []).push(only) }
   }
 
-  by_pattern.map((common, commands) => Run { pattern: common, commands })
+  by_shape.values()
+}
+
+fn suspect_lines(roles: [Role], periods: [Period], repeats: Int) -> List<Line> {
+  claim are_suspect(result, roles, periods, repeats)
+
+  var found = List<Line>()
+  groups = only_lives_by_shape(roles)
+  for done, alike in groups {
+    invariant every line in found { restarts.unplanned_steps(line, periods).size >= repeats }
+    invariant every life: Life {
+      copies_in(found, life) <= groups[..done].sum(each => each.count_of(life))
+    }
+
+    found.append(lines.link(alike).filter(line => restarts.crashes(line, periods).size >= repeats))
+  }
+
+  found
+}
+
+pub fn find(roles: [Role], periods: [Period], repeats: Int) -> List<Run> {
+  claim every run in result { run.is_borne_out(roles, periods, repeats) }
+
+  var role_of = Map<ProcessId, Size>()
+  for at, role in roles {
+    if only_life(role) is some(only) { role_of[only.id] = at }
+  }
+
+  var by_pattern = Map<Command, Run>()
+  suspects = suspect_lines(roles, periods, repeats)
+  for done, line in suspects {
+    invariant every _, run in by_pattern {
+      run.lines.size > 0 and run.commands.size == run.lines.sum(each => each.lives.size)
+    }
+
+    invariant every _, run in by_pattern {
+      every each in run.lines { restarts.unplanned_steps(each, periods).size >= repeats }
+    }
+
+    invariant every _, run in by_pattern {
+      every life: Life {
+        copies_in(run.lines, life) <= copies_in(suspects[..done], life)
+      }
+    }
+
+    commands = line.lives.map(life => roles[role_of[life.id]].command)
+    common = pattern(commands)
+    edit run = by_pattern.get_or_insert(common, Run { pattern: common, lines: [], commands: [] })
+    run.lines.push(line)
+    run.commands.append(commands)
+  }
+
+  by_pattern.values()
 }

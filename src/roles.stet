@@ -9,7 +9,7 @@ import ./restarts { Crash }
 import ./uptime
 
 // `crashes` are the restarts outside maintenance, in the order that they happened.
-pub data Role { command: Command, lines: List<Line>, crashes: List<Crash> }
+pub data Role { command: Command, label: Text, lines: List<Line>, crashes: List<Crash> }
 
 // How many times a process appears in the role's lines.
 pub spec fn Role.holds(self, id: ProcessId) -> Int {
@@ -29,7 +29,7 @@ pub spec fn Role.has_crashes_outside(self, periods: [Period]) -> Bool {
 }
 
 pub fn Role.new(take command: Command, lives: [Life], periods: [Period]) -> Role {
-  claim result.command == command
+  claim result.command == command and result.label == naming.label(command)
   claim every id: ProcessId { result.holds(id) == lives.count(life => life.id == id) }
   claim every line in result.lines {
     every life in line.lives { lives.has(life) }
@@ -60,10 +60,8 @@ pub fn Role.new(take command: Command, lives: [Life], periods: [Period]) -> Role
     unsorted,
     crash => (crash.restart.ended, crash.restart.replacement),
   )
-  Role { command, lines: linked, crashes }
+  Role { label: naming.label(command), command, lines: linked, crashes }
 }
-
-pub fn Role.label(self) -> Text { naming.label(@command) }
 
 pub fn Role.alive(self) -> Int {
   claim result == @lines.sum(line => line.lives.count(life => not life.has_ended()))
@@ -219,6 +217,8 @@ pub fn of(history: History, names: Naming, periods: [Period]) -> List<Role> {
       every life in line.lives { belongs_to(life, role.command, history, names) }
     }
   }
+
+  claim every role in result { role.label == naming.label(role.command) }
 
   // No role is split in two.
   claim every j in 0..result.size {

@@ -68,7 +68,7 @@ test "each process seen is in one line of its role, which no sample shows twice"
       for sample in samples { expect line.lives.count(life => sample.has(life.id)) <= 1 }
       for life in line.lives {
         expect placed.add(life.id)
-        expect role.label() == "{programs[life.id].name} --run-id=*"
+        expect role.label == "{programs[life.id].name} --run-id=*"
       }
     }
 

@@ -46,7 +46,7 @@ fn role_table(history: History, all: [Role], found: [Finding]) -> Text {
     ["ALIVE", "RESTARTS", "PLANNED", "UP", "THIS RUN", "LONGEST", "ROLE"],
   ]
   for role in all {
-    if role.alive() == 0 and lookalikes.has(role.label()) { continue }
+    if role.alive() == 0 and lookalikes.has(role.label) { continue }
     rows.push([
       "{role.alive()}",
       ">={role.restarts()}",
@@ -54,7 +54,7 @@ fn role_table(history: History, all: [Role], found: [Finding]) -> Text {
       percentage(role.uptime(history), history.watched()),
       role.current_run().map(length) else "down",
       length(role.longest_run()),
-      role.label(),
+      role.label,
     ])
   }
 
