@@ -15,11 +15,17 @@ import ./json_report
 import ./maintenance { Period }
 import ./naming { Naming }
 import ./observer { Plan }
-import ./roles
+import ./report { Report }
 import ./text_report
 
 // It starts no program, and signals no process.
 claim never uses programs
+
+// All that a report prints is a Report in one of its two layouts.
+claim before io.write_stdout(output) {
+  (any text_report.render(_) returned text { output == text.bytes })
+    or any json_report.render(_) returned text { output == text.bytes }
+}
 
 // Finds the crash loops that an eager supervisor hides.
 type Greenlight =
@@ -134,22 +140,20 @@ fn record(plan: Plan, path: Path) {
   })
 }
 
-fn print_report(history: History, options: Reporting) -> u8 {
-  all = roles.of(history, options.naming(), options.maintenance)
-  found = findings.find(all, history.watched(), options.criteria(history.session.interval))
+fn print_report(take history: History, options: Reporting) -> u8 {
+  claim before Report.new(_, _, used) { used.maintenance == options.maintenance }
+
+  criteria = options.criteria(history.session.interval)
+  summary = Report.new(history, options.naming(), criteria)
   io.write_stdout(
-    if options.json {
-      json_report.render(history, all, found)
-    } else {
-      text_report.render(history, all, found)
-    }
+    if options.json { json_report.render(summary) } else { text_report.render(summary) }
   )
-  if found.is_empty() { 0 } else { suspicious }
+  if summary.findings.is_empty() { 0 } else { suspicious }
 }
 
-fn report(path: Path, options: Reporting) -> u8 {
+fn report_journal(path: Path, options: Reporting) -> u8 {
   replay = journal.replay(path)
-  exit_code = print_report(replay.history, options)
+  exit_code = print_report(take replay.history, options)
   line = replay.damaged_line else return exit_code
   io.report(trouble, "greenlight: line {line} of the journal is damaged, so the report stops there")
 }
@@ -161,7 +165,7 @@ fn run(command: Greenlight) -> u8 {
       record(sampling.plan(pid), file.path())
       0
     }
-    :report(file, reporting) => report(file.path(), reporting)
+    :report(file, reporting) => report_journal(file.path(), reporting)
   }
 }
 

@@ -4,6 +4,7 @@ import unicode
 import zone
 import ./findings { ChangingArguments, CrashLoop, Finding, WaveGroup }
 import ./history { History }
+import ./report { Report }
 import ./roles { Role }
 
 // Rounds down, and keeps about three digits.
@@ -33,6 +34,25 @@ fn percentage(part: Duration, whole: Duration) -> Text {
   "{tenths / 10}.{tenths % 10}%"
 }
 
+const columns: List<Text> = ["ALIVE", "RESTARTS", "PLANNED", "UP", "THIS RUN", "LONGEST", "ROLE"]
+
+fn row(role: Role, history: History) -> List<Text> {
+  // The cells under RESTARTS, PLANNED and ROLE.
+  claim result.size == columns.size and result[6] == role.label
+  claim result[1] == ">={role.restarts()}" and role.restarts() <= role.deaths()
+  claim result[2] == ">={role.planned()}"
+
+  [
+    "{role.alive()}",
+    ">={role.restarts()}",
+    ">={role.planned()}",
+    percentage(role.uptime(history), history.watched()),
+    role.current_run().map(length) else "down",
+    length(role.longest_run()),
+    role.label,
+  ]
+}
+
 fn role_table(history: History, all: [Role], found: [Finding]) -> Text {
   if all.is_empty() { return "No descendants were seen.\n" }
 
@@ -42,20 +62,10 @@ fn role_table(history: History, all: [Role], found: [Finding]) -> Text {
     if finding is :changing_arguments(run) { lookalikes.extend(run.commands) }
   }
 
-  var rows: List<List<Text>> = [
-    ["ALIVE", "RESTARTS", "PLANNED", "UP", "THIS RUN", "LONGEST", "ROLE"],
-  ]
+  var rows: List<List<Text>> = [columns]
   for role in all {
     if role.alive() == 0 and lookalikes.has(role.label) { continue }
-    rows.push([
-      "{role.alive()}",
-      ">={role.restarts()}",
-      ">={role.planned()}",
-      percentage(role.uptime(history), history.watched()),
-      role.current_run().map(length) else "down",
-      length(role.longest_run()),
-      role.label,
-    ])
+    rows.push(row(role, history))
   }
 
   unicode.format_table(rows, [unicode.Align.right; 6])
@@ -112,6 +122,10 @@ fn finding_list(found: [Finding]) -> Text {
   "Suspicious patterns:\n" + entries.join("")
 }
 
-pub fn render(history: History, all: [Role], found: [Finding]) -> Text {
-  [heading(history), role_table(history, all, found), finding_list(found)].join("\n")
+pub fn render(summary: Report) -> Text {
+  [
+    heading(summary.history),
+    role_table(summary.history, summary.roles, summary.findings),
+    finding_list(summary.findings),
+  ].join("\n")
 }

@@ -1,0 +1,137 @@
+// What a watch showed. Both layouts print a Report and nothing else, so the rules that are claimed
+// here hold for whatever the program reports.
+import ./counting
+import ./coupling
+import ./findings { Criteria, Finding }
+import ./history { History }
+import ./lines
+import ./lives { Life, ProcessId }
+import ./lookalikes
+import ./naming { Naming }
+import ./restarts
+import ./roles { Role }
+import ./waves
+
+pub type Report {
+  pub readonly history: History,
+  pub readonly names: Naming,
+  pub readonly criteria: Criteria,
+  pub readonly roles: List<Role>,
+  pub readonly findings: List<Finding>,
+}
+  // Each process that was seen is in one line, once, unless it's ignored. No line has any other.
+  claim every id: ProcessId {
+    @roles.sum(role => role.holds(id)) == Int(roles.is_reported(id, @history, @names))
+  }
+  // It's there with its own sightings, under the role that its command names.
+  claim every role in @roles {
+    role.label == naming.label(role.command) and every line in role.lines {
+      every life in line.lives { roles.belongs_to(life, role.command, @history, @names) }
+    }
+  }
+  // No role is split in two.
+  claim every j in 0..@roles.size {
+    every i in 0..j { @roles[i].command != @roles[j].command }
+  }
+  // A role's crashes are its restarts outside maintenance, once each.
+  claim every role in @roles { role.has_crashes_outside(@criteria.maintenance) }
+  // Each finding rests on such restarts, and a wave's leader was seen to go first.
+  claim every finding in @findings { finding.is_borne_out(@roles, @criteria) }
+  // A role that has crashed often enough is named in some finding.
+  claim every role in @roles {
+    if role.crashes.size >= @criteria.repeats {
+      any finding in @findings { finding.names(role) }
+    }
+  }
+
+pub fn Report.new(take history: History, take names: Naming, take criteria: Criteria) -> Report {
+  claim identical(result.history, old history)
+    and result.names == old names
+    and result.criteria == old criteria
+
+  all = roles.of(history, names, criteria.maintenance)
+  found = findings.find(all, history.watched(), criteria)
+  Report { history, names, criteria, roles: all, findings: found }
+}
+
+// A role has no more crashes, and so no finding counts more, than it had deaths that were seen.
+pub proof fn crashes_are_deaths(report: Report) {
+  claim every role in report.roles {
+    role.crashes.size
+      <= role.lines.sum(line => line.lives.count(life => report.history.saw_die(life.id)))
+  }
+
+  prove every role in report.roles {
+    role.crashes.size
+      <= role.lines.sum(line => line.lives.count(life => report.history.saw_die(life.id)))
+  } by {
+    roles.crash_count(role, report.criteria.maintenance)
+    prove every line in role.lines {
+      restarts.unplanned_steps(line, report.criteria.maintenance).size
+        <= line.lives.count(life => report.history.saw_die(life.id))
+    } by {
+      lines.only_latest_lives(line)
+      count_same(line.lives, life => life.has_ended(), life => report.history.saw_die(life.id))
+    }
+  }
+}
+
+spec fn died_in_maintenance(life: Life, criteria: Criteria) -> Bool {
+  any period in criteria.maintenance { period.start <= life.last_seen.wall <= period.end }
+}
+
+// An operator who only stops workers during maintenance gets no finding of any kind.
+pub proof fn maintenance_raises_nothing(report: Report) {
+  require every life: Life {
+    if report.history.saw(life) and life.has_ended() { died_in_maintenance(life, report.criteria) }
+  }
+
+  claim report.findings.is_empty()
+
+  periods = report.criteria.maintenance
+  prove every role in report.roles {
+    every line in role.lines { restarts.unplanned_steps(line, periods).size == 0 }
+  } by {
+    all_planned(line, report.criteria)
+  }
+
+  prove every role in report.roles { role.crashes.size == 0 } by {
+    roles.crash_count(role, periods)
+  }
+
+  prove every found: waves.Waves {
+    not found.is_borne_out(report.roles, report.criteria.repeats, report.criteria.wave_window)
+  } by {
+    counting.size_by_pieces(
+      found.roles,
+      at => coupling.deaths_of(at, report.roles.get(at)?.crashes else []),
+    )
+  }
+
+  prove every run: lookalikes.Run {
+    not run.is_borne_out(report.roles, periods, report.criteria.repeats)
+  } by {
+    if run.is_borne_out(report.roles, periods, report.criteria.repeats) {
+      line = run.lines[0]
+      prove every life in line.lives { report.history.saw(life) } by {
+        prove lines.copies_in(run.lines, life) > 0
+        prove any role in report.roles { lines.copies_in(role.lines, life) > 0 }
+      }
+
+      all_planned(line, report.criteria)
+    }
+  }
+}
+
+proof fn all_planned(line: lines.Line, criteria: Criteria) {
+  require every life in line.lives {
+    if life.has_ended() { died_in_maintenance(life, criteria) }
+  }
+
+  claim restarts.unplanned_steps(line, criteria.maintenance).size == 0
+
+  prove every step in restarts.steps(line) { step.0.has_ended() and line.lives.has(step.0) }
+  prove every step in restarts.steps(line) {
+    not restarts.is_unplanned(step.0, step.1, criteria.maintenance)
+  }
+}
