@@ -48,8 +48,10 @@ pub fn around(timeline: [Death], death: Death, window: Duration) -> [Death] {
   }
 
   from = timeline.partition_point(other => other.last_seen < death.gone_by.boot - window.ms())
+
+  // The end is near, and a second binary search doubled the time of a large report.
   rest = timeline[from..]
-  rest[..rest.partition_point(other => other.last_seen <= death.last_seen + window.ms())]
+  rest[..rest.find_where(other => other.last_seen > death.last_seen + window.ms()) else rest.size]
 }
 
 // An onset is the first crash in a bout of them. A pool that dies at once, or a worker that can't
