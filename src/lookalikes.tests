@@ -23,3 +23,24 @@ test "too few, side by side, in maintenance or unalike, they aren't" {
   expect runs(tokens, periods: [Period { start: stamp(0).wall, end: stamp(1000).wall }]).is_empty()
   expect runs(["a 1", "b 2", "c 3"]).is_empty() and runs(["c -a", "c -b", "c -c"]).is_empty()
 }
+
+test "a planned restart in a run doesn't count toward it, and doesn't hide the rest" {
+  periods = [Period { start: stamp(900).wall, end: stamp(1000).wall }]
+  expect runs(["c 1", "c 2", "c 3"], periods: periods).is_empty()
+  expect runs(["c 1", "c 2", "c 3", "c 4"], periods: periods) == ["4 of c *"]
+}
+
+test "a pool's runs are one finding" {
+  expect runs(["c 1", "c 2", "c 3", "c 4", "c 5", "c 6"], step: 500) == ["6 of c *"]
+}
+
+test "a role that has had several processes is in no run" {
+  start = each(500, 1000)  // beside the first, or after it
+  all = List.filled_by(3, n => {
+    at = n * 5000
+    lives = [ended(n, at, at + 900), ended(n + 10, at + start, at + 1900)]
+    Role.new(Command { words: ["c", "{n}"] }, lives, [])
+  })
+
+  expect find(all, [], 2).is_empty()
+}

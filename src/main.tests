@@ -78,7 +78,7 @@ test "the same report as JSON" with scenarios {
 }
 
 // A broker dies three times, and takes two collectors with it after `delay`.
-fn play_waves(arguments: Str, delay: Duration) -> HostProcess {
+fn play_waves(arguments: Str, delay: Duration, exit_code: Int = 1) -> HostProcess {
   observer = start_command(arguments)
   for round, pause in [10_100ms, 30s, 20s, 5s] {
     broker = 100 + round * 10
@@ -94,7 +94,7 @@ fn play_waves(arguments: Str, delay: Duration) -> HostProcess {
   }
 
   observer.signal(:int)
-  expect observer.wait_for_exit(1s) == 1
+  expect observer.wait_for_exit(1s) == exit_code
   observer
 }
 
@@ -128,6 +128,29 @@ test "restarts in a maintenance period are counted, but raise no finding" with s
     observer = play_crash_loop("watch 10 --for 130s --maintenance 2027-03-01T09:01:00Z/2m")
     expect observer.wait_for_exit(1s) == 0
     expect observer.stdout().contains(">=3      >=2")
+    expect observer.stdout().ends_with("No suspicious patterns.\n")
+  })
+}
+
+test "a wave in a maintenance period raises no finding" with scenarios {
+  with_supervisor(() => {
+    observer = play_waves("watch 10 --maintenance 2027-03-01T09:00:35Z/10s", 600ms, exit_code: 0)
+    expect observer.stdout().count(">=3      >=1") == 3
+    expect observer.stdout().ends_with("No suspicious patterns.\n")
+  })
+}
+
+test "changing arguments in a maintenance period raise no finding" with scenarios {
+  with_supervisor(() => {
+    observer = start_command("watch 10 --for 5s --maintenance 2027-03-01T09:00:00Z/1m")
+    for pid in 20..24 {
+      if pid > 20 { end(pid - 1) }
+      spawn(pid, "uploader --token t{pid}")
+      wait(1050ms)
+    }
+
+    expect observer.wait_for_exit(5s) == 0
+    expect observer.stdout().count("uploader --token") == 4
     expect observer.stdout().ends_with("No suspicious patterns.\n")
   })
 }
@@ -271,6 +294,15 @@ test "a worker can't put escape codes in a report" with scenarios {
 
     expect observer.wait_for_exit(5s) == 1
     expect observer.stdout().count("uploader \u{fffd}[2J") == 2
+  })
+}
+
+test "a watch says how many processes it isn't allowed to see" with scenarios {
+  with_supervisor(() => {
+    spawn(11, "collector")
+    main_host().edit_disk(disk => disk.denied = ["/proc/11/stat"])
+    result = run_command("watch 10 --for 1s")
+    expect result.stderr == "greenlight: this user can't see 1 of the machine's processes\n"
   })
 }
 

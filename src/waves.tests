@@ -40,3 +40,43 @@ test "a death on its own isn't a wave, and a follower's retries add none" {
   retrying = delayed([500; 3]).flat_map(time => [time, time + 1000, time + 2000, time + 3000])
   expect waves_in([delayed([0; 4]), retrying]) is [found] and found.count == 3
 }
+
+type Member = Int where 0 <= it <= 2
+type Delay = Int where 0 <= it <= 3  // in samples
+data Outage { first: Member, delays: [Delay; 3], retries: Bool }
+type Outages = List<Outage> where 3 <= it.size <= 8
+
+// The claims say that a leader is never named wrongly. This also checks that one is named.
+test "three roles that always fail together get the leader that the outages had" (
+  outages: Outages,
+) {
+  var deaths = List.filled(3, List<Int>()), begun = [0; 3]
+  for n, outage in outages {
+    var delays = outage.delays
+    delays[outage.first] = 0
+    for role, delay in delays {
+      time = (n + 1) * 300_000 + delay * 100
+      deaths[role].push(time)
+      if outage.retries { deaths[role].push(time + 1000) }
+    }
+
+    if delays.count(delay => delay == 0) == 1 { begun[outage.first] += 1 }
+  }
+
+  leading = begun.find_where(count => count >= 3 and count * 2 > outages.size)
+  expect waves_in(deaths) is [found]
+    and (found.roles, found.count) == ([0, 1, 2], outages.size)
+    and found.leader == leading.map(role => Leader { role, waves_begun: begun[role] })
+}
+
+test "a wave lasts for as long as each onset is within the window of the one before" {
+  (delay, count) = each((2200, 3), (2300, 6))
+  steps = [0, 300, delay, delay + 300].map(offset => {
+    List.filled_by(3, n => (n + 1) * 300_000 + offset)
+  })
+
+  // The second and third roles meet on three other occasions, which makes the four one group.
+  others: List<Int> = [1_500_000, 1_800_000, 2_100_000]
+  expect waves_in([steps[0], steps[1] + others, steps[2] + others, steps[3]]) is [found]
+    and found.count == count + others.size
+}
