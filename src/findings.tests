@@ -99,3 +99,10 @@ test "a role doesn't begin a wave if another had just crashed, even in a bout th
   collector = role_dying("collector", outages.map(at => at + 3500))
   expect describe(find([broker, collector], 1h, usual)).starts_with("waves from nobody")
 }
+
+test "roles are only said to be in step if every one dies at a fixed age" {
+  broker = role_dying("broker", [40_000, 80_000, 120_000])
+  follower = role_dying("collector", [20_000, 40_500, 80_500, 90_000, 120_500])
+  expect describe(find([broker, follower], 1h, usual))
+    == "waves from broker in step false, fixed age 3"
+}

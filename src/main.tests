@@ -132,6 +132,28 @@ test "restarts in a maintenance period are counted, but raise no finding" with s
   })
 }
 
+test "--repeats, --startup and --wave-window each set their own limit" with scenarios {
+  (option, title, count) = each(
+    ("--repeats 4", "No suspicious patterns", 1),
+    ("--startup 1m", "Crashes at startup", 3),
+    ("--wave-window 500ms", "Keeps restarting: broker", 1),
+  )
+  with_supervisor(() => {
+    exit_code = Int(title != "No suspicious patterns")
+    expect play_waves("watch 10 {option}", 600ms, exit_code).stdout().count(title) == count
+  })
+}
+
+test "--depth leaves out a worker's helpers" with scenarios {
+  with_supervisor(() => {
+    spawn(11, "collector")
+    spawn(12, "curl", parent: 11)
+    expect run_command("watch 10 --for 1s").stdout.contains("curl")
+    shallow = run_command("watch 10 --for 1s --depth 1").stdout
+    expect shallow.contains("collector") and not shallow.contains("curl")
+  })
+}
+
 test "a wave in a maintenance period raises no finding" with scenarios {
   with_supervisor(() => {
     observer = play_waves("watch 10 --maintenance 2027-03-01T09:00:35Z/10s", 600ms, exit_code: 0)

@@ -1,6 +1,6 @@
 // Plays a generated machine through the tracker and the history, and checks the roles against what
 // each sample really held.
-import ./helpers { stamp }
+import ./helpers { alive, ended, stamp }
 import ./history { Session }
 import ./lives { ProcessId }
 import ./procfs { Image, Scan, Status }
@@ -80,4 +80,17 @@ test "each process seen is in one line of its role, which no sample shows twice"
   }
 
   expect placed.size == programs.size
+}
+
+test "a pool's current run is its youngest worker's, and its crashes are in the order of death" {
+  pool = [
+    ended(1, 0, 8000),
+    ended(2, 0, 1000),
+    ended(3, 1050, 3000),
+    alive(4, 3050, 9000),
+    alive(5, 8050, 9000),
+  ]
+  role = Role.new(Command { words: ["collector"] }, pool, [])
+  expect role.current_run() == 950ms and role.longest_run() == 8s
+  expect role.crashes.map(crash => crash.restart.ended.id.pid) == [2, 3, 1]
 }
