@@ -26,8 +26,6 @@ pub proof fn part_counts_less<T: Exact>(part: [T], whole: [T], test: fn(T) -> Bo
   if part.size == 0 { return }
   last = part[part.size - 1]
   rest = part[..part.size - 1]
-  count_of_identical(whole, last)
   at = whole.find_where(item => identical(item, last)) else return
-  prove every item in rest { rest.count_of(item) <= whole.without(at).count_of(item) }
   part_counts_less(rest, whole.without(at), test)
 }

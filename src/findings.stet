@@ -178,8 +178,6 @@ pub fn find(roles: [Role], watched: Duration, criteria: Criteria) -> List<Findin
 
   var found = List<Finding>(), is_mostly_in_waves = List.filled(roles.size, false)
   for group in waves.find(roles, criteria.repeats, criteria.wave_window, watched) {
-    invariant every finding in found { finding.is_borne_out(roles, criteria) }
-    invariant is_mostly_in_waves.size == roles.size
     invariant every at, role in roles {
       if is_mostly_in_waves[at] {
         any finding in found { finding.names(role) }
@@ -191,7 +189,6 @@ pub fn find(roles: [Role], watched: Duration, criteria: Criteria) -> List<Findin
   }
 
   for at, role in roles {
-    invariant every finding in found { finding.is_borne_out(roles, criteria) }
     invariant every i, each in roles {
       if is_mostly_in_waves[i] or (i < at and each.crashes.size >= criteria.repeats) {
         any finding in found { finding.names(each) }
@@ -202,13 +199,6 @@ pub fn find(roles: [Role], watched: Duration, criteria: Criteria) -> List<Findin
   }
 
   for run in lookalikes.find(roles, criteria.maintenance, criteria.repeats) {
-    invariant every finding in found { finding.is_borne_out(roles, criteria) }
-    invariant every role in roles {
-      if role.crashes.size >= criteria.repeats {
-        any finding in found { finding.names(role) }
-      }
-    }
-
     found.push(:changing_arguments(ChangingArguments {
       pattern: naming.label(run.pattern),
       commands: run.commands.map(naming.label),

@@ -43,11 +43,6 @@ pub proof fn line_never_overlaps(line: Line) {
 pub proof fn only_latest_lives(line: Line) {
   claim line.lives.count(life => not life.has_ended()) == Int(not line.latest().has_ended())
   claim line.lives.count(life => life.has_ended()) >= line.lives.size - 1
-
-  earlier = line.lives[..line.lives.size - 1]
-  prove every i in 0..earlier.size { can_replace(line.lives[i], line.latest()) }
-  prove every life in earlier { life.has_ended() }
-  prove line.lives == earlier + [line.latest()]
 }
 
 // Lines that have just these processes give the same count of any kind of process.

@@ -89,6 +89,8 @@ pub proof fn maintenance_raises_nothing(report: Report) {
   claim report.findings.is_empty()
 
   periods = report.criteria.maintenance
+
+  // No role has a crash.
   prove every role in report.roles {
     every line in role.lines { restarts.unplanned_steps(line, periods).size == 0 }
   } by {
@@ -99,6 +101,7 @@ pub proof fn maintenance_raises_nothing(report: Report) {
     roles.crash_count(role, periods)
   }
 
+  // So no wave is borne out.
   prove every found: waves.Waves {
     not found.is_borne_out(report.roles, report.criteria.repeats, report.criteria.wave_window)
   } by {
@@ -108,6 +111,7 @@ pub proof fn maintenance_raises_nothing(report: Report) {
     )
   }
 
+  // A run has lines of its own, but their processes are the roles'.
   prove every run: lookalikes.Run {
     not run.is_borne_out(report.roles, periods, report.criteria.repeats)
   } by {
@@ -130,7 +134,6 @@ proof fn all_planned(line: lines.Line, criteria: Criteria) {
 
   claim restarts.unplanned_steps(line, criteria.maintenance).size == 0
 
-  prove every step in restarts.steps(line) { step.0.has_ended() and line.lives.has(step.0) }
   prove every step in restarts.steps(line) {
     not restarts.is_unplanned(step.0, step.1, criteria.maintenance)
   }

@@ -88,8 +88,6 @@ pub fn crashes(line: Line, periods: [Period]) -> List<Crash> {
   found = unplanned(all, periods)
   prove all.map(restart => (restart.ended, restart.replacement)) == steps(line)
   proof steps_of_unplanned(all, periods)
-  prove as_steps(found)
-    == found.map(crash => crash.restart).map(restart => (restart.ended, restart.replacement))
   found
 }
 
@@ -100,16 +98,4 @@ proof fn steps_of_unplanned(all: [Restart], periods: [Period]) {
     == all
       .map(restart => (restart.ended, restart.replacement))
       .filter(step => is_unplanned(step.0, step.1, periods))
-}
-
-pub proof fn planned_or_not(lines: [Line], periods: [Period]) {
-  claim lines.sum(line => steps(line).size)
-    == lines.sum(line => unplanned_steps(line, periods).size)
-      + lines.sum(line => steps(line).count(step => not is_unplanned(step.0, step.1, periods)))
-
-  prove every line in lines {
-    steps(line).size
-      == unplanned_steps(line, periods).size
-        + steps(line).count(step => not is_unplanned(step.0, step.1, periods))
-  }
 }

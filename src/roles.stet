@@ -66,12 +66,6 @@ pub fn Role.new(take command: Command, lives: [Life], periods: [Period]) -> Role
 pub fn Role.alive(self) -> Int {
   claim result == @lines.sum(line => line.lives.count(life => not life.has_ended()))
 
-  prove every line in @lines {
-    line.lives.count(life => not life.has_ended()) == Int(not line.latest().has_ended())
-  } by {
-    lines.only_latest_lives(line)
-  }
-
   @lines.count(line => not line.latest().has_ended())
 }
 
@@ -81,8 +75,6 @@ pub fn Role.restarts(self) -> Int {
 
   prove every line in @lines {
     line.lives.size - 1 <= line.lives.count(life => life.has_ended())
-  } by {
-    lines.only_latest_lives(line)
   }
 
   @lines.sum(line => line.lives.size - 1)
@@ -106,16 +98,6 @@ pub fn Role.planned(self) -> Int {
     crash_count(self, periods)
   }
 
-  prove every periods: List<Period> {
-    @lines.sum(line => restarts.steps(line).size)
-      == @lines.sum(line => restarts.unplanned_steps(line, periods).size) + @lines.sum(
-        line => restarts.steps(line)
-          .count(step => not restarts.is_unplanned(step.0, step.1, periods))
-      )
-  } by {
-    restarts.planned_or_not(@lines, periods)
-  }
-
   @restarts() - @crashes.size
 }
 
@@ -124,10 +106,6 @@ pub proof fn crash_count(role: Role, periods: [Period]) {
   claim role.crashes.size == role.lines.sum(line => restarts.unplanned_steps(line, periods).size)
 
   counting.size_by_pieces(role.lines, line => restarts.unplanned_steps(line, periods))
-  permutation_size(
-    restarts.as_steps(role.crashes),
-    role.lines.flat_map(line => restarts.unplanned_steps(line, periods)),
-  )
 }
 
 pub fn Role.lives(self) -> List<Life> { @lines.flat_map(line => line.lives) }
@@ -227,7 +205,6 @@ pub fn of(history: History, names: Naming, periods: [Period]) -> List<Role> {
 
   by_role = lives_by_role(history, names)
   var roles = by_role.map((command, group) => Role.new(command, group, periods))
-  prove roles.size == by_role.size
   prove every id: ProcessId {
     every at in 0..roles.size {
       roles[at].holds(id) == by_role.entry_list()[at].value.count(life => life.id == id)

@@ -95,7 +95,6 @@ pub fn Tracker.advance<E>(
   var tracked = Map<ProcessId, Tracked>()
   family = @descendants(scan)
   for done, (process, depth) in family {
-    invariant change.gone.is_empty()
     invariant every i in 0..done { tracked.has(family[i].0.id) }
     invariant every id, _ in tracked { scan.has(id) and id != @supervisor }
     invariant every sighting in change.seen { tracked.has(sighting.id) }
@@ -114,9 +113,7 @@ pub fn Tracker.advance<E>(
   }
 
   prove every id, _ in @tracked { tracked.has(id) == scan.has(id) }
-  spec seen = change.seen
   for id, known in @tracked {
-    invariant change.seen == seen
     invariant every other: ProcessId {
       change.gone.has(other)
         == (@has_reported(other) and not tracked.has(other) and not _rest.has(other))

@@ -148,9 +148,7 @@ fn all_deaths(members: [Size], roles: [Role]) -> List<Death> {
   claim result == deaths_among(members, roles)
 
   var deaths = List<Death>()
-  for done, at in members {
-    invariant deaths == deaths_among(members[..done], roles)
-
+  for at in members {
     deaths.append(roles[at].crashes.map(crash => Death.of(at, crash)))
   }
 
@@ -179,7 +177,6 @@ proof fn onsets_are_deaths(members: [Size], roles: [Role], onsets: [List<Death>]
     members.flat_map(at => onsets[at]).count_of(death)
       <= deaths_among(members, roles).count_of(death)
   } by {
-    flat_map_same(members, at => onsets[at], members, at => onsets.get(at) else [])
     counting.copies_by_pieces(members, at => onsets.get(at) else [], death)
     counting.copies_by_pieces(
       members,
@@ -214,7 +211,6 @@ fn waves_of(
   if all.size < repeats { return none }
   firsts = beginnings(all, all_deaths(members, roles), window)
   proof onsets_are_deaths(members, roles, onsets)
-  prove every death: Death { firsts.count_of(death) <= deaths.count_of(death) }
   prove every role: Size {
     firsts.count(first => first.role == role)
       <= deaths.count(death => death.role == role and went_first(death, deaths, window))
@@ -226,7 +222,6 @@ fn waves_of(
     )
   }
 
-  prove every death in firsts { deaths.has(death) }
   Waves {
     roles: members,
     explained: members.filter(at => all.size * 2 > onsets[at].size),
