@@ -11,11 +11,13 @@ import ./roles { Role }
 // `pattern` has a * wherever the commands differ.
 pub data Run { pattern: Command, lines: List<Line>, commands: List<Command> }
 
-// It has one command for each process in its lines. Those are the roles' own, with none used twice,
-// and each line has enough restarts outside maintenance.
+// It has one command for each process in its lines, and all but the last in each line were seen to
+// die. They're the roles' own processes, with none used twice, and each line has enough restarts
+// outside maintenance.
 pub spec fn Run.is_borne_out(self, roles: [Role], periods: [Period], repeats: Int) -> Bool {
   @lines.size > 0
     and @commands.size == @lines.sum(line => line.lives.size)
+    and @commands.size <= @lines.sum(line => line.lives.count(life => life.has_ended()) + 1)
     and are_suspect(@lines, roles, periods, repeats)
 }
 
@@ -122,6 +124,17 @@ pub fn find(roles: [Role], periods: [Period], repeats: Int) -> List<Run> {
     edit run = by_pattern.get_or_insert(common, Run { pattern: common, lines: [], commands: [] })
     run.lines.push(line)
     run.commands.append(commands)
+  }
+
+  prove every _, run in by_pattern {
+    run.lines.sum(line => line.lives.size)
+      <= run.lines.sum(line => line.lives.count(life => life.has_ended()) + 1)
+  } by {
+    prove every line in run.lines {
+      line.lives.size <= line.lives.count(life => life.has_ended()) + 1
+    } by {
+      lines.only_latest_lives(line)
+    }
   }
 
   by_pattern.values()

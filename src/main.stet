@@ -21,7 +21,9 @@ import ./text_report
 // It starts no program, and signals no process.
 claim never uses programs
 
-// All that a report prints is a Report in one of its two layouts.
+// Apart from its help, all that it prints is a Report in one of the two layouts.
+claim never uses Stdout except [io.write_stdout, cli.read, cli.report]
+
 claim before io.write_stdout(output) {
   (any text_report.render(_) returned text { output == text.bytes })
     or any json_report.render(_) returned text { output == text.bytes }

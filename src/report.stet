@@ -54,7 +54,8 @@ pub fn Report.new(take history: History, take names: Naming, take criteria: Crit
   Report { history, names, criteria, roles: all, findings: found }
 }
 
-// A role has no more crashes, and so no finding counts more, than it had deaths that were seen.
+// Crashes bound the deaths and the waves that a finding counts, and are bounded in turn by the
+// deaths that were seen.
 pub proof fn crashes_are_deaths(report: Report) {
   claim every role in report.roles {
     role.crashes.size
