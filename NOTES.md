@@ -20,6 +20,7 @@
 
 ## Other rules
 - A zombie is dead. A stopped process is alive, and so is one whose main thread alone has ended.
+- A process that this user can no longer see counts as ended, unless it comes back into sight.
 - An orphan is still followed. One that leaves the family before it's ever sampled is not.
 - A process counts under the last program that it ran, with the arguments that it was first seen with
   there. A fork that runs no program of its own is a role apart, marked "(fork)".
@@ -27,6 +28,8 @@
 - A replacement continues the line that fell vacant most recently, however long ago that was.
 - A graceful reload is no restart: a worker has handed over if an extra one came during its life, and
   then ran on for longer than they overlapped. A pool that crashes in that very rhythm is undercounted.
+- "May be a crash loop" takes enough restarts outside maintenance in one line, but then counts all of
+  that line's processes.
 - A death with no replacement is no restart and raises no finding. A role with none alive shows "down".
 - A restart is planned if any moment from the last sighting to the replacement's first is in a period,
   counting both ends. Planned downtime still lowers UP.

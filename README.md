@@ -57,24 +57,57 @@ interval more than it really did. THIS RUN is the age of the role's youngest pro
 
 ## What's proved
 
-- Linking puts each of a role's processes in exactly one line of succession.
+These hold for every report, whether it's from a watch or a journal. Most of the claims are in
+src/report.stet. A *crash* is a restart outside maintenance.
+
+- Each process that was reported by a sample, and isn't ignored, is in exactly one line of one role,
+  with its own sightings. The lines have no other process, and no two roles have one stable command.
 - Two processes whose sightings overlap are never in one line, and every restart is a death that was
   seen, with a replacement that was never seen beside it.
-- A restart counts as a crash only if no part of it can have been in a maintenance period, and every
-  other restart does count.
+- A restart is a crash only if no part of it can have been in a maintenance period. Every other
+  restart is one crash, exactly once.
+- Every finding, of any kind, rests on at least `--repeats` crashes. If each process that died was
+  last seen in a maintenance period, there's no finding at all.
+- A role's RESTARTS is the number of steps along its lines, which is at most its deaths that were
+  seen. PLANNED is the number of those steps that touch a period.
+- A finding about one role counts no more deaths than that role had crashes, and one about waves
+  counts no more than half of its roles' crashes. "May be a crash loop" counts processes, each once,
+  and all but the last in each of its lines were seen to die.
+- If a finding says that a role went first in N waves, N is most of the waves, and the role that it
+  names had at least N crashes that went first. That means that another of the group's roles crashed
+  within the wave window, and that every process which did was still alive when this one was seen gone.
+- A role with `--repeats` crashes or more is named in some finding.
 - Given its processes' starts and last sightings, a role's uptime is exactly the time for which at
   least one was known to be alive.
-- A role is named as beginning waves only if, in most of them, its death had been seen before the
-  wave's other failures can have begun.
 
-The compiler also checks that the program can't start or signal a process.
+Before the report, a sample says that a process it has reported is gone just when the scan of /proc
+lacks it. The history then puts that death between the two samples, and has no other deaths.
+
+The compiler also checks that the program can't start or signal a process, and that apart from its
+help, it has only one way to print to standard output. That's proved to print a report.
+
+### Where the proofs stop
+
+- They begin at a scan of /proc, or at the changes that were read from a journal. They take a
+  command's stable arguments, its label and whether it's ignored as given.
+- They end at the values in the JSON report, and at the RESTARTS, PLANNED and ROLE cells of a row in
+  the table. The table leaves out the ended roles that a "May be a crash loop" finding lists.
+- They rule out a wrong link, wave or leader in the ways above, but don't say that a real one is found.
+- They're about runs that finish, and don't rule out a panic.
+
+## What's checked as it runs
+
+The files that it may use are /proc, to read, and those on the command line. Each journal line is
+checked against its checksum, for a gap where a line was lost, and for changes that can't follow
+those before.
 
 ## What's only tested
 
-Reading /proc, keeping the sightings, sorting processes into roles, picking which predecessor to link,
-making findings from the crashes alone, telling the patterns apart, grouping deaths into waves, the
-journal and the layout of reports. The tests use generated and simulated machines, with power cuts and
-failing disks, and the scripts in test/ use real processes.
+Reading /proc, which processes are descendants and which program each last ran, naming roles, picking
+which predecessor to link, telling the patterns apart, grouping deaths into waves, the ages and times
+in a finding, THIS RUN and LONGEST, the commands that "May be a crash loop" lists, the options, the
+journal and its checks, and the rest of the layout of reports. The tests use generated and simulated
+machines, with power cuts and failing disks, and the scripts in test/ use real processes.
 
 ## Cost
 
