@@ -44,6 +44,23 @@ test "graceful reloads aren't restarts, even after a crash in between" {
   expect pids(mixed) == "[[1], [2, 3], [4]]"
 }
 
+test "reloads aren't restarts after a pool has shrunk" {
+  lives = [
+    ended(1, 0, 60_000),
+    ended(2, 0, 120_500),
+    ended(3, 120_000, 180_500),
+    ended(4, 180_000, 240_500),
+    alive(5, 240_000, 300_000),
+  ]
+  expect pids(lives) == "[[1], [2], [3], [4], [5]]"
+}
+
+test "a reload that goes through a pool one worker at a time is no restart" {
+  before = [ended(1, 0, 61_000), ended(2, 0, 62_100), ended(3, 0, 63_200)]
+  after = [alive(4, 60_000, 90_000), alive(5, 61_100, 90_000), alive(6, 62_200, 90_000)]
+  expect pids(before[..] + after) == "[[1], [2], [3], [4], [5], [6]]"
+}
+
 test "a pool whose workers crash in turn isn't taken for reloads" {
   pool = [ended(1, 0, 4000), ended(2, 3000, 7000), alive(3, 4050, 8000), alive(4, 7050, 8000)]
   expect pids(pool) == "[[1, 3], [2, 4]]"
