@@ -83,3 +83,57 @@ test "each crash in a pool with an eager supervisor is one restart" (steps: List
 
   expect link(lives).size == 4
 }
+
+type Delay = Int where 1 <= it <= 20  // in samples
+
+type Event =
+  | crash(Worker, backoff: Delay)
+  | shrink(Worker)
+  | reload_one(Worker, overlap: Delay)
+  | reload_together(overlap: Delay)
+  | reload_in_turn(overlaps: [Delay; 4], pauses: [Delay; 4])
+
+// `starts` has the start of each worker that's alive.
+type Pool { starts: List<Int>, lives: List<Life> = [] }
+
+fn Pool.swap(edit self, worker: Int, stop: Int, start: Int) {
+  @lives.push(ended(@lives.size, @starts[worker], stop))
+  @starts[worker] = start
+}
+
+fn Pool.play(edit self, event: Event, now: Int) {
+  size = @starts.size
+  match event {
+    :crash(worker, backoff) => @swap(worker % size, stop: now, start: now + backoff * 100)
+    :shrink(worker) => if size > 1 {
+      @lives.push(ended(@lives.size, @starts.remove(worker % size), now))
+    }
+    :reload_one(worker, overlap) => @swap(worker % size, stop: now + overlap * 100, start: now)
+    :reload_together(overlap) => for worker in 0..size {
+      @swap(worker, stop: now + overlap * 100, start: now)
+    }
+    :reload_in_turn(overlaps, pauses) => {
+      var start = now
+      for worker in 0..size {
+        stop = start + overlaps[worker] * 100
+        @swap(worker, stop, start)
+        start = stop + pauses[worker] * 100
+      }
+    }
+  }
+}
+
+test "a pool has as many restarts as crashes, however it's reloaded or shrunk in between" (
+  events: List<Event>,
+) {
+  var pool = Pool { starts: [0, 0, 0, 0] }, now = 300_000
+  for event in events {
+    pool.play(event, now)
+    now += 300_000
+  }
+
+  for started in pool.starts { pool.lives.push(alive(pool.lives.size, started, now)) }
+
+  expect link(pool.lives).sum(line => line.lives.size - 1)
+    == events.count(event => event is :crash(_, _))
+}
