@@ -26,8 +26,10 @@
   there. A fork that runs no program of its own is a role apart, marked "(fork)".
 - A role doesn't depend on its parent, its environment or its folder.
 - A replacement continues the line that fell vacant most recently, however long ago that was.
-- A graceful reload is no restart: a worker has handed over if an extra one came during its life, and
-  then ran on for longer than they overlapped. A pool that crashes in that very rhythm is undercounted.
+- A graceful reload is no restart. That's when an extra worker comes and then an older one stops, once
+  or all through a pool. It has to take less time than those had run, and less than the pool then
+  keeps its size. If the pool has ever really been larger, it has to keep its size for ten times the
+  reload's length, before and after. A pool that crashes in that very rhythm is undercounted.
 - "May be a crash loop" takes enough restarts outside maintenance in one line, but then counts all of
   that line's processes.
 - A death with no replacement is no restart and raises no finding. A role with none alive shows "down".

@@ -2,6 +2,7 @@
 // and each step along a line is a restart.
 import ./counting
 import ./lives { Life }
+import ./reloads
 
 // The times for which two processes were known to be alive have more than an instant in common, or
 // one sample may have had both.
@@ -23,7 +24,6 @@ pub type Line { pub readonly lives: List<Life> } where lives.size > 0
     every i in 0..j { can_replace(@lives[i], @lives[j]) }
   }
 
-fn Line.founder(self) -> Life { @lives[0] }
 pub fn Line.latest(self) -> Life { @lives[@lives.size - 1] }
 
 pub spec fn copies_in(lines: [Line], life: Life) -> Int {
@@ -70,15 +70,22 @@ pub fn link(lives: [Life]) -> List<Line> {
     result.sum(line => line.lives.count_of(life)) == lives.count_of(life)
   }
 
-  // `ended` has the lines whose latest process ends, in the order that they were last seen.
+  // `ended` has the lines that fall vacant, in the order that they were last seen. A reload neither
+  // leaves a vacancy nor fills one.
   var lines = List<Line>(), ended = List<Size>()
   by_start = lives.sorted_by(life => (life.id.started, life.first_seen.boot))
+  reloaded = reloads.find(by_start)
   for done, life in by_start {
     invariant every other: Life {
       lines.sum(line => line.lives.count_of(other)) == by_start[..done].count_of(other)
     }
 
-    vacancy = take_vacancy(lines, edit ended, life)
+    vacancy = if reloaded.started.has(life.id) {
+      none
+    } else {
+      take_vacancy(lines, edit ended, life)
+    }
+
     position = vacancy else lines.size
     if vacancy is none {
       lines.push(Line { lives: [life] })
@@ -86,7 +93,7 @@ pub fn link(lives: [Life]) -> List<Line> {
       lines[position].lives.push(life)
     }
 
-    if life.has_ended() {
+    if life.has_ended() and not reloaded.stopped.has(life.id) {
       at = ended.partition_point(line => lines[line].latest().last_seen.boot <= life.last_seen.boot)
       ended.insert(at, position)
     }
@@ -102,23 +109,6 @@ fn take_vacancy(lines: [Line], edit ended: List<Size>, newcomer: Life) -> Size? 
     line < lines.size and can_replace(lines[line].latest(), newcomer)
   }
 
-  loop {
-    vacant = ended.partition_point(line => can_replace(lines[line].latest(), newcomer))
-    if vacant == 0 { return none }
-    line = ended.remove(vacant - 1)
-    if not handed_over(lines, lines[line].latest(), newcomer) { return line }
-  }
-}
-
-// In a graceful reload, B starts before A stops, and at the next one, C starts before B stops. A
-// and C were never alive together, but C doesn't replace A, because B did. So A has handed over if
-// an extra worker came during its life, and then ran on in its place for longer than the two
-// overlapped.
-fn handed_over(lines: [Line], leaver: Life, newcomer: Life) -> Bool {
-  left = leaver.last_seen.boot
-  founded = lines.partition_point(line => line.founder().id.started <= left)
-  extra = (lines[..founded].last() else return false).founder()
-  overlap = left - extra.id.started
-  extra.id.started > leaver.id.started
-    and min(extra.last_seen.boot, newcomer.id.started) - left > overlap
+  vacant = ended.partition_point(line => can_replace(lines[line].latest(), newcomer))
+  if vacant == 0 { none } else { ended.remove(vacant - 1) }
 }

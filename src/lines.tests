@@ -66,6 +66,31 @@ test "a pool whose workers crash in turn isn't taken for reloads" {
   expect pids(pool) == "[[1, 3], [2, 4]]"
 }
 
+test "a crash just after a neighbor came back from its own isn't a reload" {
+  pool = [
+    ended(1, 0, 60_000),
+    ended(2, 0, 66_000),
+    alive(3, 65_000, 90_000),
+    alive(4, 71_000, 90_000),
+  ]
+  expect pids(pool) == "[[1, 3], [2, 4]]"
+}
+
+fn seen_from(first_seen: Int, life: Life) -> Life { Life { ..life, first_seen: stamp(first_seen) } }
+
+test "a watch may begin in the middle of a reload" {
+  old_and_new = [seen_from(4200, ended(1, 0, 4500)), seen_from(4200, ended(2, 4000, 8500))]
+  expect pids(old_and_new[..] + [ended(3, 8000, 12_500), alive(4, 12_000, 13_000)])
+    == "[[1], [2], [3], [4]]"
+}
+
+test "crashes between a restart before the watch and a last death aren't one long reload" {
+  pool = [ended(1, 0, 910_000), ended(2, 0, 920_000), alive(3, 890_000, 930_000)].map(
+    life => seen_from(900_000, life)
+  )
+  expect pids(pool + [alive(4, 910_050, 930_000)]) == "[[1, 4], [2], [3]]"
+}
+
 type Worker = Int where 0 <= it <= 3
 
 test "each crash in a pool with an eager supervisor is one restart" (steps: List<List<Worker>>) {
