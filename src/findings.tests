@@ -73,6 +73,18 @@ test "a few waves don't explain a follower's many other crashes" {
     == "waves from broker in step false, irregular 6"
 }
 
+test "nor do the many waves that it wasn't in" {
+  outages = List.filled_by(6, n => (n + 1) * (n + 1) * 50_000)
+  broker = role_dying("broker", outages)
+  always_follows = role_dying("north", outages.map(time => time + 500))
+  seldom_follows = role_dying(
+    "south",
+    outages[..3].map(time => time + 500) + [500_000, 600_000, 1_500_000, 3_000_000],
+  )
+  expect describe(find([broker, always_follows, seldom_follows], 1h, usual))
+    == "waves from broker in step false, irregular 7"
+}
+
 test "a planned restart of everything is no wave" {
   periods = [Period { start: stamp(60_000).wall, end: stamp(80_000).wall }]
   expect broker_and_follower([10_000, 70_000, 95_000], periods) == ""
