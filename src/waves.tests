@@ -80,3 +80,31 @@ test "a wave lasts for as long as each onset is within the window of the one bef
   expect waves_in([steps[0], steps[1] + others, steps[2] + others, steps[3]]) is [found]
     and found.count == count + others.size
 }
+
+// Whether a follower is in one of the broker's outages, and whether it then crashes on its own.
+data Part { follows: Bool, crashes_alone: Bool }
+
+test "waves explain just the followers that failed in them more often than alone" (
+  outages: List<[Part; 3]>,
+) {
+  all = List.filled(3, [Part { follows: true, crashes_alone: false }; 3]) + outages
+  times = List.filled_by(all.size, n => (n + 1) * 3_600_000)
+  var roles: List<Role> = [role_dying("broker", times)], explained = List<Size>()
+  for follower in 0..3 {
+    var deaths = List<Int>(), balance = 0
+    for n, parts in all {
+      Part { follows, crashes_alone } = parts[follower]
+      if follows { deaths.push(times[n] + 500) }
+      if crashes_alone { deaths.push(times[n] + (follower + 1) * 60_000) }
+      balance += Int(follows) - Int(crashes_alone)
+    }
+
+    roles.push(role_dying("collector", deaths))
+    if balance > 0 { explained.push(follower + 1) }
+  }
+
+  // A role that's only in the first three outages, with all the others, makes them one group.
+  roles.push(role_dying("collector", times[..3].map(time => time + 500)))
+  expect find(roles, 3, 2s, 1h * (all.size + 1)) is [found]
+    and found.explained.filter(role => 1 <= role <= 3) == explained
+}
