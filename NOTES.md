@@ -44,6 +44,8 @@
   even as a late retry in an earlier failure.
 - Two roles fail together if they meet in at least half of one's failures, and chance would explain
   that in under 1 report in 20. So a larger fleet or a shorter watch takes more waves.
+- A wave takes any two of a group's roles, so a role that's listed needn't have been in every one. Waves
+  stand in for its "Keeps restarting" only if most of its own failures were in them.
 - Roles that each die at a fixed age can't be told from a wave. The finding says that they may only be
   in step.
 - A sample that can't be read whole is skipped, with a message, and shows as a longer gap.

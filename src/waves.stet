@@ -144,6 +144,16 @@ fn leader(firsts: [Death], wave_count: Size, repeats: Int) -> Leader? {
   }
 }
 
+// A role needn't be in every wave of its group.
+fn onsets_by_role(all: [Wave]) -> Map<Size, Int> {
+  var tally = Map<Size, Int>()
+  for wave in all {
+    for onset in wave { tally.increment(onset.role) }
+  }
+
+  tally
+}
+
 fn all_deaths(members: [Size], roles: [Role]) -> List<Death> {
   claim result == deaths_among(members, roles)
 
@@ -222,9 +232,10 @@ fn waves_of(
     )
   }
 
+  in_waves = onsets_by_role(all)
   Waves {
     roles: members,
-    explained: members.filter(at => all.size * 2 > onsets[at].size),
+    explained: members.filter(at => (in_waves.get(at) else 0) * 2 > onsets[at].size),
     count: all.size,
     leader: leader(firsts, all.size, repeats),
     longest: try all.map(wave => coupling.spread(wave[0], wave[wave.size - 1])).max(),
