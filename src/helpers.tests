@@ -56,7 +56,8 @@ pub fn stat_line(
   state: Str = "S",
   threads: Int = 1,
   flags: Int = 0x400000,
+  stack: Int = 0x7000,
 ) -> Text {
   "{pid} ({name}) {state} {parent} 1 1 0 -1 {flags} 100 0 0 0 0 0 0 0 20 0 {threads} 0 "
-    + "{started / 10} 3133440 379 18446744073709551615 1 1 140729546030080 0 0 0 0 0 0 0 0 0 17 1\n"
+    + "{started / 10} 3133440 379 18446744073709551615 1 1 {stack} 0 0 0 0 0 0 0 0 0 17 1\n"
 }

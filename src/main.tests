@@ -7,10 +7,15 @@ import ./helpers { stat_line }
 
 const supervisor = 10
 
-fn spawn(pid: Int, command: Str, parent: Int = supervisor) {
-  started = main_host().run_function(() => Process.read_clock(:since_boot) / 1_000_000)
+fn now() -> Int {
+  main_host().run_function(() => Process.read_clock(:since_boot) / 1_000_000)
+}
+
+fn spawn(pid: Int, command: Str, parent: Int = supervisor) { show(pid, command, now(), parent) }
+
+fn show(pid: Int, command: Str, started: Int, parent: Int = supervisor, stack: Int = 0x7000) {
   write_file("/proc/{pid}/cmdline", command.replace(" ", "\u{0}") + "\u{0}")
-  write_file("/proc/{pid}/stat", stat_line(pid, command.cut(' ').0, parent, started))
+  write_file("/proc/{pid}/stat", stat_line(pid, command.cut(' ').0, parent, started, stack: stack))
 }
 
 fn end(pid: Int) { scenarios.remove_file("/proc/{pid}/stat") }
@@ -55,6 +60,31 @@ test "a crash loop behind a supervisor, watched until Ctrl-C" with scenarios {
       Suspicious patterns:
       - Dies at a fixed age: collector --site south --run-id *
         At least 3 deaths at ages from 39.9s to 40.2s, the latest at 2027-03-01T09:02:00Z.
+
+      """
+  })
+}
+
+test "a wrapper's wait isn't its program's uptime, or a part of its age" with scenarios {
+  with_supervisor(() => {
+    observer = start_command("watch 10 --for 44s")
+    wait(100ms)
+    for pid in 20..24 {
+      started = now()
+      spawn(pid, "wait-for broker")
+      wait(10s)
+      show(pid, "collector north", started, stack: 0x8000)
+      wait(1s)
+      end(pid)
+    }
+
+    expect observer.wait_for_exit(1s) == 1
+    expect observer.stdout().cut_text("ROLE\n").1 == """
+          1       >=3      >=0  7.2%     0.80s    0.80s  collector north
+
+      Suspicious patterns:
+      - Crashes at startup: collector north
+        At least 3 deaths at ages from 0.80s to 1.20s, the latest at 2027-03-01T09:00:33Z.
 
       """
   })
