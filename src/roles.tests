@@ -82,6 +82,25 @@ test "each process seen is in one line of its role, which no sample shows twice"
   expect placed.size == programs.size
 }
 
+test "a role is never up in the time before a sample that didn't have its program" (
+  steps: List<Step>,
+) {
+  (watched, samples) = play(steps)
+  ticks = List
+    .filled_by(steps.size + 1, tick => tick)
+    .filter(tick => steps.get(tick) is none | some(:sample))
+  for role in of(watched, Naming {}, []) {
+    var at_most = 0
+    for n, sample in samples {
+      if sample.any((_, program) => program.name == role.command.words[0]) {
+        at_most += (ticks[n] - (ticks.get(n - 1) else 0)) * 10
+      }
+    }
+
+    expect role.uptime(watched).ms() <= at_most
+  }
+}
+
 test "a pool's current run is its youngest worker's, and its crashes are in the order of death" {
   pool = [
     ended(1, 0, 8000),
