@@ -22,8 +22,14 @@
 - A zombie is dead. A stopped process is alive, and so is one whose main thread alone has ended.
 - A process that this user can no longer see counts as ended, unless it comes back into sight.
 - An orphan is still followed. One that leaves the family before it's ever sampled is not.
-- A process counts under the last program that it ran, with the arguments that it was first seen with
-  there. A fork that runs no program of its own is a role apart, marked "(fork)".
+- A process counts under the last program that it ran. A fork that runs no program of its own is a
+  role apart, marked "(fork)".
+- If a process was seen to run something else first, such as a wrapper that waits, its age and its
+  role's uptime count from the change. Wrapper time that no sample showed counts as the program's.
+- A title that a process gives itself becomes its command only if its name changes too, which is
+  usually the title's first 15 bytes. That doesn't reset its age.
+- In another user's process, a new program with no arguments is taken for a title, and one with the
+  same name as the last isn't noticed.
 - A role doesn't depend on its parent, its environment or its folder.
 - A replacement continues the line that fell vacant most recently, however long ago that was.
 - A graceful reload is no restart. That's when an extra worker comes and then an older one stops, once

@@ -1,7 +1,7 @@
 // Looks for patterns in the ages at which a role's processes crash.
 import ./restarts { Crash }
 
-// The crashes that are certain to have come within `startup` of the process's start.
+// The crashes that are certain to have come within `startup` of the program's launch.
 pub fn at_startup(crashes: [Crash], startup: Duration) -> List<Crash> {
   crashes.filter(crash => crash.max_age() <= startup)
 }

@@ -1,6 +1,6 @@
 // Short ways for tests to describe processes. Times are in milliseconds.
 import ./history { Command }
-import ./lives { BootTime, Life, ProcessId, Stamp }
+import ./lives { BootTime, Launch, Life, ProcessId, Stamp }
 import ./maintenance { Period }
 import ./roles { Role }
 
@@ -15,6 +15,7 @@ pub fn stamp(boot: BootTime) -> Stamp {
 pub fn alive(pid: Int, started: BootTime, last_seen: BootTime) -> Life {
   Life {
     id: ProcessId { pid, started },
+    launch: Launch { earliest: started, latest: started },
     first_seen: stamp(started),
     last_seen: stamp(last_seen),
     gone_by: none,

@@ -1,7 +1,7 @@
 // Adds up what each sample changed, into one life for each process.
 import json { Json }
 import time
-import ./lives { Life, ProcessId, Stamp }
+import ./lives { Launch, Life, ProcessId, Stamp }
 
 // A program and its arguments. A fork that hasn't run a program of its own, such as a subshell,
 // shows its parent's words, and `is_fork` keeps it from passing for its parent.
@@ -11,14 +11,16 @@ pub data Command { words: List<Text>, is_fork: Bool = false } where words.size >
 pub data Session { pid: Int, name: Text, interval: time.Milliseconds, start: Stamp }
   where interval > 0s
 
-pub data Sighting { id: ProcessId, command: Command }
+// `is_exec` means that the process has run a new program since the sample before. Otherwise it's
+// new, or has only changed its title.
+pub data Sighting { id: ProcessId, command: Command, is_exec: Bool = false }
 
 // How the sample taken `at` differs from the one taken at `previous`. For the first sample, the two
 // times are the same.
 pub data Change {
   previous: Stamp,
   at: Stamp,
-  seen: List<Sighting> = [],  // the processes that are new, or have become another program
+  seen: List<Sighting> = [],  // the processes that are new, or have a new command
   gone: List<ProcessId> = [],
 }
 
@@ -33,7 +35,7 @@ pub Change is Json
 pub data Inconsistent {}
 
 // `command` is a position in `History.commands`, since a crash loop repeats one many times.
-type Entry { command: Size, first_seen: Stamp, end: End? }
+type Entry { command: Size, launch: Launch, first_seen: Stamp, end: End? }
 data End { last_seen: Stamp, gone_by: Stamp }
 
 pub type History {
@@ -55,6 +57,7 @@ pub spec fn History.command_of(self, id: ProcessId) -> Command? {
 // The process was seen, and has just these sightings.
 pub spec fn History.saw(self, life: Life) -> Bool {
   @entries.get(life.id) is some(entry)
+    and life.launch == entry.launch
     and life.first_seen == entry.first_seen
     and life.last_seen == (entry.end?.last_seen else @latest)
     and life.gone_by == entry.end?.gone_by
@@ -114,7 +117,13 @@ pub fn History.apply(edit self, change: Change) {
 
     // A process that's already known keeps its one life, even if it was out of sight for a while.
     first_seen = @entries.get(sighting.id)?.first_seen else change.at
-    @entries[sighting.id] = Entry { command, first_seen, end: none }
+    launch = if sighting.is_exec {
+      Launch { earliest: change.previous.boot, latest: change.at.boot }
+    } else {
+      @entries.get(sighting.id)?.launch else Launch.at_start_of(sighting.id)
+    }
+
+    @entries[sighting.id] = Entry { command, launch, first_seen, end: none }
   }
 
   @longest_gap = max(@longest_gap, Duration.from_ms(change.at.boot - change.previous.boot))
@@ -146,6 +155,7 @@ pub fn History.lives_by_command(self) -> List<(Command, List<Life>)> {
 
     groups[entry.command].1.push(Life {
       id,
+      launch: entry.launch,
       first_seen: entry.first_seen,
       last_seen: entry.end?.last_seen else @latest,
       gone_by: entry.end?.gone_by,

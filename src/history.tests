@@ -40,6 +40,14 @@ test "a wrapper that becomes the real program is one process" {
   expect only_lives(history, "collector") == [alive(7, 0, 100)]
 }
 
+test "a program is launched when it's seen to replace another, and not at a new title" {
+  var exec = change(300, [(first, "collector")])
+  exec.seen[0].is_exec = true
+  history = history_of([change(0, [(first, "sh")]), exec, change(500, [(first, "idle")])])
+  expect only_lives(history, "idle")
+    == [Life { ..alive(7, 0, 500), launch: Launch { earliest: 200, latest: 300 } }]
+}
+
 test "a process that comes back into sight never died" {
   history = history_of([
     change(0, [(first, "collector")]),

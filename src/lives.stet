@@ -11,16 +11,26 @@ pub data Stamp { boot: BootTime, wall: Moment }
 // The kernel reuses process IDs, so it takes the start time too to name one process.
 pub data ProcessId { pid: Int, started: BootTime }
 
+// When a process began to run its last program. Both times are the process's own start, unless it
+// was seen to run another first, such as a wrapper that waits for a server.
+pub data Launch { earliest: BootTime, latest: BootTime }
+
+pub fn Launch.at_start_of(id: ProcessId) -> Launch {
+  Launch { earliest: id.started, latest: id.started }
+}
+
 pub data Life {
   id: ProcessId,
+  launch: Launch,
   first_seen: Stamp,
   last_seen: Stamp,
   gone_by: Stamp?,  // the first sample without it, or none if it's still alive
 }
   where id.started <= first_seen.boot <= last_seen.boot,
+    id.started <= launch.latest <= last_seen.boot,
     gone_by is not some(gone) or last_seen.boot < gone.boot
 
 pub fn Life.has_ended(self) -> Bool { @gone_by is not none }
 
-// The least that it can have lived.
-pub fn Life.min_age(self) -> Duration { Duration.from_ms(@last_seen.boot - @id.started) }
+// The least that its program can have run.
+pub fn Life.min_age(self) -> Duration { Duration.from_ms(@last_seen.boot - @launch.latest) }

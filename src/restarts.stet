@@ -30,7 +30,7 @@ pub fn Crash.gone_by(self) -> Stamp {
 pub fn Crash.min_age(self) -> Duration { @restart.ended.min_age() }
 
 pub fn Crash.max_age(self) -> Duration {
-  Duration.from_ms(@gone_by().boot - @restart.ended.id.started)
+  Duration.from_ms(@gone_by().boot - @restart.ended.launch.earliest)
 }
 
 // The death and the new start both happened at some such instant.

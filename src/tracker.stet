@@ -62,8 +62,19 @@ fn Tracker.descendants(self, scan: Scan) -> List<(Status, Size)> {
   family
 }
 
-// Says how `scan` differs from the one before. A command is read only when a process is new or runs
-// another program, so a worker that shows its progress in its title keeps its role.
+// Setting a title can change a process's name too, but only a new program has a new stack. Where
+// that's hidden, a command of one word is taken for a title.
+fn is_new_program(before: Image, after: Image, command: Command) -> Bool {
+  if before.is_fork != after.is_fork { return true }
+  if before.stack == 0 or after.stack == 0 {
+    command.words.size > 1
+  } else {
+    before.stack != after.stack
+  }
+}
+
+// Says how `scan` differs from the one before. A command is read only when a process is new, runs
+// another program or changes its name.
 pub fn Tracker.advance<E>(
   edit self,
   scan: Scan,
@@ -105,7 +116,11 @@ pub fn Tracker.advance<E>(
     if tracked.has(process.id) { continue }
     var program = @tracked.get(process.id)?.program
     if program?.image != process.image and read_command(process) is some(command) {
-      if program?.command != command { change.seen.push(Sighting { id: process.id, command }) }
+      if program?.command != command {
+        is_exec = program is some(before) and is_new_program(before.image, process.image, command)
+        change.seen.push(Sighting { id: process.id, command, is_exec })
+      }
+
       program = Program { image: process.image, command }
     }
 

@@ -60,3 +60,18 @@ test "running another program is no death, nor is a command that can't be read" 
   expect followed.step([process(11, 10, "collector")]) == "+11:collector"
   expect followed.step([]) == "-11"
 }
+
+test "a new program is told from a new title by its stack, or else by having arguments" {
+  (stack_before, stack_after, was_fork, line, expected) = each(
+    (1, 2, false, "collector", true),
+    (1, 1, false, "collector north", false),
+    (0, 0, false, "collector north", true),
+    (0, 0, false, "collector", false),
+    (1, 0, false, "collector", false),
+    (0, 0, true, "collector", true),
+  )
+  before = Image { name: "sh".bytes, is_fork: was_fork, stack: u64(stack_before) }
+  after = Image { name: "collector".bytes, is_fork: false, stack: u64(stack_after) }
+  command = Command { words: line.split(' ').map(word => copy word) }
+  expect is_new_program(before, after, command) == expected
+}

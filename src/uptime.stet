@@ -2,7 +2,7 @@
 import ./lives { BootTime, Life }
 
 spec fn is_known_up(lives: [Life], instant: Int) -> Bool {
-  any life in lives { life.id.started <= instant < life.last_seen.boot }
+  any life in lives { life.launch.latest <= instant < life.last_seen.boot }
 }
 
 // Counts the milliseconds one at a time.
@@ -24,19 +24,19 @@ proof fn down_then_up(lives: [Life], from: Int, down: Int, up: Int, to: Int) {
 }
 
 // Returns the milliseconds between `from` and `to` in which at least one of these processes was
-// known to be alive. The time from a last sighting to the replacement's start counts as down.
+// known to run its program. The time from a last sighting to the next launch counts as down.
 pub fn known_up(lives: [Life], from: BootTime, to: BootTime) -> Int {
   require from <= to, lives.all(life => life.last_seen.boot <= to)
   claim result == known_up_between(lives, from, to)
 
-  by_start = lives.sorted_by(life => life.id.started)
+  by_launch = lives.sorted_by(life => life.launch.latest)
   var total = 0, counted_to = from
-  for done, life in by_start {
+  for done, life in by_launch {
     invariant from <= counted_to <= to and total == known_up_between(lives, from, counted_to)
-    invariant every i in 0..done { by_start[i].last_seen.boot <= counted_to }
+    invariant every i in 0..done { by_launch[i].last_seen.boot <= counted_to }
 
     if life.last_seen.boot <= counted_to { continue }
-    up = max(life.id.started, counted_to)
+    up = max(life.launch.latest, counted_to)
     proof down_then_up(lives, from, counted_to, up, life.last_seen.boot)
     total += life.last_seen.boot - up
     counted_to = life.last_seen.boot
