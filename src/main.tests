@@ -282,6 +282,17 @@ test "a full disk ends the recording" with scenarios {
   })
 }
 
+test "a journal that's rotated ends the recording, and its successor is left alone" with scenarios {
+  with_supervisor(() => {
+    recorder = start_command("record 10 journal")
+    wait(1s)
+    scenarios.remove_file("journal")
+    write_file("journal", "")
+    expect recorder.wait_for_exit(10s) == 2 and recorder.stderr().contains("changed")
+    expect scenarios.read_file("journal") == ""
+  })
+}
+
 test "trouble with a journal" with scenarios {
   with_supervisor(() => {
     expect run_command("record 10 journal --for 1s") == CommandResult {}
