@@ -142,3 +142,34 @@ test "no file is replaced, or mistaken for a journal" {
   expect record([]) fails io.Error { reason: :exists, .. }
   expect replay("journal") fails NotAJournal {}
 }
+
+type Meddling = remove | cut(size: u16) | add(List<u8>) | replace(List<u8>) | record_again
+
+test "a line is added to the journal as its writer left it, and to no other file" (
+  meddling: Meddling,
+) {
+  var writer = create("journal", session)
+  writer.add(Change { previous: stamp(0), at: stamp(0) })
+  own = io.read("journal")
+  match meddling {
+    :remove => io.remove("journal")
+    :cut(size) => Fs.files["journal"] = own.first_items(Int(size) % (own.size + 1))
+    :add(more) => Fs.files["journal"] = own + more
+    :replace(contents) => Fs.files["journal"] = contents
+    :record_again => {
+      io.remove("journal")
+      var rival = create("journal", Session { ..session, pid: 2 })
+      rival.add(Change { previous: stamp(0), at: stamp(0) })
+    }
+  }
+
+  left = copy Fs.files.get("journal")
+  next = Change { previous: stamp(4900), at: stamp(5000) }
+  if left == own {
+    writer.add(next)
+    expect replay("journal").history.latest == next.at
+  } else {
+    expect writer.add(next) fails io.Error { .. }
+    expect Fs.files.get("journal") == left
+  }
+}
