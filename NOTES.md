@@ -57,7 +57,8 @@
 - A sample that can't be read whole is skipped, with a message, and shows as a longer gap.
 - SIGINT, SIGTERM and SIGHUP end a watch or a recording normally.
 - A journal holds one watch, is never overwritten, and is readable by its owner alone. It lags by about
-  5 seconds. Recording stops with exit code 2 if the journal is moved or can't be written.
+  5 seconds. Recording stops with exit code 2 if the journal is moved, replaced, cut or added to, or
+  can't be written.
 - A journal's last line is ignored if it's torn. At any other damage, such as a lost line or a changed
   byte, the report covers what came before, and the exit code is 2. If the first line is damaged,
   there's no report.

@@ -36,6 +36,8 @@ fn checksum_of(line: [u8]) -> Checksum {
 
 pub type Writer {
   path: Path,
+  header: Text,
+  size: Int,  // how much it has written
   flushed_at: BootTime? = none,
   longest_gap: Int = 0,
   pending: List<Change> = [],
@@ -45,8 +47,9 @@ pub type Writer {
 
 // Never replaces a file. The journal is private, since command lines can hold secrets.
 pub fn create(path: Path, session: Session) -> Writer {
-  io.save_new_private(path, with_checksum(json.encode(session)))
-  Writer { path }
+  header = with_checksum(json.encode(session))
+  io.save_new_private(path, header)
+  Writer { path, size: header.size, header }
 }
 
 pub fn Writer.add(edit self, take change: Change) {
@@ -67,18 +70,27 @@ pub fn Writer.add(edit self, take change: Change) {
 }
 
 // Other tasks keep running, however slow the disk is.
-fn append(path: Path, line: Str) {
+fn Writer.append(edit self, line: Str) {
   cores.without_blocking(() => {
-    file = io.open_to_write(path, create: false)
+    file = io.open_to_write(@path, create: false)
+
+    // The header says whose journal it is. An inode wouldn't, since a new file may get the old
+    // one's.
+    if file.size() != @size or file.read_exact(0, @header.size) != @header.bytes {
+      fail file.error(:changed)
+    }
+
     file.add(line)
     file.sync()
   })
+
+  @size += line.size
 }
 
 pub fn Writer.flush(edit self) {
   if @quiet.take() is some(change) { @pending.push(change) }
   if @pending.is_empty() { return }
-  append(@path, with_checksum(json.encode(Batch { changes: replace(edit @pending, []) })))
+  @append(with_checksum(json.encode(Batch { changes: replace(edit @pending, []) })))
 }
 
 pub data NotAJournal {}
