@@ -129,6 +129,13 @@ test "a last line that's whole but changed isn't taken for a torn one" {
   expect read.damaged_line == 3 and read.history.latest.boot == 0
 }
 
+test "nor is one that no longer parses, if it was written to its end" {
+  _ = record([restart, Step { pause: 5000, event: :death }])
+  (before, some(after)) = io.read_text("journal").cut_last('[') else panic("it has a list")
+  Fs.files["damaged"] = concat([before, "Z", after])
+  expect replay("damaged").damaged_line == 3
+}
+
 test "a journal from before there were checksums is read, and its lost lines are reported" {
   watched = record([restart] + [quiet; 70] + [restart] + [quiet; 130])
   earlier = io.read_text("journal").lines().map(line => "{line.cut_last(',').0}}").join("\n")
