@@ -122,6 +122,18 @@ test "a change to any byte before the last line is reported, and its line isn't 
   }
 }
 
+test "a changed byte is reported wherever it is, unless it looks like a torn end" (flip: u8) {
+  _ = record([restart, slow_restart])
+  whole = io.read("journal")
+  for at in whole.find_or_end('\n') + 1..whole.size - 1 {
+    var damaged = whole
+    damaged[at] ^= flip
+    if damaged == whole or damaged[at] == 0 { continue }
+    Fs.files["damaged"] = damaged
+    expect replay("damaged").damaged_line is not none
+  }
+}
+
 test "a last line that's whole but changed isn't taken for a torn one" {
   _ = record([restart, Step { pause: 5000, event: :death }])
   lines = io.read_text("journal").lines().map(line => copy line)
