@@ -121,12 +121,16 @@ pub fn replay(path: Path) -> Replay {
   if expected is :wrong { fail NotAJournal {} }
 
   var history = History.new(session), line_number = 1
-  while input.read_line() is some(line) {
+  loop {
+    start = input.position()
+    line = input.read_line() else break
     line_number += 1
     batch = json.decode<Batch>(line) catch _ {
-      // The last line may be cut short, by a crash or because it's being written right now.
-      is_last = input.read_line() is none
-      return Replay { history, damaged_line: if is_last { none } else { line_number } }
+      // The last line may be cut short, by a crash or because it's being written right now. A power
+      // cut can also leave zeros in it.
+      has_ending = input.position() > start + line.size
+      is_torn = not has_ending or (line.has(0) and input.read_line() is none)
+      return Replay { history, damaged_line: if is_torn { none } else { line_number } }
     }
 
     if checksum_of(line) != expected or not batch.comes_next(history, is_first: line_number == 2) {

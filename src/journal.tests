@@ -64,6 +64,15 @@ test "a journal that's cut anywhere reads as its whole lines" {
   }
 }
 
+test "zeros are a power cut's in the last line, and damage in any other" {
+  _ = record([slow_restart; 3])
+  var lines = io.read_text("journal").lines().map(line => copy line)
+  number = each(3, 4)
+  lines[number - 1] = lines[number - 1].replace("previous", "\u{0}".repeat(8))
+  Fs.files["journal"] = concat([lines.join("\n"), "\n"])
+  expect replay("journal").damaged_line == if number == lines.size { none } else { number }
+}
+
 test "a line that's garbled or lost is reported, and nothing after it is believed" {
   _ = record([slow_restart; 5])
   var lines = io.read_text("journal").lines().map(line => copy line)
