@@ -17,6 +17,13 @@ test "processes that follow one another, and differ only in values, are a run" {
   expect runs(tokens) == ["3 of c north --token=* *"]
 }
 
+test "so are those that differ in a short option's number, a program's folder or a title's count" {
+  expect runs(["c -p4100", "c -p39", "c -p7"]) == ["3 of c -p*"]
+  expect runs(["/tmp/qa/c north", "/tmp/xb/c north", "/tmp/zc/c north"]) == ["3 of */c north"]
+  expect runs(["c:7/90", "c:81/90", "c:9/90"]).size == 1
+  expect runs(["c:7-read", "c:81-read", "c:9-read"]) == ["3 of c:*-read"]
+}
+
 test "too few, side by side, in maintenance or unalike, they aren't" {
   expect runs(tokens[..2]).is_empty()
   expect runs(tokens, step: 500).is_empty()
