@@ -51,3 +51,12 @@ test "a role that has had several processes is in no run" {
 
   expect find(all, [], 2).is_empty()
 }
+
+test "a number that changes with each run is pointed out, wherever in the command it is" (
+  first: u32,
+) {
+  line = "/opt/bin/collector -v --site=north --out /var/c.log"
+  at = each(0..=line.size)
+  commands = List.filled_by(3, n => "{line[..at]}{Int(first) + n * 997}{line[at..]}")
+  expect runs(commands.map(command => command[..])) is [run] and run.starts_with("3 of ")
+}
