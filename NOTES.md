@@ -37,7 +37,8 @@
   keeps its size. If the pool has ever really been larger, it has to keep its size for ten times the
   reload's length, before and after. A pool that crashes in that very rhythm is undercounted.
 - "May be a crash loop" takes enough restarts outside maintenance in one line, but then counts all of
-  that line's processes.
+  that line's processes. Their commands may differ in values, in the program's folder and in any
+  number, but not otherwise in the program's name, its title or the names of its options.
 - A death with no replacement is no restart and raises no finding. A role with none alive shows "down".
 - A restart is planned if any moment from the last sighting to the replacement's first is in a period,
   counting both ends. Planned downtime still lowers UP.

@@ -28,11 +28,32 @@ spec fn are_suspect(found: [Line], roles: [Role], periods: [Period], repeats: In
     }
 }
 
-// Keeps just the program and the names of its options.
+// Puts a * in place of each number.
+fn without_numbers(word: Str) -> Text {
+  var text = "", is_in_number = false
+  for char in word.chars {
+    if not char.is_digit() { text.push_char(char) } else if not is_in_number { text.push('*') }
+    is_in_number = char.is_digit()
+  }
+
+  text
+}
+
+// A program may be unpacked into a new folder each time. A word with spaces is taken for a title.
+fn program_shape(word: Str) -> Text {
+  if not word.has(' ') and word.cut_last('/') is (_, some(file)) {
+    return "*/{without_numbers(file)}"
+  }
+
+  without_numbers(word)
+}
+
+// Keeps just the names of the program and its options.
 fn shape(command: Command) -> Command {
   words = List.filled_by(command.words.size, at => {
     word = command.words[at]
-    if at == 0 { copy word } else if word.starts_with("-") { copy word.cut('=').0 } else { Text() }
+    if at == 0 { return program_shape(word) }
+    if word.starts_with("-") { without_numbers(word.cut('=').0) } else { Text() }
   })
 
   Command { words, is_fork: command.is_fork }
@@ -44,7 +65,10 @@ fn pattern(commands: [Command]) -> Command {
   words = List.filled_by(first.words.size, at => {
     word = first.words[at]
     if commands.all(command => command.words[at] == word) { return copy word }
-    if word.starts_with("-") { "{word.cut('=').0}=*" } else { "*" }
+    if at == 0 { return program_shape(word) }
+    if not word.starts_with("-") { return "*" }
+    (name, value) = word.cut('=')
+    if value is none { without_numbers(name) } else { "{without_numbers(name)}=*" }
   })
 
   Command { words, is_fork: first.is_fork }

@@ -24,6 +24,10 @@ test "so are those that differ in a short option's number, a program's folder or
   expect runs(["c:7-read", "c:81-read", "c:9-read"]) == ["3 of c:*-read"]
 }
 
+test "a title keeps what comes before its slash" {
+  expect program_shape("collector: 7/90 sites") == "collector: */* sites"
+}
+
 test "too few, side by side, in maintenance or unalike, they aren't" {
   expect runs(tokens[..2]).is_empty()
   expect runs(tokens, step: 500).is_empty()
