@@ -15,27 +15,33 @@ def stamp(boot):
     return {"boot": boot, "wall": wall.isoformat() + "Z"}
 
 
-def seconds_to_report(roles):
-    """Every role is reborn every forty seconds."""
+def seconds_to_report(roles, groups):
+    """Every role is reborn every forty seconds, together with the rest of its group."""
+    step = 40_000 // groups
     with open("journal", "w") as journal:
         print(json.dumps({"pid": 1, "name": "init", "interval": 200, "start": stamp(0)}), file=journal)
-        alive = []
-        for now in range(0, (RESTARTS // roles + 1) * 40_000, 40_000):
-            gone, alive = alive, [{"pid": role, "started": now} for role in range(roles)]
-            seen = [{"id": id, "command": {"words": ["collector", str(id["pid"])]}} for id in alive]
+        alive = {}
+        for turn in range((RESTARTS // roles + 1) * groups):
+            now, group = turn * step, turn % groups
+            gone = alive.get(group, [])
+            alive[group] = [{"pid": role, "started": now} for role in range(group, roles, groups)]
+            seen = [{"id": id, "command": {"words": ["collector", str(id["pid"])]}} for id in alive[group]]
             changes = [{"previous": stamp(max(now - 200, 0)), "at": stamp(now), "seen": seen, "gone": gone}]
             if now > 0:
-                changes.insert(0, {"previous": stamp(now - 40_000), "at": stamp(now - 39_800)})
+                changes.insert(0, {"previous": stamp(now - step), "at": stamp(now - step + 200)})
             print(json.dumps({"changes": changes}), file=journal)
 
     before = resource.getrusage(resource.RUSAGE_CHILDREN).ru_utime
     result = subprocess.run([PROGRAM, "report", "journal", "--json"], stdout=subprocess.PIPE)
     seconds = resource.getrusage(resource.RUSAGE_CHILDREN).ru_utime - before
-    print(f"{roles} roles took {seconds:.1f} s")
+    print(f"{roles} roles in {groups} groups took {seconds:.1f} s")
     assert result.returncode == 1
-    [waves] = [found for found in json.loads(result.stdout)["findings"] if found["kind"] == "waves"]
-    assert (len(waves["roles"]), waves["count"]) == (roles, RESTARTS // roles)
+    waves = [found for found in json.loads(result.stdout)["findings"] if found["kind"] == "waves"]
+    sizes = [(len(found["roles"]), found["count"]) for found in waves]
+    assert sizes == [(roles // groups, RESTARTS // roles)] * groups
     return seconds
 
 
-assert seconds_to_report(5000) < 5 * seconds_to_report(50)
+small = seconds_to_report(50, 1)
+large = [seconds_to_report(5000, groups) for groups in [1, 2, 5]]
+assert max(large) < 5 * small
