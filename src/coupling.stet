@@ -7,6 +7,9 @@ import ./restarts { Crash }
 // The risk that's accepted, in one report, of coupling two roles that crash at random.
 const accepted_risk = 0.05
 
+// From this many roles, a pass over every onset costs less than comparing the group with itself.
+const large_group = 64
+
 // When one crash happened. `role` is a position in the list of roles.
 pub data Death { role: Size, last_seen: BootTime, gone_by: Stamp } where last_seen < gone_by.boot
 
@@ -102,6 +105,14 @@ fn log_factorials(last: Size) -> List<F64> {
   logs
 }
 
+// A random instant is that close to one of the other role's onsets with a chance of at most p. So k
+// of n instants are with a chance of at most C(n, k) * p^k.
+fn chance_of(met: Meetings, own: Size, others: Size, watched: Duration, logs: [F64]) -> F64 {
+  p = F64(others) * 2.0 * met.widest.float_seconds() / watched.float_seconds()
+  log_ways = logs[own] - logs[met.count] - logs[own - met.count]
+  (log_ways + F64(met.count) * p.ln()).exp()
+}
+
 // Different positions in a list of that many roles.
 pub spec fn is_set_of_roles(group: [Size], role_count: Int) -> Bool {
   every j in 0..group.size {
@@ -124,18 +135,34 @@ pub fn groups(
   pairs = F64(candidates.size) * F64(candidates.size - 1) / 2.0
   logs = log_factorials(candidates.map(own => own.size).max() else return [])
 
-  var coupled = graph.UnionFind.new()
-  for own in candidates {
-    role = own[0].role
-    for other, met in meetings(own, timeline, by_role.size, window) {
-      if other == role or met.count < repeats or met.count * 2 < own.size { continue }
+  // Each group is grown from one role. Its members needn't meet each other again, so a large
+  // group's onsets are left out of the search each time that it doubles.
+  var coupled = graph.UnionFind.new(), is_reached = List.filled(by_role.size, false)
+  for seed in candidates.map(own => own[0].role) {
+    if is_reached[seed] { continue }
+    is_reached[seed] = true
+    var reached: List<Size> = [seed]
+    var next = 0
+    var outsiders: List<Death>? = none
+    var thin_at = large_group
+    while reached.get(next) is some(role) {
+      next += 1
+      if reached.size >= thin_at {
+        root = coupled.find(seed)
+        outsiders = timeline.filter(onset => coupled.find(onset.role) != root)
+        thin_at = reached.size * 2
+      }
 
-      // A random instant is that close to one of the other role's onsets with a chance of at most
-      // p. So k of n instants are with a chance of at most C(n, k) * p^k.
-      p = F64(by_role[other].size) * 2.0 * met.widest.float_seconds() / watched.float_seconds()
-      log_ways = logs[own.size] - logs[met.count] - logs[own.size - met.count]
-      chance = (log_ways + F64(met.count) * p.ln()).exp()
-      if chance * pairs <= accepted_risk { _ = coupled.union(role, other) }
+      own = by_role[role]
+      for other, met in meetings(own, outsiders else timeline, by_role.size, window) {
+        if other == role or met.count < repeats or met.count * 2 < own.size { continue }
+        if chance_of(met, own.size, by_role[other].size, watched, logs) * pairs > accepted_risk {
+          continue
+        }
+
+        _ = coupled.union(role, other)
+        if not replace(edit is_reached[other], true) { reached.push(other) }
+      }
     }
   }
 

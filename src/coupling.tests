@@ -56,3 +56,16 @@ test "a real group stands out among a hundred roles that crash at random" {
 test "even such a role is coupled to one that always dies in the very same sample" {
   expect coupled([outages, List.filled_by(1440, n => n * 2500)]) == "[[0, 1]]"
 }
+
+test "a cascade is one group however large its stages are, and whichever role comes first" {
+  size = each(1, large_group, large_group * 2)
+  delays = each([0, 1500, 3000, 9000], [3000, 9000, 0, 1500], [9000, 1500, 3000, 0])
+  by_role = List.filled_by(size * 4, role => {
+    onsets(role, role_dying("collector", after(delays[role % 4])).crashes, 2s)
+  })
+
+  all = List.filled_by(size * 4, role => Size(role))
+  found = groups(by_role, 3, 2s, 24h)
+  expect found.has(all.filter(role => delays[role % 4] < 9000))
+  expect found.size == 1 + Int(size > 1)
+}
