@@ -8,6 +8,16 @@
   declares. A UUID or a long number may be a site's identity, so nothing is guessed from its looks.
 - **Do maintenance periods recur, or apply to some roles only?** For now, each is one stretch of time
   that covers every role.
+- **Should a role that dies and stays down be a finding?** For now it only shows "down", with exit code
+  0. So does one whose supervisor gave up after its third crash, since that's two restarts.
+- **Should a death that isn't a crash count in a wave?** For now it doesn't. So if a broker dies first
+  but isn't replaced, or only comes back in maintenance, the first of its followers is named as leader.
+- **What about an undeclared argument that changes every few runs,** such as a log named for the
+  minute? For now each value is a role with too few restarts for a finding, so the loop gets none.
+- **Should the built-in volatile options be possible to turn off?** For now they aren't. If a program's
+  `--timestamp` is a flag, then `--timestamp north` and `--timestamp south` are one role.
+- **Should a finished journal say so?** For now it doesn't, so one that has lost its end, or whose
+  recorder was killed, reads as a shorter watch with no warning.
 
 ## Rules that must always hold
 1. A process belongs to exactly one line of succession, even if its process ID is used again.
@@ -63,7 +73,6 @@
 - A journal's last line is ignored if it's torn, which means that it's cut short or has zeros in it.
   At any other damage, such as a lost line or a changed byte, the report covers what came before, and
   the exit code is 2. If the first line is damaged, there's no report.
-- A journal that has lost its end reads as a shorter watch, since it could still be being recorded.
 - A journal from before lines had checksums is still read. Its lost lines are noticed, but a change
   that leaves a line valid may not be.
 - Times are printed in UTC. A period has to give its offset, or Z.

@@ -38,7 +38,8 @@ the options.
 A *role* is a program with its stable arguments. Identical workers that run side by side are one role,
 with a *line of succession* each. PLANNED counts the restarts that fell in maintenance. UP is the share
 of the watch in which the role was known to have a live process, so each restart costs up to one
-interval more than it really did. THIS RUN is the age of the role's youngest process.
+interval more than it really did. THIS RUN is the age of the role's youngest process. Neither has the
+time that a process was seen to spend in a wrapper, as in `sh -c 'sleep 5; exec collector'`.
 
 | Pattern | What was seen at least 3 times (`--repeats`) |
 |-|-|
@@ -47,7 +48,7 @@ interval more than it really did. THIS RUN is the age of the role's youngest pro
 | Waves that begin with | Roles dying within 2s of each other (`--wave-window`), too often for chance, with one role first |
 | Roles that fail together | The same, with no role clearly first. A shorter `--interval` may show one |
 | Keeps restarting | A restart that fits none of those |
-| May be a crash loop | One process following another, with different arguments each time |
+| May be a crash loop | One process following another, with different arguments or a different title each time |
 
 - If an argument changes with each run, name its option with `--volatile token`, or give its form
   with `--volatile-word '/tmp/job.*'`. These options are volatile already: attempt, fd, nonce,
@@ -76,9 +77,10 @@ src/report.stet. A *crash* is a restart outside maintenance.
 - If a finding says that a role went first in N waves, N is most of the waves, and the role that it
   names had at least N crashes that went first. That means that another of the group's roles crashed
   within the wave window, and that every process which did was still alive when this one was seen gone.
-- A role with `--repeats` crashes or more is named in some finding.
-- Given its processes' starts and last sightings, a role's uptime is exactly the time for which at
-  least one was known to be alive.
+  It says nothing of roles outside the group, or of deaths that were planned or had no replacement.
+- A role with `--repeats` crashes or more is named in some finding, if only as one of a wave's roles.
+- Given when each of its processes began to run its program and was last seen, a role's uptime is
+  exactly the time for which at least one was known to run.
 
 Before the report, a sample says that a process it has reported is gone just when the scan of /proc
 lacks it. The history then puts that death between the two samples, and has no other deaths.
@@ -92,26 +94,28 @@ help, it has only one way to print to standard output. That's proved to print a 
   command's stable arguments, its label and whether it's ignored as given.
 - They end at the values in the JSON report, and at the RESTARTS, PLANNED and ROLE cells of a row in
   the table. The table leaves out the ended roles that a "May be a crash loop" finding lists.
-- They rule out a wrong link, wave or leader in the ways above, but don't say that a real one is found.
+- They rule out a wrong link, wave or leader in the ways above, but don't say that a real one is found,
+  or that a graceful reload isn't counted as a restart.
 - They're about runs that finish, and don't rule out a panic.
 
 ## What's checked as it runs
 
 The files that it may use are /proc, to read, and those on the command line. Each journal line is
 checked against its checksum, for a gap where a line was lost, and for changes that can't follow
-those before.
+those before. Before adding a line, the recorder checks the journal's size and header.
 
 ## What's only tested
 
-Reading /proc, which processes are descendants and which program each last ran, naming roles, picking
-which predecessor to link, telling the patterns apart, grouping deaths into waves, the ages and times
-in a finding, THIS RUN and LONGEST, the commands that "May be a crash loop" lists, the options, the
-journal and its checks, and the rest of the layout of reports. The tests use generated and simulated
-machines, with power cuts and failing disks, and the scripts in test/ use real processes.
+Reading /proc, which processes are descendants, which program each last ran and since when, naming
+roles, recognizing reloads, picking which predecessor to link, telling the patterns apart, grouping
+deaths into waves, whether waves explain a role's crashes, the ages and times in a finding, THIS RUN
+and LONGEST, the commands that "May be a crash loop" lists, the options, the journal and its checks,
+and the rest of the layout of reports. The tests use generated and simulated machines, with power
+cuts and failing disks, and the scripts in test/ use real processes.
 
 ## Cost
 
 Each sample reads the status of every process on the machine. At the default 200ms, recording took
 under 1% of a core and 3 MB with about 100 processes, and 30% and 10 MB with 5,000. `record` keeps only
 what's alive, while `watch` and `report` keep every process that was seen. Reporting on 250,000
-restarts took 0.5 s and 150 MB, and on 2 million, 7 to 18 s and 1.2 GB.
+restarts took 0.4 s and 150 MB, and on 2 million, 6 s and 1.2 GB.
