@@ -1,5 +1,5 @@
 // Short ways for tests to describe processes. Times are in milliseconds.
-import ./history { Command }
+import ./history { Change, Command, Session, Sighting }
 import ./lives { BootTime, Launch, Life, ProcessId, Stamp }
 import ./maintenance { Period }
 import ./roles { Role }
@@ -46,6 +46,44 @@ pub fn role_dying(name: Str, times: [Int], periods: [Period] = []) -> Role {
   })
 
   role_living(name, ages, periods)
+}
+
+// A process, by the sample that first had it and the one that first lacked it.
+pub data Worker { command: Text, from: Int, until: Int? = none }
+
+// One worker's processes. Each is missed at one of `deaths`, and the next comes `delay` later.
+pub fn succession(command: fn(Int) -> Text, deaths: [Int], delay: Int) -> List<Worker> {
+  List.filled_by(deaths.size + 1, n => Worker {
+    command: command(n),
+    from: if n == 0 { 0 } else { deaths[n - 1] + delay },
+    until: deaths.get(n),
+  })
+}
+
+// What samples every 200 ms show of these workers. Their IDs count from 101, and their times from
+// 2027-01-07T00:00:00Z.
+pub fn sampled(workers: [Worker], length: Int) -> (Session, List<Change>) {
+  start = 6 * 86_400_000
+  var times = [0, length] + workers.map(worker => worker.from)
+    + workers.filter_map(worker => worker.until)
+  times.sort()
+  times.dedup()
+
+  changes = times.map(now => {
+    var change = Change { previous: stamp(start + max(now - 200, 0)), at: stamp(start + now) }
+    for n, worker in workers {
+      id = ProcessId { pid: 101 + n, started: start + worker.from }
+      if worker.until == now { change.gone.push(id) }
+      if worker.from == now {
+        words = worker.command.split(' ').map(word => copy word)
+        change.seen.push(Sighting { id, command: Command { words } })
+      }
+    }
+
+    change
+  })
+
+  (Session { pid: 1, name: "sup", interval: 200ms, start: stamp(start) }, changes)
 }
 
 // A line of /proc/PID/stat.

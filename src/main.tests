@@ -3,7 +3,8 @@ import unix { Process }
 import server/scenarios {
   CommandResult, HostProcess, main_host, run_command, start_command, wait, write_file,
 }
-import ./helpers { stat_line }
+import json
+import ./helpers { Worker, sampled, stat_line, succession }
 
 const supervisor = 10
 
@@ -150,6 +151,127 @@ test "waves too quick to show an order" with scenarios {
           collector 2
 
       """
+  })
+}
+
+// Reports on a journal of these workers.
+fn report_on(workers: [Worker], length: Duration, options: Str = "") -> CommandResult {
+  (session, changes) = sampled(workers, length.ms())
+  write_file("journal", "{json.encode(session)}\n\{\"changes\":{json.encode(changes)}}\n")
+  run_command("report journal {options}".trim())
+}
+
+const outages: List<Int> = [100_200, 350_200, 410_200]
+
+fn followers() -> List<Worker> {
+  succession(_ => "col --site=north", outages.map(time => time + 600), delay: 1200)
+    + succession(_ => "col --site=south", outages.map(time => time + 1200), delay: 600)
+}
+
+test "a collector isn't blamed for a broker that gets a new port each time" with scenarios {
+  with_supervisor(() => {
+    workers = succession(n => "broker --port={4100 + n * 7}", outages, delay: 1800) + followers()
+    expect report_on(workers, 10m) == CommandResult {
+      exit_code: 1,
+      stdout: """
+        Watched sup (pid 1) for 10m00s from 2027-01-07T00:00:00Z.
+        Counts are minimums. Samples were up to 0.20s apart, and a shorter life can go unseen.
+
+        ALIVE  RESTARTS  PLANNED     UP  THIS RUN  LONGEST  ROLE
+            1       >=0      >=0  31.3%     3m08s    3m08s  broker --port=4121
+            1       >=3      >=0  99.3%     3m08s    4m08s  col --site=north
+            1       >=3      >=0  99.6%     3m08s    4m09s  col --site=south
+
+        Suspicious patterns:
+        - Roles that fail together
+          No one role went first in enough of 3 waves seen, each over within 0.80s, the latest at 2027-01-07T00:06:50Z.
+            col --site=north
+            col --site=south
+        - May be a crash loop: broker --port=*
+          4 processes followed one another, with different arguments at each *. The table omits those that ended.
+          If they're one role, say so with --volatile or --volatile-word. The first was:
+            broker --port=4100
+
+        """,
+    }
+
+    expect report_on(workers, 10m, "--volatile port") == CommandResult {
+      exit_code: 1,
+      stdout: """
+        Watched sup (pid 1) for 10m00s from 2027-01-07T00:00:00Z.
+        Counts are minimums. Samples were up to 0.20s apart, and a shorter life can go unseen.
+
+        ALIVE  RESTARTS  PLANNED     UP  THIS RUN  LONGEST  ROLE
+            1       >=3      >=0  99.0%     3m08s    4m08s  broker --port=*
+            1       >=3      >=0  99.3%     3m08s    4m08s  col --site=north
+            1       >=3      >=0  99.6%     3m08s    4m09s  col --site=south
+
+        Suspicious patterns:
+        - Waves that begin with: broker --port=*
+          It went first in 3 of 3 waves seen, each over within 1.40s, the latest at 2027-01-07T00:06:50Z.
+            col --site=north
+            col --site=south
+
+        """,
+    }
+  })
+}
+
+test "nor for a broker that only comes back in maintenance" with scenarios {
+  with_supervisor(() => {
+    workers = succession(_ => "broker", outages, delay: 29_800) + followers()
+    periods = ["01:50", "06:00", "07:00"].map(time => "--maintenance 2027-01-07T00:{time}Z/30s")
+    expect report_on(workers, 10m, periods.join(" ")) == CommandResult {
+      exit_code: 1,
+      stdout: """
+        Watched sup (pid 1) for 10m00s from 2027-01-07T00:00:00Z.
+        Counts are minimums. Samples were up to 0.20s apart, and a shorter life can go unseen.
+
+        ALIVE  RESTARTS  PLANNED     UP  THIS RUN  LONGEST  ROLE
+            1       >=3      >=3  85.0%     2m40s    3m40s  broker
+            1       >=3      >=0  99.3%     3m08s    4m08s  col --site=north
+            1       >=3      >=0  99.6%     3m08s    4m09s  col --site=south
+
+        Suspicious patterns:
+        - Roles that fail together
+          No one role went first in enough of 3 waves seen, each over within 0.80s, the latest at 2027-01-07T00:06:50Z.
+            col --site=north
+            col --site=south
+
+        """,
+    }
+  })
+}
+
+test "brief helpers don't hide a leader" with scenarios {
+  with_supervisor(() => {
+    var workers = succession(_ => "broker", outages, delay: 1800) + followers()
+    for n, command in ["curl north", "date", "df"] {
+      workers.push(Worker { command, from: outages[n] - 1600, until: outages[n] - 600 })
+    }
+
+    expect report_on(workers, 10m) == CommandResult {
+      exit_code: 1,
+      stdout: """
+        Watched sup (pid 1) for 10m00s from 2027-01-07T00:00:00Z.
+        Counts are minimums. Samples were up to 0.20s apart, and a shorter life can go unseen.
+
+        ALIVE  RESTARTS  PLANNED     UP  THIS RUN  LONGEST  ROLE
+            1       >=3      >=0  99.0%     3m08s    4m08s  broker
+            1       >=3      >=0  99.3%     3m08s    4m08s  col --site=north
+            1       >=3      >=0  99.6%     3m08s    4m09s  col --site=south
+            0       >=0      >=0   0.1%      down    0.80s  curl north
+            0       >=0      >=0   0.1%      down    0.80s  date
+            0       >=0      >=0   0.1%      down    0.80s  df
+
+        Suspicious patterns:
+        - Waves that begin with: broker
+          It went first in 3 of 3 waves seen, each over within 1.40s, the latest at 2027-01-07T00:06:50Z.
+            col --site=north
+            col --site=south
+
+        """,
+    }
   })
 }
 
