@@ -56,7 +56,7 @@ pub spec fn Finding.is_borne_out(self, roles: [Role], criteria: Criteria) -> Boo
       pattern.fits(role, criteria.repeats)
     }
     :waves(group) => any found: Waves {
-      found.is_borne_out(roles, criteria.repeats, criteria.wave_window)
+      found.is_borne_out(roles, criteria)
         and group.describes(found, roles)
     }
     :changing_arguments(changing) => any run: Run {
@@ -177,7 +177,7 @@ pub fn find(roles: [Role], watched: Duration, criteria: Criteria) -> List<Findin
   }
 
   var found = List<Finding>(), is_mostly_in_waves = List.filled(roles.size, false)
-  for group in waves.find(roles, criteria.repeats, criteria.wave_window, watched) {
+  for group in waves.find(roles, criteria, watched) {
     invariant every at, role in roles {
       if is_mostly_in_waves[at] {
         any finding in found { finding.names(role) }

@@ -103,9 +103,7 @@ pub proof fn maintenance_raises_nothing(report: Report) {
   }
 
   // So no wave is borne out.
-  prove every found: waves.Waves {
-    not found.is_borne_out(report.roles, report.criteria.repeats, report.criteria.wave_window)
-  } by {
+  prove every found: waves.Waves { not found.is_borne_out(report.roles, report.criteria) } by {
     counting.size_by_pieces(
       found.roles,
       at => coupling.deaths_of(at, report.roles.get(at)?.crashes else []),

@@ -1,6 +1,8 @@
 // Splits the failures of coupled roles into waves, and asks which role begins them.
 import ./counting
 import ./coupling { Death, are_close }
+import ./exits
+import ./findings { Criteria }
 import ./roles { Role }
 
 // Waves that keep going through the same roles, which are given by their positions in a list.
@@ -30,18 +32,24 @@ pub spec fn went_first(first: Death, deaths: [Death], window: Duration) -> Bool 
     }
 }
 
+// It went before the group's other crashes, and before the exits of every other role.
+spec fn may_begin_wave(first: Death, deaths: [Death], roles: [Role], criteria: Criteria) -> Bool {
+  went_first(first, deaths, criteria.wave_window) and exits.all_came_after(first, roles, criteria)
+}
+
 // Each wave takes two crashes, and a leader went first in most of the waves.
-pub spec fn Waves.is_borne_out(self, roles: [Role], repeats: Int, window: Duration) -> Bool {
+pub spec fn Waves.is_borne_out(self, roles: [Role], criteria: Criteria) -> Bool {
   deaths = deaths_among(@roles, roles)
   coupling.is_set_of_roles(@roles, roles.size)
-    and repeats <= @count
+    and criteria.repeats <= @count
     and @count * 2 <= deaths.size
     and if @leader is some(found) {
       @roles.has(found.role)
-        and repeats <= found.waves_begun <= @count
+        and criteria.repeats <= found.waves_begun <= @count
         and found.waves_begun * 2 > @count
-        and found.waves_begun
-          <= deaths.count(death => death.role == found.role and went_first(death, deaths, window))
+        and found.waves_begun <= deaths.count(
+          death => death.role == found.role and may_begin_wave(death, deaths, roles, criteria)
+        )
     }
 }
 
@@ -207,28 +215,28 @@ fn waves_of(
   members: List<Size>,
   roles: [Role],
   onsets: [List<Death>],
-  repeats: Int,
-  window: Duration,
+  criteria: Criteria,
 ) -> Waves? {
   proved require coupling.is_set_of_roles(members, roles.size) and are_onsets_of(onsets, roles)
   claim if result is some(found) {
-    found.is_borne_out(roles, repeats, window)
+    found.is_borne_out(roles, criteria)
       and every at in found.explained { found.roles.has(at) }
   }
 
   spec deaths = deaths_among(members, roles)
+  (repeats, window) = (criteria.repeats, criteria.wave_window)
   all = split(members.flat_map(at => onsets[at]), window)
   if all.size < repeats { return none }
   firsts = beginnings(all, all_deaths(members, roles), window)
   proof onsets_are_deaths(members, roles, onsets)
   prove every role: Size {
     firsts.count(first => first.role == role)
-      <= deaths.count(death => death.role == role and went_first(death, deaths, window))
+      <= deaths.count(death => death.role == role and may_begin_wave(death, deaths, roles, criteria))
   } by {
     counting.part_counts_less(
       firsts,
       deaths,
-      death => death.role == role and went_first(death, deaths, window),
+      death => death.role == role and may_begin_wave(death, deaths, roles, criteria),
     )
   }
 
@@ -243,13 +251,14 @@ fn waves_of(
   }
 }
 
-pub fn find(roles: [Role], repeats: Int, window: Duration, watched: Duration) -> List<Waves> {
+pub fn find(roles: [Role], criteria: Criteria, watched: Duration) -> List<Waves> {
   claim every found in result {
-    found.is_borne_out(roles, repeats, window)
+    found.is_borne_out(roles, criteria)
       and every at in found.explained { found.roles.has(at) }
   }
 
+  window = criteria.wave_window
   onsets = List.filled_by(roles.size, at => coupling.onsets(at, roles[at].crashes, window))
-  coupling.groups(onsets, repeats, window, watched)
-    .filter_map(members => waves_of(members, roles, onsets, repeats, window))
+  coupling.groups(onsets, criteria.repeats, window, watched)
+    .filter_map(members => waves_of(members, roles, onsets, criteria))
 }
