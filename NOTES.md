@@ -10,8 +10,6 @@
   that covers every role.
 - **Should a role that dies and stays down be a finding?** For now it only shows "down", with exit code
   0. So does one whose supervisor gave up after its third crash, since that's two restarts.
-- **Should a death that isn't a crash count in a wave?** For now it doesn't. So if a broker dies first
-  but isn't replaced, or only comes back in maintenance, the first of its followers is named as leader.
 - **What about an undeclared argument that changes every few runs,** such as a log named for the
   minute? For now each value is a role with too few restarts for a finding, so the loop gets none.
 - **Should the built-in volatile options be possible to turn off?** For now they aren't. If a program's
@@ -25,7 +23,8 @@
 3. A restart within a declared maintenance period raises no finding.
 4. No count is higher than what was observed, and no role gets uptime that it wasn't known to have,
    to within the kernel's 10 ms.
-5. A role is only said to begin a wave if it was seen to go first.
+5. A role is only said to begin a wave if it was seen to go first: never if a death that counts was
+   seen before its own, or in the same sample. README.md says which deaths count.
 6. Watching does nothing to the watched: no process is signaled, traced or started.
 
 ## Other rules
@@ -59,6 +58,10 @@
   crashes faster than that is in no wave. The window has to be two intervals or more to show an order.
 - A death doesn't begin a wave if another of the group's roles crashed up to a wave window before it,
   even as a late retry in an earlier failure.
+- A death that's planned or has no replacement can take the lead from another role, but it makes no
+  wave, begins none, and changes no wave's count or times. A worker that a reload stops is such a death.
+- Sampling only bounds a death's time. It's within the wave window of another, or within `--startup`
+  of its own start, only if that's certain.
 - Two roles fail together if they meet in at least half of one's failures, and chance would explain
   that in under 1 report in 20. So a larger fleet or a shorter watch takes more waves.
 - A wave takes any two of a group's roles, so a role that's listed needn't have been in every one. Waves

@@ -55,6 +55,12 @@ time that a process was seen to spend in a wrapper, as in `sh -c 'sleep 5; exec 
   parent-pid, pid, ppid, run-id, session-id, started-at and timestamp.
 - A helper that a worker runs over and over looks like a crash loop. Leave it out with
   `--ignore curl`, or follow only the supervisor's own children with `--depth 1`.
+- A role doesn't begin a wave if another role had a death within the wave window, and that was seen
+  before its own or in the same sample. Any crash in the wave's group counts, and so does a death in
+  any role that was planned or had no replacement. These can't take the lead from a role:
+  - the death of an ignored process
+  - a planned or unreplaced death within `--startup` of starting, such as a brief helper's
+  - a crash of a role outside the group
 
 ## What's proved
 
@@ -77,7 +83,9 @@ src/report.stet. A *crash* is a restart outside maintenance.
 - If a finding says that a role went first in N waves, N is most of the waves, and the role that it
   names had at least N crashes that went first. That means that another of the group's roles crashed
   within the wave window, and that every process which did was still alive when this one was seen gone.
-  It says nothing of roles outside the group, or of deaths that were planned or had no replacement.
+  So was every process of any other role, in the group or not, whose death in that window was planned
+  or had no replacement, unless it came within `--startup` of starting. It says nothing of ignored
+  processes, or of the crashes of roles outside the group.
 - A role with `--repeats` crashes or more is named in some finding, if only as one of a wave's roles.
 - Given when each of its processes began to run its program and was last seen, a role's uptime is
   exactly the time for which at least one was known to run.

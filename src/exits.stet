@@ -11,25 +11,100 @@ import ./roles { Role }
 spec fn exit_in(line: Line, n: Int, role: Size, criteria: Criteria) -> Death? {
   life = try line.lives.get(n)
   gone_by = try life.gone_by
-  is_crash = line.lives.get(n + 1) is some(next)
-    and restarts.is_unplanned(life, next, criteria.maintenance)
+  is_crash =
+    line.lives.get(n + 1) is some(next) and restarts.is_unplanned(life, next, criteria.maintenance)
   if is_crash or gone_by.boot - life.launch.earliest <= criteria.startup.ms() { return none }
   Death { role, last_seen: life.last_seen.boot, gone_by }
 }
 
-pub spec fn is_exit(death: Death, roles: [Role], criteria: Criteria) -> Bool {
-  roles.get(death.role) is some(role) and any line in role.lines {
-    any n in 0..line.lives.size { exit_in(line, n, death.role, criteria) == death }
-  }
+spec fn has_exit(line: Line, death: Death, criteria: Criteria) -> Bool {
+  any n in 0..line.lives.size { exit_in(line, n, death.role, criteria) == death }
+}
+
+spec fn is_exit(death: Death, roles: [Role], criteria: Criteria) -> Bool {
+  roles.get(death.role) is some(role) and role.lines.any(line => has_exit(line, death, criteria))
 }
 
 // Each process of another role that exited close to this death was still alive after it was seen.
 pub spec fn all_came_after(first: Death, roles: [Role], criteria: Criteria) -> Bool {
   every other: Death {
     if is_exit(other, roles, criteria)
-      and other.role != first.role
-      and are_close(first, other, criteria.wave_window) {
+        and other.role != first.role
+        and are_close(first, other, criteria.wave_window) {
       first.gone_by.boot <= other.last_seen
     }
   }
+}
+
+pub spec fn is_timeline(deaths: [Death], roles: [Role], criteria: Criteria) -> Bool {
+  coupling.is_in_order(deaths)
+    and every death: Death { deaths.has(death) == is_exit(death, roles, criteria) }
+}
+
+fn exit_at(line: Line, n: Size, role: Size, criteria: Criteria) -> Death? {
+  require n < line.lives.size
+  claim result == exit_in(line, n, role, criteria)
+
+  life = line.lives[n]
+  if line.lives.get(n + 1) is some(next)
+      and not restarts.is_planned(life, next, criteria.maintenance) {
+    return none
+  }
+
+  // A brief helper would otherwise hide every leader.
+  if (try life.max_age()) <= criteria.startup { return none }
+  Death { role, last_seen: life.last_seen.boot, gone_by: try life.gone_by }
+}
+
+fn along(line: Line, role: Size, criteria: Criteria) -> List<Death> {
+  claim every death: Death {
+    result.has(death) == (death.role == role and has_exit(line, death, criteria))
+  }
+
+  var found = List<Death>()
+  for n in 0..line.lives.size {
+    invariant every death: Death {
+      found.has(death) == any i in 0..n { exit_in(line, i, role, criteria) == death }
+    }
+
+    if exit_at(line, n, role, criteria) is some(death) { found.push(death) }
+  }
+
+  found
+}
+
+fn of_role(role: Role, at: Size, criteria: Criteria) -> List<Death> {
+  claim every death: Death {
+    result.has(death)
+      == (death.role == at and role.lines.any(line => has_exit(line, death, criteria)))
+  }
+
+  role.lines.flat_map(line => along(line, at, criteria))
+}
+
+pub fn timeline(roles: [Role], criteria: Criteria) -> List<Death> {
+  claim is_timeline(result, roles, criteria)
+
+  var found = List<Death>()
+  for at, role in roles {
+    invariant every death: Death {
+      found.has(death) == (death.role < at and is_exit(death, roles, criteria))
+    }
+
+    found.append(of_role(role, at, criteria))
+  }
+
+  found.sort_by_int(death => death.last_seen)
+  found
+}
+
+pub fn is_ahead_of(first: Death, all: [Death], criteria: Criteria) -> Bool {
+  claim every roles: List<Role> {
+    if is_timeline(all, roles, criteria) { result == all_came_after(first, roles, criteria) }
+  }
+
+  window = criteria.wave_window
+  coupling.around(all, first, window)
+    .filter(other => other.role != first.role and coupling.spread(first, other) <= window)
+    .all(other => first.gone_by.boot <= other.last_seen)
 }

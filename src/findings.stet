@@ -56,8 +56,7 @@ pub spec fn Finding.is_borne_out(self, roles: [Role], criteria: Criteria) -> Boo
       pattern.fits(role, criteria.repeats)
     }
     :waves(group) => any found: Waves {
-      found.is_borne_out(roles, criteria)
-        and group.describes(found, roles)
+      found.is_borne_out(roles, criteria) and group.describes(found, roles)
     }
     :changing_arguments(changing) => any run: Run {
       run.is_borne_out(roles, criteria.maintenance, criteria.repeats)

@@ -64,8 +64,8 @@ pub fn succession(command: fn(Int) -> Text, deaths: [Int], delay: Int) -> List<W
 // 2027-01-07T00:00:00Z.
 pub fn sampled(workers: [Worker], length: Int) -> (Session, List<Change>) {
   start = 6 * 86_400_000
-  var times = [0, length] + workers.map(worker => worker.from)
-    + workers.filter_map(worker => worker.until)
+  var times =
+    [0, length] + workers.map(worker => worker.from) + workers.filter_map(worker => worker.until)
   times.sort()
   times.dedup()
 

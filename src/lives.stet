@@ -34,3 +34,6 @@ pub fn Life.has_ended(self) -> Bool { @gone_by is not none }
 
 // The least that its program can have run.
 pub fn Life.min_age(self) -> Duration { Duration.from_ms(@last_seen.boot - @launch.latest) }
+
+// The most that it can have run, or none if it's still alive.
+pub fn Life.max_age(self) -> Duration? { Duration.from_ms((try @gone_by).boot - @launch.earliest) }

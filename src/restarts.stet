@@ -30,7 +30,7 @@ pub fn Crash.gone_by(self) -> Stamp {
 pub fn Crash.min_age(self) -> Duration { @restart.ended.min_age() }
 
 pub fn Crash.max_age(self) -> Duration {
-  Duration.from_ms(@gone_by().boot - @restart.ended.launch.earliest)
+  @restart.ended.max_age() else panic("a restart follows a death")
 }
 
 // The death and the new start both happened at some such instant.
@@ -50,21 +50,27 @@ pub spec fn is_unplanned(ended: Life, replacement: Life, periods: [Period]) -> B
   every period in periods { is_clear_of(ended, replacement, period) }
 }
 
-fn Restart.is_during(self, period: Period) -> Bool {
-  claim result == not is_clear_of(@ended, @replacement, period)
+fn is_during(ended: Life, replacement: Life, period: Period) -> Bool {
+  claim result == not is_clear_of(ended, replacement, period)
 
-  (from, to) = (@ended.last_seen.wall, @replacement.first_seen.wall)
+  (from, to) = (ended.last_seen.wall, replacement.first_seen.wall)
   period.touches(from, to)
 }
 
 // A restart gets the benefit of the doubt if any part of it may have been in a period.
+pub fn is_planned(ended: Life, replacement: Life, periods: [Period]) -> Bool {
+  claim result == not is_unplanned(ended, replacement, periods)
+
+  periods.any(period => is_during(ended, replacement, period))
+}
+
 pub fn unplanned(restarts: [Restart], periods: [Period]) -> List<Crash> {
   // Each unplanned restart is one crash, and nothing else is.
   claim result.map(crash => crash.restart)
     == restarts.filter(restart => is_unplanned(restart.ended, restart.replacement, periods))
 
   restarts
-    .filter(restart => not periods.any(period => restart.is_during(period)))
+    .filter(restart => not is_planned(restart.ended, restart.replacement, periods))
     .map(restart => Crash { restart })
 }
 

@@ -215,12 +215,13 @@ fn waves_of(
   members: List<Size>,
   roles: [Role],
   onsets: [List<Death>],
+  all_exits: [Death],
   criteria: Criteria,
 ) -> Waves? {
   proved require coupling.is_set_of_roles(members, roles.size) and are_onsets_of(onsets, roles)
+  proved require exits.is_timeline(all_exits, roles, criteria)
   claim if result is some(found) {
-    found.is_borne_out(roles, criteria)
-      and every at in found.explained { found.roles.has(at) }
+    found.is_borne_out(roles, criteria) and every at in found.explained { found.roles.has(at) }
   }
 
   spec deaths = deaths_among(members, roles)
@@ -228,10 +229,14 @@ fn waves_of(
   all = split(members.flat_map(at => onsets[at]), window)
   if all.size < repeats { return none }
   firsts = beginnings(all, all_deaths(members, roles), window)
+    .filter(first => exits.is_ahead_of(first, all_exits, criteria))
+  prove every first in firsts { may_begin_wave(first, deaths, roles, criteria) }
   proof onsets_are_deaths(members, roles, onsets)
+  prove counting.is_part_of(firsts, deaths)
   prove every role: Size {
-    firsts.count(first => first.role == role)
-      <= deaths.count(death => death.role == role and may_begin_wave(death, deaths, roles, criteria))
+    firsts.count(first => first.role == role) <= deaths.count(
+      death => death.role == role and may_begin_wave(death, deaths, roles, criteria)
+    )
   } by {
     counting.part_counts_less(
       firsts,
@@ -253,12 +258,13 @@ fn waves_of(
 
 pub fn find(roles: [Role], criteria: Criteria, watched: Duration) -> List<Waves> {
   claim every found in result {
-    found.is_borne_out(roles, criteria)
-      and every at in found.explained { found.roles.has(at) }
+    found.is_borne_out(roles, criteria) and every at in found.explained { found.roles.has(at) }
   }
 
   window = criteria.wave_window
   onsets = List.filled_by(roles.size, at => coupling.onsets(at, roles[at].crashes, window))
-  coupling.groups(onsets, criteria.repeats, window, watched)
-    .filter_map(members => waves_of(members, roles, onsets, criteria))
+  groups = coupling.groups(onsets, criteria.repeats, window, watched)
+  if groups.is_empty() { return [] }
+  all_exits = exits.timeline(roles, criteria)
+  groups.filter_map(members => waves_of(members, roles, onsets, all_exits, criteria))
 }
