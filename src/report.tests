@@ -83,3 +83,83 @@ test "a broker begins just the waves in which no death that counts was seen as e
     and (group.roles, group.count, group.longest) == (["broker", "collector"], times.size, 800ms)
     and group.leader == leader
 }
+
+type Samples = Int where 1 <= it <= 300
+
+// One process's life, the wait after it, and what its replacement is like.
+data Turn { lifetime: Samples, wait: Samples, has_new_value: Bool, is_planned: Bool }
+
+test "a lone worker's crashes raise a finding, however often an option takes a new value" (
+  turns: List<Turn>,
+) {
+  var workers = List<Worker>(), planned = List<Int>(), crashes_by_value: List<Int> = [0]
+  var from = 0
+  for turn in turns {
+    until = from + (turn.lifetime + 1) * 200
+    workers.push(Worker { command: "col --log {crashes_by_value.size}", from, until })
+    from = until + (turn.wait - 1) * 200
+    if turn.is_planned { planned.push(until - 100) }
+    if turn.has_new_value {
+      crashes_by_value.push(0)
+    } else if not turn.is_planned {
+      crashes_by_value[crashes_by_value.size - 1] += 1
+    }
+  }
+
+  workers.push(Worker { command: "col --log {crashes_by_value.size}", from })
+  found = findings_of(workers, from + 200, planned)
+  if turns.count(turn => not turn.is_planned) < 3 {
+    expect found.is_empty()
+  } else if crashes_by_value.any(crashes => crashes >= 3) {
+    expect found.any(finding => finding is :startup(_) | :fixed_age(_) | :irregular(_))
+  } else {
+    expect found is [:changing_arguments(run)]
+      and run.pattern == "col --log *"
+      and run.commands == workers.map(worker => worker.command)
+  }
+}
+
+type Overlap = Int where 2 <= it <= 50  // in samples
+type Event = crash(wait: Overlap) | reload(Overlap) | stop
+
+// In each round, something happens to each site that's still running, at its own time.
+test "sites that run side by side are no run, however their crashes and reloads interleave" (
+  rounds: List<[(Event, Overlap); 3]>,
+) {
+  var workers = List<Worker>()
+  for site in 0..3 {
+    command = "col --site={site}"
+    var from: Int? = 0
+    for n, round in rounds {
+      started = from else break
+      (event, delay) = round[site]
+      now = (n + 1) * 200_000 + delay * 200
+      until = if event is :reload(overlap) { now + overlap * 200 } else { now }
+      workers.push(Worker { command, from: started, until })
+      from = match event {
+        :crash(wait) => now + wait * 200
+        :reload(_) => now
+        :stop => none
+      }
+    }
+
+    if from is some(started) { workers.push(Worker { command, from: started }) }
+  }
+
+  found = findings_of(workers, (rounds.size + 2) * 200_000)
+  expect not found.any(finding => finding is :changing_arguments(_))
+}
+
+test "graceful reloads raise nothing, however often an option takes a new value" (
+  reloads: List<(Overlap, Bool)>,
+) {
+  var workers = List<Worker>(), value = 0, from = 0
+  for n, (overlap, has_new_value) in reloads {
+    now = (n + 1) * 25_000
+    workers.push(Worker { command: "web --log={value}", from, until: now + overlap * 200 })
+    (value, from) = (value + Int(has_new_value), now)
+  }
+
+  workers.push(Worker { command: "web --log={value}", from })
+  expect findings_of(workers, from + 25_000).is_empty()
+}
