@@ -10,8 +10,11 @@
   that covers every role.
 - **Should a role that dies and stays down be a finding?** For now it only shows "down", with exit code
   0. So does one whose supervisor gave up after its third crash, since that's two restarts.
-- **What about an undeclared argument that changes every few runs,** such as a log named for the
-  minute? For now each value is a role with too few restarts for a finding, so the loop gets none.
+- **What about an undeclared argument that comes back to an old value,** such as a port that
+  alternates? A role's lines stay whole, so those lines can't follow one another. For now, such a
+  loop can go without a finding until one of the values has had `--repeats` crashes.
+- **Should "May be a crash loop" carry on across a graceful reload?** For now a reload ends a line, so
+  a worker that crashes twice between reloads, each with a new value, gets no finding.
 - **Should the built-in volatile options be possible to turn off?** For now they aren't. If a program's
   `--timestamp` is a flag, then `--timestamp north` and `--timestamp south` are one role.
 - **Should a finished journal say so?** For now it doesn't, so one that has lost its end, or whose
@@ -26,6 +29,9 @@
 5. A role is only said to begin a wave if it was seen to go first: never if a death that counts was
    seen before its own, or in the same sample. README.md says which deaths count.
 6. Watching does nothing to the watched: no process is signaled, traced or started.
+7. A lone worker that crashes `--repeats` times outside maintenance gets a finding, even if an option
+   takes a new value every few runs. It's lone if it never has two processes at once, and a value is
+   new if it hasn't had it before.
 
 ## Other rules
 - A zombie is dead. A stopped process is alive, and so is one whose main thread alone has ended.
@@ -45,9 +51,14 @@
   or all through a pool. It has to take less time than those had run, and less than the pool then
   keeps its size. If the pool has ever really been larger, it has to keep its size for ten times the
   reload's length, before and after. A pool that crashes in that very rhythm is undercounted.
-- "May be a crash loop" takes enough restarts outside maintenance in one line, but then counts all of
-  that line's processes. Their commands may differ in values, in the program's folder and in any
-  number, but not otherwise in the program's name, its title or the names of its options.
+- "May be a crash loop" takes in any role with fewer than `--repeats` crashes. Its lines stay whole,
+  and each can follow another role's ended line, but not where a graceful reload, within a role or
+  between roles, stopped the one or started the other. Each role's own counts stay as they are.
+- It takes `--repeats` steps outside maintenance in one such run, whether within roles or between
+  them, but then counts all of the run's processes, planned ones too. The JSON has a command for each,
+  in order. A pool's runs are one finding, and are listed one after another.
+- A run's commands may differ in values, in the program's folder and in any number, but not otherwise
+  in the program's name, its title or the names of its options.
 - A death with no replacement is no restart and raises no finding. A role with none alive shows "down".
 - A restart is planned if any moment from the last sighting to the replacement's first is in a period,
   counting both ends. Planned downtime still lowers UP.

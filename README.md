@@ -48,11 +48,12 @@ time that a process was seen to spend in a wrapper, as in `sh -c 'sleep 5; exec 
 | Waves that begin with | Roles dying within 2s of each other (`--wave-window`), too often for chance, with one role first |
 | Roles that fail together | The same, with no role clearly first. A shorter `--interval` may show one |
 | Keeps restarting | A restart that fits none of those |
-| May be a crash loop | One process following another, with different arguments or a different title each time |
+| May be a crash loop | One process following another, with arguments or a title that change every run, or every few |
 
-- If an argument changes with each run, name its option with `--volatile token`, or give its form
-  with `--volatile-word '/tmp/job.*'`. These options are volatile already: attempt, fd, nonce,
-  parent-pid, pid, ppid, run-id, session-id, started-at and timestamp.
+- If an argument changes from run to run, name its option with `--volatile token`, or give its form
+  with `--volatile-word '/tmp/job.*'`. One that comes back to its old values can hide a crash loop
+  until you do. These options are always volatile: attempt, fd, nonce, parent-pid, pid, ppid, run-id,
+  session-id, started-at and timestamp.
 - A helper that a worker runs over and over looks like a crash loop. Leave it out with
   `--ignore curl`, or follow only the supervisor's own children with `--depth 1`.
 - A role doesn't begin a wave if another role had a death within the wave window, and that was seen
@@ -117,9 +118,10 @@ those before. Before adding a line, the recorder checks the journal's size and h
 Reading /proc, which processes are descendants, which program each last ran and since when, naming
 roles, recognizing reloads, picking which predecessor to link, telling the patterns apart, grouping
 deaths into waves, whether waves explain a role's crashes, the ages and times in a finding, THIS RUN
-and LONGEST, the commands that "May be a crash loop" lists, the options, the journal and its checks,
-and the rest of the layout of reports. The tests use generated and simulated machines, with power
-cuts and failing disks, and the scripts in test/ use real processes.
+and LONGEST, the options, the journal and its checks, and the rest of the layout of reports. So is
+finding the runs of "May be a crash loop": that a lone worker gets one, that a role's lines stay whole
+in it, that sites and reloads make none, and the commands that it lists. The tests use generated and
+simulated machines, with power cuts and failing disks, and the scripts in test/ use real processes.
 
 ## Cost
 

@@ -50,14 +50,16 @@ test "a finding gives the range of ages, and when the last crash was noticed" {
 
 test "planned restarts neither make a pattern nor add to one" {
   periods = [Period { start: stamp(0).wall, end: stamp(90_000).wall }]
-  expect find([role_living("collector", [40_000; 4], periods)], 1h, usual).is_empty()
-  expect describe(find([role_living("collector", [40_000; 5], periods)], 1h, usual))
+  criteria = Criteria { ..usual, maintenance: periods }
+  expect find([role_living("collector", [40_000; 4], periods)], 1h, criteria).is_empty()
+  expect describe(find([role_living("collector", [40_000; 5], periods)], 1h, criteria))
     == "fixed age 3"
 }
 
 fn broker_and_follower(times: [Int], periods: [Period] = []) -> Text {
   follower = role_dying("collector", times.map(time => time + 500), periods)
-  describe(find([follower, role_dying("broker", times, periods)], 1h, usual))
+  criteria = Criteria { ..usual, maintenance: periods }
+  describe(find([follower, role_dying("broker", times, periods)], 1h, criteria))
 }
 
 test "a wave explains its roles' crashes, unless their ages do too" {

@@ -19,7 +19,11 @@ pub fn can_replace(earlier: Life, later: Life) -> Bool {
     and earlier.last_seen.boot < later.first_seen.boot
 }
 
-pub type Line { pub readonly lives: List<Life> } where lives.size > 0
+pub type Line {
+  pub readonly lives: List<Life>,
+  began_in_reload: Bool,          // a reload started its first process
+  ended_in_reload: Bool = false,  // a reload stopped its latest
+} where lives.size > 0
   claim every j in 0..@lives.size {
     every i in 0..j { can_replace(@lives[i], @lives[j]) }
   }
@@ -80,26 +84,63 @@ pub fn link(lives: [Life]) -> List<Line> {
       lines.sum(line => line.lives.count_of(other)) == by_start[..done].count_of(other)
     }
 
-    vacancy = if reloaded.started.has(life.id) {
-      none
-    } else {
-      take_vacancy(lines, edit ended, life)
-    }
-
+    began_in_reload = reloaded.started.has(life.id)
+    vacancy = if began_in_reload { none } else { take_vacancy(lines, edit ended, life) }
     position = vacancy else lines.size
     if vacancy is none {
-      lines.push(Line { lives: [life] })
+      lines.push(Line { lives: [life], began_in_reload })
     } else {
       lines[position].lives.push(life)
     }
 
-    if life.has_ended() and not reloaded.stopped.has(life.id) {
-      at = ended.partition_point(line => lines[line].latest().last_seen.boot <= life.last_seen.boot)
-      ended.insert(at, position)
-    }
+    lines[position].ended_in_reload = reloaded.stopped.has(life.id)
+    add_vacancy(lines, edit ended, position)
   }
 
   lines
+}
+
+// The line as if it were its first process, and that had lasted as long as its latest.
+fn Line.span(self) -> Life {
+  Life { ..@lives[0], last_seen: @latest().last_seen, gone_by: @latest().gone_by }
+}
+
+// Links whole lines of several roles, as `link` does processes. A reload may have been within one
+// role, or from one role to another.
+pub fn join(take parts: List<Line>) -> List<Line> {
+  claim every life: Life { copies_in(result, life) == copies_in(old parts, life) }
+
+  var lines = List<Line>(), ended = List<Size>()
+  parts.sort_by(part => (part.lives[0].id.started, part.lives[0].first_seen.boot))
+  reloaded = reloads.find(parts.map(part => part.span()))
+  spec by_start = parts
+  for done, part in take parts {
+    invariant every life: Life { copies_in(lines, life) == copies_in(by_start[..done], life) }
+
+    first = part.lives[0]
+    began_in_reload = part.began_in_reload or reloaded.started.has(first.id)
+    ended_in_reload = part.ended_in_reload or reloaded.stopped.has(first.id)
+    vacancy = if began_in_reload { none } else { take_vacancy(lines, edit ended, first) }
+    position = vacancy else lines.size
+    if vacancy is none {
+      lines.push(Line { lives: take part.lives, began_in_reload })
+    } else {
+      lines[position].lives.extend(part.lives)
+    }
+
+    lines[position].ended_in_reload = ended_in_reload
+    add_vacancy(lines, edit ended, position)
+  }
+
+  lines
+}
+
+// Adds the line at `position` to `ended`, if it has fallen vacant.
+fn add_vacancy(lines: [Line], edit ended: List<Size>, position: Size) {
+  latest = lines[position].latest()
+  if not latest.has_ended() or lines[position].ended_in_reload { return }
+  at = ended.partition_point(line => lines[line].latest().last_seen.boot <= latest.last_seen.boot)
+  ended.insert(at, position)
 }
 
 // Picks the line that `newcomer` continues. That's the one which fell vacant most recently, since a

@@ -1,6 +1,6 @@
-// A crash loop with a volatile argument that nobody has declared looks like many roles of one
-// process each. This finds such runs, so that the operator can declare it. They aren't counted as
-// restarts, since they could as well be separate jobs.
+// A crash loop with a volatile argument that nobody has declared looks like many roles, each
+// with too few crashes for a finding. This finds such runs, so that the operator can declare it.
+// The steps between roles aren't counted as restarts, since those could as well be separate jobs.
 import ./history { Command }
 import ./lines { Line, copies_in }
 import ./lives { Life, ProcessId }
@@ -74,28 +74,24 @@ fn pattern(commands: [Command]) -> Command {
   Command { words, is_fork: first.is_fork }
 }
 
-// Returns none if the role has had several.
-fn only_life(role: Role) -> Life? {
-  claim every life: Life { Int(result == life) <= copies_in(role.lines, life) }
+// A role that has crashed more often has a finding already.
+fn may_be_in_run(role: Role, repeats: Int) -> Bool { role.crashes.size < repeats }
 
-  [line] = role.lines else return none
-  [only] = line.lives else return none
-  only
-}
-
-fn only_lives_by_shape(roles: [Role]) -> List<List<Life>> {
+fn lines_by_shape(roles: [Role], repeats: Int) -> List<List<Line>> {
   claim every life: Life {
-    result.sum(alike => alike.count_of(life)) <= roles.sum(role => copies_in(role.lines, life))
+    result.sum(alike => copies_in(alike, life)) <= roles.sum(role => copies_in(role.lines, life))
   }
 
-  var by_shape = Map<Command, List<Life>>()
+  var by_shape = Map<Command, List<Line>>()
   for done, role in roles {
     invariant every life: Life {
-      by_shape.values().sum(alike => alike.count_of(life))
+      by_shape.values().sum(alike => copies_in(alike, life))
         <= roles[..done].sum(each => copies_in(each.lines, life))
     }
 
-    if only_life(role) is some(only) { by_shape.get_or_insert(shape(role.command), []).push(only) }
+    if may_be_in_run(role, repeats) {
+      by_shape.get_or_insert(shape(role.command), []).extend(role.lines)
+    }
   }
 
   by_shape.values()
@@ -105,14 +101,14 @@ fn suspect_lines(roles: [Role], periods: [Period], repeats: Int) -> List<Line> {
   claim are_suspect(result, roles, periods, repeats)
 
   var found = List<Line>()
-  groups = only_lives_by_shape(roles)
+  groups = lines_by_shape(roles, repeats)
   for done, alike in groups {
     invariant every line in found { restarts.unplanned_steps(line, periods).size >= repeats }
     invariant every life: Life {
-      copies_in(found, life) <= groups[..done].sum(each => each.count_of(life))
+      copies_in(found, life) <= groups[..done].sum(each => copies_in(each, life))
     }
 
-    found.append(lines.link(alike).filter(line => restarts.crashes(line, periods).size >= repeats))
+    found.append(lines.join(alike).filter(line => restarts.crashes(line, periods).size >= repeats))
   }
 
   found
@@ -121,13 +117,16 @@ fn suspect_lines(roles: [Role], periods: [Period], repeats: Int) -> List<Line> {
 pub fn find(roles: [Role], periods: [Period], repeats: Int) -> List<Run> {
   claim every run in result { run.is_borne_out(roles, periods, repeats) }
 
+  suspects = suspect_lines(roles, periods, repeats)
+  if suspects.is_empty() { return [] }
+
   var role_of = Map<ProcessId, Size>()
   for at, role in roles {
-    if only_life(role) is some(only) { role_of[only.id] = at }
+    if not may_be_in_run(role, repeats) { continue }
+    for life in role.lives() { role_of[life.id] = at }
   }
 
   var by_pattern = Map<Command, Run>()
-  suspects = suspect_lines(roles, periods, repeats)
   for done, line in suspects {
     invariant every _, run in by_pattern {
       run.lines.size > 0 and run.commands.size == run.lines.sum(each => each.lives.size)

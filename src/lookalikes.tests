@@ -45,15 +45,27 @@ test "a pool's runs are one finding" {
   expect runs(["c 1", "c 2", "c 3", "c 4", "c 5", "c 6"], step: 500) == ["6 of c *"]
 }
 
-test "a role that has had several processes is in no run" {
-  start = each(500, 1000)  // beside the first, or after it
+test "a role that has had several processes is in a run too" {
+  // Its second process is beside the first, or after it.
+  (start, expected) = each((500, "[[0, 11, 2], [10, 1, 12]]"), (1000, "[[0, 10, 1, 11, 2, 12]]"))
   all = List.filled_by(3, n => {
     at = n * 5000
     lives = [ended(n, at, at + 900), ended(n + 10, at + start, at + 1900)]
     Role.new(Command { words: ["c", "{n}"] }, lives, [])
   })
 
+  expect find(all, [], 2) is [run]
+    and "{run.lines.map(line => line.lives.map(life => life.id.pid))}" == expected
+}
+
+test "a role with enough crashes for a finding of its own is in no run" {
+  all = List.filled_by(3, n => {
+    lives = List.filled_by(3, at => ended(at, n * 5000 + at * 1000, n * 5000 + at * 1000 + 900))
+    Role.new(Command { words: ["c", "{n}"] }, lives, [])
+  })
+
   expect find(all, [], 2).is_empty()
+  expect find(all, [], 3) is [run] and run.commands.size == 9
 }
 
 test "a number that changes with each run is pointed out, wherever in the command it is" (
