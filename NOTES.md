@@ -1,24 +1,11 @@
 # Notes
 
 ## Open questions about the spec
-- **Is every exit a crash?** Only a parent learns why its child ended, so the observer can't tell.
-  For now, any process that ends and is replaced counts, unless that falls in a maintenance period.
-  So do a scheduled job and a worker's helper, until they're left out with `--ignore` or `--depth`.
-- **Which arguments are stable?** For now, all but a short list of options and those that the operator
-  declares. A UUID or a long number may be a site's identity, so nothing is guessed from its looks.
-- **Do maintenance periods recur, or apply to some roles only?** For now, each is one stretch of time
-  that covers every role.
-- **Should a role that dies and stays down be a finding?** For now it only shows "down", with exit code
-  0. So does one whose supervisor gave up after its third crash, since that's two restarts.
 - **What about an undeclared argument that comes back to an old value,** such as a port that
   alternates? A role's lines stay whole, so those lines can't follow one another. For now, such a
   loop can go without a finding until one of the values has had `--repeats` crashes.
 - **Should "May be a crash loop" carry on across a graceful reload?** For now a reload ends a line, so
   a worker that crashes twice between reloads, each with a new value, gets no finding.
-- **Should the built-in volatile options be possible to turn off?** For now they aren't. If a program's
-  `--timestamp` is a flag, then `--timestamp north` and `--timestamp south` are one role.
-- **Should a finished journal say so?** For now it doesn't, so one that has lost its end, or whose
-  recorder was killed, reads as a shorter watch with no warning.
 
 ## Rules that must always hold
 1. A process belongs to exactly one line of succession, even if its process ID is used again.
@@ -34,6 +21,11 @@
    new if it hasn't had it before.
 
 ## Other rules
+- Every exit that's replaced outside maintenance is a crash, apart from a graceful reload. That goes
+  for a scheduled job and a worker's helper too, until they're left out with `--ignore` or `--depth`.
+- An argument is stable unless it's declared volatile or is on the built-in list, which is always on.
+  Nothing is guessed from its looks, and `--timestamp north` and `--timestamp south` are one role.
+- A maintenance period is one stretch of time, for every role.
 - A zombie is dead. A stopped process is alive, and so is one whose main thread alone has ended.
 - A process that this user can no longer see counts as ended, unless it comes back into sight.
 - An orphan is still followed. One that leaves the family before it's ever sampled is not.
@@ -59,7 +51,8 @@
   in order. A pool's runs are one finding, and are listed one after another.
 - A run's commands may differ in values, in the program's folder and in any number, but not otherwise
   in the program's name, its title or the names of its options.
-- A death with no replacement is no restart and raises no finding. A role with none alive shows "down".
+- A death with no replacement is no restart. A role that stays down shows "down", and raises no
+  finding by itself, since a finished job looks the same.
 - A restart is planned if any moment from the last sighting to the replacement's first is in a period,
   counting both ends. Planned downtime still lowers UP.
 - UP is a share of the whole watch, even for a role that came partway. THIS RUN and LONGEST include a
@@ -87,6 +80,7 @@
 - A journal's last line is ignored if it's torn, which means that it's cut short or has zeros in it.
   At any other damage, such as a lost line or a changed byte, the report covers what came before, and
   the exit code is 2. If the first line is damaged, there's no report.
+- A journal that has lost its end, or whose recorder was killed, reads as a shorter watch.
 - A journal from before lines had checksums is still read. Its lost lines are noticed, but a change
   that leaves a line valid may not be.
 - Times are printed in UTC. A period has to give its offset, or Z.

@@ -63,6 +63,16 @@ time that a process was seen to spend in a wrapper, as in `sh -c 'sleep 5; exec 
   - a planned or unreplaced death within `--startup` of starting, such as a brief helper's
   - a crash of a role outside the group
 
+### What a green light can miss
+
+- A role that dies and stays down shows "down" in the table, but gives exit code 0, since a finished
+  job looks the same.
+- A journal can end early without warning, if it has lost its end or its recorder was killed. It
+  reads as a shorter watch, so check the length in the report's first line.
+- A pool whose supervisor waits long before each restart can look like graceful reloads, which aren't
+  restarts. Two workers that each ran for 40 seconds and waited for 20, half a minute out of step,
+  crashed 60 times with no finding.
+
 ## What's proved
 
 These hold for every report, whether it's from a watch or a journal. Most of the claims are in
