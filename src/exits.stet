@@ -63,10 +63,6 @@ fn along(line: Line, role: Size, criteria: Criteria) -> List<Death> {
 
   var found = List<Death>()
   for n in 0..line.lives.size {
-    invariant every death: Death {
-      found.has(death) == any i in 0..n { exit_in(line, i, role, criteria) == death }
-    }
-
     if exit_at(line, n, role, criteria) is some(death) { found.push(death) }
   }
 

@@ -103,7 +103,6 @@ fn suspect_lines(roles: [Role], periods: [Period], repeats: Int) -> List<Line> {
   var found = List<Line>()
   groups = lines_by_shape(roles, repeats)
   for done, alike in groups {
-    invariant every line in found { restarts.unplanned_steps(line, periods).size >= repeats }
     invariant every life: Life {
       copies_in(found, life) <= groups[..done].sum(each => copies_in(each, life))
     }

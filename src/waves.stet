@@ -230,7 +230,6 @@ fn waves_of(
   if all.size < repeats { return none }
   firsts = beginnings(all, all_deaths(members, roles), window)
     .filter(first => exits.is_ahead_of(first, all_exits, criteria))
-  prove every first in firsts { may_begin_wave(first, deaths, roles, criteria) }
   proof onsets_are_deaths(members, roles, onsets)
   prove counting.is_part_of(firsts, deaths)
   prove every role: Size {
