@@ -17,8 +17,8 @@
    seen before its own, or in the same sample. README.md says which deaths count.
 6. Watching does nothing to the watched: no process is signaled, traced or started.
 7. A lone worker that crashes `--repeats` times outside maintenance gets a finding, even if an option
-   takes a new value every few runs. It's lone if it never has two processes at once, and a value is
-   new if it hasn't had it before.
+   takes a new value every few runs. It's lone if no process with a command like its own ever runs
+   beside it, and a value is new if it hasn't had it before.
 
 ## Other rules
 - Every exit that's replaced outside maintenance is a crash, apart from a graceful reload. That goes
