@@ -1,16 +1,15 @@
 # Notes
 
 ## Open questions about the spec
-- **What about an undeclared argument that comes back to an old value,** such as a port that
-  alternates? A role's lines stay whole, so those lines can't follow one another. For now, such a
-  loop can go without a finding until one of the values has had `--repeats` crashes.
-- **Should "May be a crash loop" carry on across a graceful reload?** For now a reload ends a line, so
-  a worker that crashes twice between reloads, each with a new value, gets no finding.
+- **Should a worker that runs a new program in place, as in a live upgrade, count from its start?** It
+  can't be told from a wrapper. For now it meets an expectation only from the change, as with its
+  uptime, so the time before that can be an outage.
 
 ## Rules that must always hold
 1. A process belongs to exactly one line of succession, even if its process ID is used again.
 2. Two workers that were seen alive together are never counted as a crash and a restart.
-3. A restart within a declared maintenance period raises no finding.
+3. A restart within a declared maintenance period raises no finding. An outage that runs on past the
+   period does, from the period's end.
 4. No count is higher than what was observed, and no role gets uptime that it wasn't known to have,
    to within the kernel's 10 ms.
 5. A role is only said to begin a wave if it was seen to go first: never if a death that counts was
@@ -19,12 +18,18 @@
 7. A lone worker that crashes `--repeats` times outside maintenance gets a finding, even if an option
    takes a new value every few runs. It's lone if no process with a command like its own ever runs
    beside it, and a value is new if it hasn't had it before.
+8. An outage never takes in a sample that had enough processes, or time in maintenance.
+9. Too few workers in every sample for the whole grace, outside maintenance, always gives a finding.
+10. With no expectations, a report has nothing about them, and `--grace` changes nothing. With some,
+    its table and its other findings are the same as with none.
 
 ## Other rules
 - Every exit that's replaced outside maintenance is a crash, apart from a graceful reload. That goes
   for a scheduled job and a worker's helper too, until they're left out with `--ignore` or `--depth`.
 - An argument is stable unless it's declared volatile or is on the built-in list, which is always on.
   Nothing is guessed from its looks, and `--timestamp north` and `--timestamp south` are one role.
+- An undeclared value that comes back, such as a port that alternates, has to be declared. Until then,
+  its loop can go without a finding unless one of the values has `--repeats` crashes.
 - A maintenance period is one stretch of time, for every role.
 - A zombie is dead. A stopped process is alive, and so is one whose main thread alone has ended.
 - A process that this user can no longer see counts as ended, unless it comes back into sight.
@@ -46,13 +51,15 @@
 - "May be a crash loop" takes in any role with fewer than `--repeats` crashes. Its lines stay whole,
   and each can follow another role's ended line, but not where a graceful reload, within a role or
   between roles, stopped the one or started the other. Each role's own counts stay as they are.
+- So a graceful reload ends a run, and a worker that crashes twice between reloads, each with a new
+  value, gets no such finding.
 - It takes `--repeats` steps outside maintenance in one such run, whether within roles or between
   them, but then counts all of the run's processes, planned ones too. The JSON has a command for each,
   in order. A pool's runs are one finding, and are listed one after another.
 - A run's commands may differ in values, in the program's folder and in any number, but not otherwise
   in the program's name, its title or the names of its options.
 - A death with no replacement is no restart. A role that stays down shows "down", and raises no
-  finding by itself, since a finished job looks the same.
+  finding unless it's expected, since a finished job looks the same.
 - A restart is planned if any moment from the last sighting to the replacement's first is in a period,
   counting both ends. Planned downtime still lowers UP.
 - UP is a share of the whole watch, even for a role that came partway. THIS RUN and LONGEST include a
@@ -72,6 +79,17 @@
   stand in for its "Keeps restarting" only if most of its own failures were in them.
 - Roles that each die at a fixed age can't be told from a wave. The finding says that they may only be
   in step.
+- An expectation is matched against a process's last command, as it was and not as its role shows it.
+  The process counts from the first sample that showed it running that program.
+- Only a roster's lines are trimmed, so the pattern of `2: col` begins with a space. A line that isn't
+  UTF-8 is at fault unless it's skipped, and so is a count too large to hold.
+- A sample at either end of a maintenance period is in it, and so in no outage. If no outage has a
+  sample of its own, the fewest alive comes from the samples just before them.
+- An expectation that's never met gives no finding if the whole watch was in maintenance. A journal
+  with no samples is a watch of no length, in which nothing was seen.
+- Setting the date doesn't change an outage's length. Periods follow the date as the samples showed
+  it, to within 20 ms. Where it was set between two samples, a time is in maintenance if it is by
+  either date, and in a journal those samples can be 5 seconds apart.
 - A sample that can't be read whole is skipped, with a message, and shows as a longer gap.
 - SIGINT, SIGTERM and SIGHUP end a watch or a recording normally.
 - A journal holds one watch, is never overwritten, and is readable by its owner alone. It lags by about
