@@ -1,7 +1,7 @@
 // Adds up what each sample changed, into one life for each process.
 import json { Json }
 import time
-import ./lives { Launch, Life, ProcessId, Stamp }
+import ./lives { Launch, Life, ProcessId, Stamp, Stretch }
 
 // A program and its arguments. A fork that hasn't run a program of its own, such as a subshell,
 // shows its parent's words, and `is_fork` keeps it from passing for its parent.
@@ -24,6 +24,8 @@ pub data Change {
   gone: List<ProcessId> = [],
 }
 
+pub fn Change.is_quiet(self) -> Bool { @seen.is_empty() and @gone.is_empty() }
+
 pub spec fn Change.shows(self, id: ProcessId) -> Bool {
   any sighting in @seen { sighting.id == id }
 }
@@ -42,6 +44,7 @@ pub type History {
   pub readonly session: Session,
   pub readonly latest: Stamp,
   pub readonly longest_gap: Duration = 0s,  // between two samples
+  pub readonly stretches: List<Stretch>,    // every sample is in one, and they're in order
   commands: Map<Command, Size> = Map(),
   entries: Map<ProcessId, Entry> = Map(),
 }
@@ -67,7 +70,10 @@ pub spec fn History.saw_die(self, id: ProcessId) -> Bool {
   @entries.get(id) is some(entry) and entry.end is not none
 }
 
-pub fn History.new(session: Session) -> History { History { session, latest: session.start } }
+pub fn History.new(session: Session) -> History {
+  start = session.start
+  History { session, latest: start, stretches: [Stretch { first: start, last: start }] }
+}
 
 pub fn History.watched(self) -> Duration { Duration.from_ms(@latest.boot - @session.start.boot) }
 
@@ -76,6 +82,15 @@ fn History.admits(self, change: Change) -> Bool {
   @latest.boot <= change.previous.boot <= change.at.boot
     and change.seen.all(sighting => sighting.id.started <= change.at.boot)
     and change.gone.all(id => is_later and @entries.get(id) is some(entry) and entry.end is none)
+}
+
+fn add_sample(edit stretches: List<Stretch>, sample: Stamp, has_changes: Bool) {
+  edit current = stretches[stretches.size - 1]
+  if has_changes or current.first.was_date_set_by(sample) {
+    stretches.push(Stretch { first: sample, last: sample })
+  } else {
+    current.last = sample
+  }
 }
 
 pub fn History.apply(edit self, change: Change) {
@@ -126,6 +141,8 @@ pub fn History.apply(edit self, change: Change) {
     @entries[sighting.id] = Entry { command, launch, first_seen, end: none }
   }
 
+  add_sample(edit @stretches, change.previous, has_changes: false)
+  add_sample(edit @stretches, change.at, has_changes: not change.is_quiet())
   @longest_gap = max(@longest_gap, Duration.from_ms(change.at.boot - change.previous.boot))
   @latest = change.at
 }

@@ -57,6 +57,31 @@ test "a process that comes back into sight never died" {
   expect only_lives(history, "collector") == [alive(7, 0, 200)]
 }
 
+fn stretch_times(history: History) -> List<(Int, Int)> {
+  history.stretches.map(stretch => (Int(stretch.first.boot), Int(stretch.last.boot)))
+}
+
+test "a stretch of samples lasts until the one before a change" {
+  history = history_of([
+    change(0, []),
+    change(100, []),
+    change(600, [(second, "collector")]),
+    change(700, [], [second]),
+    change(900, []),
+  ])
+  expect stretch_times(history) == [(0, 500), (600, 600), (700, 900)]
+}
+
+test "setting the date begins a stretch, and rounding doesn't" {
+  shift = each(1h, -1s, -10ms)
+  var changes = [0, 500, 900].map(at => change(at, []))
+  changes[1].at.wall += shift
+  changes[2].previous.wall += shift
+  changes[2].at.wall += shift
+  expect stretch_times(history_of(changes))
+    == if shift == -10ms { [(0, 900)] } else { [(0, 400), (500, 900)] }
+}
+
 test "impossible changes are refused" {
   var history = history_of([change(0, [(first, "collector")]), change(300, [], [first])])
   expect history.apply(change(200, [])) fails Inconsistent {}

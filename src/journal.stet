@@ -55,7 +55,7 @@ pub fn create(path: Path, session: Session) -> Writer {
 pub fn Writer.add(edit self, take change: Change) {
   now = change.at.boot
   gap = now - change.previous.boot
-  if change.seen.is_empty() and change.gone.is_empty() and gap <= @longest_gap {
+  if change.is_quiet() and gap <= @longest_gap {
     @quiet = change
   } else {
     @pending.push(change)

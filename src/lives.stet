@@ -8,6 +8,19 @@ pub type BootTime = Int where 0 <= it <= 1 << 50
 // When a sample was taken. Lengths of time come from `boot`, and `wall` is for people.
 pub data Stamp { boot: BootTime, wall: Moment }
 
+// `boot` is rounded down to the kernel's 10 ms, and the two clocks aren't read at one instant.
+const clock_tolerance = 20ms
+
+// What the date was at `boot`, unless it was set in between.
+pub fn Stamp.wall_at(self, boot: Duration) -> Moment { @wall + (boot - Duration.from_ms(@boot)) }
+
+pub fn Stamp.was_date_set_by(self, later: Stamp) -> Bool {
+  (later.wall - @wall_at(Duration.from_ms(later.boot))).abs() > clock_tolerance
+}
+
+// Samples in a row that had the same processes, and between which the date wasn't set.
+pub data Stretch { first: Stamp, last: Stamp } where first.boot <= last.boot
+
 // The kernel reuses process IDs, so it takes the start time too to name one process.
 pub data ProcessId { pid: Int, started: BootTime }
 
