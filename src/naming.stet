@@ -40,15 +40,34 @@ pub fn Naming.stable(self, command: Command) -> Command {
   Command { words, is_fork: command.is_fork }
 }
 
-pub fn Naming.ignores(self, command: Command) -> Bool {
+// What a pattern is tried on: the name of a program's file, and its whole command.
+pub data Target { file: Str, line: Text, is_fork: Bool }
+
+pub fn target(command: Command) -> Target {
   (folder, file) = command.words[0].cut_last('/')
-  line = command.words.join(" ")
-  @ignored.any(pattern => {
-    glob.matches_wildcard(pattern, file else folder) or glob.matches_wildcard(pattern, line)
-  })
+  Target { file: file else folder, line: command.words.join(" "), is_fork: command.is_fork }
+}
+
+fn Target.matches(self, pattern: Str) -> Bool {
+  glob.matches_wildcard(pattern, @file) or glob.matches_wildcard(pattern, @line)
+}
+
+pub fn Naming.ignores(self, command: Command) -> Bool {
+  candidate = target(command)
+  @ignored.any(pattern => candidate.matches(pattern))
 }
 
 const fork_mark = "(fork)"
+const fork_ending = " {fork_mark}"
+
+// An expectation's pattern is either for forks or for the rest, so that a fork can't stand in for
+// the parent whose words it shows.
+pub fn Target.meets(self, pattern: Str) -> Bool {
+  match pattern.strip_suffix(fork_ending) {
+    some(rest) => @is_fork and @matches(rest)
+    none => not @is_fork and @matches(pattern)
+  }
+}
 
 // Quotes a word only if it would otherwise run into its neighbors, or pass for the mark of a fork.
 pub fn label(command: Command) -> Text {

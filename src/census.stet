@@ -1,0 +1,60 @@
+// Counts the processes that met a pattern, in each stretch of samples.
+import ./history { History }
+import ./lives { Life, Stretch }
+import ./naming { Naming }
+
+// A process ran its program in the stretches from the position `from` to the one before `until`.
+data Span { from: Size, until: Size } where from <= until
+
+pub type Census {
+  stretch_count: Size,
+  spans: List<List<Span>>,          // for each command that counts
+  commands: Map<Text, List<Size>>,  // for each pattern, its positions in `spans`
+}
+
+fn span_of(life: Life, stretches: [Stretch]) -> Span {
+  // Before its launch, it was a wrapper.
+  since = max(life.first_seen.boot, life.launch.latest)
+  Span {
+    from: stretches.partition_point(stretch => stretch.first.boot < since),
+    until: stretches.partition_point(stretch => stretch.first.boot <= life.last_seen.boot),
+  }
+}
+
+pub fn Census.new(history: History, names: Naming, patterns: [Text]) -> Census {
+  var commands = Map.of(patterns, pattern => (pattern, List<Size>())), spans = List<List<Span>>()
+  for (command, group) in history.lives_by_command() {
+    if names.ignores(command) { continue }
+    target = naming.target(command)
+    for pattern, edit positions in commands {
+      if target.meets(pattern) { positions.push(spans.size) }
+    }
+
+    spans.push(group.map(life => span_of(life, history.stretches)))
+  }
+
+  Census { stretch_count: history.stretches.size, spans, commands }
+}
+
+// Gives a count for each stretch. `pattern` is one of those that the census was taken for.
+pub fn Census.alive(self, pattern: Str) -> List<Int> {
+  var spans = List<Span>()
+  for at in @commands[pattern] { spans.extend(@spans[at]) }
+  tally(spans, @stretch_count)
+}
+
+fn tally(spans: [Span], size: Size) -> List<Int> {
+  var steps = List.filled(size + 1, 0)
+  for span in spans {
+    steps[span.from] += 1
+    steps[span.until] -= 1
+  }
+
+  var counts = List.filled(size, 0), count = 0
+  for at in 0..size {
+    count += steps[at]
+    counts[at] = count
+  }
+
+  counts
+}
