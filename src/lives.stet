@@ -11,11 +11,14 @@ pub data Stamp { boot: BootTime, wall: Moment }
 // `boot` is rounded down to the kernel's 10 ms, and the two clocks aren't read at one instant.
 const clock_tolerance = 20ms
 
-// What the date was at `boot`, unless it was set in between.
-pub fn Stamp.wall_at(self, boot: Duration) -> Moment { @wall + (boot - Duration.from_ms(@boot)) }
+pub fn Stamp.since_boot(self) -> Duration { Duration.from_ms(@boot) }
+
+// These convert another time from one clock to the other, supposing that the date wasn't set.
+pub fn Stamp.wall_at(self, since_boot: Duration) -> Moment { @wall + (since_boot - @since_boot()) }
+pub fn Stamp.boot_at(self, wall: Moment) -> Duration { @since_boot() + (wall - @wall) }
 
 pub fn Stamp.was_date_set_by(self, later: Stamp) -> Bool {
-  (later.wall - @wall_at(Duration.from_ms(later.boot))).abs() > clock_tolerance
+  (later.wall - @wall_at(later.since_boot())).abs() > clock_tolerance
 }
 
 // Samples in a row that had the same processes, and between which the date wasn't set.
