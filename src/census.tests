@@ -1,12 +1,11 @@
-import ./helpers { stamp }
-import ./history { Change, Command, Session, Sighting }
+import ./helpers { command_of, stamp }
+import ./history { Change, Session, Sighting }
 import ./lives { ProcessId }
 
 fn id(pid: Int) -> ProcessId { ProcessId { pid, started: 0 } }
 
 fn sighting(pid: Int, line: Str, is_fork: Bool = false, is_exec: Bool = false) -> Sighting {
-  words = line.split(' ').map(word => copy word)
-  Sighting { id: id(pid), command: Command { words, is_fork }, is_exec }
+  Sighting { id: id(pid), command: command_of(line, is_fork), is_exec }
 }
 
 // The counts at 0, 1, 2 and 3 seconds.

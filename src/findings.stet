@@ -2,15 +2,21 @@
 import json { Json }
 import time
 import ./ages
+import ./census { Census }
+import ./history { History }
 import ./lookalikes { Run }
 import ./maintenance { Period }
-import ./naming
+import ./naming { Naming }
+import ./outages { Shortage, Verdict }
 import ./restarts { Crash }
 import ./roles { Role }
+import ./roster { Expectation }
 import ./waves { Waves }
 
 // One event is no pattern.
 pub type Repeats = Int where it >= 2
+
+pub const usual_grace = 10s
 
 pub data Criteria {
   repeats: Repeats,
@@ -18,6 +24,8 @@ pub data Criteria {
   wave_window: Duration,
   interval: Duration,
   maintenance: List<Period> = [],
+  expected: List<Expectation> = [],
+  grace: Duration = usual_grace,
 }
 
 // A summary of the crashes behind a finding. Each came at an age from `youngest` to `oldest`.
@@ -41,6 +49,9 @@ pub data WaveGroup {
 pub data ChangingArguments { pattern: Text, commands: List<Text> }
 
 pub type Finding =
+  | never_seen(Shortage)
+  | still_short(Shortage)
+  | was_short(Shortage)
   | waves(WaveGroup)
   | startup(CrashLoop)
   | fixed_age(CrashLoop)
@@ -49,9 +60,14 @@ pub type Finding =
 
 pub Finding is Json { tag = :member("kind") }
 
+pub spec fn Finding.is_shortage(self) -> Bool {
+  self is :never_seen(_) | :still_short(_) | :was_short(_)
+}
+
 // The finding rests on enough restarts outside maintenance, and counts no more than there were.
 pub spec fn Finding.is_borne_out(self, roles: [Role], criteria: Criteria) -> Bool {
   match self {
+    :never_seen(_) | :still_short(_) | :was_short(_) => false
     :startup(pattern) | :fixed_age(pattern) | :irregular(pattern) => any role in roles {
       pattern.fits(role, criteria.repeats)
     }
@@ -84,7 +100,7 @@ pub spec fn Finding.names(self, role: Role) -> Bool {
   match self {
     :startup(pattern) | :fixed_age(pattern) | :irregular(pattern) => pattern.role == role.label
     :waves(group) => group.roles.has(role.label)
-    :changing_arguments(_) => false
+    :changing_arguments(_) | :never_seen(_) | :still_short(_) | :was_short(_) => false
   }
 }
 
@@ -92,7 +108,7 @@ pub spec fn Finding.names(self, role: Role) -> Bool {
 spec fn Finding.death_count(self) -> Int {
   match self {
     :startup(pattern) | :fixed_age(pattern) | :irregular(pattern) => pattern.deaths.count
-    :waves(_) | :changing_arguments(_) => 0
+    :waves(_) | :changing_arguments(_) | :never_seen(_) | :still_short(_) | :was_short(_) => 0
   }
 }
 
@@ -205,4 +221,28 @@ pub fn find(roles: [Role], watched: Duration, criteria: Criteria) -> List<Findin
   }
 
   found
+}
+
+// Gives a finding for each expectation that had an outage, by title and then as declared.
+pub fn shortages(history: History, names: Naming, criteria: Criteria) -> List<Finding> {
+  claim every finding in result { finding.is_shortage() }
+  claim result.size <= criteria.expected.size
+
+  if criteria.expected.is_empty() { return [] }
+  counted = Census.new(history, names, criteria.expected.map(expectation => expectation.pattern))
+  var found = criteria.expected.filter_map(expectation => {
+    alive = counted.alive(expectation.pattern)
+    outages.find(expectation, history.stretches, alive, criteria.maintenance, criteria.grace)
+  })
+
+  found.sort_by_int(((verdict, _)) => Int(verdict))
+  found.map(((verdict, shortage)) => shortage_finding(verdict, shortage))
+}
+
+fn shortage_finding(verdict: Verdict, take shortage: Shortage) -> Finding {
+  match verdict {
+    :never_seen => :never_seen(shortage)
+    :still_short => :still_short(shortage)
+    :was_short => :was_short(shortage)
+  }
 }

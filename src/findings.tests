@@ -11,6 +11,7 @@ const usual = Criteria {
 fn describe(found: [Finding]) -> Text {
   found
     .map(finding => match finding {
+      :never_seen(_) | :still_short(_) | :was_short(_) => "short"
       :waves(group) =>
         "waves from {group.leader?.role else "nobody"} in step {group.may_be_in_step}"
       :startup(pattern) => "startup {pattern.deaths.count}"
@@ -100,6 +101,7 @@ test "enough crashes always raise a finding, which counts no more than there wer
   found = find([role_living("collector", ages.map(age => Int(age)))], 1h, usual)
   expect found.is_empty() == (ages.size < 3)
   expect found.sum(finding => match finding {
+    :never_seen(_) | :still_short(_) | :was_short(_) => panic("nothing is expected")
     :waves(_) | :changing_arguments(_) => panic("that takes several roles")
     :startup(pattern) | :fixed_age(pattern) | :irregular(pattern) => pattern.deaths.count
   }) <= ages.size

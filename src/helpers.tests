@@ -49,7 +49,14 @@ pub fn role_dying(name: Str, times: [Int], periods: [Period] = []) -> Role {
 }
 
 // A process, by the sample that first had it and the one that first lacked it.
-pub data Worker { command: Text, from: Int, until: Int? = none }
+pub data Worker {
+  command: Text,
+  from: Int,
+  until: Int? = none,
+  age: Int = 0,  // when it's first seen
+  is_fork: Bool = false,
+  exec: (Int, Text)? = none,  // the sample that first showed another program, and its command
+}
 
 // One worker's processes. Each is missed at one of `deaths`, and the next comes `delay` later.
 pub fn succession(command: fn(Int) -> Text, deaths: [Int], delay: Int) -> List<Worker> {
@@ -60,23 +67,30 @@ pub fn succession(command: fn(Int) -> Text, deaths: [Int], delay: Int) -> List<W
   })
 }
 
+pub fn command_of(line: Str, is_fork: Bool = false) -> Command {
+  Command { words: line.split(' ').map(word => copy word), is_fork }
+}
+
 // What samples every 200 ms show of these workers. Their IDs count from 101, and their times from
 // 2027-01-07T00:00:00Z.
 pub fn sampled(workers: [Worker], length: Int) -> (Session, List<Change>) {
   start = 6 * 86_400_000
-  var times =
-    [0, length] + workers.map(worker => worker.from) + workers.filter_map(worker => worker.until)
+  var times = [0, length]
+    + workers.map(worker => worker.from)
+    + workers.filter_map(worker => worker.until)
+    + workers.filter_map(worker => worker.exec?.0)
   times.sort()
   times.dedup()
 
   changes = times.map(now => {
     var change = Change { previous: stamp(start + max(now - 200, 0)), at: stamp(start + now) }
     for n, worker in workers {
-      id = ProcessId { pid: 101 + n, started: start + worker.from }
+      id = ProcessId { pid: 101 + n, started: start + worker.from - worker.age }
       if worker.until == now { change.gone.push(id) }
       if worker.from == now {
-        words = worker.command.split(' ').map(word => copy word)
-        change.seen.push(Sighting { id, command: Command { words } })
+        change.seen.push(Sighting { id, command: command_of(worker.command, worker.is_fork) })
+      } else if worker.exec is some((time, line)) and time == now {
+        change.seen.push(Sighting { id, command: command_of(line), is_exec: true })
       }
     }
 

@@ -16,6 +16,7 @@ import ./maintenance { Period }
 import ./naming { Naming }
 import ./observer { Plan }
 import ./report { Report }
+import ./roster { Expectation }
 import ./text_report
 
 // It starts no program, and signals no process.
@@ -46,6 +47,9 @@ data Reporting {
   volatile: List<cli.AnyText>,  // an option whose value changes with each run
   volatile_word: List<cli.AnyText>,  // an argument that does, with * for the part that changes
   ignore: List<Text>,  // a program or a whole command to leave out, with * for any text
+  expected: List<Expectation>,  // at least N of these should be alive, or 1
+  roster: List<cli.File>,  // a file with one of those on each line
+  grace: Length = findings.usual_grace,  // too few for this long is an outage
   repeats: Repeats = 3,  // how many times something has to happen to be a pattern
   startup: Length = 2s,  // a death at up to this age is a crash at startup
   wave_window: Length = 2s,  // deaths up to this far apart may be one wave
@@ -59,6 +63,9 @@ Reporting is cli.Cli {
   volatile as "--volatile OPTION"
   volatile_word as "--volatile-word PATTERN"
   ignore as "--ignore PATTERN"
+  expected as "--expect [N:]PATTERN"
+  roster as "--roster FILE"
+  grace as "--grace TIME"
   repeats as "--repeats N"
   startup as "--startup TIME"
   wave_window as "--wave-window TIME"
@@ -89,13 +96,21 @@ fn Reporting.naming(self) -> Naming {
   }
 }
 
-fn Reporting.criteria(self, interval: Duration) -> Criteria {
+fn Reporting.read_expectations(self) -> List<Expectation> {
+  var all = @expected
+  for file in @roster { all.append(roster.read(file.path(), file.text())) }
+  all
+}
+
+fn Reporting.criteria(self, take expected: List<Expectation>, interval: Duration) -> Criteria {
   Criteria {
     repeats: @repeats,
     startup: @startup,
     wave_window: @wave_window,
     interval,
     maintenance: @maintenance,
+    expected,
+    grace: @grace,
   }
 }
 
@@ -142,10 +157,10 @@ fn record(plan: Plan, path: Path) {
   })
 }
 
-fn print_report(take history: History, options: Reporting) -> u8 {
+fn print_report(take history: History, options: Reporting, expected: [Expectation]) -> u8 {
   claim before Report.new(_, _, used) { used.maintenance == options.maintenance }
 
-  criteria = options.criteria(history.session.interval)
+  criteria = options.criteria(expected, history.session.interval)
   summary = Report.new(history, options.naming(), criteria)
   io.write_stdout(
     if options.json { json_report.render(summary) } else { text_report.render(summary) }
@@ -154,15 +169,20 @@ fn print_report(take history: History, options: Reporting) -> u8 {
 }
 
 fn report_journal(path: Path, options: Reporting) -> u8 {
+  expected = options.read_expectations()
   replay = journal.replay(path)
-  exit_code = print_report(take replay.history, options)
+  exit_code = print_report(take replay.history, options, expected)
   line = replay.damaged_line else return exit_code
   io.report(trouble, "greenlight: line {line} of the journal is damaged, so the report stops there")
 }
 
 fn run(command: Greenlight) -> u8 {
   match command {
-    :watch(pid, sampling, reporting) => print_report(watch(sampling.plan(pid)), reporting)
+    :watch(pid, sampling, reporting) => {
+      // A mistake in a roster mustn't cost a whole watch.
+      expected = reporting.read_expectations()
+      print_report(watch(sampling.plan(pid)), reporting, expected)
+    }
     :record(pid, file, sampling) => {
       record(sampling.plan(pid), file.path())
       0

@@ -11,6 +11,7 @@ pub data Outage { start: Moment, min_length: time.Seconds }
 pub data Shortage { pattern: Text, expected: Int, fewest: Int, outages: List<Outage> }
   where not outages.is_empty()
 
+// In the order that they're reported.
 pub type Verdict = never_seen | still_short | was_short
 
 // The stretches from the position `from` to the one before `until` each had too few.

@@ -35,8 +35,15 @@ pub type Report {
   }
   // A role's crashes are its restarts outside maintenance, once each.
   claim every role in @roles { role.has_crashes_outside(@criteria.maintenance) }
-  // Each finding rests on such restarts, and a wave's leader was seen to go first.
-  claim every finding in @findings { finding.is_borne_out(@roles, @criteria) }
+  // Apart from shortages, each finding rests on such restarts, and a wave's leader was seen to go
+  // first.
+  claim every finding in @findings {
+    finding.is_shortage() or finding.is_borne_out(@roles, @criteria)
+  }
+  // There's no shortage unless something is expected.
+  claim if @criteria.expected.is_empty() {
+    every finding in @findings { not finding.is_shortage() }
+  }
   // A role that has crashed often enough is named in some finding.
   claim every role in @roles {
     if role.crashes.size >= @criteria.repeats {
@@ -50,7 +57,8 @@ pub fn Report.new(take history: History, take names: Naming, take criteria: Crit
     and result.criteria == old criteria
 
   all = roles.of(history, names, criteria.maintenance)
-  found = findings.find(all, history.watched(), criteria)
+  found =
+    findings.shortages(history, names, criteria) + findings.find(all, history.watched(), criteria)
   Report { history, names, criteria, roles: all, findings: found }
 }
 
@@ -81,13 +89,15 @@ spec fn died_in_maintenance(life: Life, criteria: Criteria) -> Bool {
   any period in criteria.maintenance { period.start <= life.last_seen.wall <= period.end }
 }
 
-// An operator who only stops workers during maintenance gets no finding of any kind.
+// An operator who only stops workers during maintenance gets no finding, unless an expected one
+// is missing outside it.
 pub proof fn maintenance_raises_nothing(report: Report) {
   require every life: Life {
     if report.history.saw(life) and life.has_ended() { died_in_maintenance(life, report.criteria) }
   }
 
-  claim report.findings.is_empty()
+  claim every finding in report.findings { finding.is_shortage() }
+  claim if report.criteria.expected.is_empty() { report.findings.is_empty() }
 
   periods = report.criteria.maintenance
 

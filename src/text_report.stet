@@ -4,6 +4,7 @@ import unicode
 import zone
 import ./findings { ChangingArguments, CrashLoop, Finding, WaveGroup }
 import ./history { History }
+import ./outages { Shortage }
 import ./report { Report }
 import ./roles { Role }
 
@@ -74,6 +75,17 @@ fn role_table(history: History, all: [Role], found: [Finding]) -> Text {
 // Commands are other people's text, and could hold a terminal's escape codes.
 fn shown(role: Str) -> Text { printf.replace_control_chars(role) }
 
+fn too_few(title: Str, shortage: Shortage) -> Text {
+  all = shortage.outages
+  noun = if all.size == 1 { "outage" } else { "outages" }
+  var total = 0s
+  for outage in all { total += outage.min_length }
+  "- {title}: {shown(shortage.pattern)}\n"
+    + "  Short for at least {length(total)} in {all.size} {noun}, "
+    + "with as few as {shortage.fewest} of {shortage.expected} alive. "
+    + "The latest began at {date(all[all.size - 1].start)}.\n"
+}
+
 fn crash_loop(title: Str, pattern: CrashLoop) -> Text {
   deaths = pattern.deaths
   "- {title}: {shown(pattern.role)}\n"
@@ -112,6 +124,9 @@ fn changing_arguments(run: ChangingArguments) -> Text {
 fn finding_list(found: [Finding]) -> Text {
   if found.is_empty() { return "No suspicious patterns.\n" }
   entries = found.map(finding => match finding {
+    :never_seen(shortage) => too_few("Never seen", shortage)
+    :still_short(shortage) => too_few("Still short", shortage)
+    :was_short(shortage) => too_few("Was short", shortage)
     :waves(group) => waves(group)
     :startup(pattern) => crash_loop("Crashes at startup", pattern)
     :fixed_age(pattern) => crash_loop("Dies at a fixed age", pattern)
