@@ -757,6 +757,39 @@ test "a short watch can't hide a mistyped pattern" with scenarios {
   })
 }
 
+test "a watch and its journal find the same outage, with each roster in its turn" with scenarios {
+  with_supervisor(() => {
+    write_file("first", "collector south")
+    write_file("second", "collector east\n2:collector")
+    options = "--roster first --roster second --expect \u{1b}[2J --repeats 99"
+    spawn(11, "collector north")
+    spawn(12, "collector west")
+    recorder = start_command("record 10 journal --for 40s")
+    watcher = start_command("watch 10 --for 40s {options}")
+    wait(7100ms)
+    end(12)
+    wait(21s)
+    spawn(13, "collector west")
+    expect watcher.wait_for_exit(1m) == 1 and recorder.wait_for_exit(1m) == 0
+    expect run_command("report journal {options}")
+      == CommandResult { exit_code: 1, stdout: watcher.stdout() }
+
+    whole_watch = "  Short for at least 40.0s in 1 outage, with as few as 0 of 1 alive. "
+      + "The latest began at 2027-03-01T09:00:00Z."
+    expect watcher.stdout().cut_text("patterns:\n").1 == """
+      - Never seen: \u{fffd}[2J
+      {whole_watch}
+      - Never seen: collector south
+      {whole_watch}
+      - Never seen: collector east
+      {whole_watch}
+      - Was short: collector
+        Short for at least 20.8s in 1 outage, with as few as 1 of 2 alive. The latest began at 2027-03-01T09:00:07Z.
+
+      """
+  })
+}
+
 test "a bad expectation gives no report, and is refused before any sampling" with scenarios {
   (options, message) = each(
     ("--roster bad.roster", "line 3 of the roster bad.roster must be"),
