@@ -2,6 +2,7 @@
 import ./history { History }
 import ./lives { Life, Stretch }
 import ./naming { Naming }
+import ./shortlist { Shortlist }
 
 // A process ran its program in the stretches from the position `from` to the one before `until`.
 data Span { from: Size, until: Size } where from <= until
@@ -23,11 +24,13 @@ fn span_of(life: Life, stretches: [Stretch]) -> Span {
 
 pub fn Census.new(history: History, names: Naming, patterns: [Text]) -> Census {
   var commands = Map.of(patterns, pattern => (pattern, List<Size>())), spans = List<List<Span>>()
+  distinct = commands.keys()
+  shortlist = Shortlist.new(distinct)
   for (command, group) in history.lives_by_command() {
     if names.ignores(command) { continue }
     target = naming.target(command)
-    for pattern, edit positions in commands {
-      if target.meets(pattern) { positions.push(spans.size) }
+    for at in shortlist.candidates(target) {
+      if target.meets(distinct[at]) { commands[distinct[at]].push(spans.size) }
     }
 
     spans.push(group.map(life => span_of(life, history.stretches)))

@@ -69,6 +69,13 @@ pub fn Target.meets(self, pattern: Str) -> Bool {
   }
 }
 
+const special = ascii_set(`*?\`)
+
+// Whatever meets the pattern has each of these in its line.
+pub fn literal_parts(pattern: Str) -> List<Str> {
+  pattern.trim_suffix(fork_ending).split_in(special).filter(part => not part.is_empty())
+}
+
 // Quotes a word only if it would otherwise run into its neighbors, or pass for the mark of a fork.
 pub fn label(command: Command) -> Text {
   words = command.words.map(word => {
