@@ -47,17 +47,41 @@ pub fn Census.alive(self, pattern: Str) -> List<Int> {
 }
 
 fn tally(spans: [Span], size: Size) -> List<Int> {
+  claim result.size == size
+  claim every at, count in result { count == spans.count(span => span.from <= at < span.until) }
+
   var steps = List.filled(size + 1, 0)
-  for span in spans {
+  for done, span in spans {
+    invariant every at, step in steps {
+      step
+        == spans[..done].count(each => each.from == at)
+          - spans[..done].count(each => each.until == at)
+    }
+
     steps[span.from] += 1
     steps[span.until] -= 1
   }
 
   var counts = List.filled(size, 0), count = 0
   for at in 0..size {
+    invariant count == spans.count(span => span.from < at <= span.until)
+    invariant every i in 0..at {
+      counts[i] == spans.count(span => span.from <= i < span.until)
+    }
+
+    proof next_count(spans, at)
     count += steps[at]
     counts[at] = count
   }
 
   counts
+}
+
+proof fn next_count(spans: [Span], at: Int) {
+  claim spans.count(span => span.from <= at < span.until)
+    == spans.count(span => span.from < at <= span.until)
+      + spans.count(span => span.from == at)
+      - spans.count(span => span.until == at)
+  claim spans.count(span => span.from <= at < span.until)
+    == spans.count(span => span.from < at + 1 <= span.until)
 }

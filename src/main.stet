@@ -158,7 +158,11 @@ fn record(plan: Plan, path: Path) {
 }
 
 fn print_report(take history: History, options: Reporting, expected: [Expectation]) -> u8 {
-  claim before Report.new(_, _, used) { used.maintenance == options.maintenance }
+  claim before Report.new(_, _, used) {
+    used.maintenance == options.maintenance
+      and used.expected == expected
+      and used.grace == options.grace
+  }
 
   criteria = options.criteria(expected, history.session.interval)
   summary = Report.new(history, options.naming(), criteria)

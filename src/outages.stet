@@ -14,12 +14,50 @@ pub data Shortage { pattern: Text, expected: Int, fewest: Int, outages: List<Out
 // In the order that they're reported.
 pub type Verdict = never_seen | still_short | was_short
 
-// The stretches from the position `from` to the one before `until` each had too few.
+// The stretches from the position `from` to the one before `until`.
 data Shortfall { from: Size, until: Size } where from < until
 
+// Each of its stretches had too few, and those on either side had enough.
+spec fn Shortfall.is_in(self, alive: [Int], expected: Int) -> Bool {
+  @until <= alive.size
+    and (every at in @from..@until { alive[at] < expected })
+    and (@from == 0 or alive[@from - 1] >= expected)
+    and (@until == alive.size or alive[@until] >= expected)
+}
+
+// The outage is no longer than these samples. Unless the date was set, it lies between the first
+// and the last, and none of it is in maintenance.
+spec fn Outage.is_within(self, run: [Stretch], periods: [Period]) -> Bool {
+  run.size > 0
+    and @min_length <= pieces.end_of(run) - pieces.start_of(run)
+    and if pieces.is_steady(run) {
+      (start, end) = (@start.micros(), @start.micros() + @min_length.micros())
+      run[0].first.wall <= @start
+        and end <= pieces.date_by(run[0].first, pieces.end_of(run))
+        and pieces.is_clear(periods, start, end)
+    }
+}
+
+// The date wasn't set, and these samples span a whole grace with no maintenance in it.
+spec fn outlasts(run: [Stretch], periods: [Period], grace: Duration) -> Bool {
+  run.size > 0 and pieces.is_steady(run) and any a: Duration, b: Duration {
+    pieces.start_of(run) <= a < b <= pieces.end_of(run)
+      and b - a >= grace
+      and pieces.is_clear(periods, pieces.date_by(run[0].first, a), pieces.date_by(run[0].first, b))
+  }
+}
+
 fn shortfalls(alive: [Int], expected: Int) -> List<Shortfall> {
+  claim every each: Shortfall { result.has(each) == each.is_in(alive, expected) }
+
   var found = List<Shortfall>(), from = 0
   for at, count in alive {
+    invariant 0 <= from <= at and (from == 0 or alive[from - 1] >= expected)
+    invariant every i in from..at { alive[i] < expected }
+    invariant every each: Shortfall {
+      found.has(each) == (each.is_in(alive, expected) and each.until < at)
+    }
+
     if count < expected { continue }
     if from < at { found.push(Shortfall { from, until: at }) }
     from = at + 1
@@ -40,11 +78,18 @@ fn outages_in(
   periods: [Period],
   grace: Duration,
 ) -> List<Counted> {
+  claim every each in result {
+    each.outage.min_length >= grace
+      and each.outage.is_within(stretches[shortfall.from..shortfall.until], periods)
+  }
+
+  claim if outlasts(stretches[shortfall.from..shortfall.until], periods, grace) { result.size > 0 }
+
   run = stretches[shortfall.from..shortfall.until]
   counts = alive[shortfall.from..shortfall.until]
 
   // Most restarts end here.
-  if run[run.size - 1].last.since_boot() - run[0].first.since_boot() < grace { return [] }
+  if pieces.end_of(run) - pieces.start_of(run) < grace { return [] }
 
   pieces.outside(periods, run)
     .filter(((_, piece)) => piece.length() >= grace)
@@ -69,6 +114,31 @@ pub fn find(
   grace: Duration,
 ) -> (Verdict, Shortage)? {
   require alive.size == stretches.size
+
+  // An outage never takes in a sample that had enough, or time in maintenance.
+  claim if result is some((_, shortage)) {
+    every outage in shortage.outages {
+      any each: Shortfall {
+        each.is_in(alive, expectation.count)
+          and outage.is_within(stretches[each.from..each.until], periods)
+      }
+    }
+  }
+
+  // It lasts the grace, unless no process ever counted.
+  claim if result is some((verdict, shortage)) {
+    (verdict is :never_seen) == (every count in alive { count <= 0 })
+      and (verdict is :never_seen
+        or every outage in shortage.outages { outage.min_length >= grace })
+  }
+
+  // Too few for the whole grace, outside maintenance, is never passed over.
+  claim every each: Shortfall {
+    if each.is_in(alive, expectation.count)
+        and outlasts(stretches[each.from..each.until], periods, grace) {
+      result is not none
+    }
+  }
 
   was_seen = alive.any(count => count > 0)
   found = shortfalls(alive, expectation.count).flat_map(shortfall => {

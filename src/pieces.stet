@@ -19,15 +19,45 @@ pub fn Piece.ends_before(self, sample: Stamp) -> Bool {
   @to < sample.since_boot() or (sample.since_boot() == @to and @is_cut_at_end)
 }
 
+pub fn start_of(run: [Stretch]) -> Duration { run[0].first.since_boot() }
+pub fn end_of(run: [Stretch]) -> Duration { run[run.size - 1].last.since_boot() }
+
+// The date wasn't set during these samples.
+pub spec fn is_steady(run: [Stretch]) -> Bool {
+  every stretch in run { not run[0].first.was_date_set_by(stretch.first) }
+}
+
+// The date at a time since boot, in microseconds, going by one sample.
+pub spec fn date_by(sample: Stamp, time: Duration) -> Int {
+  sample.wall.micros() + time.micros() - sample.boot * 1000
+}
+
+// No time between these two dates is in maintenance.
+pub spec fn is_clear(periods: [Period], from: Int, to: Int) -> Bool {
+  every period in periods { period.end.micros() <= from or to <= period.start.micros() }
+}
+
+spec fn avoids(windows: [Window], from: Duration, to: Duration) -> Bool {
+  every window in windows { window.to <= from or to <= window.from }
+}
+
 // The date may have run as `anchor` showed it, from one of these times to the other.
 data Setting { anchor: Stamp, from: Duration, to: Duration }
 
 // The date was set at some time between two samples, so both settings cover that gap.
 fn settings_in(run: [Stretch]) -> List<Setting> {
-  end = run[run.size - 1].last.since_boot()
+  claim if is_steady(run) {
+    result == [Setting { anchor: run[0].first, from: start_of(run), to: end_of(run) }]
+  }
+
+  end = end_of(run)
   var found = List<Setting>()
-  var current = Setting { anchor: run[0].first, from: run[0].first.since_boot(), to: end }
+  var current = Setting { anchor: run[0].first, from: start_of(run), to: end }
   for at in 1..run.size {
+    invariant if is_steady(run) {
+      found.is_empty() and current == Setting { anchor: run[0].first, from: start_of(run), to: end }
+    }
+
     sample = run[at].first
     if current.anchor.was_date_set_by(sample) {
       found.push(Setting { ..current, to: sample.since_boot() })
@@ -47,8 +77,36 @@ fn Setting.window(self, period: Period) -> Window? {
 
 // The windows may overlap, and come in any order.
 fn cut(from: Duration, to: Duration, windows: [Window]) -> List<Piece> {
+  require from <= to, windows.all(window => window.to <= to)
+
+  claim every piece in result {
+    from <= piece.from <= piece.to <= to
+      and avoids(windows, piece.from, piece.to)
+      and (piece.from < piece.to or windows.is_empty())
+  }
+
+  // Nothing else is cut out.
+  claim every a: Duration, b: Duration {
+    if from <= a < b <= to and avoids(windows, a, b) {
+      any piece in result { piece.from <= a and b <= piece.to }
+    }
+  }
+
   var found = List<Piece>(), rest = Piece { from, to, is_cut_at_start: false, is_cut_at_end: false }
-  for window in windows.sorted_by(each => each.from) {
+  sorted = windows.sorted_by(each => each.from)
+  for done, window in sorted {
+    invariant from <= rest.from <= to and rest.to == to
+    invariant every i in 0..done { sorted[i].to <= rest.from }
+    invariant every piece in found {
+      from <= piece.from < piece.to <= to and avoids(windows, piece.from, piece.to)
+    }
+
+    invariant every a: Duration, b: Duration {
+      if from <= a < b <= to and avoids(windows, a, b) and a < rest.from {
+        any piece in found { piece.from <= a and b <= piece.to }
+      }
+    }
+
     if rest.from < window.from {
       found.push(Piece { ..rest, to: window.from, is_cut_at_end: true })
     }
@@ -65,9 +123,25 @@ fn cut(from: Duration, to: Duration, windows: [Window]) -> List<Piece> {
 pub fn outside(periods: [Period], run: [Stretch]) -> List<(Moment, Piece)> {
   require not run.is_empty()
 
+  claim every (_, piece) in result { start_of(run) <= piece.from <= piece.to <= end_of(run) }
+  claim if is_steady(run) {
+    every (start, piece) in result {
+      start == run[0].first.wall_at(piece.from)
+        and is_clear(periods, date_by(run[0].first, piece.from), date_by(run[0].first, piece.to))
+    }
+  }
+
+  claim every a: Duration, b: Duration {
+    if is_steady(run)
+        and start_of(run) <= a < b <= end_of(run)
+        and is_clear(periods, date_by(run[0].first, a), date_by(run[0].first, b)) {
+      any (_, piece) in result { piece.from <= a and b <= piece.to }
+    }
+  }
+
   settings = settings_in(run)
   windows = settings.flat_map(setting => periods.filter_map(period => setting.window(period)))
-  cut(run[0].first.since_boot(), run[run.size - 1].last.since_boot(), windows).map(piece => {
+  cut(start_of(run), end_of(run), windows).map(piece => {
     setting = settings.last_where(each => each.anchor.since_boot() <= piece.from)
       else panic("the first sample is an anchor")
     (setting.anchor.wall_at(piece.from), piece)
