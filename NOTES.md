@@ -80,7 +80,9 @@
 - Roles that each die at a fixed age can't be told from a wave. The finding says that they may only be
   in step.
 - An expectation is matched against a process's last command, as it was and not as its role shows it.
-  The process counts from the first sample that showed it running that program.
+  The process counts from the first sample that showed it running that program, and through any time
+  that it was out of sight. A journal from before new programs were marked shows a wrapper as a title,
+  so there its time counts.
 - Only a roster's lines are trimmed, so the pattern of `2: col` begins with a space. A line that isn't
   UTF-8 is at fault unless it's skipped, and so is a count too large to hold.
 - A sample at either end of a maintenance period is in it, and so in no outage. If no outage has a

@@ -63,10 +63,45 @@ time that a process was seen to spend in a wrapper, as in `sh -c 'sleep 5; exec 
   - a planned or unreplaced death within `--startup` of starting, such as a brief helper's
   - a crash of a role outside the group
 
+### Saying what should be running
+
+`--expect 2:collector` wants at least two collectors alive, and `--expect broker` one broker. A roster
+has one such expectation on each line:
+
+    # The roof
+    broker
+    2:collector
+    *collector --site=north*
+    4:web (fork)
+
+Give it to `watch` or `report` with `--roster roof.roster`. As with `--ignore`, a pattern is a program's
+name or a whole command, with `*` for any text. A process counts whatever its role, and toward every
+expectation that it matches, but not if it's ignored or while it was seen in a wrapper. A pattern that
+ends in ` (fork)` counts only forks, and any other counts none.
+
+A run of samples that each had too few lasts from the first of them to the last. Maintenance is cut out
+of it, and each piece that's left is an *outage* if it lasts 10s or more (`--grace`). One outage is enough
+for a finding, which comes before the others:
+
+    - Was short: collector
+      Short for at least 39.6s in 2 outages, with as few as 1 of 2 alive. The latest began at 2027-01-07T00:01:40Z.
+
+| Title | Kind in JSON | When |
+|-|-|-|
+| Never seen | `never_seen` | No process ever counted. There's no grace for that, so a mistyped pattern shows at once |
+| Still short | `still_short` | No sample since the latest outage has had enough |
+| Was short | `was_short` | One has |
+
+With `--json`, it lists every outage's `start` and `min_length` in seconds. An outage is what the
+samples showed, since a life between two samples goes unseen. So a worker that crashes too fast to be
+sampled is short too.
+
 ### What a green light can miss
 
-- A role that dies and stays down shows "down" in the table, but gives exit code 0, since a finished
-  job looks the same.
+- A role that dies and stays down shows "down" in the table, but gives exit code 0 unless it's
+  expected, since a finished job looks the same.
+- One sample with enough workers ends a shortfall, so a worker that's seen briefly more often than
+  the grace has no outage, however little it runs. Its restarts still count.
 - A journal can end early without warning, if it has lost its end or its recorder was killed. It
   reads as a shorter watch, so check the length in the report's first line.
 - A pool whose supervisor waits long before each restart can look like graceful reloads, which aren't
@@ -84,8 +119,9 @@ src/report.stet. A *crash* is a restart outside maintenance.
   seen, with a replacement that was never seen beside it.
 - A restart is a crash only if no part of it can have been in a maintenance period. Every other
   restart is one crash, exactly once.
-- Every finding, of any kind, rests on at least `--repeats` crashes. If each process that died was
-  last seen in a maintenance period, there's no finding at all.
+- Every finding that isn't about an expectation rests on at least `--repeats` crashes. If each process
+  that died was last seen in a maintenance period, there's no such finding. With no expectations,
+  there's no other kind.
 - A role's RESTARTS is the number of steps along its lines, which is at most its deaths that were
   seen. PLANNED is the number of those steps that touch a period.
 - A finding about one role counts no more deaths than that role had crashes, and one about waves
@@ -100,6 +136,16 @@ src/report.stet. A *crash* is a restart outside maintenance.
 - A role with `--repeats` crashes or more is named in some finding, if only as one of a wave's roles.
 - Given when each of its processes began to run its program and was last seen, a role's uptime is
   exactly the time for which at least one was known to run.
+
+Given how many processes counted toward an expectation in each sample (src/outages.stet):
+
+- An outage lies within one run of samples that each had too few, and has no time in maintenance. If
+  the date was set during the run, it's only proved to be no longer than the run.
+- It lasts at least the grace, unless no process ever counted. Just then is it "Never seen".
+- If such a run has a whole grace with no maintenance in it, and the date wasn't set, the expectation
+  has an outage.
+
+Those take a run's dates from its first sample and the time since boot, which has the kernel's 10 ms.
 
 Before the report, a sample says that a process it has reported is gone just when the scan of /proc
 lacks it. The history then puts that death between the two samples, and has no other deaths.
@@ -130,12 +176,20 @@ roles, recognizing reloads, picking which predecessor to link, telling the patte
 deaths into waves, whether waves explain a role's crashes, the ages and times in a finding, THIS RUN
 and LONGEST, the options, the journal and its checks, and the rest of the layout of reports. So is
 finding the runs of "May be a crash loop": that a lone worker gets one, that a role's lines stay whole
-in it, that sites and reloads make none, and the commands that it lists. The tests use generated and
-simulated machines, with power cuts and failing disks, and the scripts in test/ use real processes.
+in it, that sites and reloads make none, and the commands that it lists.
+
+For expectations, it's reading rosters, which processes count in which samples, noticing that the date
+was set and cutting out maintenance when it was, listing every outage in order and in full, the fewest
+alive, telling "Still short" from "Was short", and giving each expectation with an outage its finding,
+in order, with nothing else changed. Whole reports are compared with a slow model.
+
+The tests use generated and simulated machines, with power cuts and failing disks, and the scripts in
+test/ use real processes.
 
 ## Cost
 
 Each sample reads the status of every process on the machine. At the default 200ms, recording took
 under 1% of a core and 3 MB with about 100 processes, and 30% and 10 MB with 5,000. `record` keeps only
 what's alive, while `watch` and `report` keep every process that was seen. Reporting on 250,000
-restarts took 0.4 s and 150 MB, and on 2 million, 6 s and 1.2 GB.
+restarts took 0.4 s and 150 MB, and on 2 million, 6 s and 1.2 GB. A roster of 500 lines added 1 to 3 s
+to 250,000 restarts, with a different command for each.
