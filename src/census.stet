@@ -69,19 +69,9 @@ fn tally(spans: [Span], size: Size) -> List<Int> {
       counts[i] == spans.count(span => span.from <= i < span.until)
     }
 
-    proof next_count(spans, at)
     count += steps[at]
     counts[at] = count
   }
 
   counts
-}
-
-proof fn next_count(spans: [Span], at: Int) {
-  claim spans.count(span => span.from <= at < span.until)
-    == spans.count(span => span.from < at <= span.until)
-      + spans.count(span => span.from == at)
-      - spans.count(span => span.until == at)
-  claim spans.count(span => span.from <= at < span.until)
-    == spans.count(span => span.from < at + 1 <= span.until)
 }

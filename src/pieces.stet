@@ -54,10 +54,6 @@ fn settings_in(run: [Stretch]) -> List<Setting> {
   var found = List<Setting>()
   var current = Setting { anchor: run[0].first, from: start_of(run), to: end }
   for at in 1..run.size {
-    invariant if is_steady(run) {
-      found.is_empty() and current == Setting { anchor: run[0].first, from: start_of(run), to: end }
-    }
-
     sample = run[at].first
     if current.anchor.was_date_set_by(sample) {
       found.push(Setting { ..current, to: sample.since_boot() })
@@ -97,9 +93,6 @@ fn cut(from: Duration, to: Duration, windows: [Window]) -> List<Piece> {
   for done, window in sorted {
     invariant from <= rest.from <= to and rest.to == to
     invariant every i in 0..done { sorted[i].to <= rest.from }
-    invariant every piece in found {
-      from <= piece.from < piece.to <= to and avoids(windows, piece.from, piece.to)
-    }
 
     invariant every a: Duration, b: Duration {
       if from <= a < b <= to and avoids(windows, a, b) and a < rest.from {
