@@ -123,11 +123,22 @@ pub fn History.apply(edit self, change: Change) {
   }
 
   if not @admits(change) { fail Inconsistent {} }
-  for id in change.gone {
+  for done, id in change.gone {
+    invariant every other: ProcessId {
+      @saw_die(other) == ((old self).saw_die(other) or change.gone[..done].has(other))
+    }
+
     @entries[id].end = End { last_seen: change.previous, gone_by: change.at }
   }
 
-  for sighting in change.seen {
+  for done, sighting in change.seen {
+    // Without these invariants, the claim about deaths takes the prover's longer search.
+    invariant every id: ProcessId {
+      @saw_die(id)
+        == (((old self).saw_die(id) or change.gone.has(id))
+          and not any i in 0..done { change.seen[i].id == id })
+    }
+
     command = @commands.get_or_insert(sighting.command, @commands.size)
 
     // A process that's already known keeps its one life, even if it was out of sight for a while.
