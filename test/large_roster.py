@@ -4,7 +4,6 @@ import datetime
 import json
 import os
 import subprocess
-import time
 import zlib
 
 PROGRAM = os.environ["PROGRAM"]
@@ -45,13 +44,18 @@ with open("journal", "w") as journal:
         print(line({"changes": [death, change([start(site)], [])]}), file=journal)
 
 
+def time_used():
+    """The processor's time, since other scripts run beside this one."""
+    return os.times().children_user
+
+
 def report(name, roster):
     with open("roster", "w") as file:
         file.write("\n".join(roster))
     options = ["--roster", "roster"] if roster else []
-    began = time.monotonic()
+    began = time_used()
     result = subprocess.run([PROGRAM, "report", "journal", "--json", *options], stdout=subprocess.PIPE)
-    took = time.monotonic() - began
+    took = time_used() - began
     print(f"{name} took {took:.1f} s")
     assert result.returncode == 1
     findings = json.loads(result.stdout)["findings"]
