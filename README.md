@@ -191,5 +191,5 @@ test/ use real processes.
 Each sample reads the status of every process on the machine. At the default 200ms, recording took
 under 1% of a core and 3 MB with about 100 processes, and 30% and 10 MB with 5,000. `record` keeps only
 what's alive, while `watch` and `report` keep every process that was seen. Reporting on 250,000
-restarts took 0.4 s and 150 MB, and on 2 million, 6 s and 1.2 GB. A roster of 500 lines added 1 to 3 s
+restarts took 0.4 s and 150 MB, and on 2 million, 6 s and 1.2 GB. A roster of 500 lines added 1 to 4 s
 to 250,000 restarts, with a different command for each.

@@ -18,7 +18,9 @@ pub fn Stamp.wall_at(self, since_boot: Duration) -> Moment { @wall + (since_boot
 pub fn Stamp.boot_at(self, wall: Moment) -> Duration { @since_boot() + (wall - @wall) }
 
 pub fn Stamp.was_date_set_by(self, later: Stamp) -> Bool {
-  (later.wall - @wall_at(later.since_boot())).abs() > clock_tolerance
+  // In plain numbers, since a roster asks this of every stretch for each line that's short.
+  drift = (later.wall.micros() - @wall.micros()) - (later.boot - @boot) * 1000
+  drift.abs() > clock_tolerance.micros()
 }
 
 // Samples in a row that had the same processes, and between which the date wasn't set.
