@@ -1,9 +1,7 @@
 # Notes
 
 ## Open questions about the spec
-- **Should a worker that runs a new program in place, as in a live upgrade, count from its start?** It
-  can't be told from a wrapper. For now it meets an expectation only from the change, as with its
-  uptime, so the time before that can be an outage.
+None.
 
 ## Rules that must always hold
 1. A process belongs to exactly one line of succession, even if its process ID is used again.
@@ -13,15 +11,20 @@
 4. No count is higher than what was observed, and no role gets uptime that it wasn't known to have,
    to within the kernel's 10 ms.
 5. A role is only said to begin a wave if it was seen to go first: never if a death that counts was
-   seen before its own, or in the same sample. README.md says which deaths count.
+   seen before its own, or in the same sample, even if that was before the window. README.md says which
+   deaths count.
 6. Watching does nothing to the watched: no process is signaled, traced or started.
 7. A lone worker that crashes `--repeats` times outside maintenance gets a finding, even if an option
    takes a new value every few runs. It's lone if no process with a command like its own ever runs
-   beside it, and a value is new if it hasn't had it before.
+   beside it, and a value is new if it hasn't had it before. With `--last`, the crashes are the window's.
 8. An outage never takes in a sample that had enough processes, or time in maintenance.
-9. Too few workers in every sample for the whole grace, outside maintenance, always gives a finding.
+9. Too few workers in every sample for the whole grace, outside maintenance, always gives a finding,
+   unless that outage ended before the window.
 10. With no expectations, a report has nothing about them, and `--grace` changes nothing. With some,
     its table and its other findings are the same as with none.
+11. Crashes and outages that were over before the window raise no finding.
+12. A window never counts a restart that the whole report lacks.
+13. Without `--last`, or if the watch is no longer than its time, the window is the whole watch.
 
 ## Other rules
 - Every exit that's replaced outside maintenance is a crash, apart from a graceful reload. That goes
@@ -38,6 +41,9 @@
   role apart, marked "(fork)".
 - If a process was seen to run something else first, such as a wrapper that waits, its age and its
   role's uptime count from the change. Wrapper time that no sample showed counts as the program's.
+- A process that runs a new program in place, with a different command, counts from the change, as in
+  a live upgrade. That goes for its age, its uptime and expectations, so its earlier time can be an
+  outage.
 - A title that a process gives itself becomes its command only if its name changes too, which is
   usually the title's first 15 bytes. That doesn't reset its age.
 - In another user's process, a new program with no arguments is taken for a title, and one with the
@@ -62,8 +68,8 @@
   finding unless it's expected, since a finished job looks the same.
 - A restart is planned if any moment from the last sighting to the replacement's first is in a period,
   counting both ends. Planned downtime still lowers UP.
-- UP is a share of the whole watch, even for a role that came partway. THIS RUN and LONGEST include a
-  process's time before the watch.
+- UP is a share of the whole window, even for a role that came partway. THIS RUN and LONGEST include a
+  process's time before the window, and before the watch.
 - A fixed age has to cover most of a role's crashes after startup, and be at least about 5 intervals.
 - A role's crashes that follow each other within the wave window are one failure, so a role that
   crashes faster than that is in no wave. The window has to be two intervals or more to show an order.
@@ -92,6 +98,14 @@
 - Setting the date doesn't change an outage's length. Periods follow the date as the samples showed
   it, to within 20 ms. Where it was set between two samples, a time is in maintenance if it is by
   either date, and in a journal those samples can be 5 seconds apart.
+- A window's length is rounded down to a millisecond, and setting the date doesn't change it. Its start
+  is dated back from the last sample.
+- Lines of succession and graceful reloads come from the whole watch, and are then cut to the window.
+  So are the runs of "May be a crash loop", which lists just the window's processes.
+- A role with `--repeats` crashes in the whole watch is in such a run only if it was seen in the
+  window, and has fewer there. So a window can have that finding where the whole report has the role's.
+- Waves are made of the window's crashes, and chance is judged by the window's length.
+- An outage that maintenance ends just as the window starts has ended in the window.
 - A sample that can't be read whole is skipped, with a message, and shows as a longer gap.
 - SIGINT, SIGTERM and SIGHUP end a watch or a recording normally.
 - A journal holds one watch, is never overwritten, and is readable by its owner alone. It lags by about
