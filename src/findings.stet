@@ -4,6 +4,7 @@ import time
 import ./ages
 import ./census { Census }
 import ./history { History }
+import ./lives { BootTime }
 import ./lookalikes { Run }
 import ./maintenance { Period }
 import ./naming { Naming }
@@ -26,6 +27,7 @@ pub data Criteria {
   maintenance: List<Period> = [],
   expected: List<Expectation> = [],
   grace: Duration = usual_grace,
+  since: BootTime = 0,  // the report's window runs from here to the last sample
 }
 
 // A summary of the crashes behind a finding. Each came at an age from `youngest` to `oldest`.
@@ -64,7 +66,7 @@ pub spec fn Finding.is_shortage(self) -> Bool {
   self is :never_seen(_) | :still_short(_) | :was_short(_)
 }
 
-// The finding rests on enough restarts outside maintenance, and counts no more than there were.
+// The finding rests on enough of the window's crashes, and counts no more than there were.
 pub spec fn Finding.is_borne_out(self, roles: [Role], criteria: Criteria) -> Bool {
   match self {
     :never_seen(_) | :still_short(_) | :was_short(_) => false
@@ -75,7 +77,7 @@ pub spec fn Finding.is_borne_out(self, roles: [Role], criteria: Criteria) -> Boo
       found.is_borne_out(roles, criteria) and group.describes(found, roles)
     }
     :changing_arguments(changing) => any run: Run {
-      run.is_borne_out(roles, criteria.maintenance, criteria.repeats)
+      run.is_borne_out(roles, criteria.maintenance, criteria.repeats, criteria.since)
         and changing.commands.size == run.commands.size
     }
   }
@@ -213,7 +215,7 @@ pub fn find(roles: [Role], watched: Duration, criteria: Criteria) -> List<Findin
     found.append(role_findings(role, is_mostly_in_waves[at], criteria))
   }
 
-  for run in lookalikes.find(roles, criteria.maintenance, criteria.repeats) {
+  for run in lookalikes.find(roles, criteria.maintenance, criteria.repeats, criteria.since) {
     found.push(:changing_arguments(ChangingArguments {
       pattern: naming.label(run.pattern),
       commands: run.commands.map(naming.label),

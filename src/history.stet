@@ -1,7 +1,7 @@
 // Adds up what each sample changed, into one life for each process.
 import json { Json }
 import time
-import ./lives { Launch, Life, ProcessId, Stamp, Stretch }
+import ./lives { BootTime, Launch, Life, ProcessId, Stamp, Stretch }
 
 // A program and its arguments. A fork that hasn't run a program of its own, such as a subshell,
 // shows its parent's words, and `is_fork` keeps it from passing for its parent.
@@ -75,7 +75,25 @@ pub fn History.new(session: Session) -> History {
   History { session, latest: start, stretches: [Stretch { first: start, last: start }] }
 }
 
-pub fn History.watched(self) -> Duration { Duration.from_ms(@latest.boot - @session.start.boot) }
+// The start of the watch, or of the part of it from `since` on.
+pub fn History.start(self, since: BootTime) -> Stamp {
+  if since <= @session.start.boot { return @session.start }
+  Stamp { boot: since, wall: @latest.wall_at(Duration.from_ms(since)) }
+}
+
+pub fn History.watched(self, since: BootTime = 0) -> Duration {
+  Duration.from_ms(@latest.boot - @start(since).boot)
+}
+
+// When the watch's last `length` began, or 0 if that leaves nothing out.
+pub fn History.start_of_last(self, length: Duration) -> BootTime {
+  require length > 0s
+  claim every time in @session.start.boot..=@latest.boot {
+    (result <= time) == (Duration.from_ms(@latest.boot - time) <= length)
+  }
+
+  if @watched() <= length { 0 } else { @latest.boot - length.ms() }
+}
 
 fn History.admits(self, change: Change) -> Bool {
   is_later = change.previous.boot < change.at.boot

@@ -25,6 +25,15 @@ fn only_lives(history: History, program: Str) -> List<Life> {
   found
 }
 
+test "a window is measured on the boot clock, and dated back from the last sample" {
+  var set_forward = change(9000, [])
+  set_forward.at.wall += 1h
+  history = history_of([change(0, []), set_forward])
+  since = history.start_of_last(4s)
+  expect history.watched(since) == 4s and history.start(since).wall == stamp(5000).wall + 1h
+  expect history.start(history.start_of_last(9s)) == session.start
+}
+
 test "a life lasts until the sample before the one that missed it, or else the latest" {
   history = history_of([
     change(0, [(first, "collector")]),

@@ -27,6 +27,12 @@ data RoleReport {
   lines: List<List<Int>>,  // the process IDs in each line of succession
 }
 
+fn process_ids(role: Role) -> List<List<Int>> {
+  role.lines
+    .map(line => line.lives_since(role.since).map(life => life.id.pid))
+    .filter(ids => not ids.is_empty())
+}
+
 fn role_report(role: Role, history: History) -> RoleReport {
   RoleReport {
     role: role.label,
@@ -36,17 +42,25 @@ fn role_report(role: Role, history: History) -> RoleReport {
     min_uptime: role.uptime(history),
     this_run: role.current_run(),
     longest_run: role.longest_run(),
-    lines: role.lines.map(line => line.lives.map(life => life.id.pid)),
+    lines: process_ids(role),
   }
 }
 
 fn document(summary: Report) -> Document {
-  // It has the report's findings, and each of its roles with that role's own lines and counts.
-  claim result.findings == summary.findings and result.roles.size == summary.roles.size
-  claim every at, role in summary.roles {
+  // It has the report's findings, and each role in the window with its own lines and counts.
+  claim result.findings == summary.findings
+  claim result.roles.size == summary.roles.count(role => role.is_in_window())
+  claim every at, role in summary.roles.filter(each => each.is_in_window()) {
     shown = result.roles[at]
     shown.role == role.label
-      and shown.lines == role.lines.map(line => line.lives.map(life => life.id.pid))
+      and shown.lines
+        == role.lines
+          .map(
+            line => line.lives
+              .filter(life => life.was_seen_since(role.since))
+              .map(life => life.id.pid)
+          )
+          .filter(ids => not ids.is_empty())
       and shown.alive == role.alive()
       and shown.min_restarts == role.restarts()
       and shown.min_restarts <= role.deaths()
@@ -58,10 +72,12 @@ fn document(summary: Report) -> Document {
   Document {
     supervisor_pid: history.session.pid,
     supervisor_name: history.session.name,
-    start: history.session.start.wall,
-    watched: history.watched(),
+    start: history.start(summary.criteria.since).wall,
+    watched: history.watched(summary.criteria.since),
     longest_gap: history.longest_gap,
-    roles: summary.roles.map(role => role_report(role, history)),
+    roles: summary.roles.filter_map(role => {
+      if role.is_in_window() { role_report(role, history) } else { none }
+    }),
     findings: summary.findings,
   }
 }

@@ -1,7 +1,7 @@
 // Links the processes of one role into lines of succession. A pool of four workers has four lines,
 // and each step along a line is a restart.
 import ./counting
-import ./lives { Life }
+import ./lives { BootTime, Life }
 import ./reloads
 
 // The times for which two processes were known to be alive have more than an instant in common, or
@@ -29,6 +29,28 @@ pub type Line {
   }
 
 pub fn Line.latest(self) -> Life { @lives[@lives.size - 1] }
+
+// The end of the line that's in a window, which may be empty.
+pub fn Line.lives_since(self, since: BootTime) -> [Life] {
+  claim result == @lives.filter(life => life.was_seen_since(since))
+
+  @lives[@lives.partition_point(life => not life.was_seen_since(since))..]
+}
+
+// The same as a line of its own.
+pub fn Line.part_since(self, since: BootTime) -> Line? {
+  claim if result is some(part) {
+    part.lives == @lives.filter(life => life.was_seen_since(since))
+  }
+
+  rest = @lives_since(since)
+  if rest.is_empty() { return none }
+  Line {
+    lives: rest,
+    began_in_reload: @began_in_reload and rest.size == @lives.size,
+    ended_in_reload: @ended_in_reload,
+  }
+}
 
 pub spec fn copies_in(lines: [Line], life: Life) -> Int {
   claim result >= 0

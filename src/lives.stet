@@ -50,6 +50,9 @@ pub data Life {
 
 pub fn Life.has_ended(self) -> Bool { @gone_by is not none }
 
+// It was last seen in the window that runs from `since` to the last sample.
+pub fn Life.was_seen_since(self, since: BootTime) -> Bool { since <= @last_seen.boot }
+
 // The least that its program can have run.
 pub fn Life.min_age(self) -> Duration { Duration.from_ms(@last_seen.boot - @launch.latest) }
 

@@ -3,7 +3,7 @@
 // The steps between roles aren't counted as restarts, since those could as well be separate jobs.
 import ./history { Command }
 import ./lines { Line, copies_in }
-import ./lives { Life, ProcessId }
+import ./lives { BootTime, Life, ProcessId }
 import ./maintenance { Period }
 import ./restarts
 import ./roles { Role }
@@ -12,13 +12,26 @@ import ./roles { Role }
 pub data Run { pattern: Command, lines: List<Line>, commands: List<Command> }
 
 // It has one command for each process in its lines, and all but the last in each line were seen to
-// die. They're the roles' own processes, with none used twice, and each line has enough restarts
-// outside maintenance.
-pub spec fn Run.is_borne_out(self, roles: [Role], periods: [Period], repeats: Int) -> Bool {
+// die. They're the roles' own processes, with none used twice and none from before the window, and
+// each line has enough restarts outside maintenance.
+pub spec fn Run.is_borne_out(
+  self,
+  roles: [Role],
+  periods: [Period],
+  repeats: Int,
+  since: BootTime,
+) -> Bool {
   @lines.size > 0
     and @commands.size == @lines.sum(line => line.lives.size)
     and @commands.size <= @lines.sum(line => line.lives.count(life => life.has_ended()) + 1)
     and are_suspect(@lines, roles, periods, repeats)
+    and are_in_window(@lines, since)
+}
+
+spec fn are_in_window(found: [Line], since: BootTime) -> Bool {
+  every line in found {
+    every life in line.lives { life.was_seen_since(since) }
+  }
 }
 
 spec fn are_suspect(found: [Line], roles: [Role], periods: [Period], repeats: Int) -> Bool {
@@ -74,8 +87,11 @@ fn pattern(commands: [Command]) -> Command {
   Command { words, is_fork: first.is_fork }
 }
 
-// A role that has crashed more often has a finding already.
-fn may_be_in_run(role: Role, repeats: Int) -> Bool { role.crashes.size < repeats }
+// A role that has crashed more often has a finding already. One from before the window only shows
+// which steps were reloads, so it takes the part that it has in the whole report.
+fn may_be_in_run(role: Role, repeats: Int) -> Bool {
+  (if role.is_in_window() { role.crashes.size } else { role.crashes_in_watch() }) < repeats
+}
 
 fn lines_by_shape(roles: [Role], repeats: Int) -> List<List<Line>> {
   claim every life: Life {
@@ -97,8 +113,8 @@ fn lines_by_shape(roles: [Role], repeats: Int) -> List<List<Line>> {
   by_shape.values()
 }
 
-fn suspect_lines(roles: [Role], periods: [Period], repeats: Int) -> List<Line> {
-  claim are_suspect(result, roles, periods, repeats)
+fn suspect_lines(roles: [Role], periods: [Period], repeats: Int, since: BootTime) -> List<Line> {
+  claim are_suspect(result, roles, periods, repeats) and are_in_window(result, since)
 
   var found = List<Line>()
   groups = lines_by_shape(roles, repeats)
@@ -107,16 +123,19 @@ fn suspect_lines(roles: [Role], periods: [Period], repeats: Int) -> List<Line> {
       copies_in(found, life) <= groups[..done].sum(each => copies_in(each, life))
     }
 
-    found.append(lines.join(alike).filter(line => restarts.crashes(line, periods).size >= repeats))
+    for line in lines.join(alike) {
+      part = line.part_since(since) else continue
+      if restarts.crashes(part, periods).size >= repeats { found.push(part) }
+    }
   }
 
   found
 }
 
-pub fn find(roles: [Role], periods: [Period], repeats: Int) -> List<Run> {
-  claim every run in result { run.is_borne_out(roles, periods, repeats) }
+pub fn find(roles: [Role], periods: [Period], repeats: Int, since: BootTime = 0) -> List<Run> {
+  claim every run in result { run.is_borne_out(roles, periods, repeats, since) }
 
-  suspects = suspect_lines(roles, periods, repeats)
+  suspects = suspect_lines(roles, periods, repeats, since)
   if suspects.is_empty() { return [] }
 
   var role_of = Map<ProcessId, Size>()

@@ -43,6 +43,7 @@ data Sampling {
 }
 
 data Reporting {
+  last: Length?,  // report on only this much, up to the last sample
   maintenance: List<Period>,  // when restarts are planned, as in 2027-01-07T02:00:00Z/30m
   volatile: List<cli.AnyText>,  // an option whose value changes with each run
   volatile_word: List<cli.AnyText>,  // an argument that does, with * for the part that changes
@@ -59,6 +60,7 @@ data Reporting {
 Greenlight is cli.Cli
 
 Reporting is cli.Cli {
+  last as "--last TIME"
   maintenance as "--maintenance PERIOD"
   volatile as "--volatile OPTION"
   volatile_word as "--volatile-word PATTERN"
@@ -102,15 +104,16 @@ fn Reporting.read_expectations(self) -> List<Expectation> {
   all
 }
 
-fn Reporting.criteria(self, take expected: List<Expectation>, interval: Duration) -> Criteria {
+fn Reporting.criteria(self, take expected: List<Expectation>, history: History) -> Criteria {
   Criteria {
     repeats: @repeats,
     startup: @startup,
     wave_window: @wave_window,
-    interval,
+    interval: history.session.interval,
     maintenance: @maintenance,
     expected,
     grace: @grace,
+    since: history.start_of_last(@last else forever),
   }
 }
 
@@ -158,13 +161,14 @@ fn record(plan: Plan, path: Path) {
 }
 
 fn print_report(take history: History, options: Reporting, expected: [Expectation]) -> u8 {
-  claim before Report.new(_, _, used) {
+  claim before Report.new(watched, _, used) {
     used.maintenance == options.maintenance
       and used.expected == expected
       and used.grace == options.grace
+      and used.since == if options.last is some(length) { watched.start_of_last(length) } else { 0 }
   }
 
-  criteria = options.criteria(expected, history.session.interval)
+  criteria = options.criteria(expected, history)
   summary = Report.new(history, options.naming(), criteria)
   io.write_stdout(
     if options.json { json_report.render(summary) } else { text_report.render(summary) }

@@ -33,8 +33,10 @@ pub type Report {
   claim every j in 0..@roles.size {
     every i in 0..j { @roles[i].command != @roles[j].command }
   }
-  // A role's crashes are its restarts outside maintenance, once each.
-  claim every role in @roles { role.has_crashes_outside(@criteria.maintenance) }
+  // A role's crashes are its restarts in the window and outside maintenance, once each.
+  claim every role in @roles {
+    role.since == @criteria.since and role.has_crashes_outside(@criteria.maintenance)
+  }
   // Apart from shortages, each finding rests on such restarts, and a wave's leader was seen to go
   // first.
   claim every finding in @findings {
@@ -56,9 +58,10 @@ pub fn Report.new(take history: History, take names: Naming, take criteria: Crit
     and result.names == old names
     and result.criteria == old criteria
 
-  all = roles.of(history, names, criteria.maintenance)
-  found =
-    findings.shortages(history, names, criteria) + findings.find(all, history.watched(), criteria)
+  var all = roles.of(history, names, criteria.maintenance)
+  for edit role in all { role.narrow(criteria.since) }
+  found = findings.shortages(history, names, criteria)
+    + findings.find(all, history.watched(criteria.since), criteria)
   Report { history, names, criteria, roles: all, findings: found }
 }
 
@@ -122,9 +125,9 @@ pub proof fn maintenance_raises_nothing(report: Report) {
 
   // A run has lines of its own, but their processes are the roles'.
   prove every run: lookalikes.Run {
-    not run.is_borne_out(report.roles, periods, report.criteria.repeats)
+    not run.is_borne_out(report.roles, periods, report.criteria.repeats, report.criteria.since)
   } by {
-    if run.is_borne_out(report.roles, periods, report.criteria.repeats) {
+    if run.is_borne_out(report.roles, periods, report.criteria.repeats, report.criteria.since) {
       line = run.lines[0]
       prove every life in line.lives { report.history.saw(life) } by {
         prove lines.copies_in(run.lines, life) > 0

@@ -1,6 +1,6 @@
 // Reads the restarts off lines of succession, and tells crashes from planned ones.
 import ./lines { Line, were_alive_together }
-import ./lives { Life, Stamp }
+import ./lives { BootTime, Life, Stamp }
 import ./maintenance { Period }
 
 pub type Restart { pub readonly ended: Life, pub readonly replacement: Life }
@@ -81,6 +81,11 @@ pub spec fn steps(line: Line) -> [(Life, Life)] {
 
 pub spec fn unplanned_steps(line: Line, periods: [Period]) -> [(Life, Life)] {
   steps(line).filter(step => is_unplanned(step.0, step.1, periods))
+}
+
+// How many of those began with a process that was last seen in a window.
+pub spec fn crashes_since(line: Line, periods: [Period], since: BootTime) -> Int {
+  unplanned_steps(line, periods).count(step => step.0.was_seen_since(since))
 }
 
 pub spec fn as_steps(crashes: [Crash]) -> [(Life, Life)] {

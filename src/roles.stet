@@ -2,14 +2,22 @@
 import ./counting
 import ./history { Command, History }
 import ./lines { Line }
-import ./lives { Life, ProcessId }
+import ./lives { BootTime, Life, ProcessId }
 import ./maintenance { Period }
 import ./naming { Naming }
 import ./restarts { Crash }
 import ./uptime
 
-// `crashes` are the restarts outside maintenance, in the order that they happened.
-pub data Role { command: Command, label: Text, lines: List<Line>, crashes: List<Crash> }
+// Its lines are the whole watch's, since it takes what came before a window to tell a restart from
+// a reload. Its counts and times are those of the window that starts at `since`.
+pub data Role {
+  command: Command,
+  label: Text,
+  lines: List<Line>,
+  crashes: List<Crash>,  // the window's restarts outside maintenance, in the order of death
+  earlier_crashes: List<Crash> = [],
+  since: BootTime = 0,
+}
 
 // How many times a process appears in the role's lines.
 pub spec fn Role.holds(self, id: ProcessId) -> Int {
@@ -20,12 +28,15 @@ pub spec fn Role.deaths(self) -> Int {
   @lines.sum(line => line.lives.count(life => life.has_ended()))
 }
 
-// Each step along its lines that was clear of maintenance is one crash, and nothing else is.
+// Each step along its lines that was clear of maintenance is one crash, and nothing else is. It's
+// the window's if the process that died was last seen there.
 pub spec fn Role.has_crashes_outside(self, periods: [Period]) -> Bool {
   is_permutation(
-    restarts.as_steps(@crashes),
+    restarts.as_steps(@earlier_crashes + @crashes),
     @lines.flat_map(line => restarts.unplanned_steps(line, periods)),
   )
+    and (every crash in @crashes { crash.restart.ended.was_seen_since(@since) })
+    and every crash in @earlier_crashes { not crash.restart.ended.was_seen_since(@since) }
 }
 
 pub fn Role.new(take command: Command, lives: [Life], periods: [Period]) -> Role {
@@ -63,6 +74,28 @@ pub fn Role.new(take command: Command, lives: [Life], periods: [Period]) -> Role
   Role { label: naming.label(command), command, lines: linked, crashes }
 }
 
+// Leaves out of the role's counts and times the processes that were last seen before `since`.
+pub fn Role.narrow(edit self, since: BootTime) {
+  require @since <= since
+  claim @since == since and @command == old @command and @label == old @label
+  claim @lines == old @lines
+  claim every periods: List<Period> {
+    if (old self).has_crashes_outside(periods) { @has_crashes_outside(periods) }
+  }
+
+  @earlier_crashes.append(@crashes.filter(crash => not crash.restart.ended.was_seen_since(since)))
+  @crashes.retain(crash => crash.restart.ended.was_seen_since(since))
+  @since = since
+}
+
+pub fn Role.is_in_window(self) -> Bool {
+  claim result == any line in @lines { line.lives.any(life => life.was_seen_since(@since)) }
+
+  @lines.any(line => line.latest().was_seen_since(@since))
+}
+
+pub fn Role.crashes_in_watch(self) -> Int { @earlier_crashes.size + @crashes.size }
+
 pub fn Role.alive(self) -> Int {
   claim result == @lines.sum(line => line.lives.count(life => not life.has_ended()))
 
@@ -70,29 +103,29 @@ pub fn Role.alive(self) -> Int {
 }
 
 pub fn Role.restarts(self) -> Int {
-  claim result == @lines.sum(line => restarts.steps(line).size)
+  claim result
+    == @lines.sum(line => restarts.steps(line).count(step => step.0.was_seen_since(@since)))
   claim result <= @deaths()
 
   prove every line in @lines {
     line.lives.size - 1 <= line.lives.count(life => life.has_ended())
   }
 
-  @lines.sum(line => line.lives.size - 1)
+  @lines.sum(line => line.lives[..line.lives.size - 1].count(life => life.was_seen_since(@since)))
 }
 
 pub fn Role.planned(self) -> Int {
   claim every periods: List<Period> {
     if @has_crashes_outside(periods) {
-      result == @lines.sum(
-        line => restarts.steps(line)
-          .count(step => not restarts.is_unplanned(step.0, step.1, periods))
-      )
+      result == @lines.sum(line => restarts.steps(line).count(step => {
+        step.0.was_seen_since(@since) and not restarts.is_unplanned(step.0, step.1, periods)
+      }))
     }
   }
 
   prove every periods: List<Period> {
     if @has_crashes_outside(periods) {
-      @crashes.size == @lines.sum(line => restarts.unplanned_steps(line, periods).size)
+      @crashes.size == @lines.sum(line => restarts.crashes_since(line, periods, @since))
     }
   } by {
     crash_count(self, periods)
@@ -103,12 +136,17 @@ pub fn Role.planned(self) -> Int {
 
 pub proof fn crash_count(role: Role, periods: [Period]) {
   require role.has_crashes_outside(periods)
-  claim role.crashes.size == role.lines.sum(line => restarts.unplanned_steps(line, periods).size)
+  claim role.crashes.size
+    == role.lines.sum(line => restarts.crashes_since(line, periods, role.since))
 
-  counting.size_by_pieces(role.lines, line => restarts.unplanned_steps(line, periods))
+  counting.by_pieces(
+    role.lines,
+    line => restarts.unplanned_steps(line, periods),
+    step => step.0.was_seen_since(role.since),
+  )
 }
 
-pub fn Role.lives(self) -> List<Life> { @lines.flat_map(line => line.lives) }
+pub fn Role.lives(self) -> List<Life> { @lines.flat_map(line => line.lives_since(@since)) }
 
 // In a pool, this is the age of the youngest worker.
 pub fn Role.current_run(self) -> Duration? {
@@ -125,12 +163,13 @@ pub fn Role.longest_run(self) -> Duration {
 
 pub fn Role.uptime(self, history: History) -> Duration {
   claim result.ms() == uptime.known_up_between(
-    @lines.flat_map(line => line.lives),
-    history.session.start.boot,
+    @lines.flat_map(line => line.lives.filter(life => life.was_seen_since(@since))),
+    max(@since, history.session.start.boot),
     history.latest.boot,
   )
 
-  Duration.from_ms(uptime.known_up(@lives(), history.session.start.boot, history.latest.boot))
+  from = max(@since, history.session.start.boot)
+  Duration.from_ms(uptime.known_up(@lives(), from, history.latest.boot))
 }
 
 // The process was seen, and isn't left out by `--ignore`.

@@ -4,6 +4,7 @@ import unicode
 import zone
 import ./findings { ChangingArguments, CrashLoop, Finding, WaveGroup }
 import ./history { History }
+import ./lives { BootTime }
 import ./outages { Shortage }
 import ./report { Report }
 import ./roles { Role }
@@ -20,10 +21,10 @@ fn length(time: Duration) -> Text {
 
 fn date(moment: Moment) -> Text { zone.format("%Y-%m-%dT%H:%M:%SZ", moment) }
 
-fn heading(history: History) -> Text {
+fn heading(history: History, since: BootTime) -> Text {
   session = history.session
   "Watched {shown(session.name)} (pid {session.pid}) "
-    + "for {length(history.watched())} from {date(session.start.wall)}.\n"
+    + "for {length(history.watched(since))} from {date(history.start(since).wall)}.\n"
     + "Counts are minimums. Samples were up to {length(history.longest_gap)} apart, "
     + "and a shorter life can go unseen.\n"
 }
@@ -47,7 +48,7 @@ fn row(role: Role, history: History) -> List<Text> {
     "{role.alive()}",
     ">={role.restarts()}",
     ">={role.planned()}",
-    percentage(role.uptime(history), history.watched()),
+    percentage(role.uptime(history), history.watched(role.since)),
     role.current_run().map(length) else "down",
     length(role.longest_run()),
     role.label,
@@ -55,7 +56,7 @@ fn row(role: Role, history: History) -> List<Text> {
 }
 
 fn role_table(history: History, all: [Role], found: [Finding]) -> Text {
-  if all.is_empty() { return "No descendants were seen.\n" }
+  if not all.any(role => role.is_in_window()) { return "No descendants were seen.\n" }
 
   // A row for each of these would bury the real roles.
   var lookalikes = Set<Text>()
@@ -65,7 +66,7 @@ fn role_table(history: History, all: [Role], found: [Finding]) -> Text {
 
   var rows: List<List<Text>> = [columns]
   for role in all {
-    if role.alive() == 0 and lookalikes.has(role.label) { continue }
+    if not role.is_in_window() or (role.alive() == 0 and lookalikes.has(role.label)) { continue }
     rows.push(row(role, history))
   }
 
@@ -139,7 +140,7 @@ fn finding_list(found: [Finding]) -> Text {
 
 pub fn render(summary: Report) -> Text {
   [
-    heading(summary.history),
+    heading(summary.history, summary.criteria.since),
     role_table(summary.history, summary.roles, summary.findings),
     finding_list(summary.findings),
   ].join("\n")
