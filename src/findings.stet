@@ -225,7 +225,8 @@ pub fn find(roles: [Role], watched: Duration, criteria: Criteria) -> List<Findin
   found
 }
 
-// Gives a finding for each expectation that had an outage, by title and then as declared.
+// Gives a finding for each expectation that had an outage in the window, by title and then as
+// declared.
 pub fn shortages(history: History, names: Naming, criteria: Criteria) -> List<Finding> {
   claim every finding in result { finding.is_shortage() }
   claim result.size <= criteria.expected.size
@@ -234,7 +235,9 @@ pub fn shortages(history: History, names: Naming, criteria: Criteria) -> List<Fi
   counted = Census.new(history, names, criteria.expected.map(expectation => expectation.pattern))
   var found = criteria.expected.filter_map(expectation => {
     alive = counted.alive(expectation.pattern)
-    outages.find(expectation, history.stretches, alive, criteria.maintenance, criteria.grace)
+    outages.find(
+      expectation, history.stretches, alive, criteria.maintenance, criteria.grace, criteria.since,
+    )
   })
 
   found.sort_by_int(((verdict, _)) => Int(verdict))

@@ -902,6 +902,58 @@ test "a window that's no shorter than the watch changes nothing" with scenarios 
   })
 }
 
+test "an outage that ends in the window is reported in full, and an earlier one isn't"
+    with scenarios {
+  with_supervisor(() => {
+    workers = [
+      Worker { command: "broker", from: 0, until: 100_000, age: 5000 },
+      Worker { command: "col", from: 0, until: 30_000, age: 4000 },
+      Worker { command: "col", from: 60_000, until: 235_000 },
+      Worker { command: "col", from: 244_000 },
+      Worker { command: "col", from: 0, until: 40_000, age: 3000 },
+      Worker { command: "col", from: 55_000, until: 170_000 },
+      Worker { command: "col", from: 185_000 },
+      Worker { command: "up", from: 0, until: 20_000, age: 2000 },
+      Worker { command: "up", from: 50_000 },
+    ]
+
+    options = "--expect 2:col --expect broker --expect up --last 2m"
+    expect report_on(workers, 5m, options) == CommandResult {
+      exit_code: 1,
+      stdout: """
+        Watched sup (pid 1) for 2m00s from 2027-01-07T00:03:00Z.
+        Counts are minimums. Samples were up to 0.20s apart, and a shorter life can go unseen.
+
+        ALIVE  RESTARTS  PLANNED      UP  THIS RUN  LONGEST  ROLE
+            2       >=1      >=0  100.0%     56.0s    2m54s  col
+            1       >=0      >=0  100.0%     4m10s    4m10s  up
+
+        Suspicious patterns:
+        - Still short: broker
+          Short for at least 3m20s in 1 outage, with as few as 0 of 1 alive. The latest began at 2027-01-07T00:01:40Z.
+        - Was short: col
+          Short for at least 14.8s in 1 outage, with as few as 1 of 2 alive. The latest began at 2027-01-07T00:02:50Z.
+
+        """,
+    }
+
+    expect report_on(workers, 5m, "{options} --json") == CommandResult {
+      exit_code: 1,
+      stdout: `{"supervisor_pid":1,"supervisor_name":"sup","start":"2027-01-07T00:03:00.000Z",`
+        + `"watched":120,"longest_gap":0.2,"roles":[`
+        + `{"role":"col","alive":2,"min_restarts":1,"min_planned":0,`
+        + `"min_uptime":120,"this_run":56,"longest_run":174.8,"lines":[[103,104],[107]]},`
+        + `{"role":"up","alive":1,"min_restarts":0,"min_planned":0,`
+        + `"min_uptime":120,"this_run":250,"longest_run":250,"lines":[[109]]}],`
+        + `"findings":[{"kind":"still_short","pattern":"broker","expected":1,"fewest":0,`
+        + `"outages":[{"start":"2027-01-07T00:01:40.000Z","min_length":200}]},`
+        + `{"kind":"was_short","pattern":"col","expected":2,"fewest":1,`
+        + `"outages":[{"start":"2027-01-07T00:02:50.000Z","min_length":14.8}]}]}`
+        + "\n",
+    }
+  })
+}
+
 test "PLANNED and LONGEST are the window's too" with scenarios {
   with_supervisor(() => {
     workers = [

@@ -1,6 +1,6 @@
 // Finds the times at which an expectation had too few processes.
 import time
-import ./lives { Stretch }
+import ./lives { BootTime, Stretch }
 import ./maintenance { Period }
 import ./pieces
 import ./roster { Expectation }
@@ -38,11 +38,23 @@ spec fn Outage.is_within(self, run: [Stretch], periods: [Period]) -> Bool {
     }
 }
 
-// The date wasn't set, and these samples span a whole grace with no maintenance in it.
-spec fn outlasts(run: [Stretch], periods: [Period], grace: Duration) -> Bool {
+// These samples reach into the window. Unless the date was set, so does the outage.
+spec fn Outage.ends_since(self, since: BootTime, run: [Stretch]) -> Bool {
+  run.size > 0
+    and since <= run[run.size - 1].last.boot
+    and if pieces.is_steady(run) {
+      pieces.date_by(run[0].first, Duration.from_ms(since))
+        <= @start.micros() + @min_length.micros()
+    }
+}
+
+// The date wasn't set, and these samples span a whole grace that has no maintenance in it, and ends
+// in the window.
+spec fn outlasts(run: [Stretch], periods: [Period], grace: Duration, since: BootTime) -> Bool {
   run.size > 0 and pieces.is_steady(run) and any a: Duration, b: Duration {
     pieces.start_of(run) <= a < b <= pieces.end_of(run)
       and b - a >= grace
+      and b >= Duration.from_ms(since)
       and pieces.is_clear(periods, pieces.date_by(run[0].first, a), pieces.date_by(run[0].first, b))
   }
 }
@@ -77,13 +89,17 @@ fn outages_in(
   alive: [Int],
   periods: [Period],
   grace: Duration,
+  since: BootTime,
 ) -> List<Counted> {
   claim every each in result {
     each.outage.min_length >= grace
       and each.outage.is_within(stretches[shortfall.from..shortfall.until], periods)
+      and each.outage.ends_since(since, stretches[shortfall.from..shortfall.until])
   }
 
-  claim if outlasts(stretches[shortfall.from..shortfall.until], periods, grace) { result.size > 0 }
+  claim if outlasts(stretches[shortfall.from..shortfall.until], periods, grace, since) {
+    result.size > 0
+  }
 
   run = stretches[shortfall.from..shortfall.until]
   counts = alive[shortfall.from..shortfall.until]
@@ -92,7 +108,7 @@ fn outages_in(
   if pieces.end_of(run) - pieces.start_of(run) < grace { return [] }
 
   pieces.outside(periods, run)
-    .filter(((_, piece)) => piece.length() >= grace)
+    .filter(((_, piece)) => piece.length() >= grace and piece.to >= Duration.from_ms(since))
     .map(((start, piece)) => {
       from = run.partition_point(stretch => piece.begins_after(stretch.last))
       until = run.partition_point(stretch => not piece.ends_before(stretch.first))
@@ -105,22 +121,26 @@ fn outages_in(
     })
 }
 
-// `alive` has the expectation's count in each stretch. Returns none if there was no outage.
+// `alive` has the expectation's count in each stretch. Returns none if no outage ended at `since`
+// or later. Those that did are given in full.
 pub fn find(
   expectation: Expectation,
   stretches: [Stretch],
   alive: [Int],
   periods: [Period],
   grace: Duration,
+  since: BootTime = 0,
 ) -> (Verdict, Shortage)? {
   require alive.size == stretches.size
 
-  // An outage never takes in a sample that had enough, or time in maintenance.
+  // An outage never takes in a sample that had enough, or time in maintenance, and wasn't over
+  // before the window.
   claim if result is some((_, shortage)) {
     every outage in shortage.outages {
       any each: Shortfall {
         each.is_in(alive, expectation.count)
           and outage.is_within(stretches[each.from..each.until], periods)
+          and outage.ends_since(since, stretches[each.from..each.until])
       }
     }
   }
@@ -132,17 +152,17 @@ pub fn find(
         or every outage in shortage.outages { outage.min_length >= grace })
   }
 
-  // Too few for the whole grace, outside maintenance, is never passed over.
+  // Too few for the whole grace, outside maintenance, is never passed over in the window.
   claim every each: Shortfall {
     if each.is_in(alive, expectation.count)
-        and outlasts(stretches[each.from..each.until], periods, grace) {
+        and outlasts(stretches[each.from..each.until], periods, grace, since) {
       result is not none
     }
   }
 
   was_seen = alive.any(count => count > 0)
   found = shortfalls(alive, expectation.count).flat_map(shortfall => {
-    outages_in(shortfall, stretches, alive, periods, if was_seen { grace } else { 0s })
+    outages_in(shortfall, stretches, alive, periods, if was_seen { grace } else { 0s }, since)
   })
 
   latest = try found.last()

@@ -1,8 +1,8 @@
 import ./helpers { stamp }
 
 // `counts` has a digit for each sample, and they're 2 s apart. Three are expected, with a grace of
-// 4 s unless another is given. Periods are in seconds.
-fn judged(counts: Str, periods: [(Int, Int)], grace: Duration = 4s) -> Text {
+// 4 s unless another is given. Periods are in seconds, and the window's start in milliseconds.
+fn judged(counts: Str, periods: [(Int, Int)], grace: Duration = 4s, since: Int = 0) -> Text {
   origin = stamp(0).wall
   stretches =
     List.filled_by(counts.size, n => { Stretch { first: stamp(n * 2000), last: stamp(n * 2000) } })
@@ -13,6 +13,7 @@ fn judged(counts: Str, periods: [(Int, Int)], grace: Duration = 4s) -> Text {
     counts.bytes.map(digit => Int(digit - '0')),
     periods.map(((start, end)) => Period { start: origin + start * 1s, end: origin + end * 1s }),
     grace,
+    since,
   ) else return "fine"
 
   times =
@@ -49,4 +50,16 @@ test "what's never seen gets no grace, but does get maintenance" {
 test "an outage between two samples gives the fewest alive only if no other can" {
   expect judged("103", [(0, 0), (2, 2)], grace: 1s) == "was_short with 1: 2s at 0"
   expect judged("1023", [(0, 0), (2, 2)], grace: 1s) == "was_short with 2: 2s at 0, 2s at 2"
+}
+
+test "a window has just the outages that end in it, from its first instant on" {
+  expect judged("00032223", [], since: 4000) == "was_short with 0: 4s at 0, 4s at 8"
+  expect judged("00032223", [], since: 4001) == "was_short with 2: 4s at 8"
+  expect judged("00032223", [], since: 12_001) == "fine"
+  expect judged("30000", [], since: 8000) == "still_short with 0: 6s at 2"
+}
+
+test "an outage that maintenance ended before the window is over, though the worker is missing" {
+  expect judged("30000", [(7, 9)], since: 7000) == "still_short with 0: 5s at 2"
+  expect judged(each("30000", "00000"), [(7, 9)], since: 7001) == "fine"
 }

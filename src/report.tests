@@ -215,6 +215,7 @@ data World {
   periods: List<(HalfSeconds, Sample)>,  // a start and a length, both in half seconds
   grace: Sample,                         // one less than it, in half seconds
   date_set: (Sample, Shift)?,            // the first sample to show the new date
+  since: HalfSeconds,                    // the window's start, unless that's after the last sample
 } where processes.size <= 8, wishes.size <= 4, periods.size <= 3
 
 // One that's still in its wrapper at the end is left out, since it would count as that.
@@ -241,6 +242,8 @@ fn World.maintenance(self) -> List<Period> {
   })
 }
 
+fn World.window_start(self) -> Int { min(@since * 2, @last * 4) }
+
 fn World.modeled(self, expected: Int, wish: Wish) -> Finding? {
   counts = List.filled_by(@last + 1, sample => @alive(wish, sample))
   was_seen = counts.any(count => count > 0)
@@ -264,7 +267,7 @@ fn World.modeled(self, expected: Int, wish: Wish) -> Finding? {
   var found = List<Outage>(), inside = List<Int>(), before = List<Int>(), end = 0
   for (first, last) in spans {
     (from, to) = (first - first % 2, last + last % 2)
-    if was_seen and to - from < (@grace + 1) * 2 { continue }
+    if to < @window_start() or (was_seen and to - from < (@grace + 1) * 2) { continue }
     found.push(Outage { start: @date(from, from / 4), min_length: tick * (to - from) })
     inside.extend(counts[first.ceil_div(4)..last / 4 + 1])
     before.push(counts[first / 4])
@@ -313,6 +316,7 @@ fn World.check(self) {
     wave_window: 2s,
     interval: 1s,
     maintenance: @maintenance(),
+    since: (tick * @window_start()).ms(),
   }
 
   expected = @wishes.map(((count, wish)) => Expectation { count, pattern: wish.pattern })
@@ -331,6 +335,7 @@ fn World.check(self) {
 test "expectations add the findings that a slow model gives, and change nothing else" (
   world: World,
 ) {
+  World { ..world, since: 0 }.check()
   world.check()
 }
 
@@ -338,7 +343,7 @@ test "expectations add the findings that a slow model gives, and change nothing 
 test "so they do in busy worlds" (seed: u64) {
   var rng = random.new(seed)
   for _ in 0..20 {
-    World {
+    world = World {
       last: 12,
       processes: List.filled_by(8, _ => Process {
         program: Program.all[rng.below(Program.all.size)],
@@ -350,6 +355,10 @@ test "so they do in busy worlds" (seed: u64) {
       periods: List.filled_by(rng.below(4), _ => (rng.below(27), rng.below(6))),
       grace: rng.below(6),
       date_set: if rng.below(2) == 0 { none } else { (rng.below(13), rng.below(17) - 8) },
-    }.check()
+      since: 0,
+    }
+
+    world.check()
+    World { ..world, since: 1 + rng.below(24) }.check()
   }
 }
