@@ -104,7 +104,9 @@ None.
   So are the runs of "May be a crash loop", which lists just the window's processes.
 - A role with `--repeats` crashes in the whole watch is in such a run only if it was seen in the
   window, and has fewer there. So a window can have that finding where the whole report has the role's.
-- Waves are made of the window's crashes, and chance is judged by the window's length.
+- Waves are made of the window's crashes, and chance is judged by the window's length. A crash just
+  before the window can take the lead from another role, if its own role had `--repeats` crashes in the
+  whole watch. It needn't be in the window's group, since that very crash may have put it there.
 - An outage that maintenance ends just as the window starts has ended in the window.
 - A sample that can't be read whole is skipped, with a message, and shows as a longer gap.
 - SIGINT, SIGTERM and SIGHUP end a watch or a recording normally.

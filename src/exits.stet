@@ -1,5 +1,5 @@
-// The deaths that aren't crashes, but still count for the order of a wave. They make no wave and
-// begin none, but a role that went after one of them wasn't first.
+// The deaths that aren't among the window's crashes, but still count for the order of a wave. They
+// make no wave and begin none, but a role that went after one of them wasn't first.
 import ./coupling { Death, are_close }
 import ./findings { Criteria }
 import ./lines { Line }
@@ -21,8 +21,18 @@ spec fn has_exit(line: Line, death: Death, criteria: Criteria) -> Bool {
   any n in 0..line.lives.size { exit_in(line, n, death.role, criteria) == death }
 }
 
+// A crash before the window, of a role that has had enough to fail together with others.
+spec fn is_earlier_crash(role: Role, death: Death, criteria: Criteria) -> Bool {
+  role.earlier_crashes.size + role.crashes.size >= criteria.repeats
+    and coupling.deaths_of(death.role, role.earlier_crashes).has(death)
+}
+
+spec fn is_exit_of(role: Role, death: Death, criteria: Criteria) -> Bool {
+  role.lines.any(line => has_exit(line, death, criteria)) or is_earlier_crash(role, death, criteria)
+}
+
 spec fn is_exit(death: Death, roles: [Role], criteria: Criteria) -> Bool {
-  roles.get(death.role) is some(role) and role.lines.any(line => has_exit(line, death, criteria))
+  roles.get(death.role) is some(role) and is_exit_of(role, death, criteria)
 }
 
 // Each process of another role that exited close to this death was still alive after it was seen.
@@ -71,11 +81,14 @@ fn along(line: Line, role: Size, criteria: Criteria) -> List<Death> {
 
 fn of_role(role: Role, at: Size, criteria: Criteria) -> List<Death> {
   claim every death: Death {
-    result.has(death)
-      == (death.role == at and role.lines.any(line => has_exit(line, death, criteria)))
+    result.has(death) == (death.role == at and is_exit_of(role, death, criteria))
   }
 
-  role.lines.flat_map(line => along(line, at, criteria))
+  found = role.lines.flat_map(line => along(line, at, criteria))
+  if role.crashes_in_watch() < criteria.repeats { return found }
+
+  // The window may have cut off the very crash that would have put this role in a wave's group.
+  found + role.earlier_crashes.map(crash => Death.of(at, crash))
 }
 
 pub fn timeline(roles: [Role], criteria: Criteria) -> List<Death> {

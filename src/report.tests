@@ -8,7 +8,7 @@ import ./outages { Outage, Shortage }
 import ./roster { Expectation }
 
 // `planned` has the times of maintenance periods, which are an instant each.
-fn findings_of(workers: [Worker], length: Int, planned: [Int] = []) -> List<Finding> {
+fn report_of(workers: [Worker], length: Int, planned: [Int], last: Duration) -> Report {
   (session, changes) = sampled(workers, length)
   var history = History.new(session)
   for change in changes { history.apply(change) }
@@ -18,8 +18,26 @@ fn findings_of(workers: [Worker], length: Int, planned: [Int] = []) -> List<Find
     Period { start: instant, end: instant }
   })
 
-  criteria = Criteria { repeats: 3, startup: 2s, wave_window: 2s, interval: 200ms, maintenance }
-  Report.new(history, Naming { ignored: ["cron"] }, criteria).findings
+  since = history.start_of_last(last)
+  criteria = Criteria {
+    repeats: 3,
+    startup: 2s,
+    wave_window: 2s,
+    interval: 200ms,
+    maintenance,
+    since,
+  }
+
+  Report.new(history, Naming { ignored: ["cron"] }, criteria)
+}
+
+fn findings_of(
+  workers: [Worker],
+  length: Int,
+  planned: [Int] = [],
+  last: Duration = forever,
+) -> List<Finding> {
+  report_of(workers, length, planned, last).findings
 }
 
 type Offset = Int where -11 <= it <= 11  // in samples, from the broker's death
@@ -87,6 +105,49 @@ test "a broker begins just the waves in which no death that counts was seen as e
   expect findings_of(workers, 7_000_000, planned) is [:waves(group), ..]
     and (group.roles, group.count, group.longest) == (["broker", "collector"], times.size, 800ms)
     and group.leader == leader
+}
+
+// The window starts with the last sample that had the broker, before the first of three waves.
+test "a death just before the window takes the lead, unless it couldn't without one" (
+  bystander: Bystander,
+) {
+  offset = each(-10..0)
+  times: List<Int> = [100_000, 400_000, 900_000]
+  until = times[0] + offset * 200
+  workers = succession(_ => "broker", times, delay: 0)
+    + succession(_ => "collector", times.map(time => time + 600), delay: 0)
+    + bystander.workers("other", until)
+
+  planned: List<Int> = if bystander is :planned(_) { [until + 20_000] } else { [] }
+  expect findings_of(workers, 3_600_000, planned, last: 3_500_200ms) is [:waves(group)]
+    and group.count == 3
+    and (group.leader is none) == (bystander.counts() and offset >= -9)
+}
+
+test "a follower isn't blamed for a wave that the window's start cuts in two" {
+  times: List<Int> = [100_000, 400_000, 900_000]
+
+  // Crashes at startup count too.
+  first_broker = each(0, 99_000)
+  var workers = succession(_ => "broker", times, delay: 0)
+    + succession(_ => "north", times.map(time => time + 600), delay: 0)
+    + succession(_ => "south", times.map(time => time + 1200), delay: 0)
+  workers[0].from = first_broker
+
+  expect findings_of(workers, 3_600_000, last: 3_500_200ms) is [:waves(whole)]
+    and whole.leader?.role == "broker"
+  expect findings_of(workers, 3_600_000, last: 3_500_000ms) is [:waves(cut)]
+    and (cut.roles, cut.count) == (["north", "south"], 3)
+    and cut.leader is none
+  expect findings_of(workers, 3_600_000, last: 3_490_000ms).is_empty()
+}
+
+test "chance is judged by the window's length" {
+  times: List<Int> = [3_586_000, 3_590_000, 3_597_000]
+  workers = succession(_ => "broker", times, delay: 0)
+    + succession(_ => "collector", times.map(time => time + 1600), delay: 0)
+  expect findings_of(workers, 3_600_000) is [:waves(_)]
+  expect findings_of(workers, 3_600_000, last: 15s) is [:irregular(_), :irregular(_)]
 }
 
 type Samples = Int where 1 <= it <= 300
