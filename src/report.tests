@@ -155,33 +155,37 @@ type Samples = Int where 1 <= it <= 300
 // One process's life, the wait after it, and what its replacement is like.
 data Turn { lifetime: Samples, wait: Samples, has_new_value: Bool, is_planned: Bool }
 
+// The window starts with the last sample that had the process at `first`.
 test "a lone worker's crashes raise a finding, however often an option takes a new value" (
   turns: List<Turn>,
+  pick: Size,
 ) {
+  first = each(0, pick % (turns.size + 1))
   var workers = List<Worker>(), planned = List<Int>(), crashes_by_value: List<Int> = [0]
   var from = 0
-  for turn in turns {
+  for n, turn in turns {
     until = from + (turn.lifetime + 1) * 200
     workers.push(Worker { command: "col --log {crashes_by_value.size}", from, until })
     from = until + (turn.wait - 1) * 200
     if turn.is_planned { planned.push(until - 100) }
     if turn.has_new_value {
       crashes_by_value.push(0)
-    } else if not turn.is_planned {
+    } else if not turn.is_planned and n >= first {
       crashes_by_value[crashes_by_value.size - 1] += 1
     }
   }
 
   workers.push(Worker { command: "col --log {crashes_by_value.size}", from })
-  found = findings_of(workers, from + 200, planned)
-  if turns.count(turn => not turn.is_planned) < 3 {
+  since = if first == 0 { 0 } else { (workers[first].until else from + 200) - 200 }
+  found = findings_of(workers, from + 200, planned, Duration.from_ms(from + 200 - since))
+  if turns[first..].count(turn => not turn.is_planned) < 3 {
     expect found.is_empty()
   } else if crashes_by_value.any(crashes => crashes >= 3) {
     expect found.any(finding => finding is :startup(_) | :fixed_age(_) | :irregular(_))
   } else {
     expect found is [:changing_arguments(run)]
       and run.pattern == "col --log *"
-      and run.commands == workers.map(worker => worker.command)
+      and run.commands == workers[first..].map(worker => worker.command)
   }
 }
 
@@ -191,6 +195,7 @@ type Event = crash(wait: Overlap) | reload(Overlap) | stop
 // In each round, something happens to each site that's still running, at its own time.
 test "sites that run side by side are no run, however their crashes and reloads interleave" (
   rounds: List<[(Event, Overlap); 3]>,
+  pick: Size,
 ) {
   var workers = List<Worker>()
   for site in 0..3 {
@@ -212,12 +217,14 @@ test "sites that run side by side are no run, however their crashes and reloads 
     if from is some(started) { workers.push(Worker { command, from: started }) }
   }
 
-  found = findings_of(workers, (rounds.size + 2) * 200_000)
+  length = (rounds.size + 2) * 200_000
+  found = findings_of(workers, length, last: each(forever, Duration.from_ms(1 + pick % length)))
   expect not found.any(finding => finding is :changing_arguments(_))
 }
 
 test "graceful reloads raise nothing, however often an option takes a new value" (
   reloads: List<(Overlap, Bool)>,
+  pick: Size,
 ) {
   var workers = List<Worker>(), value = 0, from = 0
   for n, (overlap, has_new_value) in reloads {
@@ -227,7 +234,67 @@ test "graceful reloads raise nothing, however often an option takes a new value"
   }
 
   workers.push(Worker { command: "web --log={value}", from })
-  expect findings_of(workers, from + 25_000).is_empty()
+  last = each(forever, Duration.from_ms(1 + pick % (from + 25_000)))
+  expect findings_of(workers, from + 25_000, last: last).is_empty()
+}
+
+// Pools with crashes, reloads and pauses at random, some of them with a new value each time.
+fn random_fleet(edit rng: random.Rng) -> List<Worker> {
+  var workers = List<Worker>()
+  for slot in 0..1 + rng.below(5) {
+    (pool, is_changing) = (rng.below(2), rng.below(4) == 0)
+    var from = rng.below(20) * 200
+    while from < 60_000 {
+      command = if is_changing { "up --log={workers.size}" } else { "col {pool}" }
+      until = from + (10 + rng.below(20 + slot * 40)) * 200
+      workers.push(Worker { command, from, until: if until <= 60_000 { until } else { none } })
+      from = until + (rng.below(15) - 5) * 200
+    }
+  }
+
+  workers
+}
+
+test "a window's counts and times are those of the whole report's lines, cut at its start" (
+  seed: u64,
+) {
+  var rng = random.new(seed)
+  workers = random_fleet(edit rng)
+  planned = List.filled_by(rng.below(20), _ => rng.below(600) * 100)
+  last = 1 + rng.below(599)
+  whole = report_of(workers, 60_000, planned, forever)
+  part = report_of(workers, 60_000, planned, last * 100ms)
+  since = whole.history.latest.boot - last * 100
+
+  expect part.roles.size == whole.roles.size
+  for at, role in part.roles {
+    cut = whole.roles[at].lines
+      .map(line => line.lives.filter(life => life.last_seen.boot >= since))
+      .filter(line => not line.is_empty())
+    left = cut.flat_map(line => line)
+    crashes = whole.roles[at].crashes.filter(crash => left.has(crash.restart.ended))
+    up = List.filled_by(last, n => since + n * 100).count(time => {
+      left.any(life => life.id.started <= time < life.last_seen.boot)
+    })
+
+    expect role.is_in_window() == not cut.is_empty()
+    expect role.lives() == left and role.crashes == crashes
+    expect role.restarts() == left.size - cut.size
+    expect role.planned() == left.size - cut.size - crashes.size
+    expect role.uptime(part.history) == up * 100ms
+  }
+
+  // Each of these processes has a role of its own, so the same roles are in runs either way.
+  listed = whole.findings.flat_map(finding => run_commands(finding))
+  expect part.findings.all(finding => run_commands(finding).all(command => listed.has(command)))
+}
+
+fn run_commands(finding: Finding) -> List<Text> {
+  if finding is :changing_arguments(run) and run.pattern.starts_with("up") {
+    run.commands
+  } else {
+    []
+  }
 }
 
 // The rest of this file has a slow model of expectations, written from their rules. Time goes in

@@ -66,3 +66,11 @@ assert counted == {role: len(deaths.get(role, [])) for role in roles}
 assert sorted(waves["roles"]) == sorted(roles[:101])
 assert waves["leader"] == {"role": "broker", "waves_begun": len(outages)}
 assert not any(finding["kind"] == "fixed_age" for finding in report["findings"])
+
+result = subprocess.run([PROGRAM, "report", "journal", "--json", "--last", "1h"], stdout=subprocess.PIPE)
+report, since = json.loads(result.stdout), max(births) - 3_600_000
+assert result.returncode == 1 and report["watched"] == 3600
+counted = {role["role"]: role["min_restarts"] for role in report["roles"]}
+assert counted == {role: sum(when - INTERVAL >= since for when in deaths.get(role, [])) for role in roles}
+[waves] = [finding for finding in report["findings"] if finding["kind"] == "waves"]
+assert waves["leader"] == {"role": "broker", "waves_begun": counted["broker"]}
