@@ -28,6 +28,13 @@ data RoleReport {
 }
 
 fn process_ids(role: Role) -> List<List<Int>> {
+  claim result
+    == role.lines
+      .map(
+        line => line.lives.filter(life => life.was_seen_since(role.since)).map(life => life.id.pid)
+      )
+      .filter(ids => not ids.is_empty())
+
   role.lines
     .map(line => line.lives_since(role.since).map(life => life.id.pid))
     .filter(ids => not ids.is_empty())
@@ -53,14 +60,7 @@ fn document(summary: Report) -> Document {
   claim every at, role in summary.roles.filter(each => each.is_in_window()) {
     shown = result.roles[at]
     shown.role == role.label
-      and shown.lines
-        == role.lines
-          .map(
-            line => line.lives
-              .filter(life => life.was_seen_since(role.since))
-              .map(life => life.id.pid)
-          )
-          .filter(ids => not ids.is_empty())
+      and shown.lines == process_ids(role)
       and shown.alive == role.alive()
       and shown.min_restarts == role.restarts()
       and shown.min_restarts <= role.deaths()

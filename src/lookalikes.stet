@@ -113,6 +113,25 @@ fn lines_by_shape(roles: [Role], repeats: Int) -> List<List<Line>> {
   by_shape.values()
 }
 
+// The part of each line that's in the window, if that has enough crashes.
+fn suspect_parts(joined: [Line], periods: [Period], repeats: Int, since: BootTime) -> List<Line> {
+  claim every part in result { restarts.unplanned_steps(part, periods).size >= repeats }
+  claim are_in_window(result, since)
+  claim every life: Life { copies_in(result, life) <= copies_in(joined, life) }
+
+  var found = List<Line>()
+  for done, line in joined {
+    invariant every part in found { restarts.unplanned_steps(part, periods).size >= repeats }
+    invariant are_in_window(found, since)
+    invariant every life: Life { copies_in(found, life) <= copies_in(joined[..done], life) }
+
+    part = line.part_since(since) else continue
+    if restarts.crashes(part, periods).size >= repeats { found.push(part) }
+  }
+
+  found
+}
+
 fn suspect_lines(roles: [Role], periods: [Period], repeats: Int, since: BootTime) -> List<Line> {
   claim are_suspect(result, roles, periods, repeats) and are_in_window(result, since)
 
@@ -123,10 +142,7 @@ fn suspect_lines(roles: [Role], periods: [Period], repeats: Int, since: BootTime
       copies_in(found, life) <= groups[..done].sum(each => copies_in(each, life))
     }
 
-    for line in lines.join(alike) {
-      part = line.part_since(since) else continue
-      if restarts.crashes(part, periods).size >= repeats { found.push(part) }
-    }
+    found.append(suspect_parts(lines.join(alike), periods, repeats, since))
   }
 
   found
@@ -154,6 +170,7 @@ pub fn find(roles: [Role], periods: [Period], repeats: Int, since: BootTime = 0)
       every each in run.lines { restarts.unplanned_steps(each, periods).size >= repeats }
     }
 
+    invariant every _, run in by_pattern { are_in_window(run.lines, since) }
     invariant every _, run in by_pattern {
       every life: Life {
         copies_in(run.lines, life) <= copies_in(suspects[..done], life)

@@ -113,7 +113,7 @@ fn Reporting.criteria(self, take expected: List<Expectation>, history: History) 
     maintenance: @maintenance,
     expected,
     grace: @grace,
-    since: history.start_of_last(@last else forever),
+    since: @last.map(length => history.start_of_last(length)) else 0,
   }
 }
 

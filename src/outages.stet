@@ -43,8 +43,7 @@ spec fn Outage.ends_since(self, since: BootTime, run: [Stretch]) -> Bool {
   run.size > 0
     and since <= run[run.size - 1].last.boot
     and if pieces.is_steady(run) {
-      pieces.date_by(run[0].first, Duration.from_ms(since))
-        <= @start.micros() + @min_length.micros()
+      run[0].first.wall_at(Duration.from_ms(since)) <= @start + @min_length
     }
 }
 

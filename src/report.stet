@@ -58,6 +58,11 @@ pub fn Report.new(take history: History, take names: Naming, take criteria: Crit
     and result.names == old names
     and result.criteria == old criteria
 
+  // The lines don't depend on the window, so it counts no restart that the whole report lacks.
+  claim roles.of(result.history, result.names, result.criteria.maintenance)
+      .map(role => (role.command, role.lines))
+    == result.roles.map(role => (role.command, role.lines))
+
   var all = roles.of(history, names, criteria.maintenance)
   for edit role in all { role.narrow(criteria.since) }
   found = findings.shortages(history, names, criteria)
@@ -79,7 +84,7 @@ pub proof fn crashes_are_deaths(report: Report) {
   } by {
     roles.crash_count(role, report.criteria.maintenance)
     prove every line in role.lines {
-      restarts.unplanned_steps(line, report.criteria.maintenance).size
+      restarts.crashes_since(line, report.criteria.maintenance, role.since)
         <= line.lives.count(life => report.history.saw_die(life.id))
     } by {
       lines.only_latest_lives(line)
@@ -92,11 +97,15 @@ spec fn died_in_maintenance(life: Life, criteria: Criteria) -> Bool {
   any period in criteria.maintenance { period.start <= life.last_seen.wall <= period.end }
 }
 
-// An operator who only stops workers during maintenance gets no finding, unless an expected one
-// is missing outside it.
-pub proof fn maintenance_raises_nothing(report: Report) {
+spec fn is_excused(life: Life, criteria: Criteria) -> Bool {
+  died_in_maintenance(life, criteria) or life.last_seen.boot < criteria.since
+}
+
+// If workers only died during maintenance or before the window, there's no finding, unless an
+// expected one is missing.
+pub proof fn excused_deaths_raise_nothing(report: Report) {
   require every life: Life {
-    if report.history.saw(life) and life.has_ended() { died_in_maintenance(life, report.criteria) }
+    if report.history.saw(life) and life.has_ended() { is_excused(life, report.criteria) }
   }
 
   claim every finding in report.findings { finding.is_shortage() }
@@ -106,9 +115,11 @@ pub proof fn maintenance_raises_nothing(report: Report) {
 
   // No role has a crash.
   prove every role in report.roles {
-    every line in role.lines { restarts.unplanned_steps(line, periods).size == 0 }
+    every line in role.lines {
+      restarts.crashes_since(line, periods, report.criteria.since) == 0
+    }
   } by {
-    all_planned(line, report.criteria)
+    all_excused(line, report.criteria)
   }
 
   prove every role in report.roles { role.crashes.size == 0 } by {
@@ -134,19 +145,20 @@ pub proof fn maintenance_raises_nothing(report: Report) {
         prove any role in report.roles { lines.copies_in(role.lines, life) > 0 }
       }
 
-      all_planned(line, report.criteria)
+      all_excused(line, report.criteria)
     }
   }
 }
 
-proof fn all_planned(line: lines.Line, criteria: Criteria) {
+proof fn all_excused(line: lines.Line, criteria: Criteria) {
   require every life in line.lives {
-    if life.has_ended() { died_in_maintenance(life, criteria) }
+    if life.has_ended() { is_excused(life, criteria) }
   }
 
-  claim restarts.unplanned_steps(line, criteria.maintenance).size == 0
+  claim restarts.crashes_since(line, criteria.maintenance, criteria.since) == 0
 
   prove every step in restarts.steps(line) {
-    not restarts.is_unplanned(step.0, step.1, criteria.maintenance)
+    not (restarts.is_unplanned(step.0, step.1, criteria.maintenance)
+      and step.0.was_seen_since(criteria.since))
   }
 }

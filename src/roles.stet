@@ -131,6 +131,15 @@ pub fn Role.planned(self) -> Int {
     crash_count(self, periods)
   }
 
+  prove every periods: List<Period> {
+    every line in @lines {
+      restarts.steps(line).count(step => step.0.was_seen_since(@since))
+        == restarts.crashes_since(line, periods, @since) + restarts.steps(line).count(step => {
+          step.0.was_seen_since(@since) and not restarts.is_unplanned(step.0, step.1, periods)
+        })
+    }
+  }
+
   @restarts() - @crashes.size
 }
 
@@ -139,6 +148,16 @@ pub proof fn crash_count(role: Role, periods: [Period]) {
   claim role.crashes.size
     == role.lines.sum(line => restarts.crashes_since(line, periods, role.since))
 
+  all = role.earlier_crashes + role.crashes
+  steps = role.lines.flat_map(line => restarts.unplanned_steps(line, periods))
+  prove restarts.as_steps(role.earlier_crashes).count(step => step.0.was_seen_since(role.since))
+    == 0
+  prove restarts.as_steps(role.crashes).count(step => step.0.was_seen_since(role.since))
+    == role.crashes.size
+  prove restarts.as_steps(all)
+    == restarts.as_steps(role.earlier_crashes) + restarts.as_steps(role.crashes)
+  prove restarts.as_steps(all).count(step => step.0.was_seen_since(role.since))
+    == steps.count(step => step.0.was_seen_since(role.since))
   counting.by_pieces(
     role.lines,
     line => restarts.unplanned_steps(line, periods),
