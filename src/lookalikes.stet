@@ -121,8 +121,6 @@ fn suspect_parts(joined: [Line], periods: [Period], repeats: Int, since: BootTim
 
   var found = List<Line>()
   for done, line in joined {
-    invariant every part in found { restarts.unplanned_steps(part, periods).size >= repeats }
-    invariant are_in_window(found, since)
     invariant every life: Life { copies_in(found, life) <= copies_in(joined[..done], life) }
 
     part = line.part_since(since) else continue

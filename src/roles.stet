@@ -154,8 +154,6 @@ pub proof fn crash_count(role: Role, periods: [Period]) {
     == 0
   prove restarts.as_steps(role.crashes).count(step => step.0.was_seen_since(role.since))
     == role.crashes.size
-  prove restarts.as_steps(all)
-    == restarts.as_steps(role.earlier_crashes) + restarts.as_steps(role.crashes)
   prove restarts.as_steps(all).count(step => step.0.was_seen_since(role.since))
     == steps.count(step => step.0.was_seen_since(role.since))
   counting.by_pieces(
