@@ -33,6 +33,26 @@ You can report on it at any time, and with different options each time:
 The exit code is 0 for no findings, 1 for some, and 2 for trouble. `out/greenlight watch --help` lists
 the options.
 
+### Asking whether anything is wrong now
+
+A crash loop that was mended yesterday still gives exit code 1. To report on only the end of a watch,
+give `report` or `watch` a length:
+
+    out/greenlight report today.journal --last 15m
+
+This *window* runs from 15 minutes before the last sample to that sample, and includes both ends.
+**It ends at the last sample, however old that is.** If the recorder has stopped, the report stays the
+same, so check the start in its first line. A watch that's no longer than the window is reported whole.
+
+- The first line gives the window's length and start, as do `watched` and `start` in JSON. The longest
+  gap between samples is still the whole watch's.
+- The roles have only the processes that were last seen in the window, and a role with none is left
+  out. UP is a share of the window, while THIS RUN and LONGEST include those processes' earlier time.
+- A restart counts, in the table and toward `--repeats`, only if the process that died was last seen in
+  the window. So a loop that's too slow to crash that often in the window gets no finding.
+- An outage is reported if it ends in the window, and then in full. The sum and the fewest alive come
+  from those outages alone. A worker that died before the window is "Still short", not "Never seen".
+
 ## Reading a report
 
 A *role* is a program with its stable arguments. Identical workers that run side by side are one role,
@@ -58,7 +78,9 @@ time that a process was seen to spend in a wrapper, as in `sh -c 'sleep 5; exec 
   `--ignore curl`, or follow only the supervisor's own children with `--depth 1`.
 - A role doesn't begin a wave if another role had a death within the wave window, and that was seen
   before its own or in the same sample. Any crash in the wave's group counts, and so does a death in
-  any role that was planned or had no replacement. These can't take the lead from a role:
+  any role that was planned or had no replacement. With `--last`, those count even from just before the
+  window, and so does a crash from then in any role that had `--repeats` in the whole watch. Otherwise,
+  these can't take the lead from a role:
   - the death of an ignored process
   - a planned or unreplaced death within `--startup` of starting, such as a brief helper's
   - a crash of a role outside the group
@@ -96,6 +118,10 @@ With `--json`, it lists every outage's `start` and `min_length` in seconds. An o
 samples showed, since a life between two samples goes unseen. So a worker that crashes too fast to be
 sampled is short too.
 
+One limit: a process that runs a new program in place, with a different command, counts only from the
+change. A live upgrade can't be told from a wrapper, so its earlier time isn't uptime, and can be an
+outage.
+
 ### What a green light can miss
 
 - A role that dies and stays down shows "down" in the table, but gives exit code 0 unless it's
@@ -111,39 +137,46 @@ sampled is short too.
 ## What's proved
 
 These hold for every report, whether it's from a watch or a journal. Most of the claims are in
-src/report.stet. A *crash* is a restart outside maintenance.
+src/report.stet. A *crash* is a restart outside maintenance. Without `--last`, the window is the whole
+watch.
 
 - Each process that was reported by a sample, and isn't ignored, is in exactly one line of one role,
   with its own sightings. The lines have no other process, and no two roles have one stable command.
 - Two processes whose sightings overlap are never in one line, and every restart is a death that was
   seen, with a replacement that was never seen beside it.
+- Those lines are the same whatever the window, so it counts no restart that the whole report lacks.
+  The JSON has just the processes of each line that were last seen in the window.
 - A restart is a crash only if no part of it can have been in a maintenance period. Every other
   restart is one crash, exactly once.
-- Every finding that isn't about an expectation rests on at least `--repeats` crashes. If each process
-  that died was last seen in a maintenance period, there's no such finding. With no expectations,
-  there's no other kind.
-- A role's RESTARTS is the number of steps along its lines, which is at most its deaths that were
-  seen. PLANNED is the number of those steps that touch a period.
-- A finding about one role counts no more deaths than that role had crashes, and one about waves
-  counts no more than half of its roles' crashes. "May be a crash loop" counts processes, each once,
-  and all but the last in each of its lines were seen to die.
+- Every finding that isn't about an expectation rests on at least `--repeats` crashes in the window. If
+  each process that died was last seen in a maintenance period or before the window, there's no such
+  finding. With no expectations, there's no other kind.
+- A role's RESTARTS is the number of steps along its lines from a process that was last seen in the
+  window, which is at most its deaths that were seen. PLANNED is the number of those steps that touch a
+  period.
+- A finding about one role counts no more deaths than that role had crashes in the window, and one
+  about waves no more than half of its roles' crashes there. "May be a crash loop" counts the window's
+  processes, each once, and all but the last in each of its lines were seen to die.
 - If a finding says that a role went first in N waves, N is most of the waves, and the role that it
   names had at least N crashes that went first. That means that another of the group's roles crashed
   within the wave window, and that every process which did was still alive when this one was seen gone.
   So was every process of any other role, in the group or not, whose death in that window was planned
-  or had no replacement, unless it came within `--startup` of starting. It says nothing of ignored
-  processes, or of the crashes of roles outside the group.
-- A role with `--repeats` crashes or more is named in some finding, if only as one of a wave's roles.
+  or had no replacement, unless it came within `--startup` of starting. No other role with `--repeats`
+  crashes in the watch had one that close before the start of `--last`. It says nothing of ignored
+  processes, or of other crashes of roles outside the group.
+- A role with `--repeats` crashes or more in the window is named in some finding, if only as one of a
+  wave's roles.
 - Given when each of its processes began to run its program and was last seen, a role's uptime is
-  exactly the time for which at least one was known to run.
+  exactly the time in the window for which at least one was known to run.
 
 Given how many processes counted toward an expectation in each sample (src/outages.stet):
 
 - An outage lies within one run of samples that each had too few, and has no time in maintenance. If
   the date was set during the run, it's only proved to be no longer than the run.
 - It lasts at least the grace, unless no process ever counted. Just then is it "Never seen".
-- If such a run has a whole grace with no maintenance in it, and the date wasn't set, the expectation
-  has an outage.
+- It ends in the window. If the date was set during the run, that's only proved of the run.
+- If such a run has a whole grace that ends in the window, with no maintenance in it, and the date
+  wasn't set, the expectation has an outage.
 
 Those take a run's dates from its first sample and the time since boot, which has the kernel's 10 ms.
 
@@ -183,6 +216,9 @@ was set and cutting out maintenance when it was, listing every outage in order a
 alive, telling "Still short" from "Was short", and giving each expectation with an outage its finding,
 in order, with nothing else changed. Whole reports are compared with a slow model.
 
+For `--last`, it's the window's length and start as they're printed, which roles have a row in the
+table, and that a report without it is as it was before the option.
+
 The tests use generated and simulated machines, with power cuts and failing disks, and the scripts in
 test/ use real processes.
 
@@ -192,4 +228,5 @@ Each sample reads the status of every process on the machine. At the default 200
 under 1% of a core and 3 MB with about 100 processes, and 30% and 10 MB with 5,000. `record` keeps only
 what's alive, while `watch` and `report` keep every process that was seen. Reporting on 250,000
 restarts took 0.4 s and 150 MB, and on 2 million, 6 s and 1.2 GB. A roster of 500 lines added 1 to 4 s
-to 250,000 restarts, with a different command for each.
+to 250,000 restarts, with a different command for each. `--last` still reads and keeps the whole watch,
+and took up to a quarter more memory.
