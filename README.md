@@ -138,7 +138,8 @@ outage.
 
 These hold for every report, whether it's from a watch or a journal. Most of the claims are in
 src/report.stet. A *crash* is a restart outside maintenance. Without `--last`, the window is the whole
-watch.
+watch. With it, a process is proved to be in the window just if it was last seen no longer than that
+before the last sample.
 
 - Each process that was reported by a sample, and isn't ignored, is in exactly one line of one role,
   with its own sightings. The lines have no other process, and no two roles have one stable command.

@@ -92,6 +92,14 @@ pub fn History.start_of_last(self, length: Duration) -> BootTime {
     (result <= time) == (Duration.from_ms(@latest.boot - time) <= length)
   }
 
+  // The other claims about a window share `was_seen_since` with the code.
+  claim every life: Life {
+    if @session.start.boot <= life.last_seen.boot <= @latest.boot {
+      life.was_seen_since(result)
+        == (Duration.from_ms(@latest.boot - life.last_seen.boot) <= length)
+    }
+  }
+
   if @watched() <= length { 0 } else { @latest.boot - length.ms() }
 }
 
