@@ -137,64 +137,74 @@ outage.
 ## What's proved
 
 These hold for every report, whether it's from a watch or a journal. Most of the claims are in
-src/report.stet. A *crash* is a restart outside maintenance. Without `--last`, the window is the whole
-watch. With it, a process is proved to be in the window just if it was last seen no longer than that
-before the last sample.
+src/report.stet. A *crash* is a restart outside maintenance, and the *window* is the whole watch unless
+you give `--last`. The proofs rule out wrong answers of the kinds below. **They don't say that every
+crash loop is noticed**, since finding a dead worker's replacement is only tested.
 
-- Each process that was reported by a sample, and isn't ignored, is in exactly one line of one role,
-  with its own sightings. The lines have no other process, and no two roles have one stable command.
-- Two processes whose sightings overlap are never in one line, and every restart is a death that was
+Processes and restarts:
+
+- Each process that was seen, and isn't ignored, is in exactly one line of one role. None is made up,
+  and no two roles have the same stable command.
+- A process is taken for dead just when a scan of /proc no longer has it. Its death is put between
+  that sample and the one before.
+- Two processes that were seen alive together are never in one line. Every restart is a death that was
   seen, with a replacement that was never seen beside it.
-- Those lines are the same whatever the window, so it counts no restart that the whole report lacks.
-  The JSON has just the processes of each line that were last seen in the window.
-- A restart is a crash only if no part of it can have been in a maintenance period. Every other
-  restart is one crash, exactly once.
-- Every finding that isn't about an expectation rests on at least `--repeats` crashes in the window. If
-  each process that died was last seen in a maintenance period or before the window, there's no such
-  finding. With no expectations, there's no other kind.
-- A role's RESTARTS is the number of steps along its lines from a process that was last seen in the
-  window, which is at most its deaths that were seen. PLANNED is the number of those steps that touch a
-  period.
-- A finding about one role counts no more deaths than that role had crashes in the window, and one
-  about waves no more than half of its roles' crashes there. "May be a crash loop" counts the window's
-  processes, each once, and all but the last in each of its lines were seen to die.
-- If a finding says that a role went first in N waves, N is most of the waves, and the role that it
-  names had at least N crashes that went first. That means that another of the group's roles crashed
-  within the wave window, and that every process which did was still alive when this one was seen gone.
-  So was every process of any other role, in the group or not, whose death in that window was planned
-  or had no replacement, unless it came within `--startup` of starting. No other role with `--repeats`
-  crashes in the watch had one that close before the start of `--last`. It says nothing of ignored
-  processes, or of other crashes of roles outside the group.
+- A restart is planned if any part of it may have been in a maintenance period. Every other restart is
+  one crash.
+- A process is in the window just if it was last seen within `--last` of the last sample. The JSON's
+  lines have just those processes.
+- The window doesn't change which process replaced which, so it counts no restart that the whole report
+  lacks.
+- RESTARTS is the number of a role's processes in the window that have a successor in their line.
+  PLANNED is how many of those restarts were planned.
+- A role's uptime is exactly the time in the window for which one of its processes was known to run.
+  When each began to run its program is taken as given.
+
+Findings, apart from those about expectations:
+
 - A role with `--repeats` crashes or more in the window is named in some finding, if only as one of a
   wave's roles.
-- Given when each of its processes began to run its program and was last seen, a role's uptime is
-  exactly the time in the window for which at least one was known to run.
+- If every process that died was last seen in maintenance or before the window, there's no finding.
+- A finding about one role counts at least `--repeats` deaths, and no more than the role had crashes in
+  the window.
+- A finding about waves counts at least `--repeats` waves, and its roles had at least two crashes in
+  the window for each.
+- "May be a crash loop" rests on at least `--repeats` steps from a dead process to a later one, in the
+  window and outside maintenance. Those needn't be restarts, since they can go from one role to another.
+  It counts no process twice, and none from before the window.
+- If a role is said to have gone first in N waves, that's most of the waves, and at least N of its
+  crashes went first. That means that another of the group's roles crashed within `--wave-window`, and
+  that no death that counts was seen earlier or in the same sample. "Reading a report" says which deaths
+  count. A crash in a role outside the group usually doesn't, so the role that's named may itself have
+  followed another.
 
-Given how many processes counted toward an expectation in each sample (src/outages.stet):
+Outages, given how many processes counted toward an expectation in each sample (src/outages.stet):
 
-- An outage lies within one run of samples that each had too few, and has no time in maintenance. If
-  the date was set during the run, it's only proved to be no longer than the run.
-- It lasts at least the grace, unless no process ever counted. Just then is it "Never seen".
-- It ends in the window. If the date was set during the run, that's only proved of the run.
-- If such a run has a whole grace that ends in the window, with no maintenance in it, and the date
-  wasn't set, the expectation has an outage.
+- An outage lies within one run of samples that each had too few, has no time in maintenance, and ends
+  in the window.
+- It lasts at least the grace, unless no process ever counted. Only then is it "Never seen".
+- If such a run has a whole grace with no maintenance in it, and that grace ends in the window, an
+  outage is found.
 
-Those take a run's dates from its first sample and the time since boot, which has the kernel's 10 ms.
+If the date was set during a run, less is proved: an outage is no longer than the run, the run reaches
+the window, and the rule about "Never seen" and the grace still holds.
 
-Before the report, a sample says that a process it has reported is gone just when the scan of /proc
-lacks it. The history then puts that death between the two samples, and has no other deaths.
+Those rules are about the search for outages. Running it for each expectation with your options, and
+putting its answer in the report, are only tested. So is getting a finding for a mistyped pattern in a
+watch that's shorter than the grace. It's proved that with no expectations, there's no such finding.
 
-The compiler also checks that the program can't start or signal a process, and that apart from its
-help, it has only one way to print to standard output. That's proved to print a report.
+The compiler also checks that the program can't start or signal a process, and that it prints nothing
+to standard output but its help and a report.
 
 ### Where the proofs stop
 
 - They begin at a scan of /proc, or at the changes that were read from a journal. They take a
   command's stable arguments, its label and whether it's ignored as given.
 - They end at the values in the JSON report, and at the RESTARTS, PLANNED and ROLE cells of a row in
-  the table. The table leaves out the ended roles that a "May be a crash loop" finding lists.
-- They rule out a wrong link, wave or leader in the ways above, but don't say that a real one is found,
-  or that a graceful reload isn't counted as a restart.
+  the table. **The exit code is only tested**, and so is the text of a finding. The table leaves out the
+  ended roles that a "May be a crash loop" finding lists.
+- They don't say that a graceful reload is never counted as restarts, that a real wave is found, or
+  that a reported wave is more than chance. REVIEWS.md has cases where these go wrong.
 - They're about runs that finish, and don't rule out a panic.
 
 ## What's checked as it runs
