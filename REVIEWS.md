@@ -80,3 +80,94 @@ README.md or NOTES.md allows each of these, but they could hurt. I saw each one.
 README.md doesn't say that these patterns fail to match, though each does so loudly, as "Never seen":
 `collector` for a script that runs as `python3 /opt/collector`, a role copied from the table with its
 quotes, and a whole command that has a backslash in it.
+
+## 2027-01-07, at f3ab215
+
+The code is the same as in the review above, so I looked elsewhere: at the spec's patterns in one fleet
+at once, upgrades in maintenance, the advice that README.md gives, and how programs are launched. I used
+real processes and generated journals. These were fine:
+
+- 1,500 random journals that mixed dates being set, periods, expectations and `--last`. None gave a
+  panic or exit code 2. I didn't compare their reports with a model.
+- A pool of 5,000, 5,000 roles, 200,000 separate jobs, 365 periods, and a day's loop of a 100 KB command.
+  Each report took under a second, and the 5,000 roles, which crashed at random, made no waves.
+- A full or closed standard output, which gives exit code 2.
+
+I didn't try another user's processes, or setting the real date. Options are the defaults unless they're
+given.
+
+### Bugs, worst first
+
+**7. The broker's waves are blamed on a collector, or on nobody, if a few collectors also loop.**
+- Input: in an hour, a broker crashes 10 times, and each time all ten collectors follow within 1s. Besides
+  that, (a) site 0 dies at an age of 40s and site 1 at 40.5s, or (b) three sites die at independent ages
+  from 20s to 60s. This is the fleet that SPEC.md describes.
+- Right: 10 waves that begin with the broker, and a finding for each looping site. The broker was seen to
+  go first whenever it or the other sites died. With one looping site, it's named for 20 of 20 seeds.
+- Got: (a) a collector is named for 20 of 20 seeds, with the broker listed among its followers. On real
+  processes, with 4 crashes of the broker, it said that site 0 "went first in 9 of 13 waves". (b) No leader
+  for 20 of 20 seeds, as in "No one role went first in enough of 29 waves", nor with 20 such sites in 100.
+
+**8. An upgrade within maintenance raises a finding, by joining one site's crashes to another's.**
+- Input: `/opt/v1/col --site=north` crashes twice. Then, within a declared period, north and south are
+  both stopped, and both are started as `/opt/v2/col`, in that order. Later, south crashes once. Also seen
+  on real processes.
+- Right: no finding and exit code 0, by rule 3. Neither site crashed three times, and the two ran side by
+  side. The same deaths give exit code 0 if the folder stays `v1`.
+- Got: "May be a crash loop: */col --site=*" of 5 processes, and exit code 1. North's old row, with its
+  two real crashes, is gone from the table. With 30 sites that each crashed at most twice, this happened
+  for 10 of 10 seeds, and for none when the sites were upgraded one at a time.
+
+**9. A volatile option's value is taken as stable if it begins with a dash.**
+- Input: (a) a lone worker crashes three times, and its runs are `col --token Qk3x`, `col --token -9fA`,
+  `col --token Zp0c` and `col --token m2Lw`. Report with `--volatile token`. One base64url token in 64 begins
+  so. (b) `col --nonce N` dies every 40s for an hour, and N is a random signed number.
+- Right: one role. (a) Three restarts and exit code 1, by rule 7 of NOTES.md. (b) 89 restarts and nearly
+  100% up, since README.md says that `nonce` is always volatile.
+- Got: (a) two roles, `>=2` restarts, "No suspicious patterns" and exit code 0. (b) `>=45` restarts and
+  50.7% up. A second finding says to use `--volatile` for `col --nonce -*`, which is volatile already.
+
+**10. `--ignore` can't leave out a shell worker's helper without leaving out the worker.**
+- Input: ten healthy bash workers, `./sub`, each loop over `reading=$(curl -s file:///dev/null | wc -c);
+  sleep 1`. Record for a minute, and report with `--ignore curl --ignore wc --ignore sleep`. Then add
+  `--ignore '* (fork)'`, or `--ignore '/bin/bash ./sub (fork)'`.
+- Right: exit code 0, at least once the fork is named. README.md says to leave a helper out with
+  `--ignore`, and that its patterns are like those of `--expect`, where ` (fork)` picks the forks.
+- Got: "Crashes at startup: /bin/bash ./sub (fork)", with 16 deaths and exit code 1. The patterns for the
+  fork do nothing, with no message, and `--ignore '*sub'` hides the workers too. `--depth` can't be given
+  to `report`. A plain `curl` with no subshell adds to that role too, when it's sampled before its exec,
+  though that came only twice in nine minutes of 12 busy workers.
+
+**11. A crash loop gets a green light if its program's changing folder has a space in its path.**
+- Input: real processes, each run from a new folder, as in `/tmp/Solar Hub/tmpeh_tcjyy/col 1`. Eight
+  follow one another, a second apart.
+- Right: "May be a crash loop" and exit code 1, as under `SolarHub`. NOTES.md says that a run's commands
+  may differ in the program's folder.
+- Got: eight roles with no restarts, "No suspicious patterns" and exit code 0.
+
+**12. With address randomization off, a wrapper's exec can go unnoticed for good.**
+- Input: `setarch -R perl wait.pl`, which sleeps for 2s and then execs `perl coll.pl`. Watch it as the same
+  user for 14s, with `--expect '*coll.pl'`.
+- Right: the role `perl coll.pl`, 87% up, and exit code 0, as without `setarch -R`. A process counts under
+  its last program, and NOTES.md excepts only another user's.
+- Got: the role `perl wait.pl`, 100% up, and "Never seen: *coll.pl" with exit code 1.
+
+### For the owner to decide
+
+README.md or NOTES.md allows each of these, or is unclear about it, but they could hurt. I saw each one.
+
+- **Should retries take the lead from the broker?** A broker is down for 10s, five times. Three collectors
+  follow it, 0.4s apart, and are retried after 3s, so each fails twice more at startup. The retries count
+  as waves of their own: "Waves that begin with: col north", in 10 of 15, with the broker as a follower.
+- **Should a few old waves hide a pool's crash loop?** A broker takes down a pool of 100 four times. Later
+  the pool crashes some 7,900 times on its own, up to the last sample. Crashes that close together are one
+  failure, so the only finding is the broker's 4 waves, the latest 38 minutes old. The table has the count.
+- **Should a wrapper that's still waiting meet an expectation?** README.md's own roster line,
+  `*collector --site=north*`, is met by `sh -c 'sleep 15; exec ./collector --site=north'`. A 13s watch, in
+  which the collector never ran, gave exit code 0. README.md says that a process doesn't count "while it was
+  seen in a wrapper", but that's so only once the exec has been seen.
+- **Should a worker that's only ever seen as a zombie give exit code 0?** One exits at once, and its
+  supervisor reaps and replaces it every second. /proc had a new zombie each second, but the report says
+  "No descendants were seen" and "No suspicious patterns". That's the worst crash at startup.
+- **Should services that differ only in their folder be one role?** Three sites that each run `./run` in
+  their own folder, and crash once each, are one role that "Keeps restarting". Nothing names a site.
