@@ -110,3 +110,53 @@ test "waves explain just the followers that failed in them more often than alone
   expect find(roles, usual, 1h * (all.size + 1)) is [found]
     and found.explained.filter(role => 1 <= role <= 3) == explained
 }
+
+type Site = Int where 1 <= it <= 3
+type Sites = Int where 3 <= it <= 6
+
+// Two or three sites fail together, without the broker. The first may be seen to go first.
+data Stumble { first: Site, is_seen_first: Bool, takes_three: Bool }
+type Stumbles = List<Stumble> where it.size <= 12
+type Blackouts = List<Bool> where 3 <= it.size <= 6  // whether the broker was seen to go first
+
+fn majority(firsts: [Size?]) -> Leader? {
+  role = try firsts.filter_map(first => first).first_where(each => {
+    firsts.count(first => first == each) >= max(3, firsts.size / 2 + 1)
+  })
+
+  Leader { role, waves_begun: firsts.count(first => first == role) }
+}
+
+// The broker is role 0, and each blackout takes every site.
+test "waves that take few of a group's roles can't change who's blamed for those that take most" (
+  sites: Sites,
+  blackouts: Blackouts,
+  stumbles: Stumbles,
+) {
+  var deaths = List.filled(sites + 1, List<Int>()), all = List<Size?>(), large = List<Size?>()
+  for is_seen_first in blackouts {
+    time = (all.size + 1) * 150_000
+    for role in 0..=sites {
+      deaths[role].push(time + Int(role > 0 and is_seen_first) * 500)
+    }
+
+    all.push(if is_seen_first { 0 } else { none })
+    large.push(all[all.size - 1])
+  }
+
+  for stumble in stumbles {
+    (time, size) = ((all.size + 1) * 150_000, 2 + Int(stumble.takes_three))
+    for n in 0..size {
+      role = (stumble.first - 1 + n) % 3 + 1
+      deaths[role].push(time + Int(n > 0 and stumble.is_seen_first) * 500)
+    }
+
+    all.push(if stumble.is_seen_first { stumble.first } else { none })
+    if size * 2 > deaths.size { large.push(all[all.size - 1]) }
+  }
+
+  told = if majority(large)?.role == majority(all)?.role { all } else { large }
+  expect waves_in(deaths) is [found]
+    and (found.roles.size, found.count) == (deaths.size, told.size)
+    and found.leader == majority(told)
+}
