@@ -83,6 +83,8 @@ None.
   that in under 1 report in 20. So a larger fleet or a shorter watch takes more waves.
 - A wave takes any two of a group's roles, so a role that's listed needn't have been in every one. Waves
   stand in for its "Keeps restarting" only if most of its own failures were in them.
+- A finding that's about just a group's large waves lists only the roles that were in one, and only
+  those waves stand in for a role's "Keeps restarting". Any crash in the group can still take the lead.
 - Roles that each die at a fixed age can't be told from a wave. The finding says that they may only be
   in step.
 - An expectation is matched against a process's last command, as it was and not as its role shows it.

@@ -84,6 +84,11 @@ time that a process was seen to spend in a wrapper, as in `sh -c 'sleep 5; exec 
   - the death of an ignored process
   - a planned or unreplaced death within `--startup` of starting, such as a brief helper's
   - a crash of a role outside the group
+- A wave is *large* if it took more than half of its group's roles. If a group has `--repeats` large
+  waves, its leader is found from those alone. Where that changes the answer, to another role or to none,
+  the finding is about just those waves, and the other crashes are each role's own. So a broker can still
+  be outvoted by collectors that loop together, if they're more than half of the group, or if fewer than
+  `--repeats` of its own waves were large.
 
 ### Saying what should be running
 

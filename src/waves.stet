@@ -7,7 +7,8 @@ import ./roles { Role }
 
 // Waves that keep going through the same roles, which are given by their positions in a list.
 pub data Waves {
-  roles: List<Size>,
+  group: List<Size>,      // the roles that fail together
+  roles: List<Size>,      // those that were in one of these waves
   explained: List<Size>,  // those whose failures are mostly in these waves
   count: Size,
   leader: Leader?,
@@ -39,10 +40,12 @@ spec fn may_begin_wave(first: Death, deaths: [Death], roles: [Role], criteria: C
 
 // Each wave takes two crashes, and a leader went first in most of the waves.
 pub spec fn Waves.is_borne_out(self, roles: [Role], criteria: Criteria) -> Bool {
-  deaths = deaths_among(@roles, roles)
-  coupling.is_set_of_roles(@roles, roles.size)
+  deaths = deaths_among(@group, roles)
+  coupling.is_set_of_roles(@group, roles.size)
+    and coupling.is_set_of_roles(@roles, roles.size)
+    and (every at in @roles { @group.has(at) })
     and criteria.repeats <= @count
-    and @count * 2 <= deaths.size
+    and @count * 2 <= deaths_among(@roles, roles).size
     and if @leader is some(found) {
       @roles.has(found.role)
         and criteria.repeats <= found.waves_begun <= @count
@@ -71,19 +74,21 @@ fn first_to_go(wave: Wave) -> Death? {
   if wave[1..].all(other => first.gone_by.boot <= other.last_seen) { first } else { none }
 }
 
-fn split(take timeline: List<Death>, window: Duration) -> List<Wave> {
-  claim result.size * 2 <= (old timeline).size
-  claim every death: Death {
-    result.count(wave => wave[0] == death) <= (old timeline).count_of(death)
+// Each onset in these waves is one of `deaths`, and none is used twice.
+spec fn are_made_of(all: [Wave], deaths: [Death]) -> Bool {
+  every death: Death {
+    all.sum(wave => wave.count_of(death)) <= deaths.count_of(death)
   }
+}
+
+fn split(take timeline: List<Death>, window: Duration) -> List<Wave> {
+  claim are_made_of(result, old timeline)
 
   timeline.sort_by_int(onset => onset.last_seen)
   var found = List<Wave>(), start = 0
   for end in 1..timeline.size + 1 {
-    invariant 0 <= start < end and start <= timeline.size and found.size * 2 <= start
-    invariant every death: Death {
-      found.count(wave => wave[0] == death) <= timeline[..start].count_of(death)
-    }
+    invariant 0 <= start < end and start <= timeline.size
+    invariant are_made_of(found, timeline[..start])
 
     if end < timeline.size and coupling.spread(timeline[end - 1], timeline[end]) <= window {
       continue
@@ -94,6 +99,11 @@ fn split(take timeline: List<Death>, window: Duration) -> List<Wave> {
   }
 
   found
+}
+
+// It took more than half of its group's roles. One role can have several onsets in a long wave.
+fn is_large(wave: Wave, group_size: Size) -> Bool {
+  Set.of(wave.map(onset => onset.role)).size * 2 > group_size
 }
 
 // A wave has only onsets, so it can leave out a crash that came just before it, late in a long
@@ -154,6 +164,10 @@ fn leader(firsts: [Death], wave_count: Size, repeats: Int) -> Leader? {
 
 // A role needn't be in every wave of its group.
 fn onsets_by_role(all: [Wave]) -> Map<Size, Int> {
+  claim every wave in all {
+    every onset in wave { result.has(onset.role) }
+  }
+
   var tally = Map<Size, Int>()
   for wave in all {
     for onset in wave { tally.increment(onset.role) }
@@ -188,9 +202,6 @@ proof fn onsets_are_deaths(members: [Size], roles: [Role], onsets: [List<Death>]
       <= deaths_among(members, roles).count_of(death)
   }
 
-  claim members.flat_map(at => onsets[at]).size <= deaths_among(members, roles).size
-  claim every death in deaths_among(members, roles) { members.has(death.role) }
-
   prove every death: Death {
     members.flat_map(at => onsets[at]).count_of(death)
       <= deaths_among(members, roles).count_of(death)
@@ -202,36 +213,82 @@ proof fn onsets_are_deaths(members: [Size], roles: [Role], onsets: [List<Death>]
       death,
     )
   }
+}
 
-  counting.part_counts_less(
-    members.flat_map(at => onsets[at]),
-    deaths_among(members, roles),
-    death => true,
+// Leaving out roles that were in none of the waves leaves two crashes for each.
+proof fn two_deaths_each(all: [Wave], group: [Size], is_taken: fn(Size) -> Bool, roles: [Role]) {
+  require are_made_of(all, deaths_among(group, roles))
+  require every wave in all {
+    every onset in wave { is_taken(onset.role) }
+  }
+
+  claim all.size * 2 <= deaths_among(group.filter(is_taken), roles).size
+
+  taken = group.filter(is_taken)
+  in_waves = all.flat_map(wave => wave)
+  prove every death in in_waves {
+    in_waves.count_of(death) <= deaths_among(taken, roles).count_of(death)
+  } by {
+    counting.copies_by_pieces(all, wave => wave, death)
+    prove is_taken(death.role)
+    keeps_death(group, is_taken, roles, death)
+  }
+
+  counting.part_counts_less(in_waves, deaths_among(taken, roles), death => true)
+  counting.size_by_pieces(all, wave => wave)
+}
+
+proof fn keeps_death(group: [Size], is_taken: fn(Size) -> Bool, roles: [Role], death: Death) {
+  require is_taken(death.role)
+  claim deaths_among(group.filter(is_taken), roles).count_of(death)
+    == deaths_among(group, roles).count_of(death)
+
+  counting.copies_by_pieces(
+    group,
+    at => coupling.deaths_of(at, roles.get(at)?.crashes else []),
+    death,
+  )
+  counting.copies_by_pieces(
+    group.filter(is_taken),
+    at => coupling.deaths_of(at, roles.get(at)?.crashes else []),
+    death,
   )
 }
 
-// Returns none if these roles had too few waves. `onsets` has each role's.
-fn waves_of(
-  members: List<Size>,
+proof fn part_is_set(group: [Size], is_taken: fn(Size) -> Bool, role_count: Int) {
+  require coupling.is_set_of_roles(group, role_count)
+  claim coupling.is_set_of_roles(group.filter(is_taken), role_count)
+  decreases group.size
+
+  if group.size > 0 { part_is_set(group[..group.size - 1], is_taken, role_count) }
+}
+
+proof fn firsts_are_onsets(all: [Wave]) {
+  claim every death: Death {
+    all.count(wave => wave[0] == death) <= all.sum(wave => wave.count_of(death))
+  }
+}
+
+// Returns none if there are no waves. `onsets` has each role's.
+fn summarize(
+  all: [Wave],
+  group: List<Size>,
   roles: [Role],
   onsets: [List<Death>],
   all_exits: [Death],
   criteria: Criteria,
 ) -> Waves? {
-  proved require coupling.is_set_of_roles(members, roles.size) and are_onsets_of(onsets, roles)
+  proved require coupling.is_set_of_roles(group, roles.size) and all.size >= criteria.repeats
+  proved require are_made_of(all, deaths_among(group, roles))
   proved require exits.is_timeline(all_exits, roles, criteria)
   claim if result is some(found) {
     found.is_borne_out(roles, criteria) and every at in found.explained { found.roles.has(at) }
   }
 
-  spec deaths = deaths_among(members, roles)
-  (repeats, window) = (criteria.repeats, criteria.wave_window)
-  all = split(members.flat_map(at => onsets[at]), window)
-  if all.size < repeats { return none }
-  firsts = beginnings(all, all_deaths(members, roles), window)
+  spec deaths = deaths_among(group, roles)
+  firsts = beginnings(all, all_deaths(group, roles), criteria.wave_window)
     .filter(first => exits.is_ahead_of(first, all_exits, criteria))
-  proof onsets_are_deaths(members, roles, onsets)
-  prove counting.is_part_of(firsts, deaths)
+  prove counting.is_part_of(firsts, deaths) by { firsts_are_onsets(all) }
   prove every role: Size {
     firsts.count(first => first.role == role) <= deaths.count(
       death => death.role == role and may_begin_wave(death, deaths, roles, criteria)
@@ -245,14 +302,45 @@ fn waves_of(
   }
 
   in_waves = onsets_by_role(all)
+  taken = group.filter(at => in_waves.has(at))
+  proof part_is_set(group, at => in_waves.has(at), roles.size)
+  proof two_deaths_each(all, group, at => in_waves.has(at), roles)
+  prove every first in firsts { taken.has(first.role) }
   Waves {
-    roles: members,
-    explained: members.filter(at => (in_waves.get(at) else 0) * 2 > onsets[at].size),
+    group,
+    roles: taken,
+    explained: taken.filter(at => in_waves[at] * 2 > onsets[at].size),
     count: all.size,
-    leader: leader(firsts, all.size, repeats),
+    leader: leader(firsts, all.size, criteria.repeats),
     longest: try all.map(wave => coupling.spread(wave[0], wave[wave.size - 1])).max(),
     latest: try all.map(wave => wave[0].gone_by.wall).max(),
   }
+}
+
+// Returns none if these roles had too few waves.
+fn waves_of(
+  group: List<Size>,
+  roles: [Role],
+  onsets: [List<Death>],
+  all_exits: [Death],
+  criteria: Criteria,
+) -> Waves? {
+  proved require coupling.is_set_of_roles(group, roles.size) and are_onsets_of(onsets, roles)
+  proved require exits.is_timeline(all_exits, roles, criteria)
+  claim if result is some(found) {
+    found.is_borne_out(roles, criteria) and every at in found.explained { found.roles.has(at) }
+  }
+
+  all = split(group.flat_map(at => onsets[at]), criteria.wave_window)
+  if all.size < criteria.repeats { return none }
+  proof onsets_are_deaths(group, roles, onsets)
+  of_all = try summarize(all, group, roles, onsets, all_exits, criteria)
+
+  // A few roles that often fail together would otherwise outvote the one that takes down the rest.
+  large = all.filter(wave => is_large(wave, group.size))
+  if large.size < criteria.repeats or large.size == all.size { return of_all }
+  of_large = try summarize(large, group, roles, onsets, all_exits, criteria)
+  if of_large.leader?.role == of_all.leader?.role { of_all } else { of_large }
 }
 
 pub fn find(roles: [Role], criteria: Criteria, watched: Duration) -> List<Waves> {
@@ -265,5 +353,5 @@ pub fn find(roles: [Role], criteria: Criteria, watched: Duration) -> List<Waves>
   groups = coupling.groups(onsets, criteria.repeats, window, watched)
   if groups.is_empty() { return [] }
   all_exits = exits.timeline(roles, criteria)
-  groups.filter_map(members => waves_of(members, roles, onsets, all_exits, criteria))
+  groups.filter_map(group => waves_of(group, roles, onsets, all_exits, criteria))
 }

@@ -15,6 +15,7 @@ fn delayed(delays: [Int]) -> List<Int> {
 test "a wave begins with the role that goes first" {
   expect waves_in([delayed([500; 3]), delayed([0; 3]), delayed([100; 3])]) == [
     Waves {
+      group: [0, 1, 2],
       roles: [0, 1, 2],
       explained: [0, 1, 2],
       count: 3,
@@ -72,7 +73,8 @@ test "three roles that always fail together get the leader that the outages had"
 }
 
 test "a wave lasts for as long as each onset is within the window of the one before" {
-  (delay, count) = each((2200, 3), (2300, 6))
+  // Whole, the three waves are large and have a leader. Cut in two, they count beside the others.
+  (delay, count) = each((2200, 3), (2300, 9))
   steps = [0, 300, delay, delay + 300].map(offset => {
     List.filled_by(3, n => (n + 1) * 300_000 + offset)
   })
@@ -80,7 +82,7 @@ test "a wave lasts for as long as each onset is within the window of the one bef
   // The second and third roles meet on three other occasions, which makes the four one group.
   others: List<Int> = [1_500_000, 1_800_000, 2_100_000]
   expect waves_in([steps[0], steps[1] + others, steps[2] + others, steps[3]]) is [found]
-    and found.count == count + others.size
+    and found.count == count
 }
 
 // Whether a follower is in one of the broker's outages, and whether it then crashes on its own.
@@ -159,4 +161,42 @@ test "waves that take few of a group's roles can't change who's blamed for those
   expect waves_in(deaths) is [found]
     and (found.roles.size, found.count) == (deaths.size, told.size)
     and found.leader == majority(told)
+}
+
+// The waves of a broker and three sites, and `small` more that take just the last site and a fifth
+// role.
+fn with_neighbor(large: Size, small: Size) -> List<List<Int>> {
+  blackouts = List.filled_by(large, n => (n + 1) * 100_000)
+  stumbles = List.filled_by(small, n => (n + 10) * 100_000)
+  following = blackouts.map(time => time + 500)
+  [blackouts, following, following, following + stumbles, stumbles.map(time => time + 900)]
+}
+
+test "a finding about just the large waves has their roles and times, and explains no other crash" {
+  expect waves_in(with_neighbor(3, 4)) == [
+    Waves {
+      group: [0, 1, 2, 3, 4],
+      roles: [0, 1, 2, 3],
+      explained: [0, 1, 2],
+      count: 3,
+      leader: Leader { role: 0, waves_begun: 3 },
+      longest: 600ms,
+      latest: stamp(300_100).wall,
+    },
+  ]
+}
+
+test "fewer large waves than --repeats change nothing" {
+  var deaths = with_neighbor(3, 4)
+
+  // The last wave takes only two roles, and the sites that it misses meet the broker later.
+  for role in [1, 2] { deaths[role][2] = (20 + role) * 100_000 + 500 }
+  deaths[0].extend([2_100_000, 2_200_000])
+  expect waves_in(deaths) is [found] and (found.count, found.leader?.role) == (9, 0)
+}
+
+test "a role that fails twice in one wave doesn't make it large" {
+  death = Death { role: 0, last_seen: 0, gone_by: stamp(100) }
+  wave = [0, 1, 0].map(role => Death { ..death, role })
+  expect is_large(wave, 3) and not is_large(wave, 4)
 }
