@@ -634,6 +634,35 @@ test "nor does a log that's named for the minute" with scenarios {
   })
 }
 
+test "nor does a value that's joined to a short option" with scenarios {
+  with_supervisor(() => {
+    workers = [
+      Worker { command: "col -l/tmp/col.GGWOSN", from: 0, until: 39_600, age: 500 },
+      Worker { command: "col -l/tmp/col.kTqzXa", from: 39_600, until: 79_600, age: 40 },
+      Worker { command: "col -l/tmp/col.Bhuw3e", from: 79_800, until: 119_800, age: 180 },
+      Worker { command: "col -l/tmp/col.PnRdyc", from: 119_800, age: 120 },
+    ]
+
+    expect report_on(workers, 140s) == CommandResult {
+      exit_code: 1,
+      stdout: """
+        Watched sup (pid 1) for 2m20s from 2027-01-07T00:00:00Z.
+        Counts are minimums. Samples were up to 0.20s apart, and a shorter life can go unseen.
+
+        ALIVE  RESTARTS  PLANNED     UP  THIS RUN  LONGEST  ROLE
+            1       >=0      >=0  14.5%     20.3s    20.3s  col -l/tmp/col.PnRdyc
+
+        Suspicious patterns:
+        - May be a crash loop: col -l*
+          4 processes followed one another, with different arguments at each *. The table omits those that ended.
+          If they're one role, say so with --volatile or --volatile-word. The first was:
+            col -l/tmp/col.GGWOSN
+
+        """,
+    }
+  })
+}
+
 test "sites that run side by side, and graceful reloads, aren't a crash loop" with scenarios {
   with_supervisor(() => {
     var workers: List<Worker> = [
