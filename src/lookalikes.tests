@@ -76,3 +76,17 @@ test "a number that changes with each run is pointed out, wherever in the comman
   commands = List.filled_by(3, n => "{line[..at]}{Int(first) + n * 997}{line[at..]}")
   expect runs(commands.map(command => command[..])) is [run] and run.starts_with("3 of ")
 }
+
+// The roles of a lone worker that has each of these commands once.
+fn in_turn(commands: [Command]) -> List<Role> {
+  List.filled_by(
+    commands.size,
+    n => Role.new(commands[n], [ended(n, n * 1000, n * 1000 + 900)], []),
+  )
+}
+
+test "any text that's joined to an option may change with each run" (values: [Text; 3]) {
+  option = each("-l", "-l=", "-vl", "-é", "-4", "--log=")
+  commands = values.map(value => Command { words: ["col", "{option}{value}", "--site=north"] })
+  expect find(in_turn(commands), [], 2) is [run] and run.commands == commands
+}
