@@ -15,7 +15,7 @@ None.
    deaths count.
 6. Watching does nothing to the watched: no process is signaled, traced or started.
 7. A lone worker that crashes `--repeats` times outside maintenance gets a finding, even if an option
-   takes a new value every few runs. It's lone if no process with a command like its own ever runs
+   takes a new value every few runs, joined to it or not. It's lone if no process with a command like its own ever runs
    beside it, and a value is new if it hasn't had it before. With `--last`, the crashes are the window's.
 8. An outage never takes in a sample that had enough processes, or time in maintenance.
 9. Too few workers in every sample for the whole grace, outside maintenance, always gives a finding,
@@ -63,7 +63,8 @@ None.
   them, but then counts all of the run's processes, planned ones too. The JSON has a command for each,
   in order. A pool's runs are one finding, and are listed one after another.
 - A run's commands may differ in values, in the program's folder and in any number, but not otherwise
-  in the program's name, its title or the names of its options.
+  in the program's name, its title or the names of its options. After one leading dash, the name is just
+  the first letter or number. The finding shows `-l*` unless only numbers or what follows `=` differ.
 - A death with no replacement is no restart. A role that stays down shows "down", and raises no
   finding unless it's expected, since a finished job looks the same.
 - A restart is planned if any moment from the last sighting to the replacement's first is in a period,

@@ -74,6 +74,9 @@ time that a process was seen to spend in a wrapper, as in `sh -c 'sleep 5; exec 
   with `--volatile-word '/tmp/job.*'`. One that comes back to its old values can hide a crash loop
   until you do. These options are always volatile: attempt, fd, nonce, parent-pid, pid, ppid, run-id,
   session-id, started-at and timestamp.
+- For "May be a crash loop", all after the first letter may differ in an argument with one leading dash,
+  as in `col -l*`. So `-listen` and `-log` look alike too, and separate jobs that follow one another can
+  raise it. A value that's joined to a long option needs its `=`, unless only its numbers change.
 - A helper that a worker runs over and over looks like a crash loop. Leave it out with
   `--ignore curl`, or follow only the supervisor's own children with `--depth 1`.
 - A role doesn't begin a wave if another role had a death within the wave window, and that was seen

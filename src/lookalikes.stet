@@ -61,12 +61,24 @@ fn program_shape(word: Str) -> Text {
   without_numbers(word)
 }
 
+fn option_name(word: Str) -> Text { without_numbers(word.cut('=').0) }
+
+// After one dash, all that follows the first letter may be a value, as in -l/tmp/log.
+fn option_shape(word: Str) -> Text {
+  name = option_name(word)
+  if not name.starts_with("--") and name.bytes.decode_char(1) is some((_, size)) {
+    return name[..1 + size]
+  }
+
+  name
+}
+
 // Keeps just the names of the program and its options.
 fn shape(command: Command) -> Command {
   words = List.filled_by(command.words.size, at => {
     word = command.words[at]
     if at == 0 { return program_shape(word) }
-    if word.starts_with("-") { without_numbers(word.cut('=').0) } else { Text() }
+    if word.starts_with("-") { option_shape(word) } else { Text() }
   })
 
   Command { words, is_fork: command.is_fork }
@@ -80,8 +92,12 @@ fn pattern(commands: [Command]) -> Command {
     if commands.all(command => command.words[at] == word) { return copy word }
     if at == 0 { return program_shape(word) }
     if not word.starts_with("-") { return "*" }
-    (name, value) = word.cut('=')
-    if value is none { without_numbers(name) } else { "{without_numbers(name)}=*" }
+    name = option_name(word)
+    if commands.any(command => option_name(command.words[at]) != name) {
+      return "{option_shape(word).trim_suffix("*")}*"
+    }
+
+    if word.has('=') { "{name}=*" } else { name }
   })
 
   Command { words, is_fork: first.is_fork }

@@ -24,6 +24,16 @@ test "so are those that differ in a short option's number, a program's folder or
   expect runs(["c:7-read", "c:81-read", "c:9-read"]) == ["3 of c:*-read"]
 }
 
+test "a short option is cut to its letter only if more than numbers or what follows = differ" {
+  expect runs(["c -lqa", "c -lxb", "c -l"]) == ["3 of c -l*"]
+  expect runs(["c -Da=1", "c -Da=2", "c -Db=3"]) == ["3 of c -D*"]
+  expect runs(["c -9fA", "c -12x", "c -3"]) == ["3 of c -*"]
+  expect runs(["c -l/a7.log", "c -l/a8.log", "c -l/a9.log"]) == ["3 of c -l/a*.log"]
+  expect runs(["c -log=qa", "c -log=xb", "c -log=zc"]) == ["3 of c -log=*"]
+  expect runs(["c --la", "c --lb", "c --lc"]).is_empty()
+    and runs(["c -é", "c -è", "c -ê"]).is_empty()
+}
+
 test "a title keeps what comes before its slash" {
   expect program_shape("collector: 7/90 sites") == "collector: */* sites"
 }
