@@ -697,6 +697,36 @@ test "sites that run side by side, and graceful reloads, aren't a crash loop" wi
   })
 }
 
+test "nor are sites that are all stopped, and started from a new folder" with scenarios {
+  with_supervisor(() => {
+    workers = [
+      Worker { command: "/opt/v1/col --site=north", from: 0, until: 10_000, age: 500 },
+      Worker { command: "/opt/v1/col --site=north", from: 10_200, until: 35_000, age: 150 },
+      Worker { command: "/opt/v1/col --site=north", from: 35_200, until: 100_000, age: 150 },
+      Worker { command: "/opt/v1/col --site=south", from: 0, until: 101_000, age: 500 },
+      Worker { command: "/opt/v2/col --site=north", from: 105_000 },
+      Worker { command: "/opt/v2/col --site=south", from: 106_000, until: 200_000 },
+      Worker { command: "/opt/v2/col --site=south", from: 200_200, age: 150 },
+    ]
+
+    expect report_on(workers, 5m, "--maintenance 2027-01-07T00:01:30Z/30s") == CommandResult {
+      stdout: """
+        Watched sup (pid 1) for 5m00s from 2027-01-07T00:00:00Z.
+        Counts are minimums. Samples were up to 0.20s apart, and a shorter life can go unseen.
+
+        ALIVE  RESTARTS  PLANNED     UP  THIS RUN  LONGEST  ROLE
+            0       >=2      >=0  33.1%      down    1m04s  /opt/v1/col --site=north
+            0       >=0      >=0  33.6%      down    1m41s  /opt/v1/col --site=south
+            1       >=0      >=0  65.0%     3m15s    3m15s  /opt/v2/col --site=north
+            1       >=1      >=0  64.5%     1m39s    1m39s  /opt/v2/col --site=south
+
+        No suspicious patterns.
+
+        """,
+    }
+  })
+}
+
 test "sites that never came, stayed down or were down for a while" with scenarios {
   with_supervisor(() => {
     workers = [
