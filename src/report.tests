@@ -222,6 +222,46 @@ test "sites that run side by side are no run, however their crashes and reloads 
   expect not found.any(finding => finding is :changing_arguments(_))
 }
 
+type Crashes = Int where 0 <= it <= 3
+type Slot = Int where 0 <= it <= 4  // in samples
+
+// A site's crashes before and after an upgrade, and how late it's stopped and started in that.
+data Site { before: Crashes, after: Crashes, stop: Slot, start: Slot }
+type Sites = List<Site> where 1 <= it.size <= 4
+
+// It's down from `stop` to `start`, and crashes at times that are no other site's.
+fn Site.workers(self, number: Int, stop: Int, start: Int) -> List<Worker> {
+  times = List.filled_by(3, n => (n + 1) * 100_000 + number * 10_000)
+  var earlier = succession(_ => "/opt/old/col --site={number}", times[..@before], delay: 0)
+  earlier[@before].until = stop
+  var later =
+    succession(_ => "/opt/new/col --site={number}", times[..@after].map(t => t + 600_000), delay: 0)
+  later[0].from = start
+  earlier + later
+}
+
+test "an upgrade joins no site's crashes to another's, and a site that's upgraded alone keeps its own" (
+  sites: Sites,
+  is_one_at_a_time: Bool,
+) {
+  var workers = List<Worker>(), planned = List<Int>(), expected = List<Text>()
+  for number, site in sites {
+    middle = 500_000 + Int(is_one_at_a_time) * number * 10_000
+    workers.append(site.workers(number, middle - site.stop * 200, middle + site.start * 200))
+    planned.push(middle - 100)
+
+    // A role with three crashes has a finding of its own.
+    is_loop = site.before + site.after >= 3 and max(site.before, site.after) < 3
+    if is_loop and (is_one_at_a_time or sites.size == 1) { expected.push("*/col --site={number}") }
+  }
+
+  runs = findings_of(workers, 1_000_000, planned).filter_map(finding => {
+    if finding is :changing_arguments(run) { copy run.pattern } else { none }
+  })
+
+  expect runs.sorted() == expected
+}
+
 test "graceful reloads raise nothing, however often an option takes a new value" (
   reloads: List<(Overlap, Bool)>,
   pick: Size,
