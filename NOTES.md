@@ -15,8 +15,9 @@ None.
    deaths count.
 6. Watching does nothing to the watched: no process is signaled, traced or started.
 7. A lone worker that crashes `--repeats` times outside maintenance gets a finding, even if an option
-   takes a new value every few runs, joined to it or not. It's lone if no process with a command like its own ever runs
-   beside it, and a value is new if it hasn't had it before. With `--last`, the crashes are the window's.
+   takes a new value every few runs, joined to it or not, or its program moves to a new folder in
+   maintenance. It's lone if no process with a command like its own ever runs beside it, and a value or a
+   folder is new if it hasn't had it before. With `--last`, the crashes are the window's.
 8. An outage never takes in a sample that had enough processes, or time in maintenance.
 9. Too few workers in every sample for the whole grace, outside maintenance, always gives a finding,
    unless that outage ended before the window.
@@ -59,6 +60,10 @@ None.
   between roles, stopped the one or started the other. Each role's own counts stay as they are.
 - So a graceful reload ends a run, and a worker that crashes twice between reloads, each with a new
   value, gets no such finding.
+- Workers are down together in maintenance if their commands look alike, each has left its role, and at
+  some moment of a period each was between its last sighting and the first of what followed it. One that
+  has a finding of its own counts, and one that comes back in the same role doesn't. One that nothing
+  followed counts only in the period that stopped it.
 - It takes `--repeats` steps outside maintenance in one such run, whether within roles or between
   them, but then counts all of the run's processes, planned ones too. The JSON has a command for each,
   in order. A pool's runs are one finding, and are listed one after another.

@@ -77,6 +77,11 @@ time that a process was seen to spend in a wrapper, as in `sh -c 'sleep 5; exec 
 - For "May be a crash loop", all after the first letter may differ in an argument with one leading dash,
   as in `col -l*`. So `-listen` and `-log` look alike too, and separate jobs that follow one another can
   raise it. A value that's joined to a long option needs its `=`, unless only its numbers change.
+- Where two or more workers that look alike are down together in maintenance, as in an upgrade to a new
+  folder, no such run goes on from one role to another there. So a site's crashes before and after it
+  aren't added up. They are if the sites are upgraded one at a time, with a sample in between. Sites can
+  still be taken for one another if they're down together outside maintenance, or if they're upgraded one
+  at a time and some have a finding of their own.
 - A helper that a worker runs over and over looks like a crash loop. Leave it out with
   `--ignore curl`, or follow only the supervisor's own children with `--depth 1`.
 - A role doesn't begin a wave if another role had a death within the wave window, and that was seen

@@ -3,6 +3,7 @@
 import ./counting
 import ./lives { BootTime, Life }
 import ./reloads
+import ./upgrades { Upgrades }
 
 // The times for which two processes were known to be alive have more than an instant in common, or
 // one sample may have had both.
@@ -127,9 +128,15 @@ fn Line.span(self) -> Life {
   Life { ..@lives[0], last_seen: @latest().last_seen, gone_by: @latest().gone_by }
 }
 
+// The line with its span in place of its processes.
+pub fn Line.outline(self) -> Line {
+  Line { lives: [@span()], began_in_reload: @began_in_reload, ended_in_reload: @ended_in_reload }
+}
+
 // Links whole lines of several roles, as `link` does processes. A reload may have been within one
-// role, or from one role to another.
-pub fn join(take parts: List<Line>) -> List<Line> {
+// role, or from one role to another. Like a reload, one of these upgrades neither leaves a vacancy
+// nor fills one.
+pub fn join(take parts: List<Line>, upgraded: Upgrades = Upgrades {}) -> List<Line> {
   claim every life: Life { copies_in(result, life) == copies_in(old parts, life) }
 
   var lines = List<Line>(), ended = List<Size>()
@@ -142,7 +149,8 @@ pub fn join(take parts: List<Line>) -> List<Line> {
     first = part.lives[0]
     began_in_reload = part.began_in_reload or reloaded.started.has(first.id)
     ended_in_reload = part.ended_in_reload or reloaded.stopped.has(first.id)
-    vacancy = if began_in_reload { none } else { take_vacancy(lines, edit ended, first) }
+    is_new = began_in_reload or upgraded.started.has(first.id)
+    vacancy = if is_new { none } else { take_vacancy(lines, edit ended, first) }
     position = vacancy else lines.size
     if vacancy is none {
       lines.push(Line { lives: take part.lives, began_in_reload })
@@ -151,16 +159,33 @@ pub fn join(take parts: List<Line>) -> List<Line> {
     }
 
     lines[position].ended_in_reload = ended_in_reload
-    add_vacancy(lines, edit ended, position)
+    if not upgraded.stopped.has(first.id) { add_vacancy(lines, edit ended, position) }
   }
 
   lines
 }
 
+// A line that fell vacant, and any that `join` would put after it. Each is given by its span.
+pub data Vacancy { ended: Life, replacement: Life? }
+
+pub fn vacancies(take outlines: List<Line>) -> List<Vacancy> {
+  var found = List<Vacancy>()
+  for line in join(outlines) {
+    for at, ended in line.lives {
+      replacement = line.lives.get(at + 1)
+      if replacement is not none or line.is_vacant() { found.push(Vacancy { ended, replacement }) }
+    }
+  }
+
+  found
+}
+
+fn Line.is_vacant(self) -> Bool { @latest().has_ended() and not @ended_in_reload }
+
 // Adds the line at `position` to `ended`, if it has fallen vacant.
 fn add_vacancy(lines: [Line], edit ended: List<Size>, position: Size) {
+  if not lines[position].is_vacant() { return }
   latest = lines[position].latest()
-  if not latest.has_ended() or lines[position].ended_in_reload { return }
   at = ended.partition_point(line => lines[line].latest().last_seen.boot <= latest.last_seen.boot)
   ended.insert(at, position)
 }

@@ -7,6 +7,7 @@ import ./lives { BootTime, Life, ProcessId }
 import ./maintenance { Period }
 import ./restarts
 import ./roles { Role }
+import ./upgrades { Upgrades }
 
 // `pattern` has a * wherever the commands differ.
 pub data Run { pattern: Command, lines: List<Line>, commands: List<Command> }
@@ -129,6 +130,20 @@ fn lines_by_shape(roles: [Role], repeats: Int) -> List<List<Line>> {
   by_shape.values()
 }
 
+// This takes in every role, since a site with a finding of its own can be mixed up with another
+// too.
+fn upgrades_of(roles: [Role], periods: [Period]) -> Upgrades {
+  var found = Upgrades {}, by_shape = Map<Command, List<Line>>()
+  if periods.is_empty() { return found }
+  for role in roles {
+    by_shape.get_or_insert(shape(role.command), []).append(role.lines.map(line => line.outline()))
+  }
+
+  for _, alike in by_shape { found.add_among(alike, periods) }
+
+  found
+}
+
 // The part of each line that's in the window, if that has enough crashes.
 fn suspect_parts(joined: [Line], periods: [Period], repeats: Int, since: BootTime) -> List<Line> {
   claim every part in result { restarts.unplanned_steps(part, periods).size >= repeats }
@@ -150,13 +165,14 @@ fn suspect_lines(roles: [Role], periods: [Period], repeats: Int, since: BootTime
   claim are_suspect(result, roles, periods, repeats) and are_in_window(result, since)
 
   var found = List<Line>()
+  upgraded = upgrades_of(roles, periods)
   groups = lines_by_shape(roles, repeats)
   for done, alike in groups {
     invariant every life: Life {
       copies_in(found, life) <= groups[..done].sum(each => copies_in(each, life))
     }
 
-    found.append(suspect_parts(lines.join(alike), periods, repeats, since))
+    found.append(suspect_parts(lines.join(alike, upgraded), periods, repeats, since))
   }
 
   found

@@ -100,3 +100,45 @@ test "any text that's joined to an option may change with each run" (values: [Te
   commands = values.map(value => Command { words: ["col", "{option}{value}", "--site=north"] })
   expect find(in_turn(commands), [], 2) is [run] and run.commands == commands
 }
+
+// North crashes once, is upgraded from 50 s to 60 s in a longer period, and crashes again. Each of
+// the others is a process of its own role, with its start and its last sighting.
+fn is_north_a_run(others: [(Int, Int)]) -> Bool {
+  periods = [
+    Period { start: stamp(20_000).wall, end: stamp(30_000).wall },
+    Period { start: stamp(40_000).wall, end: stamp(70_000).wall },
+  ]
+
+  north = [
+    ("/old/c", [ended(1, 0, 5000), ended(2, 5100, 50_000)]),
+    ("/new/c", [ended(3, 60_000, 80_000), ended(4, 80_100, 99_000)]),
+  ]
+
+  all = north.map(((file, lives)) => Role.new(Command { words: [file, "north"] }, lives, periods))
+    + List.filled_by(others.size, n => {
+      life = ended(10 + n, others[n].0, others[n].1)
+      Role.new(Command { words: ["/old/c", "{n}"] }, [life], periods)
+    })
+
+  not find(all, periods, 2).is_empty()
+}
+
+test is_north_a_run {
+  []                              => true
+  [(0, 10_000)]                   => true   // retired long before
+  [(0, 25_000)]                   => true   // retired in an earlier period
+  [(0, 45_000)]                   => false  // stopped with it, and never started
+  [(0, 10_000), (61_000, 99_000)] => false  // already down, and started with it
+  [(0, 49_900), (50_000, 99_000)] => true   // back in north's last sample
+  [(0, 49_900), (50_100, 99_000)] => false
+  [(0, 60_000), (60_100, 99_000)] => true  // still there in the new north's first
+}
+
+test "workers that are down together outside maintenance still make runs" {
+  periods = [Period { start: stamp(90_000).wall, end: stamp(99_000).wall }]
+  all = List.filled_by(6, n => {
+    Role.new(Command { words: ["c", "{n}"] }, [ended(n, n / 2 * 1000, n / 2 * 1000 + 500)], periods)
+  })
+
+  expect find(all, periods, 2) is [run] and run.commands.size == 6
+}
