@@ -142,3 +142,15 @@ test "workers that are down together outside maintenance still make runs" {
 
   expect find(all, periods, 2) is [run] and run.commands.size == 6
 }
+
+test "a lone worker's crashes add up across an upgrade, though its folder has a space" {
+  periods = [Period { start: stamp(20_000).wall, end: stamp(30_000).wall }]
+  before = [ended(1, 0, 5000), ended(2, 5100, 25_000)]
+  after = [ended(3, 26_000, 80_000), ended(4, 80_100, 99_000)]
+  all = [
+    Role.new(Command { words: ["/opt/Solar Hub/blue/col"] }, before, periods),
+    Role.new(Command { words: ["/opt/Solar Hub/green/col"] }, after, periods),
+  ]
+
+  expect find(all, periods, 2) is [run] and naming.label(run.pattern) == "*/col"
+}
