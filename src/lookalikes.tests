@@ -154,3 +154,9 @@ test "a lone worker's crashes add up across an upgrade, though its folder has a 
 
   expect find(all, periods, 2) is [run] and naming.label(run.pattern) == "*/col"
 }
+
+test "a program's folder may change with each run, whatever it's called" (folders: [Text; 3]) {
+  (root, middle) = (each("/", "./", "../"), each("", " "))
+  commands = folders.map(folder => Command { words: ["{root}{folder}{middle}x/col", "north"] })
+  expect find(in_turn(commands), [], 2) is [run] and run.commands == commands
+}
