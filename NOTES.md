@@ -70,6 +70,7 @@ None.
 - A run's commands may differ in values, in the program's folder and in any number, but not otherwise
   in the program's name, its title or the names of its options. After one leading dash, the name is just
   the first letter or number. The finding shows `-l*` unless only numbers or what follows `=` differ.
+- A program that has a space in it is taken for a title there, unless it begins with `/` or `.`.
 - A death with no replacement is no restart. A role that stays down shows "down", and raises no
   finding unless it's expected, since a finished job looks the same.
 - A restart is planned if any moment from the last sighting to the replacement's first is in a period,

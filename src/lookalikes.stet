@@ -53,11 +53,11 @@ fn without_numbers(word: Str) -> Text {
   text
 }
 
-// A program may be unpacked into a new folder each time. A word with spaces is taken for a title.
+// A program may be unpacked into a new folder each time. A word with spaces is taken for a title,
+// unless it begins as a path does.
 fn program_shape(word: Str) -> Text {
-  if not word.has(' ') and word.cut_last('/') is (_, some(file)) {
-    return "*/{without_numbers(file)}"
-  }
+  may_be_path = not word.has(' ') or word.starts_with("/") or word.starts_with(".")
+  if may_be_path and word.cut_last('/') is (_, some(file)) { return "*/{without_numbers(file)}" }
 
   without_numbers(word)
 }
@@ -85,13 +85,21 @@ fn shape(command: Command) -> Command {
   Command { words, is_fork: command.is_fork }
 }
 
+// A word with spaces may be a title after all, so it's shown whole if only its numbers differ.
+fn program_pattern(commands: [Command]) -> Text {
+  word = commands[0].words[0]
+  title = without_numbers(word)
+  is_title = word.has(' ') and commands.all(command => without_numbers(command.words[0]) == title)
+  if is_title { title } else { program_shape(word) }
+}
+
 // The commands have to have one shape.
 fn pattern(commands: [Command]) -> Command {
   first = commands[0]
   words = List.filled_by(first.words.size, at => {
     word = first.words[at]
     if commands.all(command => command.words[at] == word) { return copy word }
-    if at == 0 { return program_shape(word) }
+    if at == 0 { return program_pattern(commands) }
     if not word.starts_with("-") { return "*" }
     name = option_name(word)
     if commands.any(command => option_name(command.words[at]) != name) {

@@ -36,6 +36,8 @@ test "a short option is cut to its letter only if more than numbers or what foll
 
 test "a title keeps what comes before its slash" {
   expect program_shape("collector: 7/90 sites") == "collector: */* sites"
+  titles = ["/bin/c: 7/90", "/bin/c: 81/90"].map(title => Command { words: [title] })
+  expect program_pattern(titles) == "/bin/c: */*"
 }
 
 test "too few, side by side, in maintenance or unalike, they aren't" {
