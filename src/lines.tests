@@ -162,3 +162,59 @@ test "a pool has as many restarts as crashes, however it's reloaded or shrunk in
   expect link(pool.lives).sum(line => line.lives.size - 1)
     == events.count(event => event is :crash(_, _))
 }
+
+// What a watch from `first` to `last` shows of the pool.
+fn Pool.restarts_seen(self, first: Int, last: Int) -> Int {
+  var lives = @lives
+  for started in @starts { lives.push(alive(lives.size, started, 1 << 40)) }
+
+  seen = lives
+    .filter(life => life.id.started <= last and life.last_seen.boot >= first)
+    .map(life => {
+      whole = if life.last_seen.boot >= last {
+        alive(life.id.pid, life.id.started, last)
+      } else {
+        life
+      }
+
+      seen_from(max(first, life.id.started), whole)
+    })
+
+  link(seen).sum(line => line.lives.size - 1)
+}
+
+type PoolSize = Int where 1 <= it <= 6
+type Surge = Int where 1 <= it <= 3  // how many are reloaded at once
+
+// Returns the last sample that had an old worker.
+fn Pool.roll(edit self, now: Int, surge: Int, steps: [(Delay, Delay)]) -> Int {
+  var start = now, stop = now
+  for first in 0..@starts.size by surge {
+    (overlap, pause) = steps[first]
+    stop = start + overlap * 100
+    for worker in first..min(first + surge, @starts.size) { @swap(worker, stop, start) }
+    start = stop + pause * 100
+  }
+
+  stop
+}
+
+test "a watch that begins or ends at any sample of a reload has as many restarts as crashes" (
+  size: PoolSize,
+  surge: Surge,
+  steps: [(Delay, Delay); 6],
+  events: List<Event>,
+) {
+  // A worker that comes after a pool has shrunk is a replacement, until an older one stops.
+  others = events.filter(event => event is not :shrink(_)).first_items(4)
+  var pool = Pool { starts: List.filled(size, 0) }
+  for n, event in others { pool.play(event, (n + 1) * 300_000) }
+  stop = pool.roll(1_500_000, surge, steps)
+  for n, event in others { pool.play(event, (n + 6) * 300_000) }
+
+  crashes = others.count(event => event is :crash(_, _))
+  for cut in 1_500_000..=stop + 100 by 100 {
+    expect pool.restarts_seen(100_000, cut) == crashes
+    expect pool.restarts_seen(cut, 3_000_000) == crashes
+  }
+}
