@@ -55,6 +55,10 @@ None.
   or all through a pool. It has to take less time than those had run, and less than the pool then
   keeps its size. If the pool has ever really been larger, it has to keep its size for ten times the
   reload's length, before and after. A pool that crashes in that very rhythm is undercounted.
+- A reload that the first or last sample cuts short is still one if the part that was seen passes those
+  tests, the pool never had its extra worker for over a minute at a stretch, and on the other side it was
+  seen at its usual size for longer than that part took. The minute includes time before the watch. The
+  time at the usual size is added up, around any crashes. An older worker has to be seen to stop.
 - "May be a crash loop" takes in any role with fewer than `--repeats` crashes. Its lines stay whole,
   and each can follow another role's ended line, but not where a graceful reload, within a role or
   between roles, stopped the one or started the other. Each role's own counts stay as they are.

@@ -82,6 +82,11 @@ time that a process was seen to spend in a wrapper, as in `sh -c 'sleep 5; exec 
   aren't added up. They are if the sites are upgraded one at a time, with a sample in between. Sites can
   still be taken for one another if they're down together outside maintenance, or if they're upgraded one
   at a time and some have a finding of their own.
+- A graceful reload, with each new worker beside the old, is no restart. That goes for one that the
+  first or last sample cuts short too, if the pool never had its extra worker for over a minute at a
+  stretch, and on the reload's other side was seen at its usual size for longer than the part took. So a
+  slow reload can count as restarts until it's over, and so can one that fills most of a short watch.
+  Crashes in that very rhythm, at either end of a watch, go uncounted.
 - A helper that a worker runs over and over looks like a crash loop. Leave it out with
   `--ignore curl`, or follow only the supervisor's own children with `--depth 1`.
 - A role doesn't begin a wave if another role had a death within the wave window, and that was seen

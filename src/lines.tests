@@ -116,7 +116,7 @@ type Event =
   | shrink(Worker)
   | reload_one(Worker, overlap: Delay)
   | reload_together(overlap: Delay)
-  | reload_in_turn(overlaps: [Delay; 4], pauses: [Delay; 4])
+  | reload_in_turn(overlaps: [Delay; 6], pauses: [Delay; 6])
 
 // `starts` has the start of each worker that's alive.
 type Pool { starts: List<Int>, lives: List<Life> = [] }
@@ -217,4 +217,57 @@ test "a watch that begins or ends at any sample of a reload has as many restarts
     expect pool.restarts_seen(100_000, cut) == crashes
     expect pool.restarts_seen(cut, 3_000_000) == crashes
   }
+}
+
+// Four workers that started at 0 are reloaded from 200 s on, with 0.5 s between one and the next.
+fn rolled(overlaps: [Int; 4]) -> Pool {
+  var pool = Pool { starts: [0, 0, 0, 0] }, start = 200_000
+  for worker, overlap in overlaps {
+    pool.swap(worker, stop: start + overlap, start: start)
+    start += overlap + 500
+  }
+
+  pool
+}
+
+test "a reload that's cut short can have its extra worker for a minute at a stretch, and no more" {
+  (overlap, is_reload) = each((59_900, true), (60_000, false))
+  pool = rolled([1500, overlap, 1500, 1500])
+  expect (pool.restarts_seen(0, 263_000) == 0) == is_reload
+  expect (pool.restarts_seen(201_000, 900_000) == 0) == is_reload
+
+  // That goes for the stretch that's cut too, with its time before the watch.
+  expect (rolled([overlap, 1500, 1500, 1500]).restarts_seen(250_000, 900_000) == 0) == is_reload
+  expect (rolled([1500, 90_000, 1500, 1500]).restarts_seen(0, 202_100 + overlap) == 0) == is_reload
+
+  // A reload that's seen whole has no such limit.
+  expect pool.restarts_seen(0, 900_000) == 0
+}
+
+test "its pool has to be seen at its usual size for longer than the part took" {
+  pool = rolled([1500; 4])
+  expect pool.restarts_seen(192_900, 207_000) == 0 and pool.restarts_seen(193_000, 207_000) == 3
+  expect pool.restarts_seen(201_000, 214_300) == 0 and pool.restarts_seen(201_000, 214_200) == 3
+  expect pool.restarts_seen(201_000, 207_000) == 3
+}
+
+test "a pool that loses a worker after the part isn't at its usual size, until that's replaced" {
+  var pool = rolled([1500; 4])
+  (back, restarts) = each((211_000, 1), (950_000, 3))
+  pool.swap(0, stop: 210_000, start: back)
+  expect pool.restarts_seen(201_000, 900_000) == restarts
+}
+
+test "the part has to take less time than its workers had run" {
+  (started, restarts) = each((192_900, 0), (193_000, 3))
+  var pool = Pool { starts: [0, 0, 0, 0] }
+  pool.swap(2, stop: started - 100, start: started)
+  _ = pool.roll(200_000, 1, [(15, 5); 6])
+  expect pool.restarts_seen(0, 207_000) == 1 + restarts
+}
+
+test "a late replacement just before the watch ends is still a restart" {
+  var pool = Pool { starts: List.filled(each(1, 4), 0) }
+  pool.swap(0, stop: 100_000, start: 200_000)
+  expect pool.restarts_seen(0, 201_000) == 1
 }
