@@ -454,6 +454,31 @@ test "the operator can say what's volatile, and what to leave out" with scenario
   })
 }
 
+test "a shell worker's subshells can be left out without the worker" with scenarios {
+  with_supervisor(() => {
+    workers = [
+      Worker { command: "/bin/bash ./sub", from: 0, age: 500 },
+      Worker { command: "/bin/bash ./sub", from: 1400, until: 1800, is_fork: true },
+      Worker { command: "/bin/bash ./sub", from: 2800, until: 3200, is_fork: true },
+      Worker { command: "/bin/bash ./sub", from: 4200, until: 4600, is_fork: true },
+      Worker { command: "/bin/bash ./sub", from: 5600, until: 6000, is_fork: true },
+    ]
+
+    expect report_on(workers, 10s, "--ignore '/bin/bash ./sub (fork)'") == CommandResult {
+      stdout: """
+        Watched sup (pid 1) for 10.0s from 2027-01-07T00:00:00Z.
+        Counts are minimums. Samples were up to 0.20s apart, and a shorter life can go unseen.
+
+        ALIVE  RESTARTS  PLANNED      UP  THIS RUN  LONGEST  ROLE
+            1       >=0      >=0  100.0%     10.5s    10.5s  /bin/bash ./sub
+
+        No suspicious patterns.
+
+        """,
+    }
+  })
+}
+
 test "a journal's report is the same as a watch's, and can be had while it's recorded"
     with scenarios {
   with_supervisor(() => {
