@@ -53,6 +53,11 @@ fn Target.matches(self, pattern: Str) -> Bool {
 }
 
 pub fn Naming.ignores(self, command: Command) -> Bool {
+  // Ignoring forks never hides a process that isn't one.
+  claim if not command.is_fork and @ignored.all(pattern => pattern.ends_with(" (fork)")) {
+    not result
+  }
+
   candidate = target(command)
   @ignored.any(pattern => candidate.matches(pattern))
 }

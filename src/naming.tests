@@ -24,6 +24,34 @@ test "a pattern ignores a program by its file's name or its whole command" {
   expect not naming.ignores(command("collector sleep")) and not naming.ignores(command("curl x"))
 }
 
+type Word = shell | script | mark
+
+table word_of(word: Word) -> Str {
+  :shell  => "/bin/bash"
+  :script => "./sub"
+  :mark   => "(fork)"
+}
+
+test "a pattern for forks ignores just the forks that its start does, and any other ignores both" (
+  first: Word,
+  rest: List<Word>,
+) {
+  words = ([first] + rest).map(word => copy word_of(word))
+  (worker, fork) = (Command { words }, Command { words, is_fork: true })
+  (pattern, is_match) = each(
+    (copy "*", true),
+    (copy "bash", first is :shell),
+    (copy "*(fork)", first is :mark or rest.last() == :mark),
+    (copy "/bin/bash ./sub", first is :shell and rest == [:script]),
+  )
+
+  for_forks = Naming { ignored: ["{pattern} (fork)"] }
+  expect for_forks.ignores(fork) == is_match and not for_forks.ignores(worker)
+
+  for_both = Naming { ignored: [pattern] }
+  expect for_both.ignores(fork) == is_match and for_both.ignores(worker) == is_match
+}
+
 test "a label shows where the words end, and what's a fork" {
   expect label(Command { words: ["sh", "-c", "exit 1", ""], is_fork: true })
     == "sh -c 'exit 1' '' (fork)"
