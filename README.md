@@ -88,7 +88,9 @@ time that a process was seen to spend in a wrapper, as in `sh -c 'sleep 5; exec 
   slow reload can count as restarts until it's over, and so can one that fills most of a short watch.
   Crashes in that very rhythm, at either end of a watch, go uncounted.
 - A helper that a worker runs over and over looks like a crash loop. Leave it out with
-  `--ignore curl`, or follow only the supervisor's own children with `--depth 1`.
+  `--ignore curl`, or follow only the supervisor's own children with `--depth 1`. A pattern that ends in
+  ` (fork)` ignores just the forks that it matches, so `--ignore '/bin/bash ./sub (fork)'` leaves out a
+  shell worker's subshells and keeps the worker. Any other pattern ignores forks and the rest alike.
 - A role doesn't begin a wave if another role had a death within the wave window, and that was seen
   before its own or in the same sample. Any crash in the wave's group counts, and so does a death in
   any role that was planned or had no replacement. With `--last`, those count even from just before the
@@ -163,6 +165,8 @@ Processes and restarts:
 
 - Each process that was seen, and isn't ignored, is in exactly one line of one role. None is made up,
   and no two roles have the same stable command.
+- If every `--ignore` pattern ends in ` (fork)`, no process is ignored unless it's a fork. Telling which
+  processes are forks is only tested.
 - A process is taken for dead just when a scan of /proc no longer has it. Its death is put between
   that sample and the one before.
 - Two processes that were seen alive together are never in one line. Every restart is a death that was
@@ -217,7 +221,7 @@ to standard output but its help and a report.
 ### Where the proofs stop
 
 - They begin at a scan of /proc, or at the changes that were read from a journal. They take a
-  command's stable arguments, its label and whether it's ignored as given.
+  command's stable arguments, its label and whether a pattern matches it as given.
 - They end at the values in the JSON report, and at the RESTARTS, PLANNED and ROLE cells of a row in
   the table. **The exit code is only tested**, and so is the text of a finding. The table leaves out the
   ended roles that a "May be a crash loop" finding lists.

@@ -52,6 +52,10 @@ fn Target.matches(self, pattern: Str) -> Bool {
   glob.matches_wildcard(pattern, @file) or glob.matches_wildcard(pattern, @line)
 }
 
+const fork_mark = "(fork)"
+const fork_ending = " {fork_mark}"
+
+// A pattern with a fork's ending is just for forks. Any other takes a program's forks with it.
 pub fn Naming.ignores(self, command: Command) -> Bool {
   // Ignoring forks never hides a process that isn't one.
   claim if not command.is_fork and @ignored.all(pattern => pattern.ends_with(" (fork)")) {
@@ -59,11 +63,11 @@ pub fn Naming.ignores(self, command: Command) -> Bool {
   }
 
   candidate = target(command)
-  @ignored.any(pattern => candidate.matches(pattern))
+  @ignored.any(pattern => match pattern.strip_suffix(fork_ending) {
+    some(rest) => command.is_fork and candidate.matches(rest)
+    none => candidate.matches(pattern)
+  })
 }
-
-const fork_mark = "(fork)"
-const fork_ending = " {fork_mark}"
 
 // An expectation's pattern is either for forks or for the rest, so that a fork can't stand in for
 // the parent whose words it shows.
