@@ -580,6 +580,30 @@ test "losing the line with a death in it doesn't leave the worker alive" with sc
   })
 }
 
+test "a journal that has its first batch twice is damaged there" with scenarios {
+  with_supervisor(() => {
+    spawn(11, "col")
+    wait(5s)
+    expect run_command("record 10 journal --for 10s") == CommandResult {}
+    lines = (scenarios.read_file("journal") else "").lines().map(line => "{line}\n")
+    write_file("journal", (lines[..2] + lines[1..]).join(""))
+    expect run_command("report journal") == CommandResult {
+      exit_code: 2,
+      stdout: """
+        Watched supervisord (pid 10) for 0.00s from 2027-03-01T09:00:05Z.
+        Counts are minimums. Samples were up to 0.00s apart, and a shorter life can go unseen.
+
+        ALIVE  RESTARTS  PLANNED  UP  THIS RUN  LONGEST  ROLE
+            1       >=0      >=0   -     5.00s    5.00s  col
+
+        No suspicious patterns.
+
+        """,
+      stderr: "greenlight: line 3 of the journal is damaged, so the report stops there\n",
+    }
+  })
+}
+
 test "an undeclared volatile argument doesn't hide a crash loop" with scenarios {
   with_supervisor(() => {
     observer = start_command("watch 10 --for 5s")
