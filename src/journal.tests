@@ -109,6 +109,19 @@ test "a lost line is reported even if all that it held was a birth, a death or n
   expect_each_loss_reported(io.read_text("journal"))
 }
 
+test "any line that comes again is reported, wherever that is" (steps: List<Step>) {
+  _ = record(steps.first_items(12))
+  journal = io.read_text("journal")
+  lines = journal.lines()
+  for at in 1..=lines.size {
+    before = replay_lines(lines[..at]).history
+    for again in lines[..at] {
+      expect replay_lines(lines[..at] + [again] + lines[at..] + [""])
+        == Replay { history: before, damaged_line: at + 1 }
+    }
+  }
+}
+
 test "a change to any byte before the last line is reported, and its line isn't believed" {
   _ = record([restart, slow_restart, Step { pause: 5000, event: :death }, slow_restart])
   text = io.read_text("journal")
