@@ -127,7 +127,7 @@ None.
   5 seconds. Recording stops with exit code 2 if the journal is moved, replaced, cut or added to, or
   can't be written.
 - A journal's last line is ignored if it's torn, which means that it's cut short or has zeros in it.
-  At any other damage, such as a lost line or a changed byte, the report covers what came before, and
+  At any other damage, such as a lost or repeated line or a changed byte, the report covers what came before, and
   the exit code is 2. If the first line is damaged, there's no report.
 - A journal that has lost its end, or whose recorder was killed, reads as a shorter watch.
 - A journal from before lines had checksums is still read. Its lost lines are noticed, but a change

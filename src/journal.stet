@@ -106,11 +106,13 @@ pub data Replay { history: History, damaged_line: Int? }
 
 // Samples in which nothing changed are left out, so a batch needn't begin where the last one ended.
 // But a batch is closed by the first sample that comes `batch_ms` after that, so a gap of that
-// length means that one was lost. The first batch begins with the session's own sample.
+// length means that one was lost. The first batch begins with the session's own sample, and each
+// later one takes the watch further.
 fn Batch.comes_next(self, history: History, is_first: Bool) -> Bool {
   first = @changes.first() else return false
   if is_first { return first.at == history.session.start }
   first.previous.boot - history.latest.boot < batch_ms
+    and history.latest.boot < @changes[@changes.size - 1].at.boot
 }
 
 pub fn replay(path: Path) -> Replay {
