@@ -1,7 +1,9 @@
 # Notes
 
 ## Open questions about the spec
-None.
+- Should an upgrade of one site at a time be kept from joining two sites? It's to stay as it was, but if
+  one site has a finding of its own after it, and a later site has one before it, their other crashes
+  can add up to a false "May be a crash loop". That sits badly with rule 3.
 
 ## Rules that must always hold
 1. A process belongs to exactly one line of succession, even if its process ID is used again.
@@ -17,10 +19,12 @@ None.
 7. A lone worker that crashes `--repeats` times outside maintenance gets a finding, even if an option
    takes a new value every few runs, joined to it or not, or its program moves to a new folder in
    maintenance. It's lone if no process with a command like its own ever runs beside it, and a value or a
-   folder is new if it hasn't had it before. With `--last`, the crashes are the window's.
+   folder is new if it hasn't had it before. With `--last`, the crashes are the window's. This doesn't
+   cover a value that's a word of its own and begins with a dash, or a program that's taken for a title.
 8. An outage never takes in a sample that had enough processes, or time in maintenance.
 9. Too few workers in every sample for the whole grace, outside maintenance, always gives a finding,
-   unless that outage ended before the window.
+   unless that outage ended before the window. A worker is any process that matches the pattern, even a
+   wrapper that's still waiting, or another program with a title that does.
 10. With no expectations, a report has nothing about them, and `--grace` changes nothing. With some,
     its table and its other findings are the same as with none.
 11. Crashes and outages that were over before the window raise no finding.
@@ -31,24 +35,27 @@ None.
 - Every exit that's replaced outside maintenance is a crash, apart from a graceful reload. That goes
   for a scheduled job and a worker's helper too, until they're left out with `--ignore` or `--depth`.
 - An argument is stable unless it's declared volatile or is on the built-in list, which is always on.
-  Nothing is guessed from its looks, and `--timestamp north` and `--timestamp south` are one role.
+  Nothing is guessed from its looks, and `--timestamp north` and `--timestamp south` are one role. A word
+  that begins with a dash is never the value of the option before it.
 - An undeclared value that comes back, such as a port that alternates, has to be declared. Until then,
   its loop can go without a finding unless one of the values has `--repeats` crashes.
 - A maintenance period is one stretch of time, for every role.
-- A zombie is dead. A stopped process is alive, and so is one whose main thread alone has ended.
+- A zombie is dead, so a process that's only ever sampled as one was never seen. A stopped process is
+  alive, and so is one whose main thread alone has ended.
 - A process that this user can no longer see counts as ended, unless it comes back into sight.
 - An orphan is still followed. One that leaves the family before it's ever sampled is not.
-- A process counts under the last program that it ran. A fork that runs no program of its own is a
-  role apart, marked "(fork)".
+- A process counts under the last program that it was noticed to run. A fork that runs no program of its
+  own is a role apart, marked "(fork)".
 - If a process was seen to run something else first, such as a wrapper that waits, its age and its
   role's uptime count from the change. Wrapper time that no sample showed counts as the program's.
 - A process that runs a new program in place, with a different command, counts from the change, as in
   a live upgrade. That goes for its age, its uptime and expectations, so its earlier time can be an
   outage.
 - A title that a process gives itself becomes its command only if its name changes too, which is
-  usually the title's first 15 bytes. That doesn't reset its age.
+  usually the title's first 15 bytes, or if it was set before the process was first seen. That doesn't
+  reset its age.
 - In another user's process, a new program with no arguments is taken for a title, and one with the
-  same name as the last isn't noticed.
+  same name as the last isn't noticed. That can go unnoticed too where addresses aren't randomized.
 - A role doesn't depend on its parent, its environment or its folder.
 - A replacement continues the line that fell vacant most recently, however long ago that was.
 - A graceful reload is no restart. That's when an extra worker comes and then an older one stops, once
@@ -67,7 +74,7 @@ None.
 - Workers are down together in maintenance if their commands look alike, each has left its role, and at
   some moment of a period each was between its last sighting and the first of what followed it. One that
   has a finding of its own counts, and one that comes back in the same role doesn't. One that nothing
-  followed counts only in the period that stopped it.
+  followed counts only in the period that stopped it. No run goes on from one role to another there.
 - It takes `--repeats` steps outside maintenance in one such run, whether within roles or between
   them, but then counts all of the run's processes, planned ones too. The JSON has a command for each,
   in order. A pool's runs are one finding, and are listed one after another.
@@ -91,11 +98,13 @@ None.
 - Sampling only bounds a death's time. It's within the wave window of another, or within `--startup`
   of its own start, only if that's certain.
 - Two roles fail together if they meet in at least half of one's failures, and chance would explain
-  that in under 1 report in 20. So a larger fleet or a shorter watch takes more waves.
+  that in under 1 report in 20, if each role's failures were spread evenly over the window. So a larger
+  fleet or a shorter watch takes more waves, and failures that are bunched in time make false ones.
 - A wave takes any two of a group's roles, so a role that's listed needn't have been in every one. Waves
   stand in for its "Keeps restarting" only if most of its own failures were in them.
-- A finding that's about just a group's large waves lists only the roles that were in one, and only
-  those waves stand in for a role's "Keeps restarting". Any crash in the group can still take the lead.
+- Large waves also change a group's answer if they give it a leader where it had none. A finding that's
+  about just those lists only the roles that were in one, and no other wave stands in for a role's "Keeps
+  restarting". Any crash in the group can still take the lead.
 - Roles that each die at a fixed age can't be told from a wave. The finding says that they may only be
   in step.
 - An expectation is matched against a process's last command, as it was and not as its role shows it.
@@ -126,9 +135,9 @@ None.
 - A journal holds one watch, is never overwritten, and is readable by its owner alone. It lags by about
   5 seconds. Recording stops with exit code 2 if the journal is moved, replaced, cut or added to, or
   can't be written.
-- A journal's last line is ignored if it's torn, which means that it's cut short or has zeros in it.
-  At any other damage, such as a lost or repeated line or a changed byte, the report covers what came before, and
-  the exit code is 2. If the first line is damaged, there's no report.
+- A journal's last line is ignored if it's torn, which means that it's cut short or has zeros in it. At
+  any other damage, such as a lost or repeated line or a changed byte, the report covers what came
+  before, and the exit code is 2. If the first line is damaged, there's no report.
 - A journal that has lost its end, or whose recorder was killed, reads as a shorter watch.
 - A journal from before lines had checksums is still read. Its lost lines are noticed, but a change
   that leaves a line valid may not be.

@@ -65,7 +65,7 @@ time that a process was seen to spend in a wrapper, as in `sh -c 'sleep 5; exec 
 |-|-|
 | Crashes at startup | A death within 2s of starting (`--startup`) |
 | Dies at a fixed age | A death at the same age, give or take 5% and the sampling |
-| Waves that begin with | Roles dying within 2s of each other (`--wave-window`), too often for chance, with one role first |
+| Waves that begin with | Roles dying within 2s of each other (`--wave-window`), too often for chance at a steady rate, with one role first |
 | Roles that fail together | The same, with no role clearly first. A shorter `--interval` may show one |
 | Keeps restarting | A restart that fits none of those |
 | May be a crash loop | One process following another, with arguments or a title that change every run, or every few |
@@ -73,7 +73,7 @@ time that a process was seen to spend in a wrapper, as in `sh -c 'sleep 5; exec 
 - If an argument changes from run to run, name its option with `--volatile token`, or give its form
   with `--volatile-word '/tmp/job.*'`. One that comes back to its old values can hide a crash loop
   until you do. These options are always volatile: attempt, fd, nonce, parent-pid, pid, ppid, run-id,
-  session-id, started-at and timestamp.
+  session-id, started-at and timestamp. An option's value can begin with a dash only after an `=`.
 - For "May be a crash loop", all after the first letter may differ in an argument with one leading dash,
   as in `col -l*`. So `-listen` and `-log` look alike too, and separate jobs that follow one another can
   raise it. A value that's joined to a long option needs its `=`, unless only its numbers change.
@@ -118,8 +118,8 @@ has one such expectation on each line:
 
 Give it to `watch` or `report` with `--roster roof.roster`. As with `--ignore`, a pattern is a program's
 name or a whole command, with `*` for any text. A process counts whatever its role, and toward every
-expectation that it matches, but not if it's ignored or while it was seen in a wrapper. A pattern that
-ends in ` (fork)` counts only forks, and any other counts none.
+expectation that it matches, but not if it's ignored. Once a wrapper is seen to run its program, the time
+before that doesn't count. A pattern that ends in ` (fork)` counts only forks, and any other counts none.
 
 A run of samples that each had too few lasts from the first of them to the last. Maintenance is cut out
 of it, and each piece that's left is an *outage* if it lasts 10s or more (`--grace`). One outage is enough
@@ -153,6 +153,36 @@ outage.
 - A pool whose supervisor waits long before each restart can look like graceful reloads, which aren't
   restarts. Two workers that each ran for 40 seconds and waited for 20, half a minute out of step,
   crashed 60 times with no finding.
+- A journal ends when the supervisor exits, and its report goes on showing the workers as they last were,
+  with nothing to say that they're gone.
+- A loop's crashes can be split among roles that each have too few, if a value or a folder comes back, as
+  in a rollback. So they can if a volatile value sometimes begins with a dash, as in `--token -9fA`, and
+  that splits the uptime too. A slow loop can have too few in a short `--last`.
+- A program whose path has a space, and doesn't begin with `/` or `.`, is taken for a title. A loop in
+  which its folder changes by more than a number gets no finding.
+- A worker that's only ever sampled as a zombie is never seen, so it gives exit code 0 unless it's
+  expected.
+- An expectation can be met by the wrong process. `broker` matches the title `tail: /var/log/broker`,
+  and `*collector --site=north*` matches `sh -c 'sleep 15; exec collector --site=north'` while that
+  still waits.
+
+### Where a report can mislead
+
+- Roles that crash independently can be reported as waves, with a leader, if their crashes are bunched in
+  a small part of the watch. That includes roles that are brief because an undeclared value changes.
+- A collector can be blamed for a broker's waves if the broker isn't in the group, as under a short
+  `--last` or with an undeclared value that changes. So it can if the collectors' retries come more than
+  the wave window apart, since those are waves of their own.
+- A pool's crashes that follow each other within the wave window are one failure. So a few old waves can
+  be the only finding about a pool that's looping now, though RESTARTS has the count.
+- Sites are one role if they differ only in their working folder, or in an option that's always volatile.
+  That role is up while any of them is, and their crashes are added up.
+- Workers that set a title and keep their name can be split in two roles, by whether a sample came first.
+  A restart between those isn't counted, and an expectation of the title can be short.
+- With address randomization off, a wrapper's exec of the same interpreter can go unnoticed. The process
+  keeps the wrapper's role, and its program is "Never seen".
+- A pattern gives "Never seen" if it's a script's name while the program is its interpreter, if it has the
+  table's quotes, or if it has a backslash that's meant as itself.
 
 ## What's proved
 
@@ -194,11 +224,11 @@ Findings, apart from those about expectations:
 - "May be a crash loop" rests on at least `--repeats` steps from a dead process to a later one, in the
   window and outside maintenance. Those needn't be restarts, since they can go from one role to another.
   It counts no process twice, and none from before the window.
-- If a role is said to have gone first in N waves, that's most of the waves, and at least N of its
-  crashes went first. That means that another of the group's roles crashed within `--wave-window`, and
-  that no death that counts was seen earlier or in the same sample. "Reading a report" says which deaths
-  count. A crash in a role outside the group usually doesn't, so the role that's named may itself have
-  followed another.
+- If a role is said to have gone first in N waves, that's most of the finding's waves, and at least N of
+  its crashes went first. That means that another of the group's roles crashed within `--wave-window`,
+  and that no death that counts was seen earlier or in the same sample. "Reading a report" says which
+  deaths count. A crash in a role outside the group usually doesn't, so the role that's named may itself
+  have followed another.
 
 Outages, given how many processes counted toward an expectation in each sample (src/outages.stet):
 
@@ -226,7 +256,7 @@ to standard output but its help and a report.
   the table. **The exit code is only tested**, and so is the text of a finding. The table leaves out the
   ended roles that a "May be a crash loop" finding lists.
 - They don't say that a graceful reload is never counted as restarts, that a real wave is found, or
-  that a reported wave is more than chance. REVIEWS.md has cases where these go wrong.
+  that a reported wave is more than chance. The limits above have cases where these go wrong.
 - They're about runs that finish, and don't rule out a panic.
 
 ## What's checked as it runs
@@ -239,10 +269,11 @@ those before. Before adding a line, the recorder checks the journal's size and h
 
 Reading /proc, which processes are descendants, which program each last ran and since when, naming
 roles, recognizing reloads, picking which predecessor to link, telling the patterns apart, grouping
-deaths into waves, whether waves explain a role's crashes, the ages and times in a finding, THIS RUN
-and LONGEST, the options, the journal and its checks, and the rest of the layout of reports. So is
-finding the runs of "May be a crash loop": that a lone worker gets one, that a role's lines stay whole
-in it, that sites and reloads make none, and the commands that it lists.
+deaths into waves, which waves are large and which a finding is about, whether waves explain a role's
+crashes, the ages and times in a finding, THIS RUN and LONGEST, the options, the journal and its checks,
+and the rest of the layout of reports. So is finding the runs of "May be a crash loop": that a lone
+worker gets one, that a role's lines stay whole in it, that sites, reloads and upgrades of several at
+once make none, and the commands that it lists.
 
 For expectations, it's reading rosters, which processes count in which samples, noticing that the date
 was set and cutting out maintenance when it was, listing every outage in order and in full, the fewest
@@ -262,4 +293,6 @@ under 1% of a core and 3 MB with about 100 processes, and 30% and 10 MB with 5,0
 what's alive, while `watch` and `report` keep every process that was seen. Reporting on 250,000
 restarts took 0.4 s and 150 MB, and on 2 million, 6 s and 1.2 GB. A roster of 500 lines added 1 to 4 s
 to 250,000 restarts, with a different command for each. `--last` still reads and keeps the whole watch,
-and took up to a quarter more memory.
+and took up to a quarter more memory. The search for waves is slow if many sites each have an undeclared
+value that changes every few crashes: a day of 200 with a log that's named for the minute took 4 minutes,
+and 5 s with `--volatile log`.
