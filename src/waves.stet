@@ -281,6 +281,7 @@ fn summarize(
   proved require coupling.is_set_of_roles(group, roles.size) and all.size >= criteria.repeats
   proved require are_made_of(all, deaths_among(group, roles))
   proved require exits.is_timeline(all_exits, roles, criteria)
+  claim if result is some(found) { found.group == group }
   claim if result is some(found) {
     found.is_borne_out(roles, criteria) and every at in found.explained { found.roles.has(at) }
   }
@@ -327,6 +328,7 @@ fn waves_of(
 ) -> Waves? {
   proved require coupling.is_set_of_roles(group, roles.size) and are_onsets_of(onsets, roles)
   proved require exits.is_timeline(all_exits, roles, criteria)
+  claim if result is some(found) { found.group == group }
   claim if result is some(found) {
     found.is_borne_out(roles, criteria) and every at in found.explained { found.roles.has(at) }
   }
