@@ -65,6 +65,8 @@ fn tally(spans: [Span], size: Size) -> List<Int> {
   var counts = List.filled(size, 0), count = 0
   for at in 0..size {
     invariant count == spans.count(span => span.from < at <= span.until)
+
+    // The counts so far are final.
     invariant every i in 0..at {
       counts[i] == spans.count(span => span.from <= i < span.until)
     }

@@ -96,6 +96,7 @@ pub fn timeline(roles: [Role], criteria: Criteria) -> List<Death> {
 
   var found = List<Death>()
   for at, role in roles {
+    // It has just the exits of the roles so far.
     invariant every death: Death {
       found.has(death) == (death.role < at and is_exit(death, roles, criteria))
     }

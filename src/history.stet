@@ -150,6 +150,7 @@ pub fn History.apply(edit self, change: Change) {
 
   if not @admits(change) { fail Inconsistent {} }
   for done, id in change.gone {
+    // Only the processes so far have been marked as dead.
     invariant every other: ProcessId {
       @saw_die(other) == ((old self).saw_die(other) or change.gone[..done].has(other))
     }

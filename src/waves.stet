@@ -201,18 +201,6 @@ proof fn onsets_are_deaths(members: [Size], roles: [Role], onsets: [List<Death>]
     members.flat_map(at => onsets[at]).count_of(death)
       <= deaths_among(members, roles).count_of(death)
   }
-
-  prove every death: Death {
-    members.flat_map(at => onsets[at]).count_of(death)
-      <= deaths_among(members, roles).count_of(death)
-  } by {
-    counting.copies_by_pieces(members, at => onsets.get(at) else [], death)
-    counting.copies_by_pieces(
-      members,
-      at => coupling.deaths_of(at, roles.get(at)?.crashes else []),
-      death,
-    )
-  }
 }
 
 // Leaving out roles that were in none of the waves leaves two crashes for each.
@@ -230,7 +218,6 @@ proof fn two_deaths_each(all: [Wave], group: [Size], is_taken: fn(Size) -> Bool,
     in_waves.count_of(death) <= deaths_among(taken, roles).count_of(death)
   } by {
     counting.copies_by_pieces(all, wave => wave, death)
-    prove is_taken(death.role)
     keeps_death(group, is_taken, roles, death)
   }
 
