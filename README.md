@@ -80,8 +80,8 @@ time that a process was seen to spend in a wrapper, as in `sh -c 'sleep 5; exec 
 - Where two or more workers that look alike are down together in maintenance, as in an upgrade to a new
   folder, no such run goes on from one role to another there. So a site's crashes before and after it
   aren't added up. They are if the sites are upgraded one at a time, with a sample in between. Sites can
-  still be taken for one another if they're down together outside maintenance, or if they're upgraded one
-  at a time and some have a finding of their own.
+  still be taken for one another if they're down together outside maintenance. If they're upgraded one at
+  a time, and two have findings of their own, that can also make a false run or hide a third site's.
 - A graceful reload, with each new worker beside the old, is no restart. That goes for one that the
   first or last sample cuts short too, if the pool never had its extra worker for over a minute at a
   stretch, and on the reload's other side was seen at its usual size for longer than the part took. So a

@@ -259,12 +259,15 @@ test "an upgrade joins no site's crashes to another's, and a site that's upgrade
     if finding is :changing_arguments(run) { copy run.pattern } else { none }
   })
 
-  // One at a time, a site whose new role has a finding leaves a vacancy, and a later site whose old
-  // role has one can fill it. README.md gives that limit.
-  may_cross = is_one_at_a_time
-    and sites.find_where(site => site.after == 3 and site.before < 3) is some(at)
-    and sites[at + 1..].any(site => site.before == 3 and site.after < 3)
-  expect runs.filter(run => not may_cross or run != "*/col --site=*").sorted() == expected
+  // README.md gives two limits of going one at a time. A site with a finding only after its upgrade
+  // seems to leave, and one with a finding only before it seems to come. In that order they can be
+  // joined. In the other they look like a graceful reload, which can end a run in between.
+  leaves = sites.map(site => is_one_at_a_time and site.after == 3 and site.before < 3)
+  comes = sites.map(site => is_one_at_a_time and site.before == 3 and site.after < 3)
+  may_cross = leaves.find(true) is some(at) and comes[at..].has(true)
+  may_lose = comes.find(true) is some(first) and leaves[first..].has(true)
+  own = runs.filter(run => not may_cross or run != "*/col --site=*").sorted()
+  expect own == expected.filter(run => not may_lose or own.has(run))
 }
 
 test "graceful reloads raise nothing, however often an option takes a new value" (
