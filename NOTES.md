@@ -115,7 +115,8 @@
 - Only a roster's lines are trimmed, so the pattern of `2: col` begins with a space. A line that isn't
   UTF-8 is at fault unless it's skipped, and so is a count too large to hold.
 - A sample at either end of a maintenance period is in it, and so in no outage. If no outage has a
-  sample of its own, the fewest alive comes from the samples just before them.
+  sample of its own, the fewest alive comes from the samples just before them. One that lies between two
+  samples with no change counts as having a sample, since a journal leaves out the times of such samples.
 - An expectation that's never met gives no finding if the whole watch was in maintenance. A journal
   with no samples is a watch of no length, in which nothing was seen.
 - Setting the date doesn't change an outage's length. Periods follow the date as the samples showed

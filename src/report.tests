@@ -420,6 +420,14 @@ fn World.maintenance(self) -> List<Period> {
 
 fn World.window_start(self) -> Int { min(@since * 2, @last * 4) }
 
+// No process came, went or ran another program since the sample before, and the date wasn't set.
+fn World.is_quiet(self, sample: Int) -> Bool {
+  @date(0, sample) == @date(0, sample - 1) and @launched().all(process => {
+    launch = process.from + process.wait
+    not [process.from, launch, launch + process.lasts + 1].has(sample)
+  })
+}
+
 fn World.modeled(self, expected: Int, wish: Wish) -> Finding? {
   counts = List.filled_by(@last + 1, sample => @alive(wish, sample))
   was_seen = counts.any(count => count > 0)
@@ -446,6 +454,8 @@ fn World.modeled(self, expected: Int, wish: Wish) -> Finding? {
     if to < @window_start() or (was_seen and to - from < (@grace + 1) * 2) { continue }
     found.push(Outage { start: @date(from, from / 4), min_length: tick * (to - from) })
     inside.extend(counts[first.ceil_div(4)..last / 4 + 1])
+    is_between = first.ceil_div(4) > last / 4
+    if is_between and @is_quiet(first / 4 + 1) { inside.push(counts[first / 4]) }
     before.push(counts[first / 4])
     end = last
   }
@@ -513,6 +523,18 @@ test "expectations add the findings that a slow model gives, and change nothing 
 ) {
   World { ..world, since: 0 }.check()
   world.check()
+}
+
+test "so they do if an outage lies between two samples that had the same processes" {
+  World {
+    last: 3,
+    processes: [Process { program: :north, from: 2, wait: 0, lasts: 5 }],
+    wishes: [(2, :anything)],
+    periods: [(0, 0), (1, 4)],
+    grace: 0,
+    date_set: none,
+    since: 0,
+  }.check()
 }
 
 // Generated worlds tend to be small, so these are drawn evenly.
