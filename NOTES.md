@@ -1,11 +1,5 @@
 # Notes
 
-## Open questions about the spec
-- Should an upgrade of one site at a time be kept from joining two sites? It's to stay as it was, but if
-  one site has a finding of its own after it, and a later site has one before it, their other crashes
-  can add up to a false "May be a crash loop". That sits badly with rule 3. In the other order, they can
-  hide the run of a site that's upgraded between them.
-
 ## Rules that must always hold
 1. A process belongs to exactly one line of succession, even if its process ID is used again.
 2. Two workers that were seen alive together are never counted as a crash and a restart.
