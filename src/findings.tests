@@ -1,12 +1,5 @@
-import ./helpers { interval, role_dying, role_living, stamp }
+import ./helpers { period, role_dying, role_living, stamp, usual_criteria }
 import ./maintenance { Period }
-
-const usual = Criteria {
-  repeats: 3,
-  startup: 2s,
-  wave_window: 2s,
-  interval: Duration.from_ms(interval),
-}
 
 fn describe(found: [Finding]) -> Text {
   found
@@ -22,7 +15,9 @@ fn describe(found: [Finding]) -> Text {
     .join(", ")
 }
 
-fn verdict(ages: [Int]) -> Text { describe(find([role_living("collector", ages)], 1h, usual)) }
+fn verdict(ages: [Int]) -> Text {
+  describe(find([role_living("collector", ages)], 1h, usual_criteria))
+}
 
 test verdict {
   []                                    => ""
@@ -39,19 +34,19 @@ test verdict {
 
 test "ages that sampling can't measure aren't called fixed" {
   role = role_living("collector", [40_000, 40_000, 40_000])
-  expect describe(find([role], 1h, Criteria { ..usual, interval: 30s })) == "irregular 3"
+  expect describe(find([role], 1h, Criteria { ..usual_criteria, interval: 30s })) == "irregular 3"
 }
 
 test "a finding gives the range of ages, and when the last crash was noticed" {
-  expect find([role_living("collector", [40_000, 40_300, 39_900])], 1h, usual)
+  expect find([role_living("collector", [40_000, 40_300, 39_900])], 1h, usual_criteria)
       is [:fixed_age(pattern)]
     and pattern.deaths
       == Deaths { count: 3, youngest: 39_900ms, oldest: 40_400ms, latest: stamp(120_500).wall }
 }
 
 test "planned restarts neither make a pattern nor add to one" {
-  periods = [Period { start: stamp(0).wall, end: stamp(90_000).wall }]
-  criteria = Criteria { ..usual, maintenance: periods }
+  periods = [period(0, 90_000)]
+  criteria = Criteria { ..usual_criteria, maintenance: periods }
   expect find([role_living("collector", [40_000; 4], periods)], 1h, criteria).is_empty()
   expect describe(find([role_living("collector", [40_000; 5], periods)], 1h, criteria))
     == "fixed age 3"
@@ -59,7 +54,7 @@ test "planned restarts neither make a pattern nor add to one" {
 
 fn broker_and_follower(times: [Int], periods: [Period] = []) -> Text {
   follower = role_dying("collector", times.map(time => time + 500), periods)
-  criteria = Criteria { ..usual, maintenance: periods }
+  criteria = Criteria { ..usual_criteria, maintenance: periods }
   describe(find([follower, role_dying("broker", times, periods)], 1h, criteria))
 }
 
@@ -72,7 +67,7 @@ test "a wave explains its roles' crashes, unless their ages do too" {
 test "a few waves don't explain a follower's many other crashes" {
   broker = role_dying("broker", [10_000, 70_000, 95_000])
   follower = role_dying("collector", [10_500, 70_500, 95_500, 200_000, 600_000, 1_500_000])
-  expect describe(find([broker, follower], 1h, usual))
+  expect describe(find([broker, follower], 1h, usual_criteria))
     == "waves from broker in step false, irregular 6"
 }
 
@@ -84,12 +79,12 @@ test "nor do the many waves that it wasn't in" {
     "south",
     outages[..3].map(time => time + 500) + [500_000, 600_000, 1_500_000, 3_000_000],
   )
-  expect describe(find([broker, always_follows, seldom_follows], 1h, usual))
+  expect describe(find([broker, always_follows, seldom_follows], 1h, usual_criteria))
     == "waves from broker in step false, irregular 7"
 }
 
 test "a planned restart of everything is no wave" {
-  periods = [Period { start: stamp(60_000).wall, end: stamp(80_000).wall }]
+  periods = [period(60_000, 80_000)]
   expect broker_and_follower([10_000, 70_000, 95_000], periods) == ""
 }
 
@@ -98,7 +93,7 @@ type Age = Int where 0 <= it <= 100_000
 test "enough crashes always raise a finding, which counts no more than there were" (
   ages: List<Age>,
 ) {
-  found = find([role_living("collector", ages.map(age => Int(age)))], 1h, usual)
+  found = find([role_living("collector", ages.map(age => Int(age)))], 1h, usual_criteria)
   expect found.is_empty() == (ages.size < 3)
   expect found.sum(finding => match finding {
     :never_seen(_) | :still_short(_) | :was_short(_) => panic("nothing is expected")
@@ -113,12 +108,12 @@ test "a role doesn't begin a wave if another had just crashed, even in a bout th
   // The broker backs off, so that its last retry is a failure of its own.
   broker = role_dying("broker", outages.flat_map(at => [at, at + 1200, at + 3000, at + 5200]))
   collector = role_dying("collector", outages.map(at => at + 3500))
-  expect describe(find([broker, collector], 1h, usual)).starts_with("waves from nobody")
+  expect describe(find([broker, collector], 1h, usual_criteria)).starts_with("waves from nobody")
 }
 
 test "roles are only said to be in step if every one dies at a fixed age" {
   broker = role_dying("broker", [40_000, 80_000, 120_000])
   follower = role_dying("collector", [20_000, 40_500, 80_500, 90_000, 120_500])
-  expect describe(find([broker, follower], 1h, usual))
+  expect describe(find([broker, follower], 1h, usual_criteria))
     == "waves from broker in step false, fixed age 3"
 }

@@ -1,4 +1,5 @@
 // Short ways for tests to describe processes. Times are in milliseconds.
+import ./findings { Criteria }
 import ./history { Change, Command, Session, Sighting }
 import ./lives { BootTime, Launch, Life, ProcessId, Stamp }
 import ./maintenance { Period }
@@ -9,6 +10,18 @@ pub const interval = 100
 // The machine started at 2027-01-01T00:00:00Z.
 pub fn stamp(boot: BootTime) -> Stamp {
   Stamp { boot, wall: Moment.from_seconds(1_798_761_600) + Duration.from_ms(boot) }
+}
+
+pub fn period(start: BootTime, end: BootTime) -> Period {
+  Period { start: stamp(start).wall, end: stamp(end).wall }
+}
+
+// The command line's defaults, but for the interval.
+pub const usual_criteria = Criteria {
+  repeats: 3,
+  startup: 2s,
+  wave_window: 2s,
+  interval: Duration.from_ms(interval),
 }
 
 // A process that was seen from its start until `last_seen`, and is still alive.

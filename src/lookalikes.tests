@@ -1,11 +1,10 @@
-import ./helpers { ended, stamp }
+import ./helpers { command_of, ended, period }
 import ./naming
 
 // Each command runs once, for 900 ms. They start `step` ms apart.
 fn runs(commands: [Str], step: Int = 1000, periods: [Period] = []) -> List<Text> {
   all = List.filled_by(commands.size, n => {
-    words = commands[n].split(' ').map(word => copy word)
-    Role.new(Command { words }, [ended(n, n * step, n * step + 900)], periods)
+    Role.new(command_of(commands[n]), [ended(n, n * step, n * step + 900)], periods)
   })
 
   find(all, periods, 2).map(run => "{run.commands.size} of {naming.label(run.pattern)}")
@@ -43,12 +42,12 @@ test "a title keeps what comes before its slash" {
 test "too few, side by side, in maintenance or unalike, they aren't" {
   expect runs(tokens[..2]).is_empty()
   expect runs(tokens, step: 500).is_empty()
-  expect runs(tokens, periods: [Period { start: stamp(0).wall, end: stamp(1000).wall }]).is_empty()
+  expect runs(tokens, periods: [period(0, 1000)]).is_empty()
   expect runs(["a 1", "b 2", "c 3"]).is_empty() and runs(["c -a", "c -b", "c -c"]).is_empty()
 }
 
 test "a planned restart in a run doesn't count toward it, and doesn't hide the rest" {
-  periods = [Period { start: stamp(900).wall, end: stamp(1000).wall }]
+  periods = [period(900, 1000)]
   expect runs(["c 1", "c 2", "c 3"], periods: periods).is_empty()
   expect runs(["c 1", "c 2", "c 3", "c 4"], periods: periods) == ["4 of c *"]
 }
@@ -106,11 +105,7 @@ test "any text that's joined to an option may change with each run" (values: [Te
 // North crashes once, is upgraded from 50 s to 60 s in a longer period, and crashes again. Each of
 // the others is a process of its own role, with its start and its last sighting.
 fn is_north_a_run(others: [(Int, Int)]) -> Bool {
-  periods = [
-    Period { start: stamp(20_000).wall, end: stamp(30_000).wall },
-    Period { start: stamp(40_000).wall, end: stamp(70_000).wall },
-  ]
-
+  periods = [period(20_000, 30_000), period(40_000, 70_000)]
   north = [
     ("/old/c", [ended(1, 0, 5000), ended(2, 5100, 50_000)]),
     ("/new/c", [ended(3, 60_000, 80_000), ended(4, 80_100, 99_000)]),
@@ -137,7 +132,7 @@ test is_north_a_run {
 }
 
 test "workers that are down together outside maintenance still make runs" {
-  periods = [Period { start: stamp(90_000).wall, end: stamp(99_000).wall }]
+  periods = [period(90_000, 99_000)]
   all = List.filled_by(6, n => {
     Role.new(Command { words: ["c", "{n}"] }, [ended(n, n / 2 * 1000, n / 2 * 1000 + 500)], periods)
   })
@@ -146,7 +141,7 @@ test "workers that are down together outside maintenance still make runs" {
 }
 
 test "a lone worker's crashes add up across an upgrade, though its folder has a space" {
-  periods = [Period { start: stamp(20_000).wall, end: stamp(30_000).wall }]
+  periods = [period(20_000, 30_000)]
   before = [ended(1, 0, 5000), ended(2, 5100, 25_000)]
   after = [ended(3, 26_000, 80_000), ended(4, 80_100, 99_000)]
   all = [

@@ -1,8 +1,8 @@
-fn command(line: Str) -> Command { Command { words: line.split(' ').map(word => copy word) } }
+import ./helpers { command_of }
 
 fn stable(line: Str) -> Text {
   naming = Naming { volatile_options: ["token", "-p"], volatile_words: ["/tmp/job.*"] }
-  label(naming.stable(command(line)))
+  label(naming.stable(command_of(line)))
 }
 
 test stable {
@@ -19,9 +19,10 @@ test stable {
 
 test "a pattern ignores a program by its file's name or its whole command" {
   naming = Naming { ignored: ["sleep", "curl *health*"] }
-  expect naming.ignores(command("sleep 5")) and naming.ignores(command("/bin/sleep 5"))
-  expect naming.ignores(command("curl -s localhost/healthz"))
-  expect not naming.ignores(command("collector sleep")) and not naming.ignores(command("curl x"))
+  expect naming.ignores(command_of("sleep 5")) and naming.ignores(command_of("/bin/sleep 5"))
+  expect naming.ignores(command_of("curl -s localhost/healthz"))
+  expect not naming.ignores(command_of("collector sleep"))
+    and not naming.ignores(command_of("curl x"))
 }
 
 type Word = shell | script | mark

@@ -1,4 +1,4 @@
-import ./helpers { stamp }
+import ./helpers { period, stamp }
 
 // `counts` has a digit for each sample, and they're 2 s apart. Three are expected, with a grace of
 // 4 s unless another is given. Periods are in seconds, and the window's start in milliseconds.
@@ -11,7 +11,7 @@ fn judged(counts: Str, periods: [(Int, Int)], grace: Duration = 4s, since: Int =
     Expectation { count: 3, pattern: "col" },
     stretches,
     counts.bytes.map(digit => Int(digit - '0')),
-    periods.map(((start, end)) => Period { start: origin + start * 1s, end: origin + end * 1s }),
+    periods.map(((start, end)) => period(start * 1000, end * 1000)),
     grace,
     since,
   ) else return "fine"

@@ -1,12 +1,11 @@
-import ./helpers { stamp }
-
-fn date(seconds: Int) -> Moment { stamp(0).wall + seconds * 1s }
+import ./helpers { period, stamp }
 
 // Gives each piece's date and length, in seconds.
 fn left_of(run: [Stretch], periods: [(Int, Int)]) -> List<(Int, Int)> {
-  planned = periods.map(((start, end)) => Period { start: date(start), end: date(end) })
-  outside(planned, run)
-    .map(((start, piece)) => { ((start - date(0)).seconds(), piece.length().seconds()) })
+  planned = periods.map(((start, end)) => period(start * 1000, end * 1000))
+  outside(planned, run).map(((start, piece)) => {
+    ((start - stamp(0).wall).seconds(), piece.length().seconds())
+  })
 }
 
 fn steady(periods: [(Int, Int)]) -> List<(Int, Int)> {

@@ -1,6 +1,6 @@
 // Plays generated fleets through a whole report, and compares its findings with what they did.
 import random
-import ./helpers { Worker, command_of, sampled, stamp, succession }
+import ./helpers { Worker, command_of, period, sampled, stamp, succession, usual_criteria }
 import ./history { Change, Session, Sighting }
 import ./lives { Stamp }
 import ./maintenance { Period }
@@ -13,19 +13,12 @@ fn report_of(workers: [Worker], length: Int, planned: [Int], last: Duration) -> 
   var history = History.new(session)
   for change in changes { history.apply(change) }
 
-  maintenance = planned.map(time => {
-    instant = session.start.wall + Duration.from_ms(time)
-    Period { start: instant, end: instant }
-  })
-
-  since = history.start_of_last(last)
+  start = session.start.boot
   criteria = Criteria {
-    repeats: 3,
-    startup: 2s,
-    wave_window: 2s,
-    interval: 200ms,
-    maintenance,
-    since,
+    ..usual_criteria,
+    interval: session.interval,
+    maintenance: planned.map(time => period(start + time, start + time)),
+    since: history.start_of_last(last),
   }
 
   Report.new(history, Naming { ignored: ["cron"] }, criteria)
@@ -412,10 +405,7 @@ fn World.date(self, at: Int, sample: Int) -> Moment {
 }
 
 fn World.maintenance(self) -> List<Period> {
-  @periods.map(((start, length)) => Period {
-    start: stamp(start * 500).wall,
-    end: stamp((start + length) * 500).wall,
-  })
+  @periods.map(((start, length)) => period(start * 500, (start + length) * 500))
 }
 
 fn World.window_start(self) -> Int { min(@since * 2, @last * 4) }
@@ -497,9 +487,8 @@ fn World.history(self) -> History {
 fn World.check(self) {
   names = Naming { ignored: ["col check"] }
   plain = Criteria {
+    ..usual_criteria,
     repeats: 2,
-    startup: 2s,
-    wave_window: 2s,
     interval: 1s,
     maintenance: @maintenance(),
     since: (tick * @window_start()).ms(),

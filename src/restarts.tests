@@ -1,8 +1,4 @@
-import ./helpers { alive, ended, stamp }
-
-fn period(start: Int, end: Int) -> Period {
-  Period { start: stamp(start).wall, end: stamp(end).wall }
-}
+import ./helpers { alive, ended, period, stamp }
 
 fn is_crash(replacement: Life, periods: [Period]) -> Bool {
   found = lines.link([ended(1, 0, 1000), replacement]).flat_map(line => along(line))

@@ -1,4 +1,4 @@
-import ./helpers { stamp }
+import ./helpers { command_of, stamp }
 
 const own_pid = 99
 
@@ -72,6 +72,5 @@ test "a new program is told from a new title by its stack, or else by having arg
   )
   before = Image { name: "sh".bytes, is_fork: was_fork, stack: u64(stack_before) }
   after = Image { name: "collector".bytes, is_fork: false, stack: u64(stack_after) }
-  command = Command { words: line.split(' ').map(word => copy word) }
-  expect is_new_program(before, after, command) == expected
+  expect is_new_program(before, after, command_of(line)) == expected
 }

@@ -1,10 +1,8 @@
-import ./helpers { role_dying, stamp }
-
-const usual = Criteria { repeats: 3, startup: 2s, wave_window: 2s, interval: 100ms }
+import ./helpers { role_dying, stamp, usual_criteria }
 
 // Each role is given by the times of its deaths, in a watch of an hour.
 fn waves_in(deaths: [List<Int>]) -> List<Waves> {
-  find(deaths.map(times => role_dying("collector", times)), usual, 1h)
+  find(deaths.map(times => role_dying("collector", times)), usual_criteria, 1h)
 }
 
 // Deaths that come this long after each of a series of outages.
@@ -109,7 +107,7 @@ test "waves explain just the followers that failed in them more often than alone
 
   // A role that's only in the first three outages, with all the others, makes them one group.
   roles.push(role_dying("collector", times[..3].map(time => time + 500)))
-  expect find(roles, usual, 1h * (all.size + 1)) is [found]
+  expect find(roles, usual_criteria, 1h * (all.size + 1)) is [found]
     and found.explained.filter(role => 1 <= role <= 3) == explained
 }
 
