@@ -1,29 +1,18 @@
 #!/usr/bin/env python3
 """Checks rosters of 500 lines against 250,000 restarts, where no two processes share a command."""
-import datetime
 import json
 import os
 import subprocess
-import zlib
+
+from journals import INTERVAL, change, write_batch, write_header
 
 PROGRAM = os.environ["PROGRAM"]
-INTERVAL, SITES, RESTARTS = 200, 500, 250_000
+SITES, RESTARTS = 500, 250_000
 GRACE = 10_000
-
-
-def stamp(boot):
-    wall = datetime.datetime(2027, 1, 1) + datetime.timedelta(milliseconds=boot)
-    return {"boot": boot, "wall": wall.isoformat() + "Z"}
-
-
-def line(value):
-    start = json.dumps(value)[:-1]
-    return f'{start},"crc32":{zlib.crc32(start.encode())}}}'
-
 
 # The sites take turns to restart, and a few are slow to come back.
 with open("journal", "w") as journal:
-    print(line({"pid": 1, "name": "init", "interval": INTERVAL, "start": stamp(0)}), file=journal)
+    write_header(journal)
     alive, outages, now = {}, [0] * SITES, 0
 
     def start(site):
@@ -31,17 +20,14 @@ with open("journal", "w") as journal:
         words = ["/opt/solar/bin/collector", f"--run-id={now}", f"--site={site}", "--push"]
         return {"id": alive[site], "command": {"words": words}}
 
-    def change(seen, gone):
-        return {"previous": stamp(max(now - INTERVAL, 0)), "at": stamp(now), "seen": seen, "gone": gone}
-
-    print(line({"changes": [change([start(site) for site in range(SITES)], [])]}), file=journal)
+    write_batch(journal, [change(now, seen=[start(site) for site in range(SITES)])])
     for turn in range(RESTARTS):
         site, is_slow = turn % SITES, turn % 1001 == 0
         now += INTERVAL
-        death = change([], [alive[site]])
+        death = change(now, gone=[alive[site]])
         now += INTERVAL + GRACE * is_slow
         outages[site] += is_slow
-        print(line({"changes": [death, change([start(site)], [])]}), file=journal)
+        write_batch(journal, [death, change(now, seen=[start(site)])])
 
 
 def time_used():

@@ -1,27 +1,17 @@
 #!/usr/bin/env python3
 """Reports on a whole day of a large fleet in deep trouble. Of 1,000 collectors, 100 crash at random,
 about every forty seconds, and 100 are taken down by their broker every few minutes."""
-import datetime
 import json
 import os
 import random
 import subprocess
 import time
-import zlib
+
+from journals import INTERVAL, change, write_batch, write_header
 
 PROGRAM = os.environ["PROGRAM"]
-INTERVAL, DAY = 200, 86_400_000
+DAY = 86_400_000
 random.seed(1)
-
-
-def stamp(boot):
-    wall = datetime.datetime(2027, 1, 1) + datetime.timedelta(milliseconds=boot)
-    return {"boot": boot, "wall": wall.isoformat() + "Z"}
-
-
-def line(value):
-    start = json.dumps(value)[:-1]
-    return f'{start},"crc32":{zlib.crc32(start.encode())}}}'
 
 
 def times(least, mean):
@@ -42,7 +32,7 @@ for role, all_times in deaths.items():
         births.setdefault(when, []).append(role)
 
 with open("journal", "w") as journal:
-    print(line({"pid": 1, "name": "init", "interval": INTERVAL, "start": stamp(0)}), file=journal)
+    write_header(journal)
     alive, pid = {}, 0
     for now, born in sorted(births.items()):
         gone = [alive[role] for role in born if role in alive]
@@ -50,8 +40,7 @@ with open("journal", "w") as journal:
             pid = pid % 32_000 + 1
             alive[role] = {"pid": pid, "started": now}
         seen = [{"id": alive[role], "command": {"words": role.split()}} for role in born]
-        change = {"previous": stamp(max(now - INTERVAL, 0)), "at": stamp(now), "seen": seen, "gone": gone}
-        print(line({"changes": [change]}), file=journal)
+        write_batch(journal, [change(now, seen, gone)])
 
 began = time.monotonic()
 result = subprocess.run([PROGRAM, "report", "journal", "--json"], stdout=subprocess.PIPE)
