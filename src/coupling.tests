@@ -53,7 +53,7 @@ test "a real group stands out among a hundred roles that crash at random" {
   expect coupled(fleet) == "[[0, 1]]"
 }
 
-test "even such a role is coupled to one that always dies in the very same sample" {
+test "a role that's always crashing is coupled to one that always dies in the very same sample" {
   expect coupled([outages, List.filled_by(1440, n => n * 2500)]) == "[[0, 1]]"
 }
 

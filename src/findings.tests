@@ -71,7 +71,7 @@ test "a few waves don't explain a follower's many other crashes" {
     == "waves from broker in step false, irregular 6"
 }
 
-test "nor do the many waves that it wasn't in" {
+test "a follower's crashes aren't explained by the many waves that it wasn't in" {
   outages = List.filled_by(6, n => (n + 1) * (n + 1) * 50_000)
   broker = role_dying("broker", outages)
   always_follows = role_dying("north", outages.map(time => time + 500))

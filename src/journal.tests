@@ -163,7 +163,7 @@ test "a last line that's whole but changed isn't taken for a torn one" {
   expect read.damaged_line == 3 and read.history.latest.boot == 0
 }
 
-test "nor is one that no longer parses, if it was written to its end" {
+test "a last line that no longer parses isn't taken for a torn one, if it has its ending" {
   _ = record([restart, Step { pause: 5000, event: :death }])
   (before, some(after)) = io.read_text("journal").cut_last('[') else panic("it has a list")
   Fs.files["damaged"] = concat([before, "Z", after])

@@ -244,21 +244,21 @@ test "a reload that's cut short can have its extra worker for a minute at a stre
   expect pool.restarts_seen(0, 900_000) == 0
 }
 
-test "its pool has to be seen at its usual size for longer than the part took" {
+test "a reload that's cut short needs its pool seen at its usual size for longer than it took" {
   pool = rolled([1500; 4])
   expect pool.restarts_seen(192_900, 207_000) == 0 and pool.restarts_seen(193_000, 207_000) == 3
   expect pool.restarts_seen(201_000, 214_300) == 0 and pool.restarts_seen(201_000, 214_200) == 3
   expect pool.restarts_seen(201_000, 207_000) == 3
 }
 
-test "a pool that loses a worker after the part isn't at its usual size, until that's replaced" {
+test "a pool that loses a worker after a reload isn't at its usual size until that's replaced" {
   var pool = rolled([1500; 4])
   (back, restarts) = each((211_000, 1), (950_000, 3))
   pool.swap(0, stop: 210_000, start: back)
   expect pool.restarts_seen(201_000, 900_000) == restarts
 }
 
-test "the part has to take less time than its workers had run" {
+test "a reload that's cut short has to take less time than its workers had run" {
   (started, restarts) = each((192_900, 0), (193_000, 3))
   var pool = Pool { starts: [0, 0, 0, 0] }
   pool.swap(2, stop: started - 100, start: started)

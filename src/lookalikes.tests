@@ -16,7 +16,7 @@ test "processes that follow one another, and differ only in values, are a run" {
   expect runs(tokens) == ["3 of c north --token=* *"]
 }
 
-test "so are those that differ in a short option's number, a program's folder or a title's count" {
+test "a run's commands may differ in a short option's number, a folder or a title's count" {
   expect runs(["c -p4100", "c -p39", "c -p7"]) == ["3 of c -p*"]
   expect runs(["/tmp/qa/c north", "/tmp/xb/c north", "/tmp/zc/c north"]) == ["3 of */c north"]
   expect runs(["c:7/90", "c:81/90", "c:9/90"]).size == 1
@@ -39,7 +39,7 @@ test "a title keeps what comes before its slash" {
   expect program_pattern(titles) == "/bin/c: */*"
 }
 
-test "too few, side by side, in maintenance or unalike, they aren't" {
+test "processes aren't a run if they're too few, side by side, in maintenance or unalike" {
   expect runs(tokens[..2]).is_empty()
   expect runs(tokens, step: 500).is_empty()
   expect runs(tokens, periods: [period(0, 1000)]).is_empty()

@@ -44,7 +44,7 @@ fn play_crash_loop(arguments: Str) -> HostProcess {
   observer
 }
 
-test "a crash loop behind a supervisor, watched until Ctrl-C" with scenarios {
+test "a watch that's ended by a signal reports a crash loop" with scenarios {
   with_supervisor(() => {
     observer = play_crash_loop("watch 10")
     observer.signal(each(:int, :term, :hup))
@@ -91,7 +91,7 @@ test "a wrapper's wait isn't its program's uptime, or a part of its age" with sc
   })
 }
 
-test "the same report as JSON" with scenarios {
+test "--json gives a watch's roles and findings as JSON" with scenarios {
   with_supervisor(() => {
     observer = play_crash_loop("watch 10 --for 130s --json")
     expect observer.wait_for_exit(1s) == 1
@@ -129,7 +129,7 @@ fn play_waves(arguments: Str, delay: Duration, exit_code: Int = 1) -> HostProces
   observer
 }
 
-test "waves that begin with one role" with scenarios {
+test "a watch names the role that begins its waves" with scenarios {
   with_supervisor(() => {
     expect play_waves("watch 10", 600ms).stdout().cut_text("patterns:\n").1 == """
       - Waves that begin with: broker
@@ -141,7 +141,7 @@ test "waves that begin with one role" with scenarios {
   })
 }
 
-test "waves too quick to show an order" with scenarios {
+test "waves that are too quick to show an order have no leader" with scenarios {
   with_supervisor(() => {
     expect play_waves("watch 10", 0s).stdout().cut_text("patterns:\n").1 == """
       - Roles that fail together
@@ -217,7 +217,7 @@ test "a collector isn't blamed for a broker that gets a new port each time" with
   })
 }
 
-test "nor for a broker that only comes back in maintenance" with scenarios {
+test "a collector isn't blamed for a broker that only comes back in maintenance" with scenarios {
   with_supervisor(() => {
     workers = succession(_ => "broker", outages, delay: 29_800) + followers()
     periods = ["01:50", "06:00", "07:00"].map(time => "--maintenance 2027-01-07T00:{time}Z/30s")
@@ -243,7 +243,7 @@ test "nor for a broker that only comes back in maintenance" with scenarios {
   })
 }
 
-test "nor for crashing often, together with a neighbor" with scenarios {
+test "two collectors that loop in step aren't blamed for their broker's waves" with scenarios {
   with_supervisor(() => {
     workers = [
       Worker { command: "broker", from: 0, until: 60_000, age: 1000 },
@@ -550,7 +550,7 @@ test "a journal that's rotated ends the recording, and its successor is left alo
   })
 }
 
-test "trouble with a journal" with scenarios {
+test "a journal that already exists, is missing or is damaged gives an error" with scenarios {
   with_supervisor(() => {
     expect run_command("record 10 journal --for 1s") == CommandResult {}
     expect run_command("record 10 journal").stderr.contains("exists")
@@ -627,7 +627,7 @@ test "an undeclared volatile argument doesn't hide a crash loop" with scenarios 
   })
 }
 
-test "nor does a log that's named for the minute" with scenarios {
+test "a log that's named for the minute doesn't hide a crash loop" with scenarios {
   with_supervisor(() => {
     deaths = List.filled_by(7, n => (n + 1) * 25_000)
     workers = succession(n => "col --log=col-{(n * 25 / 60).zero_pad(4)}.log", deaths, delay: 0)
@@ -683,7 +683,7 @@ test "nor does a log that's named for the minute" with scenarios {
   })
 }
 
-test "nor does a value that's joined to a short option" with scenarios {
+test "a value that's joined to a short option doesn't hide a crash loop" with scenarios {
   with_supervisor(() => {
     workers = [
       Worker { command: "col -l/tmp/col.GGWOSN", from: 0, until: 39_600, age: 500 },
@@ -746,7 +746,8 @@ test "sites that run side by side, and graceful reloads, aren't a crash loop" wi
   })
 }
 
-test "nor are sites that are all stopped, and started from a new folder" with scenarios {
+test "sites that are all stopped, and started from a new folder, aren't a crash loop"
+    with scenarios {
   with_supervisor(() => {
     workers = [
       Worker { command: "/opt/v1/col --site=north", from: 0, until: 10_000, age: 500 },
@@ -807,7 +808,7 @@ test "a watch that ends partway through a pool's reload counts no restart" with 
   })
 }
 
-test "nor does one that begins partway through it" with scenarios {
+test "a watch that begins partway through a pool's reload counts no restart" with scenarios {
   with_supervisor(() => {
     workers = [
       Worker { command: "col", from: 0, until: 1000, age: 60_600 },
@@ -839,7 +840,7 @@ test "nor does one that begins partway through it" with scenarios {
   })
 }
 
-test "sites that never came, stayed down or were down for a while" with scenarios {
+test "sites are told apart as never seen, still short and short for a while" with scenarios {
   with_supervisor(() => {
     workers = [
       Worker { command: "col --site=north", from: 0, until: 100_000, age: 5000 },
@@ -903,7 +904,7 @@ test "sites that never came, stayed down or were down for a while" with scenario
   })
 }
 
-test "a pool is short for just less than the grace, and then for just the grace" with scenarios {
+test "a pool has an outage if it's short for just the grace, and not for less" with scenarios {
   with_supervisor(() => {
     workers = [
       Worker { command: "col", from: 0, age: 5000 },
@@ -1235,7 +1236,7 @@ test "an outage that ends in the window is reported in full, and an earlier one 
   })
 }
 
-test "PLANNED and LONGEST are the window's too" with scenarios {
+test "PLANNED and LONGEST cover only the window's processes" with scenarios {
   with_supervisor(() => {
     workers = [
       Worker { command: "col", from: 0, until: 30_000, age: 1000 },
@@ -1352,7 +1353,7 @@ test "samples that fail are skipped, and the gap is reported" with scenarios {
   })
 }
 
-test "mistakes on the command line" with scenarios {
+test "mistakes on the command line are refused" with scenarios {
   with_supervisor(() => {
     expect run_command("watch 77")
       == CommandResult { exit_code: 2, stderr: "greenlight: no running process has the ID 77\n" }

@@ -27,7 +27,7 @@ test "an outage runs from a shortfall's first sample to its last, and takes the 
   expect judged("22230031122", []) == "still_short with 1: 4s at 0, 6s at 14"
 }
 
-test "it's still short only if no sample since the latest outage had enough" {
+test "an expectation is still short only if no sample since its latest outage had enough" {
   expect judged("222300", []) == "was_short with 2: 4s at 0"
   expect judged("22200", [(5, 7)]) == "still_short with 2: 5s at 0"
   expect judged("22232", [(5, 7)]) == "was_short with 2: 4s at 0"

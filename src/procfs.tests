@@ -7,7 +7,7 @@ with Fs, Disk, FileInfo, FileControl = FakeDisk.new(), Process = FakeProcess.new
 
 fn put(path: Str, contents: [u8]) { Fs.files["/proc/{path}"] = contents }
 
-test "a line from a real kernel" {
+test "a status line from a real kernel is read" {
   line = "2316 (cat) R 2304 2304 1427 0 -1 4194368 100 0 0 0 0 0 0 0 20 0 1 0 11976 3133440 379 "
     + "18446744073709551615 94484776779776 94484776799657 140729546030080 0 0 0 0 0 0 0 0 0 17 1\n"
   expect parse_status(line) == Status {

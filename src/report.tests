@@ -514,7 +514,7 @@ test "expectations add the findings that a slow model gives, and change nothing 
   world.check()
 }
 
-test "so they do if an outage lies between two samples that had the same processes" {
+test "expectations agree with the slow model on an outage between two quiet samples" {
   World {
     last: 3,
     processes: [Process { program: :north, from: 2, wait: 0, lasts: 5 }],
@@ -527,7 +527,7 @@ test "so they do if an outage lies between two samples that had the same process
 }
 
 // Generated worlds tend to be small, so these are drawn evenly.
-test "so they do in busy worlds" (seed: u64) {
+test "expectations agree with the slow model in busy worlds" (seed: u64) {
   var rng = random.new(seed)
   for _ in 0..20 {
     world = World {
