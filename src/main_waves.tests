@@ -1,0 +1,294 @@
+// Runs the real main on roles that fail together.
+import server/scenarios { CommandResult, HostProcess, start_command, wait }
+import ./helpers { Worker, succession }
+import ./main { end, report_on, spawn, with_supervisor }
+
+// A broker dies three times, and takes two collectors with it after `delay`.
+fn play_waves(arguments: Str, delay: Duration, exit_code: Int = 1) -> HostProcess {
+  observer = start_command(arguments)
+  for round, pause in [10_100ms, 30s, 20s, 5s] {
+    broker = 100 + round * 10
+    if round > 0 { end(broker - 10) }
+    spawn(broker, "broker")
+    if round > 0 { wait(delay) }
+    for site in 1..=2 {
+      if round > 0 { end(broker - 10 + site) }
+      spawn(broker + site, "collector {site}")
+    }
+
+    wait(pause)
+  }
+
+  observer.signal(:int)
+  expect observer.wait_for_exit(1s) == exit_code
+  observer
+}
+
+test "a watch names the role that begins its waves" with scenarios {
+  with_supervisor(() => {
+    expect play_waves("watch 10", 600ms).stdout().cut_text("patterns:\n").1 == """
+      - Waves that begin with: broker
+        It went first in 3 of 3 waves seen, each over within 0.80s, the latest at 2027-03-01T09:01:01Z.
+          collector 1
+          collector 2
+
+      """
+  })
+}
+
+test "waves that are too quick to show an order have no leader" with scenarios {
+  with_supervisor(() => {
+    expect play_waves("watch 10", 0s).stdout().cut_text("patterns:\n").1 == """
+      - Roles that fail together
+        No one role went first in enough of 3 waves seen, each over within 0.20s, the latest at 2027-03-01T09:01:00Z.
+          broker
+          collector 1
+          collector 2
+
+      """
+  })
+}
+
+const outages: List<Int> = [100_200, 350_200, 410_200]
+
+fn followers() -> List<Worker> {
+  succession(_ => "col --site=north", outages.map(time => time + 600), delay: 1200)
+    + succession(_ => "col --site=south", outages.map(time => time + 1200), delay: 600)
+}
+
+test "a collector isn't blamed for a broker that gets a new port each time" with scenarios {
+  with_supervisor(() => {
+    workers = succession(n => "broker --port={4100 + n * 7}", outages, delay: 1800) + followers()
+    expect report_on(workers, 10m) == CommandResult {
+      exit_code: 1,
+      stdout: """
+        Watched sup (pid 1) for 10m00s from 2027-01-07T00:00:00Z.
+        Counts are minimums. Samples were up to 0.20s apart, and a shorter life can go unseen.
+
+        ALIVE  RESTARTS  PLANNED     UP  THIS RUN  LONGEST  ROLE
+            1       >=0      >=0  31.3%     3m08s    3m08s  broker --port=4121
+            1       >=3      >=0  99.3%     3m08s    4m08s  col --site=north
+            1       >=3      >=0  99.6%     3m08s    4m09s  col --site=south
+
+        Suspicious patterns:
+        - Roles that fail together
+          No one role went first in enough of 3 waves seen, each over within 0.80s, the latest at 2027-01-07T00:06:50Z.
+            col --site=north
+            col --site=south
+        - May be a crash loop: broker --port=*
+          4 processes followed one another, with different arguments at each *. The table omits those that ended.
+          If they're one role, say so with --volatile or --volatile-word. The first was:
+            broker --port=4100
+
+        """,
+    }
+
+    expect report_on(workers, 10m, "--volatile port") == CommandResult {
+      exit_code: 1,
+      stdout: """
+        Watched sup (pid 1) for 10m00s from 2027-01-07T00:00:00Z.
+        Counts are minimums. Samples were up to 0.20s apart, and a shorter life can go unseen.
+
+        ALIVE  RESTARTS  PLANNED     UP  THIS RUN  LONGEST  ROLE
+            1       >=3      >=0  99.0%     3m08s    4m08s  broker --port=*
+            1       >=3      >=0  99.3%     3m08s    4m08s  col --site=north
+            1       >=3      >=0  99.6%     3m08s    4m09s  col --site=south
+
+        Suspicious patterns:
+        - Waves that begin with: broker --port=*
+          It went first in 3 of 3 waves seen, each over within 1.40s, the latest at 2027-01-07T00:06:50Z.
+            col --site=north
+            col --site=south
+
+        """,
+    }
+  })
+}
+
+test "a collector isn't blamed for a broker that only comes back in maintenance" with scenarios {
+  with_supervisor(() => {
+    workers = succession(_ => "broker", outages, delay: 29_800) + followers()
+    periods = ["01:50", "06:00", "07:00"].map(time => "--maintenance 2027-01-07T00:{time}Z/30s")
+    expect report_on(workers, 10m, periods.join(" ")) == CommandResult {
+      exit_code: 1,
+      stdout: """
+        Watched sup (pid 1) for 10m00s from 2027-01-07T00:00:00Z.
+        Counts are minimums. Samples were up to 0.20s apart, and a shorter life can go unseen.
+
+        ALIVE  RESTARTS  PLANNED     UP  THIS RUN  LONGEST  ROLE
+            1       >=3      >=3  85.0%     2m40s    3m40s  broker
+            1       >=3      >=0  99.3%     3m08s    4m08s  col --site=north
+            1       >=3      >=0  99.6%     3m08s    4m09s  col --site=south
+
+        Suspicious patterns:
+        - Roles that fail together
+          No one role went first in enough of 3 waves seen, each over within 0.80s, the latest at 2027-01-07T00:06:50Z.
+            col --site=north
+            col --site=south
+
+        """,
+    }
+  })
+}
+
+test "two collectors that loop in step aren't blamed for their broker's waves" with scenarios {
+  with_supervisor(() => {
+    workers = [
+      Worker { command: "broker", from: 0, until: 60_000, age: 1000 },
+      Worker { command: "broker", from: 60_200, until: 190_000, age: 150 },
+      Worker { command: "broker", from: 190_200, until: 290_000, age: 150 },
+      Worker { command: "broker", from: 290_200, age: 150 },
+      Worker { command: "col --site=east", from: 0, until: 39_000, age: 1000 },
+      Worker { command: "col --site=east", from: 39_200, until: 60_600, age: 150 },
+      Worker { command: "col --site=east", from: 60_800, until: 100_800, age: 150 },
+      Worker { command: "col --site=east", from: 100_800, until: 140_800, age: 100 },
+      Worker { command: "col --site=east", from: 140_800, until: 180_800, age: 50 },
+      Worker { command: "col --site=east", from: 180_800, until: 190_600 },
+      Worker { command: "col --site=east", from: 190_800, until: 230_800, age: 150 },
+      Worker { command: "col --site=east", from: 230_800, until: 270_800, age: 100 },
+      Worker { command: "col --site=east", from: 270_800, until: 290_600, age: 50 },
+      Worker { command: "col --site=east", from: 290_800, until: 330_800, age: 150 },
+      Worker { command: "col --site=east", from: 330_800, age: 100 },
+      Worker { command: "col --site=north", from: 0, until: 39_600, age: 1000 },
+      Worker { command: "col --site=north", from: 39_600, until: 61_000, age: 50 },
+      Worker { command: "col --site=north", from: 61_200, until: 101_600, age: 150 },
+      Worker { command: "col --site=north", from: 101_600, until: 142_200 },
+      Worker { command: "col --site=north", from: 142_200, until: 182_800, age: 50 },
+      Worker { command: "col --site=north", from: 182_800, until: 191_000, age: 100 },
+      Worker { command: "col --site=north", from: 191_200, until: 231_600, age: 150 },
+      Worker { command: "col --site=north", from: 231_600, until: 272_200 },
+      Worker { command: "col --site=north", from: 272_200, until: 291_000, age: 50 },
+      Worker { command: "col --site=north", from: 291_200, until: 331_600, age: 150 },
+      Worker { command: "col --site=north", from: 331_600 },
+      Worker { command: "col --site=south", from: 0, until: 60_800, age: 1000 },
+      Worker { command: "col --site=south", from: 61_000, until: 190_800, age: 150 },
+      Worker { command: "col --site=south", from: 191_000, until: 290_800, age: 150 },
+      Worker { command: "col --site=south", from: 291_000, age: 150 },
+    ]
+
+    expect report_on(workers, 6m) == CommandResult {
+      exit_code: 1,
+      stdout: """
+        Watched sup (pid 1) for 6m00s from 2027-01-07T00:00:00Z.
+        Counts are minimums. Samples were up to 0.20s apart, and a shorter life can go unseen.
+
+        ALIVE  RESTARTS  PLANNED     UP  THIS RUN  LONGEST  ROLE
+            1       >=3      >=0  99.7%     1m09s    2m09s  broker
+            1      >=10      >=0  99.5%     29.3s    39.9s  col --site=east
+            1      >=10      >=0  99.4%     28.4s    40.4s  col --site=north
+            1       >=3      >=0  99.7%     1m09s    2m09s  col --site=south
+
+        Suspicious patterns:
+        - Waves that begin with: broker
+          It went first in 3 of 3 waves seen, each over within 1.20s, the latest at 2027-01-07T00:04:50Z.
+            col --site=east
+            col --site=north
+            col --site=south
+        - Dies at a fixed age: col --site=east
+          At least 7 deaths at ages from 39.8s to 40.1s, the latest at 2027-01-07T00:05:30Z.
+        - Dies at a fixed age: col --site=north
+          At least 7 deaths at ages from 40.3s to 40.6s, the latest at 2027-01-07T00:05:31Z.
+
+        """,
+    }
+  })
+}
+
+test "a smaller wave still counts if the large ones have the same leader" with scenarios {
+  with_supervisor(() => {
+    workers = [
+      Worker { command: "broker", from: 0, until: 50_000, age: 1000 },
+      Worker { command: "broker", from: 50_200, until: 130_000, age: 150 },
+      Worker { command: "broker", from: 130_200, until: 260_000, age: 150 },
+      Worker { command: "broker", from: 260_200, until: 400_000, age: 150 },
+      Worker { command: "broker", from: 400_200, age: 150 },
+      Worker { command: "col --site=east", from: 0, until: 50_600, age: 1000 },
+      Worker { command: "col --site=east", from: 50_800, until: 130_600, age: 150 },
+      Worker { command: "col --site=east", from: 130_800, until: 260_600, age: 150 },
+      Worker { command: "col --site=east", from: 260_800, until: 400_600, age: 150 },
+      Worker { command: "col --site=east", from: 400_800, age: 150 },
+      Worker { command: "col --site=north", from: 0, until: 51_000, age: 1000 },
+      Worker { command: "col --site=north", from: 51_200, until: 131_000, age: 150 },
+      Worker { command: "col --site=north", from: 131_200, until: 261_000, age: 150 },
+      Worker { command: "col --site=north", from: 261_200, age: 150 },
+      Worker { command: "col --site=south", from: 0, until: 50_800, age: 1000 },
+      Worker { command: "col --site=south", from: 51_000, until: 130_800, age: 150 },
+      Worker { command: "col --site=south", from: 131_000, until: 260_800, age: 150 },
+      Worker { command: "col --site=south", from: 261_000, age: 150 },
+    ]
+
+    expect report_on(workers, 7m) == CommandResult {
+      exit_code: 1,
+      stdout: """
+        Watched sup (pid 1) for 7m00s from 2027-01-07T00:00:00Z.
+        Counts are minimums. Samples were up to 0.20s apart, and a shorter life can go unseen.
+
+        ALIVE  RESTARTS  PLANNED     UP  THIS RUN  LONGEST  ROLE
+            1       >=4      >=0  99.7%     19.9s    2m19s  broker
+            1       >=4      >=0  99.7%     19.3s    2m19s  col --site=east
+            1       >=3      >=0  99.8%     2m38s    2m38s  col --site=north
+            1       >=3      >=0  99.8%     2m39s    2m39s  col --site=south
+
+        Suspicious patterns:
+        - Waves that begin with: broker
+          It went first in 4 of 4 waves seen, each over within 1.20s, the latest at 2027-01-07T00:06:40Z.
+            col --site=east
+            col --site=north
+            col --site=south
+
+        """,
+    }
+  })
+}
+
+test "brief helpers don't hide a leader" with scenarios {
+  with_supervisor(() => {
+    var workers = succession(_ => "broker", outages, delay: 1800) + followers()
+    for n, command in ["curl north", "date", "df"] {
+      workers.push(Worker { command, from: outages[n] - 1600, until: outages[n] - 600 })
+    }
+
+    expect report_on(workers, 10m) == CommandResult {
+      exit_code: 1,
+      stdout: """
+        Watched sup (pid 1) for 10m00s from 2027-01-07T00:00:00Z.
+        Counts are minimums. Samples were up to 0.20s apart, and a shorter life can go unseen.
+
+        ALIVE  RESTARTS  PLANNED     UP  THIS RUN  LONGEST  ROLE
+            1       >=3      >=0  99.0%     3m08s    4m08s  broker
+            1       >=3      >=0  99.3%     3m08s    4m08s  col --site=north
+            1       >=3      >=0  99.6%     3m08s    4m09s  col --site=south
+            0       >=0      >=0   0.1%      down    0.80s  curl north
+            0       >=0      >=0   0.1%      down    0.80s  date
+            0       >=0      >=0   0.1%      down    0.80s  df
+
+        Suspicious patterns:
+        - Waves that begin with: broker
+          It went first in 3 of 3 waves seen, each over within 1.40s, the latest at 2027-01-07T00:06:50Z.
+            col --site=north
+            col --site=south
+
+        """,
+    }
+  })
+}
+
+test "--repeats, --startup and --wave-window each set their own limit" with scenarios {
+  (option, title, count) = each(
+    ("--repeats 4", "No suspicious patterns", 1),
+    ("--startup 1m", "Crashes at startup", 3),
+    ("--wave-window 500ms", "Keeps restarting: broker", 1),
+  )
+  with_supervisor(() => {
+    exit_code = Int(title != "No suspicious patterns")
+    expect play_waves("watch 10 {option}", 600ms, exit_code).stdout().count(title) == count
+  })
+}
+
+test "a wave in a maintenance period raises no finding" with scenarios {
+  with_supervisor(() => {
+    observer = play_waves("watch 10 --maintenance 2027-03-01T09:00:35Z/10s", 600ms, exit_code: 0)
+    expect observer.stdout().count(">=3      >=1") == 3
+    expect observer.stdout().ends_with("No suspicious patterns.\n")
+  })
+}
