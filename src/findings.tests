@@ -1,4 +1,4 @@
-import ./helpers { period, role_dying, role_living, stamp, usual_criteria }
+import ./helpers { later_by, period, role_dying, role_living, stamp, usual_criteria }
 import ./maintenance { Period }
 
 fn describe(found: [Finding]) -> Text {
@@ -53,7 +53,7 @@ test "planned restarts neither make a pattern nor add to one" {
 }
 
 fn broker_and_follower(times: [Int], periods: [Period] = []) -> Text {
-  follower = role_dying("collector", times.map(time => time + 500), periods)
+  follower = role_dying("collector", later_by(500, times), periods)
   criteria = Criteria { ..usual_criteria, maintenance: periods }
   describe(find([follower, role_dying("broker", times, periods)], 1h, criteria))
 }
@@ -74,11 +74,9 @@ test "a few waves don't explain a follower's many other crashes" {
 test "a follower's crashes aren't explained by the many waves that it wasn't in" {
   outages = List.filled_by(6, n => (n + 1) * (n + 1) * 50_000)
   broker = role_dying("broker", outages)
-  always_follows = role_dying("north", outages.map(time => time + 500))
-  seldom_follows = role_dying(
-    "south",
-    outages[..3].map(time => time + 500) + [500_000, 600_000, 1_500_000, 3_000_000],
-  )
+  always_follows = role_dying("north", later_by(500, outages))
+  seldom_follows =
+    role_dying("south", later_by(500, outages[..3]) + [500_000, 600_000, 1_500_000, 3_000_000])
   expect describe(find([broker, always_follows, seldom_follows], 1h, usual_criteria))
     == "waves from broker in step false, irregular 7"
 }
@@ -107,7 +105,7 @@ test "a role doesn't begin a wave if another had just crashed, even in a bout th
 
   // The broker backs off, so that its last retry is a failure of its own.
   broker = role_dying("broker", outages.flat_map(at => [at, at + 1200, at + 3000, at + 5200]))
-  collector = role_dying("collector", outages.map(at => at + 3500))
+  collector = role_dying("collector", later_by(3500, outages))
   expect describe(find([broker, collector], 1h, usual_criteria)).starts_with("waves from nobody")
 }
 

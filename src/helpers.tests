@@ -71,14 +71,39 @@ pub data Worker {
   exec: (Int, Text)? = none,  // the sample that first showed another program, and its command
 }
 
-// One worker's processes. Each is missed at one of `deaths`, and the next comes `delay` later.
-pub fn succession(command: fn(Int) -> Text, deaths: [Int], delay: Int) -> List<Worker> {
-  List.filled_by(deaths.size + 1, n => Worker {
-    command: command(n),
-    from: if n == 0 { 0 } else { deaths[n - 1] + delay },
-    until: deaths.get(n),
+// One worker's processes. Each dies at one of `deaths`, and the next starts `delay` later. Both
+// show in the first sample from then on. `age` is the first one's, when the watch begins.
+pub fn succession(
+  command: fn(Int) -> Text,
+  deaths: [Int],
+  delay: Int,
+  age: Int = 0,
+) -> List<Worker> {
+  List.filled_by(deaths.size + 1, n => {
+    started = if n == 0 { -age } else { deaths[n - 1] + delay }
+    from = max(started, 0).round_up(200)
+    until = deaths.get(n).map(death => death.round_up(200))
+    Worker { command: command(n), from, until, age: from - started }
   })
 }
+
+// A worker that an eager supervisor restarts after each of these deaths.
+pub fn crashing(command: Str, deaths: [Int], age: Int = 500) -> List<Worker> {
+  succession(_ => command, deaths, delay: 50, age: age)
+}
+
+// A worker that's missing from the first sample of each gap, and is back in its last.
+pub fn down_between(command: Str, gaps: [(Int, Int)], age: Int = 0) -> List<Worker> {
+  var workers: List<Worker> = [Worker { command, from: 0, age }]
+  for (gone, back) in gaps {
+    workers[workers.size - 1].until = gone
+    workers.push(Worker { command, from: back })
+  }
+
+  workers
+}
+
+pub fn later_by(delay: Int, times: [Int]) -> List<Int> { times.map(time => time + delay) }
 
 pub fn command_of(line: Str, is_fork: Bool = false) -> Command {
   Command { words: line.split(' ').map(word => copy word), is_fork }

@@ -52,6 +52,15 @@ pub fn report_on(workers: [Worker], length: Duration, options: Str = "") -> Comm
   run_command("report journal {options}".trim())
 }
 
+// A bash script, which has a subshell for 0.4 s in every 1.4 s.
+pub fn shell_worker(subshells: Size) -> List<Worker> {
+  script = Worker { command: "/bin/bash ./sub", from: 0, age: 500 }
+  [script] + List.filled_by(subshells, n => {
+    from = (n + 1) * 1400
+    Worker { command: script.command, from, until: from + 400, is_fork: true }
+  })
+}
+
 test "a watch that's ended by a signal reports a crash loop" with scenarios {
   with_supervisor(() => {
     observer = play_crash_loop("watch 10")
@@ -152,14 +161,7 @@ test "the operator can say what's volatile, and what to leave out" with scenario
 
 test "a shell worker's subshells can be left out without the worker" with scenarios {
   with_supervisor(() => {
-    workers = [
-      Worker { command: "/bin/bash ./sub", from: 0, age: 500 },
-      Worker { command: "/bin/bash ./sub", from: 1400, until: 1800, is_fork: true },
-      Worker { command: "/bin/bash ./sub", from: 2800, until: 3200, is_fork: true },
-      Worker { command: "/bin/bash ./sub", from: 4200, until: 4600, is_fork: true },
-      Worker { command: "/bin/bash ./sub", from: 5600, until: 6000, is_fork: true },
-    ]
-
+    workers = shell_worker(subshells: 4)
     expect report_on(workers, 10s, "--ignore '/bin/bash ./sub (fork)'") == CommandResult {
       stdout: """
         Watched sup (pid 1) for 10.0s from 2027-01-07T00:00:00Z.

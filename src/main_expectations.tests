@@ -1,22 +1,16 @@
 // Runs the real main with --expect and --roster.
 import server/scenarios { CommandResult, run_command, start_command, wait, write_file }
-import ./helpers { Worker }
+import ./helpers { Worker, down_between, succession }
 import ./main { end, report_on, spawn, with_supervisor }
 
 test "sites are told apart as never seen, still short and short for a while" with scenarios {
   with_supervisor(() => {
-    workers = [
-      Worker { command: "col --site=north", from: 0, until: 100_000, age: 5000 },
-      Worker { command: "col --site=south", from: 0, until: 30_000, age: 5000 },
-      Worker { command: "col --site=east", from: 0, until: 50_000, age: 5000 },
-      Worker { command: "col --site=south", from: 50_000, until: 150_000 },
-      Worker { command: "col --site=east", from: 53_000, until: 108_000 },
-      Worker { command: "col --site=east", from: 111_000, until: 166_000 },
-      Worker { command: "col --site=east", from: 169_000, until: 224_000 },
-      Worker { command: "col --site=south", from: 185_000 },
-      Worker { command: "col --site=east", from: 227_000, until: 282_000 },
-      Worker { command: "col --site=east", from: 285_000 },
-    ]
+    // North stays down, south has two long gaps, and east is soon back each time. West never came.
+    north = Worker { command: "col --site=north", from: 0, until: 100_000, age: 5000 }
+    south = down_between("col --site=south", [(30_000, 50_000), (150_000, 185_000)], age: 5000)
+    deaths = List.filled_by(5, n => 50_000 + n * 58_000)
+    east = succession(_ => "col --site=east", deaths, delay: 3000, age: 5000)
+    workers = ([north] + south + east).sorted_by(worker => worker.from)
 
     sites = ["south", "north", "east", "west"].map(site => "--expect 'col --site={site}'").join(" ")
     expect report_on(workers, 5m, sites) == CommandResult {
@@ -96,13 +90,11 @@ test "a pool has an outage if it's short for just the grace, and not for less" w
 
 test "an upgrade that overruns is an outage from the period's end" with scenarios {
   with_supervisor(() => {
-    workers = List.filled(3, Worker { command: "col", from: 0, until: 70_000, age: 5000 }) + [
-      Worker { command: "broker", from: 0, until: 55_000, age: 5000 },
-      Worker { command: "col", from: 100_000 },
-      Worker { command: "col", from: 100_000 },
-      Worker { command: "broker", from: 128_000 },
-      Worker { command: "col", from: 165_000 },
-    ]
+    // The period is the second minute. The broker overruns it by 8 s, and one collector by 45 s.
+    workers = down_between("broker", [(55_000, 128_000)], age: 5000)
+      + [100_000, 100_000, 165_000].flat_map(back => {
+        down_between("col", [(70_000, back)], age: 5000)
+      })
 
     options = "--expect 3:col --expect broker --maintenance 2027-01-07T00:01:00Z/1m"
     expect report_on(workers, 5m, options) == CommandResult {

@@ -1,22 +1,17 @@
 // Runs the real main with --last.
 import server/scenarios { CommandResult, run_command, start_command }
-import ./helpers { Worker }
+import ./helpers { Worker, down_between, succession }
 import ./main { play_crash_loop, report_on, spawn, with_supervisor }
 
 // A collector that crashed five times, and was mended after 3m20s.
 fn mended() -> List<Worker> {
-  var workers: List<Worker> = [
+  others = [
     Worker { command: "broker", from: 0, age: 5000 },
     Worker { command: "migrate", from: 0, until: 20_000, age: 1000 },
-    Worker { command: "col --site=a", from: 0, until: 40_200 },
   ]
 
-  for n in 1..=5 {
-    until: Int? = if n < 5 { n * 40_000 + 40_200 } else { none }
-    workers.push(Worker { command: "col --site=a", from: n * 40_000 + 600, until, age: 100 })
-  }
-
-  workers
+  deaths = List.filled_by(5, n => (n + 1) * 40_000 + 200)
+  others + succession(_ => "col --site=a", deaths, delay: 300)
 }
 
 test "a crash loop that was mended before the window raises no finding" with scenarios {
@@ -100,17 +95,11 @@ test "a window that's no shorter than the watch changes nothing" with scenarios 
 test "an outage that ends in the window is reported in full, and an earlier one isn't"
     with scenarios {
   with_supervisor(() => {
-    workers = [
-      Worker { command: "broker", from: 0, until: 100_000, age: 5000 },
-      Worker { command: "col", from: 0, until: 30_000, age: 4000 },
-      Worker { command: "col", from: 60_000, until: 235_000 },
-      Worker { command: "col", from: 244_000 },
-      Worker { command: "col", from: 0, until: 40_000, age: 3000 },
-      Worker { command: "col", from: 55_000, until: 170_000 },
-      Worker { command: "col", from: 185_000 },
-      Worker { command: "up", from: 0, until: 20_000, age: 2000 },
-      Worker { command: "up", from: 50_000 },
-    ]
+    // The window starts at 3 minutes, when the broker and the second collector are down.
+    workers = [Worker { command: "broker", from: 0, until: 100_000, age: 5000 }]
+      + down_between("col", [(30_000, 60_000), (235_000, 244_000)], age: 4000)
+      + down_between("col", [(40_000, 55_000), (170_000, 185_000)], age: 3000)
+      + down_between("up", [(20_000, 50_000)], age: 2000)
 
     options = "--expect 2:col --expect broker --expect up --last 2m"
     expect report_on(workers, 5m, options) == CommandResult {
@@ -151,16 +140,9 @@ test "an outage that ends in the window is reported in full, and an earlier one 
 
 test "PLANNED and LONGEST cover only the window's processes" with scenarios {
   with_supervisor(() => {
-    workers = [
-      Worker { command: "col", from: 0, until: 30_000, age: 1000 },
-      Worker { command: "col", from: 30_600, until: 70_000, age: 100 },
-      Worker { command: "col", from: 70_600, until: 130_000, age: 100 },
-      Worker { command: "col", from: 130_600, until: 131_600, age: 100 },
-      Worker { command: "col", from: 132_000, until: 133_000 },
-      Worker { command: "col", from: 133_600, until: 134_600, age: 100 },
-      Worker { command: "col", from: 135_000, until: 200_000 },
-      Worker { command: "col", from: 200_600, age: 100 },
-    ]
+    // The first and last restarts are planned, and the window starts after the second.
+    deaths = [30_000, 70_000, 130_000, 131_500, 133_000, 134_500, 200_000]
+    workers = succession(_ => "col", deaths, delay: 500, age: 1000)
 
     periods = "--maintenance 2027-01-07T00:00:20Z/20s --maintenance 2027-01-07T00:03:10Z/20s"
     expect report_on(workers, 4m, "{periods} --last 2m") == CommandResult {

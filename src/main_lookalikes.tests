@@ -1,6 +1,6 @@
 // Runs the real main on workers whose commands change from one process to the next.
 import server/scenarios { CommandResult, start_command, wait }
-import ./helpers { Worker, succession }
+import ./helpers { Worker, crashing, down_between, succession }
 import ./main { end, report_on, spawn, with_supervisor }
 
 test "changing arguments in a maintenance period raise no finding" with scenarios {
@@ -99,12 +99,9 @@ test "a log that's named for the minute doesn't hide a crash loop" with scenario
 
 test "a value that's joined to a short option doesn't hide a crash loop" with scenarios {
   with_supervisor(() => {
-    workers = [
-      Worker { command: "col -l/tmp/col.GGWOSN", from: 0, until: 39_600, age: 500 },
-      Worker { command: "col -l/tmp/col.kTqzXa", from: 39_600, until: 79_600, age: 40 },
-      Worker { command: "col -l/tmp/col.Bhuw3e", from: 79_800, until: 119_800, age: 180 },
-      Worker { command: "col -l/tmp/col.PnRdyc", from: 119_800, age: 120 },
-    ]
+    logs = ["GGWOSN", "kTqzXa", "Bhuw3e", "PnRdyc"]
+    deaths = [39_500, 79_560, 119_620]
+    workers = succession(n => "col -l/tmp/col.{logs[n]}", deaths, delay: 60, age: 500)
 
     expect report_on(workers, 140s) == CommandResult {
       exit_code: 1,
@@ -128,20 +125,13 @@ test "a value that's joined to a short option doesn't hide a crash loop" with sc
 
 test "sites that run side by side, and graceful reloads, aren't a crash loop" with scenarios {
   with_supervisor(() => {
-    var workers: List<Worker> = [
-      Worker { command: "col --site=north", from: 0, until: 100_200 },
-      Worker { command: "col --site=north", from: 101_000, until: 200_200 },
-      Worker { command: "col --site=north", from: 201_600 },
-      Worker { command: "col --site=south", from: 0, until: 100_800 },
-      Worker { command: "col --site=south", from: 101_600, until: 299_600 },
-      Worker { command: "col --site=south", from: 301_000 },
-      Worker { command: "col --site=east", from: 0, until: 199_600 },
-      Worker { command: "col --site=east", from: 201_000, until: 300_200 },
-      Worker { command: "col --site=east", from: 301_600 },
-    ]
-
+    // Two sites are down together each time, and the web server is reloaded every minute.
     reloads = List.filled_by(7, n => (n + 1) * 60_000 + 1200)
-    workers.append(succession(_ => "web", reloads, delay: -1200))
+    workers = down_between("col --site=north", [(100_200, 101_000), (200_200, 201_600)])
+      + down_between("col --site=south", [(100_800, 101_600), (299_600, 301_000)])
+      + down_between("col --site=east", [(199_600, 201_000), (300_200, 301_600)])
+      + succession(_ => "web", reloads, delay: -1200)
+
     expect report_on(workers, 8m) == CommandResult {
       stdout: """
         Watched sup (pid 1) for 8m00s from 2027-01-07T00:00:00Z.
@@ -160,18 +150,20 @@ test "sites that run side by side, and graceful reloads, aren't a crash loop" wi
   })
 }
 
+// A site that moves to a new folder between `stop` and `start`, and crashes before or after that.
+fn upgraded(site: Str, crashes: [Int], stop: Int, start: Int) -> List<Worker> {
+  var before = crashing("/opt/v1/col --site={site}", crashes.filter(time => time < stop))
+  var after = crashing("/opt/v2/col --site={site}", crashes.filter(time => time > start), age: 0)
+  before[before.size - 1].until = stop
+  after[0].from = start
+  before + after
+}
+
 test "sites that are all stopped, and started from a new folder, aren't a crash loop"
     with scenarios {
   with_supervisor(() => {
-    workers = [
-      Worker { command: "/opt/v1/col --site=north", from: 0, until: 10_000, age: 500 },
-      Worker { command: "/opt/v1/col --site=north", from: 10_200, until: 35_000, age: 150 },
-      Worker { command: "/opt/v1/col --site=north", from: 35_200, until: 100_000, age: 150 },
-      Worker { command: "/opt/v1/col --site=south", from: 0, until: 101_000, age: 500 },
-      Worker { command: "/opt/v2/col --site=north", from: 105_000 },
-      Worker { command: "/opt/v2/col --site=south", from: 106_000, until: 200_000 },
-      Worker { command: "/opt/v2/col --site=south", from: 200_200, age: 150 },
-    ]
+    workers = upgraded("north", crashes: [10_000, 35_000], stop: 100_000, start: 105_000)
+      + upgraded("south", crashes: [200_000], stop: 101_000, start: 106_000)
 
     expect report_on(workers, 5m, "--maintenance 2027-01-07T00:01:30Z/30s") == CommandResult {
       stdout: """

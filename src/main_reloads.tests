@@ -3,22 +3,25 @@ import server/scenarios { CommandResult }
 import ./helpers { Worker }
 import ./main { report_on, with_supervisor }
 
+// What a watch of `length` shows of six workers that are `age` old when it begins. From `start`,
+// `surge` new ones come every 2 s, and as many old ones stop 1.6 s after that.
+fn reloaded_pool(age: Int, start: Int, surge: Int, length: Duration) -> List<Worker> {
+  var workers = List<Worker>()
+  for n in 0..6 {
+    came = start + n / surge * 2000
+    until: Int? = if came + 1600 <= length.ms() { came + 1600 } else { none }
+    workers.push(Worker { command: "col", from: 0, until, age })
+    if came <= length.ms() {
+      workers.push(Worker { command: "col", from: max(came, 0), age: max(-came, 0) })
+    }
+  }
+
+  workers
+}
+
 test "a watch that ends partway through a pool's reload counts no restart" with scenarios {
   with_supervisor(() => {
-    workers = [
-      Worker { command: "col", from: 0, until: 31_600, age: 30_000 },
-      Worker { command: "col", from: 30_000 },
-      Worker { command: "col", from: 0, until: 33_600, age: 30_000 },
-      Worker { command: "col", from: 32_000 },
-      Worker { command: "col", from: 0, until: 35_600, age: 30_000 },
-      Worker { command: "col", from: 34_000 },
-      Worker { command: "col", from: 0, until: 37_600, age: 30_000 },
-      Worker { command: "col", from: 36_000 },
-      Worker { command: "col", from: 0, age: 30_000 },
-      Worker { command: "col", from: 38_000 },
-      Worker { command: "col", from: 0, age: 30_000 },
-    ]
-
+    workers = reloaded_pool(age: 30_000, start: 30_000, surge: 1, length: 38_800ms)
     expect report_on(workers, 38_800ms) == CommandResult {
       stdout: """
         Watched sup (pid 1) for 38.8s from 2027-01-07T00:00:00Z.
@@ -36,21 +39,7 @@ test "a watch that ends partway through a pool's reload counts no restart" with 
 
 test "a watch that begins partway through a pool's reload counts no restart" with scenarios {
   with_supervisor(() => {
-    workers = [
-      Worker { command: "col", from: 0, until: 1000, age: 60_600 },
-      Worker { command: "col", from: 0, age: 600 },
-      Worker { command: "col", from: 0, until: 3000, age: 60_600 },
-      Worker { command: "col", from: 1400 },
-      Worker { command: "col", from: 0, until: 5000, age: 60_600 },
-      Worker { command: "col", from: 3400 },
-      Worker { command: "col", from: 0, until: 7000, age: 60_600 },
-      Worker { command: "col", from: 5400 },
-      Worker { command: "col", from: 0, until: 9000, age: 60_600 },
-      Worker { command: "col", from: 7400 },
-      Worker { command: "col", from: 0, until: 11_000, age: 60_600 },
-      Worker { command: "col", from: 9400 },
-    ]
-
+    workers = reloaded_pool(age: 60_600, start: -600, surge: 1, length: 40s)
     expect report_on(workers, 40s) == CommandResult {
       stdout: """
         Watched sup (pid 1) for 40.0s from 2027-01-07T00:00:00Z.

@@ -1,6 +1,6 @@
 // Runs the real main on roles that fail together.
 import server/scenarios { CommandResult, HostProcess, start_command, wait }
-import ./helpers { Worker, succession }
+import ./helpers { Worker, crashing, later_by, succession }
 import ./main { end, report_on, spawn, with_supervisor }
 
 // A broker dies three times, and takes two collectors with it after `delay`.
@@ -52,8 +52,8 @@ test "waves that are too quick to show an order have no leader" with scenarios {
 const outages: List<Int> = [100_200, 350_200, 410_200]
 
 fn followers() -> List<Worker> {
-  succession(_ => "col --site=north", outages.map(time => time + 600), delay: 1200)
-    + succession(_ => "col --site=south", outages.map(time => time + 1200), delay: 600)
+  succession(_ => "col --site=north", later_by(600, outages), delay: 1200)
+    + succession(_ => "col --site=south", later_by(1200, outages), delay: 600)
 }
 
 test "a collector isn't blamed for a broker that gets a new port each time" with scenarios {
@@ -131,40 +131,25 @@ test "a collector isn't blamed for a broker that only comes back in maintenance"
   })
 }
 
+// A site that dies at each of `blackouts`, and whenever it reaches `lifetime` in between.
+fn looping(site: Str, lifetime: Int, blackouts: [Int], length: Duration) -> List<Worker> {
+  var deaths = List<Int>(), started = -1000
+  loop {
+    worn_out = started + lifetime
+    death = blackouts.first_where(time => started < time < worn_out) else worn_out
+    if death > length.ms() { return crashing("col --site={site}", deaths, age: 1000) }
+    deaths.push(death)
+    started = death + 50
+  }
+}
+
 test "two collectors that loop in step aren't blamed for their broker's waves" with scenarios {
   with_supervisor(() => {
-    workers = [
-      Worker { command: "broker", from: 0, until: 60_000, age: 1000 },
-      Worker { command: "broker", from: 60_200, until: 190_000, age: 150 },
-      Worker { command: "broker", from: 190_200, until: 290_000, age: 150 },
-      Worker { command: "broker", from: 290_200, age: 150 },
-      Worker { command: "col --site=east", from: 0, until: 39_000, age: 1000 },
-      Worker { command: "col --site=east", from: 39_200, until: 60_600, age: 150 },
-      Worker { command: "col --site=east", from: 60_800, until: 100_800, age: 150 },
-      Worker { command: "col --site=east", from: 100_800, until: 140_800, age: 100 },
-      Worker { command: "col --site=east", from: 140_800, until: 180_800, age: 50 },
-      Worker { command: "col --site=east", from: 180_800, until: 190_600 },
-      Worker { command: "col --site=east", from: 190_800, until: 230_800, age: 150 },
-      Worker { command: "col --site=east", from: 230_800, until: 270_800, age: 100 },
-      Worker { command: "col --site=east", from: 270_800, until: 290_600, age: 50 },
-      Worker { command: "col --site=east", from: 290_800, until: 330_800, age: 150 },
-      Worker { command: "col --site=east", from: 330_800, age: 100 },
-      Worker { command: "col --site=north", from: 0, until: 39_600, age: 1000 },
-      Worker { command: "col --site=north", from: 39_600, until: 61_000, age: 50 },
-      Worker { command: "col --site=north", from: 61_200, until: 101_600, age: 150 },
-      Worker { command: "col --site=north", from: 101_600, until: 142_200 },
-      Worker { command: "col --site=north", from: 142_200, until: 182_800, age: 50 },
-      Worker { command: "col --site=north", from: 182_800, until: 191_000, age: 100 },
-      Worker { command: "col --site=north", from: 191_200, until: 231_600, age: 150 },
-      Worker { command: "col --site=north", from: 231_600, until: 272_200 },
-      Worker { command: "col --site=north", from: 272_200, until: 291_000, age: 50 },
-      Worker { command: "col --site=north", from: 291_200, until: 331_600, age: 150 },
-      Worker { command: "col --site=north", from: 331_600 },
-      Worker { command: "col --site=south", from: 0, until: 60_800, age: 1000 },
-      Worker { command: "col --site=south", from: 61_000, until: 190_800, age: 150 },
-      Worker { command: "col --site=south", from: 191_000, until: 290_800, age: 150 },
-      Worker { command: "col --site=south", from: 291_000, age: 150 },
-    ]
+    blackouts = [60_000, 190_000, 290_000]
+    workers = crashing("broker", blackouts, age: 1000)
+      + looping("east", 40_000, later_by(600, blackouts), 6m)
+      + looping("north", 40_500, later_by(1000, blackouts), 6m)
+      + crashing("col --site=south", later_by(800, blackouts), age: 1000)
 
     expect report_on(workers, 6m) == CommandResult {
       exit_code: 1,
@@ -196,26 +181,12 @@ test "two collectors that loop in step aren't blamed for their broker's waves" w
 
 test "a smaller wave still counts if the large ones have the same leader" with scenarios {
   with_supervisor(() => {
-    workers = [
-      Worker { command: "broker", from: 0, until: 50_000, age: 1000 },
-      Worker { command: "broker", from: 50_200, until: 130_000, age: 150 },
-      Worker { command: "broker", from: 130_200, until: 260_000, age: 150 },
-      Worker { command: "broker", from: 260_200, until: 400_000, age: 150 },
-      Worker { command: "broker", from: 400_200, age: 150 },
-      Worker { command: "col --site=east", from: 0, until: 50_600, age: 1000 },
-      Worker { command: "col --site=east", from: 50_800, until: 130_600, age: 150 },
-      Worker { command: "col --site=east", from: 130_800, until: 260_600, age: 150 },
-      Worker { command: "col --site=east", from: 260_800, until: 400_600, age: 150 },
-      Worker { command: "col --site=east", from: 400_800, age: 150 },
-      Worker { command: "col --site=north", from: 0, until: 51_000, age: 1000 },
-      Worker { command: "col --site=north", from: 51_200, until: 131_000, age: 150 },
-      Worker { command: "col --site=north", from: 131_200, until: 261_000, age: 150 },
-      Worker { command: "col --site=north", from: 261_200, age: 150 },
-      Worker { command: "col --site=south", from: 0, until: 50_800, age: 1000 },
-      Worker { command: "col --site=south", from: 51_000, until: 130_800, age: 150 },
-      Worker { command: "col --site=south", from: 131_000, until: 260_800, age: 150 },
-      Worker { command: "col --site=south", from: 261_000, age: 150 },
-    ]
+    // The last one takes only the east with it.
+    blackouts = [50_000, 130_000, 260_000, 400_000]
+    workers = crashing("broker", blackouts, age: 1000)
+      + crashing("col --site=east", later_by(600, blackouts), age: 1000)
+      + crashing("col --site=north", later_by(1000, blackouts[..3]), age: 1000)
+      + crashing("col --site=south", later_by(800, blackouts[..3]), age: 1000)
 
     expect report_on(workers, 7m) == CommandResult {
       exit_code: 1,

@@ -1,6 +1,6 @@
 // Plays generated fleets through a whole report, and compares its findings with what they did.
 import random
-import ./helpers { Worker, period, sampled, succession, usual_criteria }
+import ./helpers { Worker, later_by, period, sampled, succession, usual_criteria }
 
 // `planned` has the times of maintenance periods, which are an instant each.
 fn report_of(workers: [Worker], length: Int, planned: [Int], last: Duration) -> Report {
@@ -73,7 +73,7 @@ test "a broker begins just the waves in which no death that counts was seen as e
   // It begins the first three in any case.
   times = List.filled_by(outages.size + 3, n => (n + 1) * (n + 1) * 100_000)
   var workers = succession(_ => "broker", times, delay: 0)
-    + succession(_ => "collector", times.map(time => time + 600), delay: 0)
+    + succession(_ => "collector", later_by(600, times), delay: 0)
   var planned = List<Int>(), begun = times.size
   for n, (bystander, offset) in outages {
     until = times[n + 3] + offset * 200
@@ -103,7 +103,7 @@ test "a death just before the window takes the lead, unless it couldn't without 
   times: List<Int> = [100_000, 400_000, 900_000]
   until = times[0] + offset * 200
   workers = succession(_ => "broker", times, delay: 0)
-    + succession(_ => "collector", times.map(time => time + 600), delay: 0)
+    + succession(_ => "collector", later_by(600, times), delay: 0)
     + bystander.workers("other", until)
 
   planned: List<Int> = if bystander is :planned(_) { [until + 20_000] } else { [] }
@@ -118,8 +118,8 @@ test "a follower isn't blamed for a wave that the window's start cuts in two" {
   // Crashes at startup count too.
   first_broker = each(0, 99_000)
   var workers = succession(_ => "broker", times, delay: 0)
-    + succession(_ => "north", times.map(time => time + 600), delay: 0)
-    + succession(_ => "south", times.map(time => time + 1200), delay: 0)
+    + succession(_ => "north", later_by(600, times), delay: 0)
+    + succession(_ => "south", later_by(1200, times), delay: 0)
   workers[0].from = first_broker
 
   expect findings_of(workers, 3_600_000, last: 3_500_200ms) is [:waves(whole)]
@@ -133,7 +133,7 @@ test "a follower isn't blamed for a wave that the window's start cuts in two" {
 test "chance is judged by the window's length" {
   times: List<Int> = [3_586_000, 3_590_000, 3_597_000]
   workers = succession(_ => "broker", times, delay: 0)
-    + succession(_ => "collector", times.map(time => time + 1600), delay: 0)
+    + succession(_ => "collector", later_by(1600, times), delay: 0)
   expect findings_of(workers, 3_600_000) is [:waves(_)]
   expect findings_of(workers, 3_600_000, last: 15s) is [:irregular(_), :irregular(_)]
 }
@@ -223,7 +223,7 @@ fn Site.workers(self, number: Int, stop: Int, start: Int) -> List<Worker> {
   var earlier = succession(_ => "/opt/old/col --site={number}", times[..@before], delay: 0)
   earlier[@before].until = stop
   var later =
-    succession(_ => "/opt/new/col --site={number}", times[..@after].map(t => t + 600_000), delay: 0)
+    succession(_ => "/opt/new/col --site={number}", later_by(600_000, times[..@after]), delay: 0)
   later[0].from = start
   earlier + later
 }

@@ -1,4 +1,4 @@
-import ./helpers { role_dying, stamp, usual_criteria }
+import ./helpers { later_by, role_dying, stamp, usual_criteria }
 
 // Each role is given by the times of its deaths, in a watch of an hour.
 fn waves_in(deaths: [List<Int>]) -> List<Waves> {
@@ -106,7 +106,7 @@ test "waves explain just the followers that failed in them more often than alone
   }
 
   // A role that's only in the first three outages, with all the others, makes them one group.
-  roles.push(role_dying("collector", times[..3].map(time => time + 500)))
+  roles.push(role_dying("collector", later_by(500, times[..3])))
   expect find(roles, usual_criteria, 1h * (all.size + 1)) is [found]
     and found.explained.filter(role => 1 <= role <= 3) == explained
 }
@@ -166,8 +166,8 @@ test "waves that take few of a group's roles can't change who's blamed for those
 fn with_neighbor(large: Size, small: Size) -> List<List<Int>> {
   blackouts = List.filled_by(large, n => (n + 1) * 100_000)
   stumbles = List.filled_by(small, n => (n + 10) * 100_000)
-  following = blackouts.map(time => time + 500)
-  [blackouts, following, following, following + stumbles, stumbles.map(time => time + 900)]
+  following = later_by(500, blackouts)
+  [blackouts, following, following, following + stumbles, later_by(900, stumbles)]
 }
 
 test "a finding about just the large waves has their roles and times, and explains no other crash" {
