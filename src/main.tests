@@ -45,7 +45,20 @@ pub fn play_crash_loop(arguments: Str) -> HostProcess {
   observer
 }
 
-// Reports on a journal of these workers.
+// Four uploaders follow one another, a second apart. `words_of` gives each one's arguments.
+pub fn play_uploaders(arguments: Str, words_of: fn(Int) -> Text) -> HostProcess {
+  observer = start_command(arguments)
+  for pid in 20..24 {
+    if pid > 20 { end(pid - 1) }
+    spawn(pid, "uploader {words_of(pid)}")
+    wait(1050ms)
+  }
+
+  observer
+}
+
+// Reports on a journal of these workers. It has no checksums, as in an earlier version, so that it
+// can be written without the code that reads it.
 pub fn report_on(workers: [Worker], length: Duration, options: Str = "") -> CommandResult {
   (session, changes) = sampled(workers, length.ms())
   write_file("journal", "{json.encode(session)}\n\{\"changes\":{json.encode(changes)}}\n")
@@ -179,13 +192,7 @@ test "a shell worker's subshells can be left out without the worker" with scenar
 
 test "a worker can't put escape codes in a report" with scenarios {
   with_supervisor(() => {
-    observer = start_command("watch 10 --for 5s")
-    for pid in 20..24 {
-      if pid > 20 { end(pid - 1) }
-      spawn(pid, "uploader \u{1b}[2J")
-      wait(1050ms)
-    }
-
+    observer = play_uploaders("watch 10 --for 5s", _ => "\u{1b}[2J")
     expect observer.wait_for_exit(5s) == 1
     expect observer.stdout().count("uploader \u{fffd}[2J") == 2
   })

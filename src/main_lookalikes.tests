@@ -1,17 +1,14 @@
 // Runs the real main on workers whose commands change from one process to the next.
-import server/scenarios { CommandResult, start_command, wait }
+import server/scenarios { CommandResult }
 import ./helpers { Worker, crashing, down_between, succession }
-import ./main { end, report_on, spawn, with_supervisor }
+import ./main { play_uploaders, report_on, with_supervisor }
 
 test "changing arguments in a maintenance period raise no finding" with scenarios {
   with_supervisor(() => {
-    observer = start_command("watch 10 --for 5s --maintenance 2027-03-01T09:00:00Z/1m")
-    for pid in 20..24 {
-      if pid > 20 { end(pid - 1) }
-      spawn(pid, "uploader --token t{pid}")
-      wait(1050ms)
-    }
-
+    observer = play_uploaders(
+      "watch 10 --for 5s --maintenance 2027-03-01T09:00:00Z/1m",
+      pid => "--token t{pid}",
+    )
     expect observer.wait_for_exit(5s) == 0
     expect observer.stdout().count("uploader --token") == 4
     expect observer.stdout().ends_with("No suspicious patterns.\n")
@@ -20,13 +17,7 @@ test "changing arguments in a maintenance period raise no finding" with scenario
 
 test "an undeclared volatile argument doesn't hide a crash loop" with scenarios {
   with_supervisor(() => {
-    observer = start_command("watch 10 --for 5s")
-    for pid in 20..24 {
-      if pid > 20 { end(pid - 1) }
-      spawn(pid, "uploader --token t{pid}")
-      wait(1050ms)
-    }
-
+    observer = play_uploaders("watch 10 --for 5s", pid => "--token t{pid}")
     expect observer.wait_for_exit(5s) == 1
     expect observer.stdout().cut_text("ROLE\n").1 == """
           1       >=0      >=0  37.0%     1.85s    1.85s  uploader --token t23
