@@ -5,7 +5,7 @@ import unix { Process }
 import server/scenarios {
   CommandResult, HostProcess, main_host, run_command, start_command, wait, write_file,
 }
-import ./helpers { Worker, sampled, stat_line }
+import ./helpers { Worker, sampled, stat_line, succession }
 
 const supervisor = 10
 
@@ -57,11 +57,15 @@ pub fn play_uploaders(arguments: Str, words_of: fn(Int) -> Text) -> HostProcess 
   observer
 }
 
-// Reports on a journal of these workers. It has no checksums, as in an earlier version, so that it
-// can be written without the code that reads it.
-pub fn report_on(workers: [Worker], length: Duration, options: Str = "") -> CommandResult {
+// It has no checksums, as in an earlier version, so that it can be written without the code that
+// reads it.
+pub fn journal_of(workers: [Worker], length: Duration) -> Text {
   (session, changes) = sampled(workers, length.ms())
-  write_file("journal", "{json.encode(session)}\n\{\"changes\":{json.encode(changes)}}\n")
+  "{json.encode(session)}\n\{\"changes\":{json.encode(changes)}}\n"
+}
+
+pub fn report_on(workers: [Worker], length: Duration, options: Str = "") -> CommandResult {
+  write_file("journal", journal_of(workers, length))
   run_command("report journal {options}".trim())
 }
 
@@ -169,6 +173,31 @@ test "the operator can say what's volatile, and what to leave out" with scenario
     expect observer.wait_for_exit(5s) == 0
     expect observer.stdout().contains(">=1") and not observer.stdout().contains("sleep")
     expect observer.stdout().contains("uploader --port * job*\n")
+  })
+}
+
+test "a role can crash at startup and keep restarting at other ages too" with scenarios {
+  with_supervisor(() => {
+    jobs = ["Qk3x", "b7Tw", "Zp0c", "m2Lw", "xY41", "aa9R", "Hn5e"]
+    deaths = [3000, 23_000, 27_000, 74_000, 77_000, 88_000]
+    workers = succession(n => "up /tmp/job.{jobs[n]}", deaths, delay: 50, age: 500)
+    expect report_on(workers, 2m, "--volatile-word /tmp/job.* --startup 5s") == CommandResult {
+      exit_code: 1,
+      stdout: """
+        Watched sup (pid 1) for 2m00s from 2027-01-07T00:00:00Z.
+        Counts are minimums. Samples were up to 0.20s apart, and a shorter life can go unseen.
+
+        ALIVE  RESTARTS  PLANNED     UP  THIS RUN  LONGEST  ROLE
+            1       >=6      >=0  98.7%     31.9s    46.7s  up /tmp/job.*
+
+        Suspicious patterns:
+        - Crashes at startup: up /tmp/job.*
+          At least 3 deaths at ages from 2.75s to 3.95s, the latest at 2027-01-07T00:01:17Z.
+        - Keeps restarting: up /tmp/job.*
+          At least 3 deaths at ages from 10.7s to 46.9s, the latest at 2027-01-07T00:01:28Z.
+
+        """,
+    }
   })
 }
 

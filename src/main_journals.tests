@@ -1,6 +1,7 @@
 // Records journals with the real main, and reports on them.
 import server/scenarios { CommandResult, main_host, run_command, start_command, wait, write_file }
-import ./main { end, play_crash_loop, spawn, with_supervisor }
+import ./helpers { crashing }
+import ./main { end, journal_of, play_crash_loop, spawn, with_supervisor }
 
 test "a journal's report is the same as a watch's, and can be had while it's recorded"
     with scenarios {
@@ -83,6 +84,27 @@ test "a journal that already exists, is missing or is damaged gives an error" wi
     damaged = run_command("report journal")
     expect damaged.exit_code == 2 and damaged.stdout.starts_with("Watched supervisord")
     expect damaged.stderr.contains("line 2 of the journal is damaged")
+  })
+}
+
+test "a death in a torn last line is left out, with no error" with scenarios {
+  with_supervisor(() => {
+    torn = `{"changes":[{"previous":{"boot":518406000,"wall":"2027-01-07T00:00:06.000Z"},`
+      + `"at":{"boot":518406200,"wall":"2027-01-07T00:00:06.200Z"},`
+      + `"seen":[],"gone":[{"pid":102,"started":518403050}`
+    write_file("journal", journal_of(crashing("col", [3000]), 5s) + torn)
+    expect run_command("report journal") == CommandResult {
+      stdout: """
+        Watched sup (pid 1) for 5.00s from 2027-01-07T00:00:00Z.
+        Counts are minimums. Samples were up to 0.20s apart, and a shorter life can go unseen.
+
+        ALIVE  RESTARTS  PLANNED     UP  THIS RUN  LONGEST  ROLE
+            1       >=1      >=0  95.0%     1.95s    3.30s  col
+
+        No suspicious patterns.
+
+        """,
+    }
   })
 }
 

@@ -1,6 +1,6 @@
 // Runs the real main with --last.
 import server/scenarios { CommandResult, run_command, start_command }
-import ./helpers { Worker, down_between, succession }
+import ./helpers { Worker, crashing, down_between, later_by, succession }
 import ./main { play_crash_loop, report_on, spawn, with_supervisor }
 
 // A collector that crashed five times, and was mended after 3m20s.
@@ -134,6 +134,35 @@ test "an outage that ends in the window is reported in full, and an earlier one 
         + `{"kind":"was_short","pattern":"col","expected":2,"fewest":1,`
         + `"outages":[{"start":"2027-01-07T00:02:50.000Z","min_length":14.8}]}]}`
         + "\n",
+    }
+  })
+}
+
+test "a broker's crash just before the window takes the lead from a collector" with scenarios {
+  with_supervisor(() => {
+    blackouts = [100_000, 250_000, 470_000]
+    workers = crashing("broker", blackouts)
+      + crashing("col --site=north", later_by(600, blackouts))
+      + crashing("col --site=south", later_by(1200, blackouts))
+
+    expect report_on(workers, 10m, "--last 500s") == CommandResult {
+      exit_code: 1,
+      stdout: """
+        Watched sup (pid 1) for 8m20s from 2027-01-07T00:01:40Z.
+        Counts are minimums. Samples were up to 0.20s apart, and a shorter life can go unseen.
+
+        ALIVE  RESTARTS  PLANNED     UP  THIS RUN  LONGEST  ROLE
+            1       >=2      >=0  99.8%     2m09s    3m39s  broker
+            1       >=3      >=0  99.8%     2m09s    3m39s  col --site=north
+            1       >=3      >=0  99.8%     2m08s    3m39s  col --site=south
+
+        Suspicious patterns:
+        - Roles that fail together
+          No one role went first in enough of 3 waves seen, each over within 0.80s, the latest at 2027-01-07T00:07:50Z.
+            col --site=north
+            col --site=south
+
+        """,
     }
   })
 }

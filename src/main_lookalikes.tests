@@ -173,3 +173,30 @@ test "sites that are all stopped, and started from a new folder, aren't a crash 
     }
   })
 }
+
+test "a site's crashes add up across an upgrade of one site at a time" with scenarios {
+  with_supervisor(() => {
+    workers = upgraded("north", crashes: [10_000, 35_000, 200_000], stop: 100_000, start: 102_000)
+      + upgraded("south", crashes: [], stop: 105_000, start: 107_000)
+
+    expect report_on(workers, 5m, "--maintenance 2027-01-07T00:01:30Z/30s") == CommandResult {
+      exit_code: 1,
+      stdout: """
+        Watched sup (pid 1) for 5m00s from 2027-01-07T00:00:00Z.
+        Counts are minimums. Samples were up to 0.20s apart, and a shorter life can go unseen.
+
+        ALIVE  RESTARTS  PLANNED     UP  THIS RUN  LONGEST  ROLE
+            0       >=0      >=0  34.9%      down    1m45s  /opt/v1/col --site=south
+            1       >=1      >=0  65.9%     1m39s    1m39s  /opt/v2/col --site=north
+            1       >=0      >=0  64.3%     3m13s    3m13s  /opt/v2/col --site=south
+
+        Suspicious patterns:
+        - May be a crash loop: */col --site=north
+          5 processes followed one another, with different arguments at each *. The table omits those that ended.
+          If they're one role, say so with --volatile or --volatile-word. The first was:
+            /opt/v1/col --site=north
+
+        """,
+    }
+  })
+}

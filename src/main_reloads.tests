@@ -54,3 +54,26 @@ test "a watch that begins partway through a pool's reload counts no restart" wit
     }
   })
 }
+
+test "a watch that ends in a reload of two workers at a time counts just an earlier crash"
+    with scenarios {
+  with_supervisor(() => {
+    var workers = reloaded_pool(age: 60_000, start: 200_000, surge: 2, length: 204_800ms)
+
+    // The first to be reloaded had replaced one that crashed.
+    workers[0] = Worker { ..workers[0], from: 20_200, age: 150 }
+    workers.push(Worker { command: "col", from: 0, until: 20_000, age: 60_000 })
+    expect report_on(workers, 204_800ms) == CommandResult {
+      stdout: """
+        Watched sup (pid 1) for 3m24s from 2027-01-07T00:00:00Z.
+        Counts are minimums. Samples were up to 0.20s apart, and a shorter life can go unseen.
+
+        ALIVE  RESTARTS  PLANNED      UP  THIS RUN  LONGEST  ROLE
+            8       >=1      >=0  100.0%     0.80s    4m24s  col
+
+        No suspicious patterns.
+
+        """,
+    }
+  })
+}

@@ -1,7 +1,7 @@
 // Runs the real main on roles that fail together.
 import server/scenarios { CommandResult, HostProcess, start_command, wait }
 import ./helpers { Worker, crashing, later_by, succession }
-import ./main { end, report_on, spawn, with_supervisor }
+import ./main { end, report_on, shell_worker, spawn, with_supervisor }
 
 // A broker dies three times, and takes two collectors with it after `delay`.
 fn play_waves(arguments: Str, delay: Duration, exit_code: Int = 1) -> HostProcess {
@@ -212,6 +212,46 @@ test "a smaller wave still counts if the large ones have the same leader" with s
   })
 }
 
+test "crashes outside the large waves are each role's own" with scenarios {
+  with_supervisor(() => {
+    // South also takes the uploader down four times.
+    blackouts = [60_000, 190_000, 410_000]
+    stumbles = [120_000, 250_000, 330_000, 520_000]
+    workers = crashing("broker", blackouts)
+      + crashing("col --site=east", later_by(400, blackouts))
+      + crashing("col --site=north", later_by(600, blackouts))
+      + crashing("col --site=south", (later_by(800, blackouts) + stumbles).sorted())
+      + crashing("up", later_by(600, stumbles))
+
+    expect report_on(workers, 10m) == CommandResult {
+      exit_code: 1,
+      stdout: """
+        Watched sup (pid 1) for 10m00s from 2027-01-07T00:00:00Z.
+        Counts are minimums. Samples were up to 0.20s apart, and a shorter life can go unseen.
+
+        ALIVE  RESTARTS  PLANNED     UP  THIS RUN  LONGEST  ROLE
+            1       >=3      >=0  99.8%     3m09s    3m39s  broker
+            1       >=3      >=0  99.8%     3m09s    3m39s  col --site=east
+            1       >=3      >=0  99.8%     3m09s    3m39s  col --site=north
+            1       >=7      >=0  99.7%     1m19s    1m48s  col --site=south
+            1       >=4      >=0  99.8%     1m19s    3m09s  up
+
+        Suspicious patterns:
+        - Waves that begin with: broker
+          It went first in 3 of 3 waves seen, each over within 1.00s, the latest at 2027-01-07T00:06:50Z.
+            col --site=east
+            col --site=north
+            col --site=south
+        - Keeps restarting: col --site=south
+          At least 7 deaths at ages from 58.9s to 1m49s, the latest at 2027-01-07T00:08:40Z.
+        - Keeps restarting: up
+          At least 4 deaths at ages from 1m19s to 3m09s, the latest at 2027-01-07T00:08:40Z.
+
+        """,
+    }
+  })
+}
+
 test "brief helpers don't hide a leader" with scenarios {
   with_supervisor(() => {
     var workers = succession(_ => "broker", outages, delay: 1800) + followers()
@@ -244,6 +284,36 @@ test "brief helpers don't hide a leader" with scenarios {
   })
 }
 
+test "a finding about waves says so if its roles may only be in step" with scenarios {
+  with_supervisor(() => {
+    var collector = crashing("col", [40_600, 80_600], age: 0)
+    collector[0].from = 600
+    workers = crashing("broker", [40_000, 80_000], age: 0) + collector + shell_worker(subshells: 3)
+    expect report_on(workers, 100s, "--repeats 2 --ignore bash") == CommandResult {
+      exit_code: 1,
+      stdout: """
+        Watched sup (pid 1) for 1m40s from 2027-01-07T00:00:00Z.
+        Counts are minimums. Samples were up to 0.20s apart, and a shorter life can go unseen.
+
+        ALIVE  RESTARTS  PLANNED     UP  THIS RUN  LONGEST  ROLE
+            1       >=2      >=0  99.5%     19.9s    39.8s  broker
+            1       >=2      >=0  98.9%     19.3s    39.8s  col
+
+        Suspicious patterns:
+        - Waves that begin with: broker
+          It went first in 2 of 2 waves seen, each over within 0.80s, the latest at 2027-01-07T00:01:20Z.
+            col
+          Each of these dies at a fixed age, so they may only be in step.
+        - Dies at a fixed age: broker
+          At least 2 deaths at ages from 39.7s to 40.0s, the latest at 2027-01-07T00:01:20Z.
+        - Dies at a fixed age: col
+          At least 2 deaths at ages from 39.7s to 40.0s, the latest at 2027-01-07T00:01:20Z.
+
+        """,
+    }
+  })
+}
+
 test "--repeats, --startup and --wave-window each set their own limit" with scenarios {
   (option, title, count) = each(
     ("--repeats 4", "No suspicious patterns", 1),
@@ -253,6 +323,31 @@ test "--repeats, --startup and --wave-window each set their own limit" with scen
   with_supervisor(() => {
     exit_code = Int(title != "No suspicious patterns")
     expect play_waves("watch 10 {option}", 600ms, exit_code).stdout().count(title) == count
+  })
+}
+
+test "a longer --wave-window finds a slow wave" with scenarios {
+  with_supervisor(() => {
+    blackouts = [100_000, 250_000, 470_000]
+    workers = crashing("broker", blackouts)
+      + crashing("col --site=north", later_by(3000, blackouts))
+      + crashing("col --site=south", later_by(3400, blackouts))
+
+    expect report_on(workers, 10m, "--wave-window 5s --json") == CommandResult {
+      exit_code: 1,
+      stdout: `{"supervisor_pid":1,"supervisor_name":"sup","start":"2027-01-07T00:00:00.000Z",`
+        + `"watched":600,"longest_gap":0.2,"roles":[`
+        + `{"role":"broker","alive":1,"min_restarts":3,"min_planned":0,`
+        + `"min_uptime":599.25,"this_run":129.95,"longest_run":219.75,"lines":[[101,102,103,104]]},`
+        + `{"role":"col --site=north","alive":1,"min_restarts":3,"min_planned":0,`
+        + `"min_uptime":599.25,"this_run":126.95,"longest_run":219.75,"lines":[[105,106,107,108]]},`
+        + `{"role":"col --site=south","alive":1,"min_restarts":3,"min_planned":0,`
+        + `"min_uptime":599.25,"this_run":126.55,"longest_run":219.75,"lines":[[109,110,111,112]]}],`
+        + `"findings":[{"kind":"waves","roles":["broker","col --site=north","col --site=south"],"count":3,`
+        + `"leader":{"role":"broker","waves_begun":3},"longest":3.6,`
+        + `"latest":"2027-01-07T00:07:50.000Z","may_be_in_step":false}]}`
+        + "\n",
+    }
   })
 }
 
