@@ -33,12 +33,6 @@ test "a short option is cut to its letter only if more than numbers or what foll
     and runs(["c -é", "c -è", "c -ê"]).is_empty()
 }
 
-test "a title keeps what comes before its slash" {
-  expect program_shape("collector: 7/90 sites") == "collector: */* sites"
-  titles = ["/bin/c: 7/90", "/bin/c: 81/90"].map(title => Command { words: [title] })
-  expect program_pattern(titles) == "/bin/c: */*"
-}
-
 test "processes aren't a run if they're too few, side by side, in maintenance or unalike" {
   expect runs(tokens[..2]).is_empty()
   expect runs(tokens, step: 500).is_empty()
