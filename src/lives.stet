@@ -58,3 +58,18 @@ pub fn Life.min_age(self) -> Duration { Duration.from_ms(@last_seen.boot - @laun
 
 // The most that it can have run, or none if it's still alive.
 pub fn Life.max_age(self) -> Duration? { Duration.from_ms((try @gone_by).boot - @launch.earliest) }
+
+// The times for which two processes were known to be alive have more than an instant in common, or
+// one sample may have had both.
+pub spec fn were_alive_together(a: Life, b: Life) -> Bool {
+  (a.first_seen.boot <= b.last_seen.boot and b.first_seen.boot <= a.last_seen.boot)
+    or (a.id.started < b.last_seen.boot and b.id.started < a.last_seen.boot)
+}
+
+pub fn can_replace(earlier: Life, later: Life) -> Bool {
+  claim if result { not were_alive_together(earlier, later) }
+
+  earlier.has_ended()
+    and earlier.last_seen.boot <= later.id.started
+    and earlier.last_seen.boot < later.first_seen.boot
+}

@@ -7,8 +7,9 @@ import ./lives { BootTime, Life, ProcessId }
 import ./maintenance { Period }
 import ./restarts
 import ./roles { Role }
+import ./segments { Segment }
 import ./shapes
-import ./upgrades { Upgrades }
+import ./upgrades
 
 // `pattern` has a * wherever the commands differ.
 pub data Run { pattern: Command, lines: List<Line>, commands: List<Command> }
@@ -49,39 +50,51 @@ fn may_be_in_run(role: Role, repeats: Int) -> Bool {
   (if role.is_in_window() { role.crashes.size } else { role.crashes_in_watch() }) < repeats
 }
 
-fn lines_by_shape(roles: [Role], repeats: Int) -> List<List<Line>> {
-  claim every life: Life {
-    result.sum(alike => copies_in(alike, life)) <= roles.sum(role => copies_in(role.lines, life))
-  }
-
-  var by_shape = Map<Command, List<Line>>()
-  for done, role in roles {
-    invariant every life: Life {
-      by_shape.values().sum(alike => copies_in(alike, life))
-        <= roles[..done].sum(each => copies_in(each.lines, life))
-    }
-
-    if may_be_in_run(role, repeats) {
-      by_shape.get_or_insert(shapes.of(role.command), []).extend(role.lines)
-    }
-  }
-
-  by_shape.values()
+// The lines of the roles that have one shape.
+data Lookalikes {
+  all: List<Segment> = [],
+  candidates: List<Segment> = [],  // those of the roles that may be in a run
+  first_candidate: Size? = none,   // the position of the first such role
 }
 
-// This takes in every role, since a site with a finding of its own can be mixed up with another
-// too.
-fn upgrades_of(roles: [Role], periods: [Period]) -> Upgrades {
-  var found = Upgrades {}, by_shape = Map<Command, List<Line>>()
-  if periods.is_empty() { return found }
-  for role in roles {
-    by_shape.get_or_insert(shapes.of(role.command), [])
-      .append(role.lines.map(line => line.outline()))
+// The shapes are in the order that their runs are reported.
+fn by_shape(roles: [Role], periods: [Period], repeats: Int) -> List<Lookalikes> {
+  claim every life: Life {
+    result.sum(alike => segments.copies_in(alike.candidates, life))
+      <= roles.sum(role => copies_in(role.lines, life))
   }
 
-  for _, alike in by_shape { found.add_among(alike, periods) }
+  var found = Map<Command, Lookalikes>()
+  for at, role in roles {
+    invariant every life: Life {
+      found.values().sum(alike => segments.copies_in(alike.candidates, life))
+        <= roles[..at].sum(each => copies_in(each.lines, life))
+    }
 
-  found
+    // The other roles matter only to upgrades, which take maintenance.
+    is_candidate = may_be_in_run(role, repeats)
+    if not is_candidate and periods.is_empty() { continue }
+    own = role.lines.map(line => line.segment())
+    edit alike = found.get_or_insert(shapes.of(role.command), Lookalikes {})
+    alike.all.extend(own)
+    if is_candidate {
+      alike.candidates.extend(own)
+      alike.first_candidate = alike.first_candidate else at
+    }
+  }
+
+  found.values().sorted_by(alike => alike.first_candidate else roles.size)
+}
+
+// Joins the candidates' lines from role to role, though not across an upgrade of several at once.
+fn Lookalikes.joined(self, periods: [Period]) -> List<Line> {
+  claim every life: Life {
+    copies_in(result, life) == segments.copies_in(@candidates, life)
+  }
+
+  // This takes in every role, since a site with a finding of its own can be mixed up with another.
+  upgraded = upgrades.find(@all, periods)
+  lines.join(@candidates.map(segment => segment.with_breaks(upgraded)))
 }
 
 // The part of each line that's in the window, if that has enough crashes.
@@ -105,14 +118,13 @@ fn suspect_lines(roles: [Role], periods: [Period], repeats: Int, since: BootTime
   claim are_suspect(result, roles, periods, repeats) and are_in_window(result, since)
 
   var found = List<Line>()
-  upgraded = upgrades_of(roles, periods)
-  groups = lines_by_shape(roles, repeats)
-  for done, alike in groups {
+  all = by_shape(roles, periods, repeats)
+  for done, alike in all {
     invariant every life: Life {
-      copies_in(found, life) <= groups[..done].sum(each => copies_in(each, life))
+      copies_in(found, life) <= all[..done].sum(each => segments.copies_in(each.candidates, life))
     }
 
-    found.append(suspect_parts(lines.join(alike, upgraded), periods, repeats, since))
+    found.append(suspect_parts(alike.joined(periods), periods, repeats, since))
   }
 
   found

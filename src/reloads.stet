@@ -3,11 +3,8 @@
 //
 // So look at how many workers a role has. A crash takes that number down and then up, and a reload
 // takes it up and then down. The role's nth *place* is filled whenever it has n workers or more.
-import ./lines { can_replace }
-import ./lives { BootTime, Life, ProcessId }
-
-// The workers that reloads started, and those that they stopped.
-pub data Reloads { started: Set<ProcessId> = Set(), stopped: Set<ProcessId> = Set() }
+import ./lives { BootTime }
+import ./segments { Breaks, Segment }
 
 // One worker's start filled a place, and one's end emptied it. Both are positions in a list.
 data Stay { came: Size, left: Size? = none }
@@ -23,22 +20,22 @@ const longest_extra = 1m
 type Cut = first_sample | last_sample
 
 type Pool {
-  by_start: [Life],
+  by_start: [Segment],
   places: List<List<Stay>>,
   first_sample: BootTime,  // the first and last that had any of its workers
   last_sample: BootTime,
 }
 
 // Returns the stays in each place, in order.
-fn stays_by_place(by_start: [Life]) -> List<List<Stay>> {
-  var ends = List.filled_by(by_start.size, at => at).filter(at => by_start[at].has_ended())
-  ends.sort_by_int(at => by_start[at].last_seen.boot)
+fn stays_by_place(by_start: [Segment]) -> List<List<Stay>> {
+  var ends = List.filled_by(by_start.size, at => at).filter(at => by_start[at].latest().has_ended())
+  ends.sort_by_int(at => by_start[at].latest().last_seen.boot)
 
   var places = List<List<Stay>>(), next = 0, workers = 0
   while next < by_start.size or next - workers < ends.size {
     leaver = ends.get(next - workers)
     newcomer = by_start.get(next)
-    if leaver is some(at) and (newcomer is not some(life) or can_replace(by_start[at], life)) {
+    if leaver is some(at) and (newcomer is not some(worker) or worker.can_follow(by_start[at])) {
       workers -= 1
       edit stays = places[workers]
       stays[stays.size - 1].left = at
@@ -55,14 +52,14 @@ fn stays_by_place(by_start: [Life]) -> List<List<Stay>> {
 
 // How long the place was empty after stays[at], or none if no stay came before or after that.
 fn Pool.empty_after(self, stays: [Stay], at: Int) -> Int? {
-  @start_of(try stays.get(at + 1)) - @by_start[try stays.get(at)?.left].last_seen.boot
+  @start_of(try stays.get(at + 1)) - @by_start[try stays.get(at)?.left].latest().last_seen.boot
 }
 
-fn Pool.start_of(self, stay: Stay) -> BootTime { @by_start[stay.came].id.started }
+fn Pool.start_of(self, stay: Stay) -> BootTime { @by_start[stay.came].first().id.started }
 
 // The first sample after the stay, or the last of all if it hasn't ended.
 fn Pool.end_of(self, stay: Stay) -> BootTime {
-  if stay.left is some(at) and @by_start[at].gone_by is some(gone) {
+  if stay.left is some(at) and @by_start[at].latest().gone_by is some(gone) {
     gone.boot
   } else {
     @last_sample
@@ -100,13 +97,13 @@ fn Pool.end_of_reload(self, place: Size, from: Size, was_used: Bool) -> Size? {
 
   for at in from..stays.size {
     leaver = @by_start[try stays[at].left]
-    limit = min(limit, first.id.started - leaver.id.started)
-    length = @end_of(stays[at]) - first.id.started
+    limit = min(limit, first.first().id.started - leaver.first().id.started)
+    length = @end_of(stays[at]) - first.first().id.started
     if length >= limit or (at > from and not @came_before(leaver, first)) { return none }
     if @empty_after(stays, at) is some(empty) and empty / margin <= length { continue }
 
     // If the place was filled before the watch, it takes more to show that it's an extra one.
-    is_cut = at > from and first.first_seen.boot == @first_sample
+    is_cut = at > from and first.first().first_seen.boot == @first_sample
     if not is_cut or @reloads_from_start(place, at + 1) { return at + 1 }
   }
 
@@ -114,8 +111,9 @@ fn Pool.end_of_reload(self, place: Size, from: Size, was_used: Bool) -> Size? {
 }
 
 // As far as the samples show. Those of the first sample are told apart by their ages alone.
-fn Pool.came_before(self, leaver: Life, first: Life) -> Bool {
-  leaver.first_seen.boot < first.first_seen.boot or leaver.first_seen.boot == @first_sample
+fn Pool.came_before(self, leaver: Segment, first: Segment) -> Bool {
+  leaver.first().first_seen.boot < first.first().first_seen.boot
+    or leaver.first().first_seen.boot == @first_sample
 }
 
 // Whether stays[..end], which pass for a reload otherwise, are one that the first sample cut short.
@@ -130,27 +128,31 @@ fn Pool.reloads_from_start(self, place: Size, end: Size) -> Bool {
 fn Pool.reloads_to_end(self, place: Size, from: Size, limit: Int) -> Bool {
   part = @places[place][from..]
   first = @by_start[part[0].came]
-  length = @last_sample - first.id.started
+  length = @last_sample - first.first().id.started
   if part.size < 2 or part[part.size - 1].left is not none or length >= limit { return false }
 
   // This is quick to rule out most starts, since the place has to have been empty for longer.
   if @empty_after(@places[place], from - 1) is some(empty) and empty <= length { return false }
   leavers = part.filter_map(stay => stay.left).map(at => @by_start[at])
   leavers.all(
-    leaver => length < first.id.started - leaver.id.started and @came_before(leaver, first)
+    leaver => length < first.first().id.started - leaver.first().id.started
+      and @came_before(leaver, first)
   )
     and part.all(stay => @is_brief(stay))
     and @kept_usual_size(place, from, length, :last_sample)
 }
 
-// `by_start` has one role's processes, in the order that they started.
-pub fn find(by_start: [Life]) -> Reloads {
-  var found = Reloads {}
+// `by_start` has the workers of one role, or of roles that look alike, in the order that they
+// started.
+pub fn find(by_start: [Segment]) -> Breaks {
+  var found = Breaks {}
   pool = Pool {
     by_start,
     places: stays_by_place(by_start),
-    first_sample: by_start.min_by(life => life.first_seen.boot)?.first_seen.boot else return found,
-    last_sample: by_start.max_by(life => life.last_seen.boot)?.last_seen.boot else return found,
+    first_sample: by_start.min_by(worker => worker.first().first_seen.boot)?.first().first_seen.boot
+      else return found,
+    last_sample: by_start.max_by(worker => worker.latest().last_seen.boot)?.latest().last_seen.boot
+      else return found,
   }
 
   for place, stays in pool.places {
@@ -162,8 +164,8 @@ pub fn find(by_start: [Life]) -> Reloads {
       }
 
       for stay in stays[from..end] {
-        found.started.add(by_start[stay.came].id)
-        if stay.left is some(at) { found.stopped.add(by_start[at].id) }
+        found.started.add(by_start[stay.came].first().id)
+        if stay.left is some(at) { found.stopped.add(by_start[at].latest().id) }
       }
 
       from = end

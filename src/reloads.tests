@@ -1,6 +1,7 @@
 // A reload shows in the lines that a role's processes make, so these tests look at those.
 import ./helpers { alive, ended, stamp }
 import ./lines { pids }
+import ./lives { Life }
 
 test "graceful reloads aren't restarts, even after a crash in between" {
   reloads = [

@@ -1,6 +1,6 @@
 // Reads the restarts off lines of succession, and tells crashes from planned ones.
-import ./lines { Line, were_alive_together }
-import ./lives { BootTime, Life, Stamp }
+import ./lines { Line }
+import ./lives { BootTime, Life, Stamp, were_alive_together }
 import ./maintenance { Period }
 
 pub type Restart { pub readonly ended: Life, pub readonly replacement: Life }
