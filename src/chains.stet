@@ -15,7 +15,7 @@ pub fn of(take all: List<Segment>) -> List<Chain> {
     result.sum(chain => copies_in(chain.segments, life)) == copies_in(old all, life)
   }
 
-  all.sort_by(segment => (segment.first().id.started, segment.first().first_seen.boot))
+  all.sort_by(segment => (segment.started(), segment.first_seen()))
   reloaded = reloads.find(all)
 
   // `vacant` has the positions of the chains that can go on, in the order that they were last seen.
@@ -41,8 +41,8 @@ pub fn of(take all: List<Segment>) -> List<Chain> {
 }
 
 fn add_vacancy(chains: [Chain], edit vacant: List<Size>, position: Size) {
-  last_seen = chains[position].last().latest().last_seen.boot
-  at = vacant.partition_point(other => chains[other].last().latest().last_seen.boot <= last_seen)
+  last_seen = chains[position].last().last_seen()
+  at = vacant.partition_point(other => chains[other].last().last_seen() <= last_seen)
   vacant.insert(at, position)
 }
 

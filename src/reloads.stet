@@ -3,11 +3,9 @@
 //
 // So look at how many workers a role has. A crash takes that number down and then up, and a reload
 // takes it up and then down. The role's nth *place* is filled whenever it has n workers or more.
+// `Pool.is_reload` has the rules, and `Pool.reload_at` picks the stays to try them on.
 import ./lives { BootTime }
 import ./segments { Breaks, Segment }
-
-// One worker's start filled a place, and one's end emptied it. Both are positions in a list.
-data Stay { came: Size, left: Size? = none }
 
 // A pool that's slow to replace its crashes also fills a place just briefly now and then. So once a
 // place has been in real use, it has to be empty for this many times as long as a reload took.
@@ -16,8 +14,8 @@ const margin_after_use = 10
 // The longest that a pool can have its extra worker at a stretch, in a reload that's cut short.
 const longest_extra = 1m
 
-// Which of a role's samples cuts a reload short.
-type Cut = first_sample | last_sample
+// One worker's start filled a place, and one's end emptied it. Both are positions in `by_start`.
+data Stay { came: Size, left: Size? = none }
 
 type Pool {
   by_start: [Segment],
@@ -26,10 +24,21 @@ type Pool {
   last_sample: BootTime,
 }
 
+// A place's stays[from..until], which may be one reload. That has several if it goes through a pool
+// one worker at a time. `was_used` means that an earlier stay in the place was no reload.
+data Candidate { place: Size, from: Size, until: Size, was_used: Bool }
+
+// Which of a role's samples cuts a reload short.
+type Cut = first_sample | last_sample
+
+fn Candidate.margin(self) -> Int {
+  if @was_used { margin_after_use } else { 1 }
+}
+
 // Returns the stays in each place, in order.
 fn stays_by_place(by_start: [Segment]) -> List<List<Stay>> {
-  var ends = List.filled_by(by_start.size, at => at).filter(at => by_start[at].latest().has_ended())
-  ends.sort_by_int(at => by_start[at].latest().last_seen.boot)
+  var ends = List.filled_by(by_start.size, at => at).filter(at => by_start[at].has_ended())
+  ends.sort_by_int(at => by_start[at].last_seen())
 
   var places = List<List<Stay>>(), next = 0, workers = 0
   while next < by_start.size or next - workers < ends.size {
@@ -50,12 +59,7 @@ fn stays_by_place(by_start: [Segment]) -> List<List<Stay>> {
   places
 }
 
-// How long the place was empty after stays[at], or none if no stay came before or after that.
-fn Pool.empty_after(self, stays: [Stay], at: Int) -> Int? {
-  @start_of(try stays.get(at + 1)) - @by_start[try stays.get(at)?.left].latest().last_seen.boot
-}
-
-fn Pool.start_of(self, stay: Stay) -> BootTime { @by_start[stay.came].first().id.started }
+fn Pool.start_of(self, stay: Stay) -> BootTime { @by_start[stay.came].started() }
 
 // The first sample after the stay, or the last of all if it hasn't ended.
 fn Pool.end_of(self, stay: Stay) -> BootTime {
@@ -66,16 +70,99 @@ fn Pool.end_of(self, stay: Stay) -> BootTime {
   }
 }
 
+// How long the place was empty before stays[next], or none unless there's a stay on either side.
+fn Pool.time_empty(self, place: Size, next: Size) -> Int? {
+  stays = @places[place]
+  @start_of(try stays.get(next)) - @by_start[try stays.get(next - 1)?.left].last_seen()
+}
+
+fn Pool.stays_of(self, candidate: Candidate) -> [Stay] {
+  @places[candidate.place][candidate.from..candidate.until]
+}
+
+fn Pool.length_of(self, candidate: Candidate) -> Int {
+  stays = @stays_of(candidate)
+  @end_of(stays[stays.size - 1]) - @start_of(stays[0])
+}
+
+// A lone stay that the first sample had is judged as a whole reload, since its start is known.
+fn Pool.cut_of(self, candidate: Candidate) -> Cut? {
+  stays = @stays_of(candidate)
+  if stays[stays.size - 1].left is none { return :last_sample }
+  began_unseen = @by_start[stays[0].came].first_seen() == @first_sample
+  if began_unseen and stays.size > 1 { :first_sample } else { none }
+}
+
+// The tests that take one step come first, since most candidates fail those.
+fn Pool.is_reload(self, candidate: Candidate) -> Bool {
+  @is_quiet_before(candidate)
+    and @is_quiet_after(candidate)
+    and @stops_older_workers(candidate)
+    and (@cut_of(candidate) is not some(cut) or @is_convincing_part(candidate, cut))
+}
+
+// The place was empty between stays[next - 1] and stays[next] for long enough to set the candidate
+// apart, or one of those doesn't exist.
+fn Pool.is_quiet_at(self, next: Size, candidate: Candidate) -> Bool {
+  @time_empty(candidate.place, next) is not some(empty)
+    or empty / candidate.margin() > @length_of(candidate)
+}
+
+// A reload that's seen to end may come soon after another, unless the place has been in real use.
+fn Pool.is_quiet_before(self, candidate: Candidate) -> Bool {
+  is_needed = candidate.was_used or @cut_of(candidate) is some(:last_sample)
+  not is_needed or @is_quiet_at(candidate.from, candidate)
+}
+
+fn Pool.is_quiet_after(self, candidate: Candidate) -> Bool {
+  @is_quiet_at(candidate.until, candidate)
+}
+
+// Each worker that it stopped was there before it, and had run for longer than it took. One has to
+// have stopped, since an extra worker alone looks just like a late replacement.
+fn Pool.stops_older_workers(self, candidate: Candidate) -> Bool {
+  stays = @stays_of(candidate)
+  (first, length) = (@by_start[stays[0].came], @length_of(candidate))
+  is_over = @cut_of(candidate) is not some(:last_sample)
+  for n, stay in stays {
+    at = stay.left else return n > 0
+    leaver = @by_start[at]
+    if first.started() - leaver.started() <= length { return false }
+
+    // If the reload is seen to end, the age of the first worker that it stopped is proof enough.
+    if not (is_over and n == 0) and not @came_before(leaver, first) { return false }
+  }
+
+  true
+}
+
+// As far as the samples show. Those of the first sample are told apart by their ages alone.
+fn Pool.came_before(self, leaver: Segment, first: Segment) -> Bool {
+  leaver.first_seen() < first.first_seen() or leaver.first_seen() == @first_sample
+}
+
+// With one side out of sight, it takes more to show that the place is an extra one. It was only
+// ever filled briefly, and on the other side the pool was seen at its usual size.
+fn Pool.is_convincing_part(self, candidate: Candidate, cut: Cut) -> Bool {
+  @stays_of(candidate).all(stay => @is_brief(stay)) and @kept_usual_size(candidate, cut)
+}
+
 fn Pool.is_brief(self, stay: Stay) -> Bool { @end_of(stay) - @start_of(stay) <= longest_extra.ms() }
 
-// Whether the pool was seen at its usual size for longer than `length`, between stays[next - 1] and
-// stays[next] of an extra place. Where there's no such stay, the first or last sample stands in.
-fn Pool.kept_usual_size(self, place: Size, next: Size, length: Int, cut: Cut) -> Bool {
-  from = @places[place].get(next - 1).map(stay => @end_of(stay)) else @first_sample
-  to = @places[place].get(next).map(stay => @start_of(stay)) else @last_sample
-  for below in reverse @places[..place] {
+// On the side away from the cut, the pool was seen at its usual size for longer than the part that
+// was seen took. That side reaches to the place's next stay, or else to the first or last sample.
+fn Pool.kept_usual_size(self, candidate: Candidate, cut: Cut) -> Bool {
+  stays = @places[candidate.place]
+  (next, seen_for) = match cut {
+    :first_sample => (candidate.until, @end_of(stays[candidate.until - 1]) - @first_sample)
+    :last_sample => (candidate.from, @length_of(candidate))
+  }
+
+  from = stays.get(next - 1).map(stay => @end_of(stay)) else @first_sample
+  to = stays.get(next).map(stay => @start_of(stay)) else @last_sample
+  for below in reverse @places[..candidate.place] {
     filled = below.sum(stay => max(min(@end_of(stay), to) - max(@start_of(stay), from), 0))
-    if filled > length { return true }
+    if filled > seen_for { return true }
 
     // A reload of several workers at a time has several extra places.
     at_cut = if cut is :first_sample { below[0] } else { below[below.size - 1] }
@@ -85,90 +172,48 @@ fn Pool.kept_usual_size(self, place: Size, next: Size, length: Int, cut: Cut) ->
   false
 }
 
-// If a reload begins with the place's stays[from], returns where its stays end. It has several if
-// it goes through a pool one worker at a time. It stops only workers that were there before it, and
-// is brief beside both their lives and the time for which the place is then empty.
-fn Pool.end_of_reload(self, place: Size, from: Size, was_used: Bool) -> Size? {
-  stays = @places[place]
-  first = @by_start[stays[from].came]
-  margin = if was_used { margin_after_use } else { 1 }
-  var limit = if was_used { (try @empty_after(stays, from - 1)) / margin } else { Int.max_value() }
-  if @reloads_to_end(place, from, limit) { return stays.size }
+// Returns the reload that begins with the place's stays[from], or none if that stay is in none. One
+// that's still going at the last sample takes all of the rest. Otherwise it's the shortest.
+fn Pool.reload_at(self, place: Size, from: Size, was_used: Bool) -> Candidate? {
+  rest = Candidate { place, from, until: @places[place].size, was_used }
+  if @cut_of(rest) is some(:last_sample) and @is_reload(rest) { return rest }
+  for until in from + 1..=rest.until {
+    candidate = Candidate { ..rest, until }
 
-  for at in from..stays.size {
-    leaver = @by_start[try stays[at].left]
-    limit = min(limit, first.first().id.started - leaver.first().id.started)
-    length = @end_of(stays[at]) - first.first().id.started
-    if length >= limit or (at > from and not @came_before(leaver, first)) { return none }
-    if @empty_after(stays, at) is some(empty) and empty / margin <= length { continue }
-
-    // If the place was filled before the watch, it takes more to show that it's an extra one.
-    is_cut = at > from and first.first().first_seen.boot == @first_sample
-    if not is_cut or @reloads_from_start(place, at + 1) { return at + 1 }
+    // A longer one would fail this too.
+    if not @is_quiet_before(candidate) { break }
+    if @is_reload(candidate) { return candidate }
   }
 
   none
-}
-
-// As far as the samples show. Those of the first sample are told apart by their ages alone.
-fn Pool.came_before(self, leaver: Segment, first: Segment) -> Bool {
-  leaver.first().first_seen.boot < first.first().first_seen.boot
-    or leaver.first().first_seen.boot == @first_sample
-}
-
-// Whether stays[..end], which pass for a reload otherwise, are one that the first sample cut short.
-fn Pool.reloads_from_start(self, place: Size, end: Size) -> Bool {
-  part = @places[place][..end]
-  part.all(stay => @is_brief(stay))
-    and @kept_usual_size(place, end, @end_of(part[end - 1]) - @first_sample, :first_sample)
-}
-
-// Whether stays[from..] are a reload that the last sample cut short, in less time than `limit`. One
-// worker has to have stopped, since an extra one alone looks just like a late replacement.
-fn Pool.reloads_to_end(self, place: Size, from: Size, limit: Int) -> Bool {
-  part = @places[place][from..]
-  first = @by_start[part[0].came]
-  length = @last_sample - first.first().id.started
-  if part.size < 2 or part[part.size - 1].left is not none or length >= limit { return false }
-
-  // This is quick to rule out most starts, since the place has to have been empty for longer.
-  if @empty_after(@places[place], from - 1) is some(empty) and empty <= length { return false }
-  leavers = part.filter_map(stay => stay.left).map(at => @by_start[at])
-  leavers.all(
-    leaver => length < first.first().id.started - leaver.first().id.started
-      and @came_before(leaver, first)
-  )
-    and part.all(stay => @is_brief(stay))
-    and @kept_usual_size(place, from, length, :last_sample)
 }
 
 // `by_start` has the workers of one role, or of roles that look alike, in the order that they
 // started.
 pub fn find(by_start: [Segment]) -> Breaks {
   var found = Breaks {}
+  if by_start.size < 2 { return found }
   pool = Pool {
     by_start,
     places: stays_by_place(by_start),
-    first_sample: by_start.min_by(worker => worker.first().first_seen.boot)?.first().first_seen.boot
-      else return found,
-    last_sample: by_start.max_by(worker => worker.latest().last_seen.boot)?.latest().last_seen.boot
-      else return found,
+    first_sample: by_start.map(worker => worker.first_seen()).min() else panic("it has workers"),
+    last_sample: by_start.map(worker => worker.last_seen()).max() else panic("it has workers"),
   }
 
   for place, stays in pool.places {
     var from = 0, was_used = false
     while from < stays.size {
-      end = pool.end_of_reload(place, from, was_used) else {
+      reload = pool.reload_at(place, from, was_used) else {
         (from, was_used) = (from + 1, true)
         continue
       }
 
-      for stay in stays[from..end] {
+      for stay in pool.stays_of(reload) {
         found.started.add(by_start[stay.came].first().id)
         if stay.left is some(at) { found.stopped.add(by_start[at].latest().id) }
       }
 
-      from = end
+      from = reload.until
     }
   }
 

@@ -226,3 +226,23 @@ test "a late replacement just before the watch ends is still a restart" {
   pool.swap(0, stop: 100_000, start: 200_000)
   expect pool.restarts_seen(0, 201_000) == 1
 }
+
+// The observer stalls until 100 s, and then sees two workers that started 40 s apart.
+test "a reload can stop a worker that was first seen with its replacement, if it's seen to end" {
+  stalled = [
+    alive(1, 0, 200_000),
+    seen_from(100_000, ended(2, 59_900, 101_000)),
+    seen_from(100_000, ended(3, 99_900, 150_500)),
+    alive(4, 150_000, 200_000),
+  ]
+  expect pids(stalled) == "[[1], [2], [3], [4]]"
+
+  cut_short = [
+    ended(1, 0, 101_600),
+    seen_from(100_000, ended(2, 59_900, 101_000)),
+    seen_from(100_000, alive(3, 99_900, 102_000)),
+    alive(4, 101_200, 102_000),
+    alive(5, 101_800, 102_000),
+  ]
+  expect pids(cut_short) == "[[1, 5], [2, 4], [3]]"
+}

@@ -1,6 +1,6 @@
 // The pieces that lines of succession are put together from. Within a role, each process is a
 // segment. Between roles that look alike, each of their lines is.
-import ./lives { Life, ProcessId, can_replace }
+import ./lives { BootTime, Life, ProcessId, can_replace }
 
 // Each of these can have replaced any before it.
 pub spec fn are_in_succession(lives: [Life]) -> Bool {
@@ -29,7 +29,12 @@ pub fn Segment.new(lives: [Life], ends: Ends = Ends {}) -> Segment {
 pub fn Segment.first(self) -> Life { @lives[0] }
 pub fn Segment.latest(self) -> Life { @lives[@lives.size - 1] }
 
-pub fn Segment.leaves_vacancy(self) -> Bool { @latest().has_ended() and not @ends.has_break_after }
+pub fn Segment.started(self) -> BootTime { @first().id.started }
+pub fn Segment.first_seen(self) -> BootTime { @first().first_seen.boot }
+pub fn Segment.last_seen(self) -> BootTime { @latest().last_seen.boot }
+pub fn Segment.has_ended(self) -> Bool { @latest().has_ended() }
+
+pub fn Segment.leaves_vacancy(self) -> Bool { @has_ended() and not @ends.has_break_after }
 
 pub fn Segment.can_follow(self, earlier: Segment) -> Bool {
   can_replace(earlier.latest(), @first())
