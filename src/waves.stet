@@ -1,7 +1,7 @@
 // Splits the failures of coupled roles into waves, and asks which role begins them.
 import ./counting
 import ./coupling { Death, are_close }
-import ./exits
+import ./rivals
 import ./findings { Criteria }
 import ./roles { Role }
 
@@ -33,9 +33,9 @@ pub spec fn went_first(first: Death, deaths: [Death], window: Duration) -> Bool 
     }
 }
 
-// It went before the group's other crashes, and before the exits of every other role.
+// It went before the group's other crashes, and before the rivals of every other role.
 spec fn may_begin_wave(first: Death, deaths: [Death], roles: [Role], criteria: Criteria) -> Bool {
-  went_first(first, deaths, criteria.wave_window) and exits.all_came_after(first, roles, criteria)
+  went_first(first, deaths, criteria.wave_window) and rivals.all_came_after(first, roles, criteria)
 }
 
 // Each wave takes two crashes, and a leader went first in most of the waves.
@@ -262,12 +262,12 @@ fn summarize(
   group: List<Size>,
   roles: [Role],
   onsets: [List<Death>],
-  all_exits: [Death],
+  all_rivals: [Death],
   criteria: Criteria,
 ) -> Waves? {
   proved require coupling.is_set_of_roles(group, roles.size) and all.size >= criteria.repeats
   proved require are_made_of(all, deaths_among(group, roles))
-  proved require exits.is_timeline(all_exits, roles, criteria)
+  proved require rivals.is_timeline(all_rivals, roles, criteria)
   claim if result is some(found) { found.group == group }
   claim if result is some(found) {
     found.is_borne_out(roles, criteria) and every at in found.explained { found.roles.has(at) }
@@ -275,7 +275,7 @@ fn summarize(
 
   spec deaths = deaths_among(group, roles)
   firsts = beginnings(all, all_deaths(group, roles), criteria.wave_window)
-    .filter(first => exits.is_ahead_of(first, all_exits, criteria))
+    .filter(first => rivals.is_ahead_of(first, all_rivals, criteria))
   prove counting.is_part_of(firsts, deaths) by { firsts_are_onsets(all) }
   prove every role: Size {
     firsts.count(first => first.role == role) <= deaths.count(
@@ -310,11 +310,11 @@ fn waves_of(
   group: List<Size>,
   roles: [Role],
   onsets: [List<Death>],
-  all_exits: [Death],
+  all_rivals: [Death],
   criteria: Criteria,
 ) -> Waves? {
   proved require coupling.is_set_of_roles(group, roles.size) and are_onsets_of(onsets, roles)
-  proved require exits.is_timeline(all_exits, roles, criteria)
+  proved require rivals.is_timeline(all_rivals, roles, criteria)
   claim if result is some(found) { found.group == group }
   claim if result is some(found) {
     found.is_borne_out(roles, criteria) and every at in found.explained { found.roles.has(at) }
@@ -323,12 +323,12 @@ fn waves_of(
   all = split(group.flat_map(at => onsets[at]), criteria.wave_window)
   if all.size < criteria.repeats { return none }
   proof onsets_are_deaths(group, roles, onsets)
-  of_all = try summarize(all, group, roles, onsets, all_exits, criteria)
+  of_all = try summarize(all, group, roles, onsets, all_rivals, criteria)
 
   // A few roles that often fail together would otherwise outvote the one that takes down the rest.
   large = all.filter(wave => is_large(wave, group.size))
   if large.size < criteria.repeats or large.size == all.size { return of_all }
-  of_large = try summarize(large, group, roles, onsets, all_exits, criteria)
+  of_large = try summarize(large, group, roles, onsets, all_rivals, criteria)
   if of_large.leader?.role == of_all.leader?.role { of_all } else { of_large }
 }
 
@@ -341,6 +341,6 @@ pub fn find(roles: [Role], criteria: Criteria, watched: Duration) -> List<Waves>
   onsets = List.filled_by(roles.size, at => coupling.onsets(at, roles[at].crashes, window))
   groups = coupling.groups(onsets, criteria.repeats, window, watched)
   if groups.is_empty() { return [] }
-  all_exits = exits.timeline(roles, criteria)
-  groups.filter_map(group => waves_of(group, roles, onsets, all_exits, criteria))
+  all_rivals = rivals.timeline(roles, criteria)
+  groups.filter_map(group => waves_of(group, roles, onsets, all_rivals, criteria))
 }

@@ -1,5 +1,6 @@
-// The deaths that aren't among the window's crashes, but still count for the order of a wave. They
-// make no wave and begin none, but a role that went after one of them wasn't first.
+// A *rival* is a death that isn't among the window's crashes, but can still take the lead of a
+// wave. It was planned, had no replacement, or was a crash before the window. Rivals make no wave
+// and begin none, but a role that went after one of them wasn't first.
 import ./coupling { Death, are_close }
 import ./findings { Criteria }
 import ./lines { Line }
@@ -8,7 +9,7 @@ import ./roles { Role }
 
 // The death of a line's nth process, if that had no replacement or was planned, and may have come
 // after startup.
-spec fn exit_in(line: Line, n: Int, role: Size, criteria: Criteria) -> Death? {
+spec fn rival_in(line: Line, n: Int, role: Size, criteria: Criteria) -> Death? {
   life = try line.lives.get(n)
   gone_by = try life.gone_by
   is_crash =
@@ -17,8 +18,8 @@ spec fn exit_in(line: Line, n: Int, role: Size, criteria: Criteria) -> Death? {
   Death { role, last_seen: life.last_seen.boot, gone_by }
 }
 
-spec fn has_exit(line: Line, death: Death, criteria: Criteria) -> Bool {
-  any n in 0..line.lives.size { exit_in(line, n, death.role, criteria) == death }
+spec fn has_rival(line: Line, death: Death, criteria: Criteria) -> Bool {
+  any n in 0..line.lives.size { rival_in(line, n, death.role, criteria) == death }
 }
 
 // A crash before the window, of a role that has had enough to fail together with others.
@@ -27,18 +28,19 @@ spec fn is_earlier_crash(role: Role, death: Death, criteria: Criteria) -> Bool {
     and coupling.deaths_of(death.role, role.earlier_crashes).has(death)
 }
 
-spec fn is_exit_of(role: Role, death: Death, criteria: Criteria) -> Bool {
-  role.lines.any(line => has_exit(line, death, criteria)) or is_earlier_crash(role, death, criteria)
+spec fn is_rival_of(role: Role, death: Death, criteria: Criteria) -> Bool {
+  role.lines.any(line => has_rival(line, death, criteria))
+    or is_earlier_crash(role, death, criteria)
 }
 
-spec fn is_exit(death: Death, roles: [Role], criteria: Criteria) -> Bool {
-  roles.get(death.role) is some(role) and is_exit_of(role, death, criteria)
+spec fn is_rival(death: Death, roles: [Role], criteria: Criteria) -> Bool {
+  roles.get(death.role) is some(role) and is_rival_of(role, death, criteria)
 }
 
-// Each process of another role that exited close to this death was still alive after it was seen.
+// Each rival of another role that was close to this death was still alive after it was seen.
 pub spec fn all_came_after(first: Death, roles: [Role], criteria: Criteria) -> Bool {
   every other: Death {
-    if is_exit(other, roles, criteria)
+    if is_rival(other, roles, criteria)
         and other.role != first.role
         and are_close(first, other, criteria.wave_window) {
       first.gone_by.boot <= other.last_seen
@@ -48,12 +50,12 @@ pub spec fn all_came_after(first: Death, roles: [Role], criteria: Criteria) -> B
 
 pub spec fn is_timeline(deaths: [Death], roles: [Role], criteria: Criteria) -> Bool {
   coupling.is_in_order(deaths)
-    and every death: Death { deaths.has(death) == is_exit(death, roles, criteria) }
+    and every death: Death { deaths.has(death) == is_rival(death, roles, criteria) }
 }
 
-fn exit_at(line: Line, n: Size, role: Size, criteria: Criteria) -> Death? {
+fn rival_at(line: Line, n: Size, role: Size, criteria: Criteria) -> Death? {
   require n < line.lives.size
-  claim result == exit_in(line, n, role, criteria)
+  claim result == rival_in(line, n, role, criteria)
 
   life = line.lives[n]
   if line.lives.get(n + 1) is some(next)
@@ -68,12 +70,12 @@ fn exit_at(line: Line, n: Size, role: Size, criteria: Criteria) -> Death? {
 
 fn along(line: Line, role: Size, criteria: Criteria) -> List<Death> {
   claim every death: Death {
-    result.has(death) == (death.role == role and has_exit(line, death, criteria))
+    result.has(death) == (death.role == role and has_rival(line, death, criteria))
   }
 
   var found = List<Death>()
   for n in 0..line.lives.size {
-    if exit_at(line, n, role, criteria) is some(death) { found.push(death) }
+    if rival_at(line, n, role, criteria) is some(death) { found.push(death) }
   }
 
   found
@@ -81,7 +83,7 @@ fn along(line: Line, role: Size, criteria: Criteria) -> List<Death> {
 
 fn of_role(role: Role, at: Size, criteria: Criteria) -> List<Death> {
   claim every death: Death {
-    result.has(death) == (death.role == at and is_exit_of(role, death, criteria))
+    result.has(death) == (death.role == at and is_rival_of(role, death, criteria))
   }
 
   found = role.lines.flat_map(line => along(line, at, criteria))
@@ -96,9 +98,9 @@ pub fn timeline(roles: [Role], criteria: Criteria) -> List<Death> {
 
   var found = List<Death>()
   for at, role in roles {
-    // It has just the exits of the roles so far.
+    // It has just the rivals of the roles so far.
     invariant every death: Death {
-      found.has(death) == (death.role < at and is_exit(death, roles, criteria))
+      found.has(death) == (death.role < at and is_rival(death, roles, criteria))
     }
 
     found.append(of_role(role, at, criteria))
