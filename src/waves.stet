@@ -1,4 +1,6 @@
 // Splits the failures of coupled roles into waves, and asks which role begins them.
+part proofs/waves
+
 import ./counting
 import ./coupling { Death, are_close }
 import ./rivals
@@ -192,67 +194,6 @@ spec fn are_onsets_of(onsets: [List<Death>], roles: [Role]) -> Bool {
     every death: Death {
       onsets[at].count_of(death) <= coupling.deaths_of(at, role.crashes).count_of(death)
     }
-  }
-}
-
-proof fn onsets_are_deaths(members: [Size], roles: [Role], onsets: [List<Death>]) {
-  require are_onsets_of(onsets, roles), every at in members { at < roles.size }
-  claim every death: Death {
-    members.flat_map(at => onsets[at]).count_of(death)
-      <= deaths_among(members, roles).count_of(death)
-  }
-}
-
-// Leaving out roles that were in none of the waves leaves two crashes for each.
-proof fn two_deaths_each(all: [Wave], group: [Size], is_taken: fn(Size) -> Bool, roles: [Role]) {
-  require are_made_of(all, deaths_among(group, roles))
-  require every wave in all {
-    every onset in wave { is_taken(onset.role) }
-  }
-
-  claim all.size * 2 <= deaths_among(group.filter(is_taken), roles).size
-
-  taken = group.filter(is_taken)
-  in_waves = all.flat_map(wave => wave)
-  prove every death in in_waves {
-    in_waves.count_of(death) <= deaths_among(taken, roles).count_of(death)
-  } by {
-    counting.copies_by_pieces(all, wave => wave, death)
-    keeps_death(group, is_taken, roles, death)
-  }
-
-  counting.part_counts_less(in_waves, deaths_among(taken, roles), death => true)
-  counting.size_by_pieces(all, wave => wave)
-}
-
-proof fn keeps_death(group: [Size], is_taken: fn(Size) -> Bool, roles: [Role], death: Death) {
-  require is_taken(death.role)
-  claim deaths_among(group.filter(is_taken), roles).count_of(death)
-    == deaths_among(group, roles).count_of(death)
-
-  counting.copies_by_pieces(
-    group,
-    at => coupling.deaths_of(at, roles.get(at)?.crashes else []),
-    death,
-  )
-  counting.copies_by_pieces(
-    group.filter(is_taken),
-    at => coupling.deaths_of(at, roles.get(at)?.crashes else []),
-    death,
-  )
-}
-
-proof fn part_is_set(group: [Size], is_taken: fn(Size) -> Bool, role_count: Int) {
-  require coupling.is_set_of_roles(group, role_count)
-  claim coupling.is_set_of_roles(group.filter(is_taken), role_count)
-  decreases group.size
-
-  if group.size > 0 { part_is_set(group[..group.size - 1], is_taken, role_count) }
-}
-
-proof fn firsts_are_onsets(all: [Wave]) {
-  claim every death: Death {
-    all.count(wave => wave[0] == death) <= all.sum(wave => wave.count_of(death))
   }
 }
 
