@@ -21,6 +21,9 @@ pub fn Death.of(role: Size, crash: Crash) -> Death {
   Death { role, last_seen: crash.restart.ended.last_seen.boot, gone_by: crash.gone_by() }
 }
 
+// It was already gone when the other was still seen alive. Two in one sample have no known order.
+pub fn Death.was_seen_before(self, other: Death) -> Bool { @gone_by.boot <= other.last_seen }
+
 pub spec fn deaths_of(role: Size, crashes: [Crash]) -> [Death] {
   crashes.map(crash => Death.of(role, crash))
 }
@@ -42,7 +45,7 @@ pub fn spread(a: Death, b: Death) -> Duration {
 }
 
 // Returns the part of `timeline` that can be within `window` of `death`. It has to be in order.
-pub fn around(timeline: [Death], death: Death, window: Duration) -> [Death] {
+fn around(timeline: [Death], death: Death, window: Duration) -> [Death] {
   claim every other in result { timeline.has(other) }
   claim if is_in_order(timeline) {
     every other in timeline {
@@ -55,6 +58,19 @@ pub fn around(timeline: [Death], death: Death, window: Duration) -> [Death] {
   // The end is near, and a second binary search doubled the time of a large report.
   rest = timeline[from..]
   rest[..rest.find_where(other => other.last_seen > death.last_seen + window.ms()) else rest.size]
+}
+
+// Returns the deaths of other roles that are within `window` of `death`.
+pub fn neighbors(timeline: [Death], death: Death, window: Duration) -> List<Death> {
+  claim if is_in_order(timeline) {
+    every other: Death {
+      result.has(other)
+        == (timeline.has(other) and other.role != death.role and are_close(death, other, window))
+    }
+  }
+
+  around(timeline, death, window)
+    .filter(other => other.role != death.role and spread(death, other) <= window)
 }
 
 // An onset is the first crash in a bout of them. A pool that dies at once, or a worker that can't

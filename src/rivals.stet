@@ -109,14 +109,3 @@ pub fn timeline(roles: [Role], criteria: Criteria) -> List<Death> {
   found.sort_by_int(death => death.last_seen)
   found
 }
-
-pub fn is_ahead_of(first: Death, all: [Death], criteria: Criteria) -> Bool {
-  claim every roles: List<Role> {
-    if is_timeline(all, roles, criteria) { result == all_came_after(first, roles, criteria) }
-  }
-
-  window = criteria.wave_window
-  coupling.around(all, first, window)
-    .filter(other => other.role != first.role and coupling.spread(first, other) <= window)
-    .all(other => first.gone_by.boot <= other.last_seen)
-}

@@ -49,17 +49,50 @@ pub spec fn Waves.is_borne_out(self, roles: [Role], criteria: Criteria) -> Bool 
     and criteria.repeats <= @count
     and @count * 2 <= deaths_among(@roles, roles).size
     and if @leader is some(found) {
-      @roles.has(found.role)
-        and criteria.repeats <= found.waves_begun <= @count
-        and found.waves_begun * 2 > @count
-        and found.waves_begun <= deaths.count(
-          death => death.role == found.role and may_begin_wave(death, deaths, roles, criteria)
-        )
+      @roles.has(found.role) and found.is_borne_out(@count, deaths, roles, criteria)
     }
+}
+
+spec fn Leader.is_borne_out(
+  self,
+  wave_count: Int,
+  deaths: [Death],
+  roles: [Role],
+  criteria: Criteria,
+) -> Bool {
+  criteria.repeats <= @waves_begun <= wave_count
+    and @waves_begun * 2 > wave_count
+    and @waves_begun <= deaths.count(
+      death => death.role == @role and may_begin_wave(death, deaths, roles, criteria)
+    )
 }
 
 // Onsets in order, each within the window of the one before.
 type Wave = List<Death> where it.size >= 2
+
+// Each onset in these waves is one of `deaths`, and none is used twice.
+spec fn are_made_of(all: [Wave], deaths: [Death]) -> Bool {
+  every death: Death {
+    all.sum(wave => wave.count_of(death)) <= deaths.count_of(death)
+  }
+}
+
+spec fn are_onsets_of(onsets: [List<Death>], roles: [Role]) -> Bool {
+  onsets.size == roles.size and every at, role in roles {
+    every death: Death {
+      onsets[at].count_of(death) <= coupling.deaths_of(at, role.crashes).count_of(death)
+    }
+  }
+}
+
+// What the search knows of every role, whichever group it's looking at.
+type Search {
+  roles: [Role],
+  criteria: read Criteria,
+  onsets: List<List<Death>>,  // each role's
+  rivals: List<Death>,
+}
+  claim are_onsets_of(@onsets, @roles) and rivals.is_timeline(@rivals, @roles, @criteria)
 
 // Returns the death that began a wave. Deaths that were noticed in one sample have no known order.
 fn first_to_go(wave: Wave) -> Death? {
@@ -73,14 +106,7 @@ fn first_to_go(wave: Wave) -> Death? {
   }
 
   first = wave[0]
-  if wave[1..].all(other => first.gone_by.boot <= other.last_seen) { first } else { none }
-}
-
-// Each onset in these waves is one of `deaths`, and none is used twice.
-spec fn are_made_of(all: [Wave], deaths: [Death]) -> Bool {
-  every death: Death {
-    all.sum(wave => wave.count_of(death)) <= deaths.count_of(death)
-  }
+  if wave[1..].all(other => first.was_seen_before(other)) { first } else { none }
 }
 
 fn split(take timeline: List<Death>, window: Duration) -> List<Wave> {
@@ -103,34 +129,39 @@ fn split(take timeline: List<Death>, window: Duration) -> List<Wave> {
   found
 }
 
+// The most that it can have taken.
+fn wave_length(wave: Wave) -> Duration { coupling.spread(wave[0], wave[wave.size - 1]) }
+
 // It took more than half of its group's roles. One role can have several onsets in a long wave.
 fn is_large(wave: Wave, group_size: Size) -> Bool {
   Set.of(wave.map(onset => onset.role)).size * 2 > group_size
 }
 
 // A wave has only onsets, so it can leave out a crash that came just before it, late in a long
-// bout. `deaths` has every crash of the wave's roles, in order.
-fn is_ahead_of_others(first: Death, deaths: [Death], window: Duration) -> Bool {
-  claim if coupling.is_in_order(deaths) { result == went_first(first, deaths, window) }
+// bout. `crashes` has every one of the group's, in order.
+fn Search.is_first(self, death: Death, crashes: [Death]) -> Bool {
+  claim if coupling.is_in_order(crashes) {
+    result == may_begin_wave(death, crashes, @roles, @criteria)
+  }
 
-  beside = coupling.around(deaths, first, window)
-    .filter(other => other.role != first.role and coupling.spread(first, other) <= window)
-  not beside.is_empty() and beside.all(other => first.gone_by.boot <= other.last_seen)
+  in_group = coupling.neighbors(crashes, death, @criteria.wave_window)
+  others = coupling.neighbors(@rivals, death, @criteria.wave_window)
+  not in_group.is_empty() and (in_group + others).all(other => death.was_seen_before(other))
 }
 
 // Returns the deaths that began these waves, for those that have a clear beginning.
-fn beginnings(all: [Wave], take deaths: List<Death>, window: Duration) -> List<Death> {
+fn Search.beginnings(self, all: [Wave], take crashes: List<Death>) -> List<Death> {
   claim result.size <= all.size
   claim every first in result {
     any wave in all { first_to_go(wave) == first }
   }
 
-  claim every first in result { went_first(first, old deaths, window) }
+  claim every first in result { may_begin_wave(first, old crashes, @roles, @criteria) }
   claim every death: Death {
     result.count_of(death) <= all.count(wave => wave[0] == death)
   }
 
-  deaths.sort_by_int(death => death.last_seen)
+  crashes.sort_by_int(death => death.last_seen)
   var firsts = List<Death>()
   for done, wave in all {
     invariant every death: Death {
@@ -138,14 +169,14 @@ fn beginnings(all: [Wave], take deaths: List<Death>, window: Duration) -> List<D
     }
 
     first = first_to_go(wave) else continue
-    if is_ahead_of_others(first, deaths, window) { firsts.push(first) }
+    if @is_first(first, crashes) { firsts.push(first) }
   }
 
   firsts
 }
 
 // Two roles that fail from one cause will each be first now and then, so a leader needs a majority.
-fn leader(firsts: [Death], wave_count: Size, repeats: Int) -> Leader? {
+fn majority_leader(firsts: [Death], wave_count: Size, repeats: Int) -> Leader? {
   claim if result is some(found) {
     found.waves_begun == firsts.count(first => first.role == found.role)
       and found.waves_begun >= repeats
@@ -164,6 +195,29 @@ fn leader(firsts: [Death], wave_count: Size, repeats: Int) -> Leader? {
   }
 }
 
+fn all_deaths(members: [Size], roles: [Role]) -> List<Death> {
+  claim result == deaths_among(members, roles)
+
+  var deaths = List<Death>()
+  for at in members {
+    deaths.append(roles[at].crashes.map(crash => Death.of(at, crash)))
+  }
+
+  deaths
+}
+
+fn Search.leader(self, all: [Wave], group: [Size]) -> Leader? {
+  proved require are_made_of(all, deaths_among(group, @roles))
+  claim if result is some(found) {
+    found.is_borne_out(all.size, deaths_among(group, @roles), @roles, @criteria)
+      and any wave in all { wave[0].role == found.role }
+  }
+
+  firsts = @beginnings(all, all_deaths(group, @roles))
+  proof firsts_are_crashes(firsts, all, deaths_among(group, @roles), @roles, @criteria)
+  majority_leader(firsts, all.size, @criteria.repeats)
+}
+
 // A role needn't be in every wave of its group.
 fn onsets_by_role(all: [Wave]) -> Map<Size, Int> {
   claim every wave in all {
@@ -178,98 +232,45 @@ fn onsets_by_role(all: [Wave]) -> Map<Size, Int> {
   tally
 }
 
-fn all_deaths(members: [Size], roles: [Role]) -> List<Death> {
-  claim result == deaths_among(members, roles)
-
-  var deaths = List<Death>()
-  for at in members {
-    deaths.append(roles[at].crashes.map(crash => Death.of(at, crash)))
-  }
-
-  deaths
-}
-
-spec fn are_onsets_of(onsets: [List<Death>], roles: [Role]) -> Bool {
-  onsets.size == roles.size and every at, role in roles {
-    every death: Death {
-      onsets[at].count_of(death) <= coupling.deaths_of(at, role.crashes).count_of(death)
-    }
-  }
-}
-
-// Returns none if there are no waves. `onsets` has each role's.
-fn summarize(
-  all: [Wave],
-  group: List<Size>,
-  roles: [Role],
-  onsets: [List<Death>],
-  all_rivals: [Death],
-  criteria: Criteria,
-) -> Waves? {
-  proved require coupling.is_set_of_roles(group, roles.size) and all.size >= criteria.repeats
-  proved require are_made_of(all, deaths_among(group, roles))
-  proved require rivals.is_timeline(all_rivals, roles, criteria)
-  claim if result is some(found) { found.group == group }
-  claim if result is some(found) {
-    found.is_borne_out(roles, criteria) and every at in found.explained { found.roles.has(at) }
-  }
-
-  spec deaths = deaths_among(group, roles)
-  firsts = beginnings(all, all_deaths(group, roles), criteria.wave_window)
-    .filter(first => rivals.is_ahead_of(first, all_rivals, criteria))
-  prove counting.is_part_of(firsts, deaths) by { firsts_are_onsets(all) }
-  prove every role: Size {
-    firsts.count(first => first.role == role) <= deaths.count(
-      death => death.role == role and may_begin_wave(death, deaths, roles, criteria)
-    )
-  } by {
-    counting.part_counts_less(
-      firsts,
-      deaths,
-      death => death.role == role and may_begin_wave(death, deaths, roles, criteria),
-    )
-  }
+// `all` has some of the group's waves, and enough for a finding.
+fn Search.summarize(self, all: [Wave], group: [Size]) -> Waves {
+  proved require coupling.is_set_of_roles(group, @roles.size) and all.size >= @criteria.repeats
+  proved require are_made_of(all, deaths_among(group, @roles))
+  claim result.group == group
+  claim result.is_borne_out(@roles, @criteria)
+    and every at in result.explained { result.roles.has(at) }
 
   in_waves = onsets_by_role(all)
   taken = group.filter(at => in_waves.has(at))
-  proof part_is_set(group, at => in_waves.has(at), roles.size)
-  proof two_deaths_each(all, group, at => in_waves.has(at), roles)
-  prove every first in firsts { taken.has(first.role) }
+  proof taken_roles_suffice(all, group, at => in_waves.has(at), @roles)
   Waves {
     group,
     roles: taken,
-    explained: taken.filter(at => in_waves[at] * 2 > onsets[at].size),
+    explained: taken.filter(at => in_waves[at] * 2 > @onsets[at].size),
     count: all.size,
-    leader: leader(firsts, all.size, criteria.repeats),
-    longest: try all.map(wave => coupling.spread(wave[0], wave[wave.size - 1])).max(),
-    latest: try all.map(wave => wave[0].gone_by.wall).max(),
+    leader: @leader(all, group),
+    longest: all.map(wave => wave_length(wave)).max() else panic("there are waves"),
+    latest: all.map(wave => wave[0].gone_by.wall).max() else panic("there are waves"),
   }
 }
 
 // Returns none if these roles had too few waves.
-fn waves_of(
-  group: List<Size>,
-  roles: [Role],
-  onsets: [List<Death>],
-  all_rivals: [Death],
-  criteria: Criteria,
-) -> Waves? {
-  proved require coupling.is_set_of_roles(group, roles.size) and are_onsets_of(onsets, roles)
-  proved require rivals.is_timeline(all_rivals, roles, criteria)
+fn Search.waves_of(self, group: [Size]) -> Waves? {
+  proved require coupling.is_set_of_roles(group, @roles.size)
   claim if result is some(found) { found.group == group }
   claim if result is some(found) {
-    found.is_borne_out(roles, criteria) and every at in found.explained { found.roles.has(at) }
+    found.is_borne_out(@roles, @criteria) and every at in found.explained { found.roles.has(at) }
   }
 
-  all = split(group.flat_map(at => onsets[at]), criteria.wave_window)
-  if all.size < criteria.repeats { return none }
-  proof onsets_are_deaths(group, roles, onsets)
-  of_all = try summarize(all, group, roles, onsets, all_rivals, criteria)
+  all = split(group.flat_map(at => @onsets[at]), @criteria.wave_window)
+  if all.size < @criteria.repeats { return none }
+  proof onsets_are_deaths(group, @roles, @onsets)
+  of_all = @summarize(all, group)
 
   // A few roles that often fail together would otherwise outvote the one that takes down the rest.
   large = all.filter(wave => is_large(wave, group.size))
-  if large.size < criteria.repeats or large.size == all.size { return of_all }
-  of_large = try summarize(large, group, roles, onsets, all_rivals, criteria)
+  if large.size < @criteria.repeats or large.size == all.size { return of_all }
+  of_large = @summarize(large, group)
   if of_large.leader?.role == of_all.leader?.role { of_all } else { of_large }
 }
 
@@ -282,6 +283,6 @@ pub fn find(roles: [Role], criteria: Criteria, watched: Duration) -> List<Waves>
   onsets = List.filled_by(roles.size, at => coupling.onsets(at, roles[at].crashes, window))
   groups = coupling.groups(onsets, criteria.repeats, window, watched)
   if groups.is_empty() { return [] }
-  all_rivals = rivals.timeline(roles, criteria)
-  groups.filter_map(group => waves_of(group, roles, onsets, all_rivals, criteria))
+  search = Search { roles, criteria, onsets, rivals: rivals.timeline(roles, criteria) }
+  groups.filter_map(group => search.waves_of(group))
 }

@@ -9,7 +9,31 @@ proof fn onsets_are_deaths(members: [Size], roles: [Role], onsets: [List<Death>]
   }
 }
 
-// Leaving out roles that were in none of the waves leaves two crashes for each.
+// Leaving out the roles that were in none of the waves leaves a set of roles, which has two crashes
+// for each wave, and the role that each began with.
+proof fn taken_roles_suffice(
+  all: [Wave],
+  group: [Size],
+  is_taken: fn(Size) -> Bool,
+  roles: [Role],
+) {
+  require coupling.is_set_of_roles(group, roles.size), are_made_of(all, deaths_among(group, roles))
+  require every wave in all {
+    every onset in wave { is_taken(onset.role) }
+  }
+
+  claim coupling.is_set_of_roles(group.filter(is_taken), roles.size)
+  claim all.size * 2 <= deaths_among(group.filter(is_taken), roles).size
+  claim every wave in all { group.filter(is_taken).has(wave[0].role) } by {
+    prove all.sum(each => each.count_of(wave[0])) > 0
+    prove deaths_among(group, roles).has(wave[0])
+    prove group.has(wave[0].role)
+  }
+
+  part_is_set(group, is_taken, roles.size)
+  two_deaths_each(all, group, is_taken, roles)
+}
+
 proof fn two_deaths_each(all: [Wave], group: [Size], is_taken: fn(Size) -> Bool, roles: [Role]) {
   require are_made_of(all, deaths_among(group, roles))
   require every wave in all {
@@ -59,5 +83,33 @@ proof fn part_is_set(group: [Size], is_taken: fn(Size) -> Bool, role_count: Int)
 proof fn firsts_are_onsets(all: [Wave]) {
   claim every death: Death {
     all.count(wave => wave[0] == death) <= all.sum(wave => wave.count_of(death))
+  }
+}
+
+// No role begins more waves than it has crashes that went first.
+proof fn firsts_are_crashes(
+  firsts: [Death],
+  all: [Wave],
+  deaths: [Death],
+  roles: [Role],
+  criteria: Criteria,
+) {
+  require are_made_of(all, deaths)
+  require every death: Death {
+    firsts.count_of(death) <= all.count(wave => wave[0] == death)
+  }
+
+  require every first in firsts { may_begin_wave(first, deaths, roles, criteria) }
+  claim every role: Size {
+    firsts.count(first => first.role == role) <= deaths.count(
+      death => death.role == role and may_begin_wave(death, deaths, roles, criteria)
+    )
+  } by {
+    prove counting.is_part_of(firsts, deaths) by { firsts_are_onsets(all) }
+    counting.part_counts_less(
+      firsts,
+      deaths,
+      death => death.role == role and may_begin_wave(death, deaths, roles, criteria),
+    )
   }
 }
