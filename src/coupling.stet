@@ -34,9 +34,9 @@ pub spec fn is_in_order(timeline: [Death]) -> Bool {
   }
 }
 
-// Both deaths are known to lie in one stretch of time that's no longer than `window`.
-pub spec fn are_close(a: Death, b: Death, window: Duration) -> Bool {
-  max(a.gone_by.boot, b.gone_by.boot) - min(a.last_seen, b.last_seen) <= window.ms()
+// Both deaths are known to lie in one stretch of time that's no longer than `wave_window`.
+pub spec fn are_close(a: Death, b: Death, wave_window: Duration) -> Bool {
+  max(a.gone_by.boot, b.gone_by.boot) - min(a.last_seen, b.last_seen) <= wave_window.ms()
 }
 
 // The furthest apart that two deaths can have been.
@@ -44,38 +44,43 @@ pub fn spread(a: Death, b: Death) -> Duration {
   Duration.from_ms(max(a.gone_by.boot, b.gone_by.boot) - min(a.last_seen, b.last_seen))
 }
 
-// Returns the part of `timeline` that can be within `window` of `death`. It has to be in order.
-fn around(timeline: [Death], death: Death, window: Duration) -> [Death] {
+// Returns the part of `timeline` that can be within `wave_window` of `death`. It has to be in
+// order.
+fn around(timeline: [Death], death: Death, wave_window: Duration) -> [Death] {
   claim every other in result { timeline.has(other) }
   claim if is_in_order(timeline) {
     every other in timeline {
-      if are_close(death, other, window) { result.has(other) }
+      if are_close(death, other, wave_window) { result.has(other) }
     }
   }
 
-  from = timeline.partition_point(other => other.last_seen < death.gone_by.boot - window.ms())
+  from = timeline.partition_point(other => other.last_seen < death.gone_by.boot - wave_window.ms())
 
   // The end is near, and a second binary search doubled the time of a large report.
   rest = timeline[from..]
-  rest[..rest.find_where(other => other.last_seen > death.last_seen + window.ms()) else rest.size]
+  rest[
+    ..rest.find_where(other => other.last_seen > death.last_seen + wave_window.ms()) else rest.size
+  ]
 }
 
-// Returns the deaths of other roles that are within `window` of `death`.
-pub fn neighbors(timeline: [Death], death: Death, window: Duration) -> List<Death> {
+// Returns the deaths of other roles that are within `wave_window` of `death`.
+pub fn neighbors(timeline: [Death], death: Death, wave_window: Duration) -> List<Death> {
   claim if is_in_order(timeline) {
     every other: Death {
       result.has(other)
-        == (timeline.has(other) and other.role != death.role and are_close(death, other, window))
+        == (timeline.has(other)
+          and other.role != death.role
+          and are_close(death, other, wave_window))
     }
   }
 
-  around(timeline, death, window)
-    .filter(other => other.role != death.role and spread(death, other) <= window)
+  around(timeline, death, wave_window)
+    .filter(other => other.role != death.role and spread(death, other) <= wave_window)
 }
 
 // An onset is the first crash in a bout of them. A pool that dies at once, or a worker that can't
 // start until its broker is back, has failed once. `crashes` have to be in order.
-pub fn onsets(role: Size, crashes: [Crash], window: Duration) -> List<Death> {
+pub fn onsets(role: Size, crashes: [Crash], wave_window: Duration) -> List<Death> {
   claim every death: Death {
     result.count_of(death) <= deaths_of(role, crashes).count_of(death)
   }
@@ -87,7 +92,7 @@ pub fn onsets(role: Size, crashes: [Crash], window: Duration) -> List<Death> {
     }
 
     death = Death.of(role, crash)
-    if previous is not some(before) or spread(before, death) > window { found.push(death) }
+    if previous is not some(before) or spread(before, death) > wave_window { found.push(death) }
     previous = death
   }
 
@@ -99,13 +104,18 @@ data Meetings { count: Size = 0, widest: Duration = 0s, last_counted: Int = -1 }
 
 // Returns a role's meetings with each role that it met. `timeline` has every role's onsets in
 // order.
-fn meetings(own: [Death], timeline: [Death], role_count: Size, window: Duration) -> List<Meetings> {
+fn meetings(
+  own: [Death],
+  timeline: [Death],
+  role_count: Size,
+  wave_window: Duration,
+) -> List<Meetings> {
   var with_role = List.filled(role_count, Meetings {})
   for index, onset in own {
-    for other in around(timeline, onset, window) {
+    for other in around(timeline, onset, wave_window) {
       apart = spread(onset, other)
       edit met = with_role[other.role]
-      if apart <= window and met.last_counted != index {
+      if apart <= wave_window and met.last_counted != index {
         met = Meetings { count: met.count + 1, widest: max(met.widest, apart), last_counted: index }
       }
     }
@@ -140,7 +150,7 @@ pub spec fn is_set_of_roles(group: [Size], role_count: Int) -> Bool {
 pub fn groups(
   by_role: [List<Death>],
   repeats: Int,
-  window: Duration,
+  wave_window: Duration,
   watched: Duration,
 ) -> List<List<Size>> {
   claim every group in result { is_set_of_roles(group, by_role.size) }
@@ -170,7 +180,7 @@ pub fn groups(
       }
 
       own = by_role[role]
-      for other, met in meetings(own, outsiders else timeline, by_role.size, window) {
+      for other, met in meetings(own, outsiders else timeline, by_role.size, wave_window) {
         if other == role or met.count < repeats or met.count * 2 < own.size { continue }
         if chance_of(met, own.size, by_role[other].size, watched, logs) * pairs > accepted_risk {
           continue

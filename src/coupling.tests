@@ -24,7 +24,7 @@ fn random_deaths(edit rng: random.Rng) -> List<Int> {
   times
 }
 
-test "roles are coupled by deaths that are within the window again and again" {
+test "roles are coupled by deaths that are within the wave window again and again" {
   expect coupled([]) == "[]" and coupled([outages]) == "[]"
   expect coupled([outages, after(50_000), after(0), after(1900)]) == "[[0, 2, 3]]"
   expect coupled([outages, after(2000)]) == "[]"
@@ -32,7 +32,7 @@ test "roles are coupled by deaths that are within the window again and again" {
   expect coupled([outages, after(9000), after(500), after(9500)]) == "[[0, 2], [1, 3]]"
 }
 
-test "a cascade is one group, even if it lasts longer than the window" {
+test "a cascade is one group, even if it lasts longer than the wave window" {
   expect coupled([outages, after(1500), after(3000)]) == "[[0, 1, 2]]"
 }
 

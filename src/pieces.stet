@@ -4,7 +4,7 @@ import ./lives { Stamp, Stretch }
 import ./maintenance { Period }
 
 // Time in maintenance, with both of its ends.
-data Window { from: Duration, to: Duration } where from <= to
+data PlannedTime { from: Duration, to: Duration } where from <= to
 
 // An end that's cut is itself in maintenance.
 pub data Piece { from: Duration, to: Duration, is_cut_at_start: Bool, is_cut_at_end: Bool }
@@ -37,8 +37,8 @@ pub spec fn is_clear(periods: [Period], from: Int, to: Int) -> Bool {
   every period in periods { period.end.micros() <= from or to <= period.start.micros() }
 }
 
-spec fn avoids(windows: [Window], from: Duration, to: Duration) -> Bool {
-  every window in windows { window.to <= from or to <= window.from }
+spec fn avoids(planned: [PlannedTime], from: Duration, to: Duration) -> Bool {
+  every time in planned { time.to <= from or to <= time.from }
 }
 
 // The date may have run as `anchor` showed it, from one of these times to the other.
@@ -65,50 +65,50 @@ fn settings_in(run: [Stretch]) -> List<Setting> {
   found
 }
 
-fn Setting.window(self, period: Period) -> Window? {
+fn Setting.planned_time(self, period: Period) -> PlannedTime? {
   from = max(@anchor.boot_at(period.start), @from)
   to = min(@anchor.boot_at(period.end), @to)
-  if from <= to { Window { from, to } } else { none }
+  if from <= to { PlannedTime { from, to } } else { none }
 }
 
-// The windows may overlap, and come in any order.
-fn cut(from: Duration, to: Duration, windows: [Window]) -> List<Piece> {
-  require from <= to, windows.all(window => window.to <= to)
+// The planned times may overlap, and come in any order.
+fn cut(from: Duration, to: Duration, planned: [PlannedTime]) -> List<Piece> {
+  require from <= to, planned.all(time => time.to <= to)
 
   claim every piece in result {
     from <= piece.from <= piece.to <= to
-      and avoids(windows, piece.from, piece.to)
-      and (piece.from < piece.to or windows.is_empty())
+      and avoids(planned, piece.from, piece.to)
+      and (piece.from < piece.to or planned.is_empty())
   }
 
   // Nothing else is cut out.
   claim every a: Duration, b: Duration {
-    if from <= a < b <= to and avoids(windows, a, b) {
+    if from <= a < b <= to and avoids(planned, a, b) {
       any piece in result { piece.from <= a and b <= piece.to }
     }
   }
 
   var found = List<Piece>(), rest = Piece { from, to, is_cut_at_start: false, is_cut_at_end: false }
-  sorted = windows.sorted_by(each => each.from)
-  for done, window in sorted {
+  sorted = planned.sorted_by(each => each.from)
+  for done, time in sorted {
     invariant from <= rest.from <= to and rest.to == to
     invariant every i in 0..done { sorted[i].to <= rest.from }
 
     invariant every a: Duration, b: Duration {
-      if from <= a < b <= to and avoids(windows, a, b) and a < rest.from {
+      if from <= a < b <= to and avoids(planned, a, b) and a < rest.from {
         any piece in found { piece.from <= a and b <= piece.to }
       }
     }
 
-    if rest.from < window.from {
-      found.push(Piece { ..rest, to: window.from, is_cut_at_end: true })
+    if rest.from < time.from {
+      found.push(Piece { ..rest, to: time.from, is_cut_at_end: true })
     }
 
-    rest.from = max(rest.from, window.to)
+    rest.from = max(rest.from, time.to)
     rest.is_cut_at_start = true
   }
 
-  if rest.from < to or windows.is_empty() { found.push(rest) }
+  if rest.from < to or planned.is_empty() { found.push(rest) }
   found
 }
 
@@ -133,8 +133,8 @@ pub fn outside(periods: [Period], run: [Stretch]) -> List<(Moment, Piece)> {
   }
 
   settings = settings_in(run)
-  windows = settings.flat_map(setting => periods.filter_map(period => setting.window(period)))
-  cut(start_of(run), end_of(run), windows).map(piece => {
+  planned = settings.flat_map(setting => periods.filter_map(period => setting.planned_time(period)))
+  cut(start_of(run), end_of(run), planned).map(piece => {
     setting = settings.last_where(each => each.anchor.since_boot() <= piece.from)
       else panic("the first sample is an anchor")
     (setting.anchor.wall_at(piece.from), piece)

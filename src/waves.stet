@@ -26,10 +26,12 @@ pub spec fn deaths_among(members: [Size], roles: [Role]) -> [Death] {
 }
 
 // Another role crashed close to this death, and whichever did was still alive after it was seen.
-pub spec fn went_first(first: Death, deaths: [Death], window: Duration) -> Bool {
-  (any other in deaths { other.role != first.role and are_close(first, other, window) })
+pub spec fn went_first(first: Death, deaths: [Death], wave_window: Duration) -> Bool {
+  (any other in deaths {
+    other.role != first.role and are_close(first, other, wave_window)
+  })
     and every other in deaths {
-      if other.role != first.role and are_close(first, other, window) {
+      if other.role != first.role and are_close(first, other, wave_window) {
         first.gone_by.boot <= other.last_seen
       }
     }
@@ -67,7 +69,7 @@ spec fn Leader.is_borne_out(
     )
 }
 
-// Onsets in order, each within the window of the one before.
+// Onsets in order, each within the wave window of the one before.
 type Wave = List<Death> where it.size >= 2
 
 // Each onset in these waves is one of `deaths`, and none is used twice.
@@ -109,7 +111,7 @@ fn first_to_go(wave: Wave) -> Death? {
   if wave[1..].all(other => first.was_seen_before(other)) { first } else { none }
 }
 
-fn split(take timeline: List<Death>, window: Duration) -> List<Wave> {
+fn split(take timeline: List<Death>, wave_window: Duration) -> List<Wave> {
   claim are_made_of(result, old timeline)
 
   timeline.sort_by_int(onset => onset.last_seen)
@@ -118,7 +120,7 @@ fn split(take timeline: List<Death>, window: Duration) -> List<Wave> {
     invariant 0 <= start < end and start <= timeline.size
     invariant are_made_of(found, timeline[..start])
 
-    if end < timeline.size and coupling.spread(timeline[end - 1], timeline[end]) <= window {
+    if end < timeline.size and coupling.spread(timeline[end - 1], timeline[end]) <= wave_window {
       continue
     }
 
@@ -279,9 +281,9 @@ pub fn find(roles: [Role], criteria: Criteria, watched: Duration) -> List<Waves>
     found.is_borne_out(roles, criteria) and every at in found.explained { found.roles.has(at) }
   }
 
-  window = criteria.wave_window
-  onsets = List.filled_by(roles.size, at => coupling.onsets(at, roles[at].crashes, window))
-  groups = coupling.groups(onsets, criteria.repeats, window, watched)
+  wave_window = criteria.wave_window
+  onsets = List.filled_by(roles.size, at => coupling.onsets(at, roles[at].crashes, wave_window))
+  groups = coupling.groups(onsets, criteria.repeats, wave_window, watched)
   if groups.is_empty() { return [] }
   search = Search { roles, criteria, onsets, rivals: rivals.timeline(roles, criteria) }
   groups.filter_map(group => search.waves_of(group))

@@ -70,7 +70,7 @@ test "three roles that always fail together get the leader that the outages had"
     and found.leader == leading.map(role => Leader { role, waves_begun: begun[role] })
 }
 
-test "a wave lasts for as long as each onset is within the window of the one before" {
+test "a wave lasts for as long as each onset is within the wave window of the one before" {
   // Whole, the three waves are large and have a leader. Cut in two, they count beside the others.
   (delay, count) = each((2200, 3), (2300, 9))
   steps = [0, 300, delay, delay + 300].map(offset => {
