@@ -5,7 +5,7 @@ import ./ages
 import ./census { Census }
 import ./history { History }
 import ./lives { BootTime }
-import ./lookalikes { Run }
+import ./lookalikes { Series }
 import ./maintenance { Period }
 import ./naming { Naming }
 import ./outages { Shortage, Verdict }
@@ -76,9 +76,9 @@ pub spec fn Finding.is_borne_out(self, roles: [Role], criteria: Criteria) -> Boo
     :waves(group) => any found: Waves {
       found.is_borne_out(roles, criteria) and group.describes(found, roles)
     }
-    :changing_arguments(changing) => any run: Run {
-      run.is_borne_out(roles, criteria.maintenance, criteria.repeats, criteria.since)
-        and changing.commands.size == run.commands.size
+    :changing_arguments(changing) => any series: Series {
+      series.is_borne_out(roles, criteria.maintenance, criteria.repeats, criteria.since)
+        and changing.commands.size == series.commands.size
     }
   }
 }
@@ -215,10 +215,10 @@ pub fn find(roles: [Role], watched: Duration, criteria: Criteria) -> List<Findin
     found.append(role_findings(role, is_mostly_in_waves[at], criteria))
   }
 
-  for run in lookalikes.find(roles, criteria.maintenance, criteria.repeats, criteria.since) {
+  for series in lookalikes.find(roles, criteria.maintenance, criteria.repeats, criteria.since) {
     found.push(:changing_arguments(ChangingArguments {
-      pattern: naming.label(run.pattern),
-      commands: run.commands.map(naming.label),
+      pattern: naming.label(series.pattern),
+      commands: series.commands.map(naming.label),
     }))
   }
 

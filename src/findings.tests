@@ -9,7 +9,7 @@ fn describe(found: [Finding]) -> Text {
         "waves from {group.leader?.role else "nobody"} in step {group.may_be_in_step}"
       :startup(pattern) => "startup {pattern.deaths.count}"
       :fixed_age(pattern) => "fixed age {pattern.deaths.count}"
-      :changing_arguments(run) => "changing {run.pattern}"
+      :changing_arguments(changing) => "changing {changing.pattern}"
       :irregular(pattern) => "irregular {pattern.deaths.count}"
     })
     .join(", ")

@@ -1,6 +1,7 @@
 // A crash loop with a volatile argument that nobody has declared looks like many roles, each
-// with too few crashes for a finding. This finds such runs, so that the operator can declare it.
-// The steps between roles aren't counted as restarts, since those could as well be separate jobs.
+// with too few crashes for a finding. This finds such a *series* of processes, so that the operator
+// can declare it. The steps between roles aren't counted as restarts, since those could as well be
+// separate jobs.
 import ./history { Command }
 import ./lines { Line, copies_in }
 import ./lives { BootTime, Life, ProcessId }
@@ -12,12 +13,12 @@ import ./shapes
 import ./upgrades
 
 // `pattern` has a * wherever the commands differ.
-pub data Run { pattern: Command, lines: List<Line>, commands: List<Command> }
+pub data Series { pattern: Command, lines: List<Line>, commands: List<Command> }
 
 // It has one command for each process in its lines, and all but the last in each line were seen to
 // die. They're the roles' own processes, with none used twice and none from before the window, and
 // each line has enough restarts outside maintenance.
-pub spec fn Run.is_borne_out(
+pub spec fn Series.is_borne_out(
   self,
   roles: [Role],
   periods: [Period],
@@ -46,18 +47,18 @@ spec fn are_suspect(found: [Line], roles: [Role], periods: [Period], repeats: In
 
 // A role that has crashed more often has a finding already. One from before the window only shows
 // which steps were reloads, so it takes the part that it has in the whole report.
-fn may_be_in_run(role: Role, repeats: Int) -> Bool {
+fn may_be_in_series(role: Role, repeats: Int) -> Bool {
   (if role.is_in_window() { role.crashes.size } else { role.crashes_in_watch() }) < repeats
 }
 
 // The lines of the roles that have one shape.
 data Lookalikes {
   all: List<Segment> = [],
-  candidates: List<Segment> = [],  // those of the roles that may be in a run
+  candidates: List<Segment> = [],  // those of the roles that may be in a series
   first_candidate: Size? = none,   // the position of the first such role
 }
 
-// The shapes are in the order that their runs are reported.
+// The shapes are in the order that their series are reported.
 fn by_shape(roles: [Role], periods: [Period], repeats: Int) -> List<Lookalikes> {
   claim every life: Life {
     result.sum(alike => segments.copies_in(alike.candidates, life))
@@ -72,7 +73,7 @@ fn by_shape(roles: [Role], periods: [Period], repeats: Int) -> List<Lookalikes> 
     }
 
     // The other roles matter only to upgrades, which take maintenance.
-    is_candidate = may_be_in_run(role, repeats)
+    is_candidate = may_be_in_series(role, repeats)
     if not is_candidate and periods.is_empty() { continue }
     own = role.lines.map(line => line.segment())
     edit alike = found.get_or_insert(shapes.of(role.command), Lookalikes {})
@@ -130,47 +131,48 @@ fn suspect_lines(roles: [Role], periods: [Period], repeats: Int, since: BootTime
   found
 }
 
-pub fn find(roles: [Role], periods: [Period], repeats: Int, since: BootTime = 0) -> List<Run> {
-  claim every run in result { run.is_borne_out(roles, periods, repeats, since) }
+pub fn find(roles: [Role], periods: [Period], repeats: Int, since: BootTime = 0) -> List<Series> {
+  claim every series in result { series.is_borne_out(roles, periods, repeats, since) }
 
   suspects = suspect_lines(roles, periods, repeats, since)
   if suspects.is_empty() { return [] }
 
   var role_of = Map<ProcessId, Size>()
   for at, role in roles {
-    if not may_be_in_run(role, repeats) { continue }
+    if not may_be_in_series(role, repeats) { continue }
     for life in role.lives() { role_of[life.id] = at }
   }
 
-  var by_pattern = Map<Command, Run>()
+  var by_pattern = Map<Command, Series>()
   for done, line in suspects {
-    invariant every _, run in by_pattern {
-      run.lines.size > 0 and run.commands.size == run.lines.sum(each => each.lives.size)
+    invariant every _, series in by_pattern {
+      series.lines.size > 0 and series.commands.size == series.lines.sum(each => each.lives.size)
     }
 
-    invariant every _, run in by_pattern {
-      every each in run.lines { restarts.unplanned_steps(each, periods).size >= repeats }
+    invariant every _, series in by_pattern {
+      every each in series.lines { restarts.unplanned_steps(each, periods).size >= repeats }
     }
 
-    invariant every _, run in by_pattern { are_in_window(run.lines, since) }
-    invariant every _, run in by_pattern {
+    invariant every _, series in by_pattern { are_in_window(series.lines, since) }
+    invariant every _, series in by_pattern {
       every life: Life {
-        copies_in(run.lines, life) <= copies_in(suspects[..done], life)
+        copies_in(series.lines, life) <= copies_in(suspects[..done], life)
       }
     }
 
     commands = line.lives.map(life => roles[role_of[life.id]].command)
     common = shapes.pattern(commands)
-    edit run = by_pattern.get_or_insert(common, Run { pattern: common, lines: [], commands: [] })
-    run.lines.push(line)
-    run.commands.append(commands)
+    edit series =
+      by_pattern.get_or_insert(common, Series { pattern: common, lines: [], commands: [] })
+    series.lines.push(line)
+    series.commands.append(commands)
   }
 
-  prove every _, run in by_pattern {
-    run.lines.sum(line => line.lives.size)
-      <= run.lines.sum(line => line.lives.count(life => life.has_ended()) + 1)
+  prove every _, series in by_pattern {
+    series.lines.sum(line => line.lives.size)
+      <= series.lines.sum(line => line.lives.count(life => life.has_ended()) + 1)
   } by {
-    prove every line in run.lines {
+    prove every line in series.lines {
       line.lives.size <= line.lives.count(life => life.has_ended()) + 1
     } by {
       lines.only_latest_lives(line)

@@ -27,34 +27,38 @@ spec fn Shortfall.is_in(self, alive: [Int], expected: Int) -> Bool {
 
 // The outage is no longer than these samples. Unless the date was set, it lies between the first
 // and the last, and none of it is in maintenance.
-spec fn Outage.is_within(self, run: [Stretch], periods: [Period]) -> Bool {
-  run.size > 0
-    and @min_length <= pieces.end_of(run) - pieces.start_of(run)
-    and if pieces.is_steady(run) {
+spec fn Outage.is_within(self, samples: [Stretch], periods: [Period]) -> Bool {
+  samples.size > 0
+    and @min_length <= pieces.end_of(samples) - pieces.start_of(samples)
+    and if pieces.is_steady(samples) {
       (start, end) = (@start.micros(), @start.micros() + @min_length.micros())
-      run[0].first.wall <= @start
-        and end <= pieces.date_by(run[0].first, pieces.end_of(run))
+      samples[0].first.wall <= @start
+        and end <= pieces.date_by(samples[0].first, pieces.end_of(samples))
         and pieces.is_clear(periods, start, end)
     }
 }
 
 // These samples reach into the window. Unless the date was set, so does the outage.
-spec fn Outage.ends_since(self, since: BootTime, run: [Stretch]) -> Bool {
-  run.size > 0
-    and since <= run[run.size - 1].last.boot
-    and if pieces.is_steady(run) {
-      run[0].first.wall_at(Duration.from_ms(since)) <= @start + @min_length
+spec fn Outage.ends_since(self, since: BootTime, samples: [Stretch]) -> Bool {
+  samples.size > 0
+    and since <= samples[samples.size - 1].last.boot
+    and if pieces.is_steady(samples) {
+      samples[0].first.wall_at(Duration.from_ms(since)) <= @start + @min_length
     }
 }
 
 // The date wasn't set, and these samples span a whole grace that has no maintenance in it, and ends
 // in the window.
-spec fn outlasts(run: [Stretch], periods: [Period], grace: Duration, since: BootTime) -> Bool {
-  run.size > 0 and pieces.is_steady(run) and any a: Duration, b: Duration {
-    pieces.start_of(run) <= a < b <= pieces.end_of(run)
+spec fn outlasts(samples: [Stretch], periods: [Period], grace: Duration, since: BootTime) -> Bool {
+  samples.size > 0 and pieces.is_steady(samples) and any a: Duration, b: Duration {
+    pieces.start_of(samples) <= a < b <= pieces.end_of(samples)
       and b - a >= grace
       and b >= Duration.from_ms(since)
-      and pieces.is_clear(periods, pieces.date_by(run[0].first, a), pieces.date_by(run[0].first, b))
+      and pieces.is_clear(
+        periods,
+        pieces.date_by(samples[0].first, a),
+        pieces.date_by(samples[0].first, b),
+      )
   }
 }
 
@@ -100,17 +104,17 @@ fn outages_in(
     result.size > 0
   }
 
-  run = stretches[shortfall.from..shortfall.until]
+  samples = stretches[shortfall.from..shortfall.until]
   counts = alive[shortfall.from..shortfall.until]
 
   // Most restarts end here.
-  if pieces.end_of(run) - pieces.start_of(run) < grace { return [] }
+  if pieces.end_of(samples) - pieces.start_of(samples) < grace { return [] }
 
-  pieces.outside(periods, run)
+  pieces.outside(periods, samples)
     .filter(((_, piece)) => piece.length() >= grace and piece.to >= Duration.from_ms(since))
     .map(((start, piece)) => {
-      from = run.partition_point(stretch => piece.begins_after(stretch.last))
-      until = run.partition_point(stretch => not piece.ends_before(stretch.first))
+      from = samples.partition_point(stretch => piece.begins_after(stretch.last))
+      until = samples.partition_point(stretch => not piece.ends_before(stretch.first))
       Counted {
         outage: Outage { start, min_length: piece.length() },
         fewest: counts[from..until].min() else counts[from - 1],

@@ -1,5 +1,5 @@
-// Cuts maintenance out of a run of samples. Periods are dates, but a piece is measured on the boot
-// clock, so that setting the date doesn't change its length.
+// Cuts maintenance out of some samples in a row. Periods are dates, but a piece is measured on the
+// boot clock, so that setting the date doesn't change its length.
 import ./lives { Stamp, Stretch }
 import ./maintenance { Period }
 
@@ -19,12 +19,12 @@ pub fn Piece.ends_before(self, sample: Stamp) -> Bool {
   @to < sample.since_boot() or (sample.since_boot() == @to and @is_cut_at_end)
 }
 
-pub fn start_of(run: [Stretch]) -> Duration { run[0].first.since_boot() }
-pub fn end_of(run: [Stretch]) -> Duration { run[run.size - 1].last.since_boot() }
+pub fn start_of(samples: [Stretch]) -> Duration { samples[0].first.since_boot() }
+pub fn end_of(samples: [Stretch]) -> Duration { samples[samples.size - 1].last.since_boot() }
 
 // The date wasn't set during these samples.
-pub spec fn is_steady(run: [Stretch]) -> Bool {
-  every stretch in run { not run[0].first.was_date_set_by(stretch.first) }
+pub spec fn is_steady(samples: [Stretch]) -> Bool {
+  every stretch in samples { not samples[0].first.was_date_set_by(stretch.first) }
 }
 
 // The date at a time since boot, in microseconds, going by one sample.
@@ -45,19 +45,19 @@ spec fn avoids(planned: [PlannedTime], from: Duration, to: Duration) -> Bool {
 data Setting { anchor: Stamp, from: Duration, to: Duration }
 
 // The date was set at some time between two samples, so both settings cover that gap.
-fn settings_in(run: [Stretch]) -> List<Setting> {
-  claim if is_steady(run) {
-    result == [Setting { anchor: run[0].first, from: start_of(run), to: end_of(run) }]
+fn settings_in(samples: [Stretch]) -> List<Setting> {
+  claim if is_steady(samples) {
+    result == [Setting { anchor: samples[0].first, from: start_of(samples), to: end_of(samples) }]
   }
 
-  end = end_of(run)
+  end = end_of(samples)
   var found = List<Setting>()
-  var current = Setting { anchor: run[0].first, from: start_of(run), to: end }
-  for at in 1..run.size {
-    sample = run[at].first
+  var current = Setting { anchor: samples[0].first, from: start_of(samples), to: end }
+  for at in 1..samples.size {
+    sample = samples[at].first
     if current.anchor.was_date_set_by(sample) {
       found.push(Setting { ..current, to: sample.since_boot() })
-      current = Setting { anchor: sample, from: run[at - 1].last.since_boot(), to: end }
+      current = Setting { anchor: sample, from: samples[at - 1].last.since_boot(), to: end }
     }
   }
 
@@ -112,29 +112,36 @@ fn cut(from: Duration, to: Duration, planned: [PlannedTime]) -> List<Piece> {
   found
 }
 
-// Gives what's left from the run's first sample to its last, in order, with the date of each start.
-pub fn outside(periods: [Period], run: [Stretch]) -> List<(Moment, Piece)> {
-  require not run.is_empty()
+// Gives what's left from the first sample to the last, in order, with the date of each start.
+pub fn outside(periods: [Period], samples: [Stretch]) -> List<(Moment, Piece)> {
+  require not samples.is_empty()
 
-  claim every (_, piece) in result { start_of(run) <= piece.from <= piece.to <= end_of(run) }
-  claim if is_steady(run) {
+  claim every (_, piece) in result {
+    start_of(samples) <= piece.from <= piece.to <= end_of(samples)
+  }
+
+  claim if is_steady(samples) {
     every (start, piece) in result {
-      start == run[0].first.wall_at(piece.from)
-        and is_clear(periods, date_by(run[0].first, piece.from), date_by(run[0].first, piece.to))
+      start == samples[0].first.wall_at(piece.from)
+        and is_clear(
+          periods,
+          date_by(samples[0].first, piece.from),
+          date_by(samples[0].first, piece.to),
+        )
     }
   }
 
   claim every a: Duration, b: Duration {
-    if is_steady(run)
-        and start_of(run) <= a < b <= end_of(run)
-        and is_clear(periods, date_by(run[0].first, a), date_by(run[0].first, b)) {
+    if is_steady(samples)
+        and start_of(samples) <= a < b <= end_of(samples)
+        and is_clear(periods, date_by(samples[0].first, a), date_by(samples[0].first, b)) {
       any (_, piece) in result { piece.from <= a and b <= piece.to }
     }
   }
 
-  settings = settings_in(run)
+  settings = settings_in(samples)
   planned = settings.flat_map(setting => periods.filter_map(period => setting.planned_time(period)))
-  cut(start_of(run), end_of(run), planned).map(piece => {
+  cut(start_of(samples), end_of(samples), planned).map(piece => {
     setting = settings.last_where(each => each.anchor.since_boot() <= piece.from)
       else panic("the first sample is an anchor")
     (setting.anchor.wall_at(piece.from), piece)

@@ -1,9 +1,9 @@
 import ./helpers { period, stamp }
 
 // Gives each piece's date and length, in seconds.
-fn left_of(run: [Stretch], periods: [(Int, Int)]) -> List<(Int, Int)> {
+fn left_of(samples: [Stretch], periods: [(Int, Int)]) -> List<(Int, Int)> {
   planned = periods.map(((start, end)) => period(start * 1000, end * 1000))
-  outside(planned, run).map(((start, piece)) => {
+  outside(planned, samples).map(((start, piece)) => {
     ((start - stamp(0).wall).seconds(), piece.length().seconds())
   })
 }
@@ -24,9 +24,9 @@ test steady {
 }
 
 test "a lone sample is a piece of no length, unless it's in maintenance" {
-  run = [Stretch { first: stamp(10_000), last: stamp(10_000) }]
-  expect left_of(run, []) == [(10, 0)]
-  expect left_of(run, [each((0, 10), (10, 20))]).is_empty()
+  samples = [Stretch { first: stamp(10_000), last: stamp(10_000) }]
+  expect left_of(samples, []) == [(10, 0)]
+  expect left_of(samples, [each((0, 10), (10, 20))]).is_empty()
 }
 
 // The date is set between the samples at 30 and 32 seconds.

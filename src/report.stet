@@ -134,14 +134,14 @@ pub proof fn excused_deaths_raise_nothing(report: Report) {
     )
   }
 
-  // A run has lines of its own, but their processes are the roles'.
-  prove every run: lookalikes.Run {
-    not run.is_borne_out(report.roles, periods, report.criteria.repeats, report.criteria.since)
+  // A series has lines of its own, but their processes are the roles'.
+  prove every series: lookalikes.Series {
+    not series.is_borne_out(report.roles, periods, report.criteria.repeats, report.criteria.since)
   } by {
-    if run.is_borne_out(report.roles, periods, report.criteria.repeats, report.criteria.since) {
-      line = run.lines[0]
+    if series.is_borne_out(report.roles, periods, report.criteria.repeats, report.criteria.since) {
+      line = series.lines[0]
       prove every life in line.lives { report.history.saw(life) } by {
-        prove lines.copies_in(run.lines, life) > 0
+        prove lines.copies_in(series.lines, life) > 0
         prove any role in report.roles { lines.copies_in(role.lines, life) > 0 }
       }
 

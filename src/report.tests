@@ -171,9 +171,9 @@ test "a lone worker's crashes raise a finding, however often an option takes a n
   } else if crashes_by_value.any(crashes => crashes >= 3) {
     expect found.any(finding => finding is :startup(_) | :fixed_age(_) | :irregular(_))
   } else {
-    expect found is [:changing_arguments(run)]
-      and run.pattern == "col --log *"
-      and run.commands == workers[first..].map(worker => worker.command)
+    expect found is [:changing_arguments(changing)]
+      and changing.pattern == "col --log *"
+      and changing.commands == workers[first..].map(worker => worker.command)
   }
 }
 
@@ -181,7 +181,7 @@ type Overlap = Int where 2 <= it <= 50  // in samples
 type Event = crash(wait: Overlap) | reload(Overlap) | stop
 
 // In each round, something happens to each site that's still running, at its own time.
-test "sites that run side by side are no run, however their crashes and reloads interleave" (
+test "sites that run side by side are no series, however their crashes and reloads interleave" (
   rounds: List<[(Event, Overlap); 3]>,
   pick: Size,
 ) {
@@ -243,19 +243,19 @@ test "an upgrade joins no site's crashes to another's, and a site that's upgrade
     if is_loop and (is_one_at_a_time or sites.size == 1) { expected.push("*/col --site={number}") }
   }
 
-  runs = findings_of(workers, 1_000_000, planned).filter_map(finding => {
-    if finding is :changing_arguments(run) { copy run.pattern } else { none }
+  patterns = findings_of(workers, 1_000_000, planned).filter_map(finding => {
+    if finding is :changing_arguments(changing) { copy changing.pattern } else { none }
   })
 
   // README.md gives two limits of going one at a time. A site with a finding only after its upgrade
   // seems to leave, and one with a finding only before it seems to come. In that order they can be
-  // joined. In the other they look like a graceful reload, which can end a run in between.
+  // joined. In the other they look like a graceful reload, which can end a series in between.
   leaves = sites.map(site => is_one_at_a_time and site.after == 3 and site.before < 3)
   comes = sites.map(site => is_one_at_a_time and site.before == 3 and site.after < 3)
   may_cross = leaves.find(true) is some(at) and comes[at..].has(true)
   may_lose = comes.find(true) is some(first) and leaves[first..].has(true)
-  own = runs.filter(run => not may_cross or run != "*/col --site=*").sorted()
-  expect own == expected.filter(run => not may_lose or own.has(run))
+  own = patterns.filter(each => not may_cross or each != "*/col --site=*").sorted()
+  expect own == expected.filter(each => not may_lose or own.has(each))
 }
 
 test "graceful reloads raise nothing, however often an option takes a new value" (
@@ -320,14 +320,14 @@ test "a window's counts and times are those of the whole report's lines, cut at 
     expect role.uptime(part.history) == up * 100ms
   }
 
-  // Each of these processes has a role of its own, so the same roles are in runs either way.
-  listed = whole.findings.flat_map(finding => run_commands(finding))
-  expect part.findings.all(finding => run_commands(finding).all(command => listed.has(command)))
+  // Each of these processes has a role of its own, so the same roles are in series either way.
+  listed = whole.findings.flat_map(finding => series_commands(finding))
+  expect part.findings.all(finding => series_commands(finding).all(command => listed.has(command)))
 }
 
-fn run_commands(finding: Finding) -> List<Text> {
-  if finding is :changing_arguments(run) and run.pattern.starts_with("up") {
-    run.commands
+fn series_commands(finding: Finding) -> List<Text> {
+  if finding is :changing_arguments(changing) and changing.pattern.starts_with("up") {
+    changing.commands
   } else {
     []
   }

@@ -61,7 +61,7 @@ fn role_table(history: History, all: [Role], found: [Finding]) -> Text {
   // A row for each of these would bury the real roles.
   var lookalikes = Set<Text>()
   for finding in found {
-    if finding is :changing_arguments(run) { lookalikes.extend(run.commands) }
+    if finding is :changing_arguments(changing) { lookalikes.extend(changing.commands) }
   }
 
   var rows: List<List<Text>> = [columns]
@@ -114,12 +114,12 @@ fn waves(group: WaveGroup) -> Text {
   text
 }
 
-fn changing_arguments(run: ChangingArguments) -> Text {
-  "- May be a crash loop: {shown(run.pattern)}\n"
-    + "  {run.commands.size} processes followed one another, with different arguments at each *. "
+fn changing_arguments(changing: ChangingArguments) -> Text {
+  "- May be a crash loop: {shown(changing.pattern)}\n"
+    + "  {changing.commands.size} processes followed one another, with different arguments at each *. "
     + "The table omits those that ended.\n"
     + "  If they're one role, say so with --volatile or --volatile-word. The first was:\n"
-    + "    {shown(run.commands[0])}\n"
+    + "    {shown(changing.commands[0])}\n"
 }
 
 fn finding_list(found: [Finding]) -> Text {
@@ -132,7 +132,7 @@ fn finding_list(found: [Finding]) -> Text {
     :startup(pattern) => crash_loop("Crashes at startup", pattern)
     :fixed_age(pattern) => crash_loop("Dies at a fixed age", pattern)
     :irregular(pattern) => crash_loop("Keeps restarting", pattern)
-    :changing_arguments(run) => changing_arguments(run)
+    :changing_arguments(changing) => changing_arguments(changing)
   })
 
   "Suspicious patterns:\n" + entries.join("")
