@@ -9,8 +9,8 @@ data Span { from: Size, until: Size } where from <= until
 
 pub type Census {
   stretch_count: Size,
-  spans: List<List<Span>>,          // for each command that counts
-  commands: Map<Text, List<Size>>,  // for each pattern, its positions in `spans`
+  spans: List<List<Span>>,         // for each command that counts
+  matches: Map<Text, List<Size>>,  // for each pattern, its commands' positions in `spans`
 }
 
 fn span_of(life: Life, stretches: [Stretch]) -> Span {
@@ -23,26 +23,26 @@ fn span_of(life: Life, stretches: [Stretch]) -> Span {
 }
 
 pub fn Census.new(history: History, names: Naming, patterns: [Text]) -> Census {
-  var commands = Map.of(patterns, pattern => (pattern, List<Size>())), spans = List<List<Span>>()
-  distinct = commands.keys()
+  var matches = Map.of(patterns, pattern => (pattern, List<Size>())), spans = List<List<Span>>()
+  distinct = matches.keys()
   shortlist = Shortlist.new(distinct)
-  for (command, group) in history.lives_by_command() {
+  for (command, lives) in history.lives_by_command() {
     if names.ignores(command) { continue }
     target = naming.target(command)
     for at in shortlist.candidates(target) {
-      if target.meets(distinct[at]) { commands[distinct[at]].push(spans.size) }
+      if target.meets(distinct[at]) { matches[distinct[at]].push(spans.size) }
     }
 
-    spans.push(group.map(life => span_of(life, history.stretches)))
+    spans.push(lives.map(life => span_of(life, history.stretches)))
   }
 
-  Census { stretch_count: history.stretches.size, spans, commands }
+  Census { stretch_count: history.stretches.size, spans, matches }
 }
 
 // Gives a count for each stretch. `pattern` is one of those that the census was taken for.
 pub fn Census.alive(self, pattern: Str) -> List<Int> {
   var spans = List<Span>()
-  for at in @commands[pattern] { spans.extend(@spans[at]) }
+  for at in @matches[pattern] { spans.extend(@spans[at]) }
   tally(spans, @stretch_count)
 }
 

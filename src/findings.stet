@@ -37,7 +37,8 @@ pub data CrashLoop { role: Text, deaths: Deaths }
 
 pub data Leader { role: Text, waves_begun: Size }
 
-pub data WaveGroup {
+// `Waves`, with the roles given by their labels.
+pub data NamedWaves {
   roles: List<Text>,
   count: Size,
   leader: Leader?,
@@ -54,7 +55,7 @@ pub type Finding =
   | never_seen(Shortage)
   | still_short(Shortage)
   | was_short(Shortage)
-  | waves(WaveGroup)
+  | waves(NamedWaves)
   | startup(CrashLoop)
   | fixed_age(CrashLoop)
   | irregular(CrashLoop)
@@ -73,8 +74,8 @@ pub spec fn Finding.is_borne_out(self, roles: [Role], criteria: Criteria) -> Boo
     :startup(pattern) | :fixed_age(pattern) | :irregular(pattern) => any role in roles {
       pattern.fits(role, criteria.repeats)
     }
-    :waves(group) => any found: Waves {
-      found.is_borne_out(roles, criteria) and group.describes(found, roles)
+    :waves(named) => any found: Waves {
+      found.is_borne_out(roles, criteria) and named.describes(found, roles)
     }
     :changing_arguments(changing) => any series: Series {
       series.is_borne_out(roles, criteria.maintenance, criteria.repeats, criteria.since)
@@ -88,20 +89,20 @@ spec fn CrashLoop.fits(self, role: Role, repeats: Int) -> Bool {
 }
 
 // It has those waves' counts, and names the roles at their positions.
-spec fn WaveGroup.describes(self, found: Waves, roles: [Role]) -> Bool {
+spec fn NamedWaves.describes(self, found: Waves, roles: [Role]) -> Bool {
   @count == found.count
     and @roles.size == found.roles.size
     and (every i, at in found.roles { roles.get(at)?.label == @roles[i] })
     and (@leader is none) == (found.leader is none)
-    and if @leader is some(named) and found.leader is some(first) {
-      roles.get(first.role)?.label == named.role and named.waves_begun == first.waves_begun
+    and if @leader is some(leader) and found.leader is some(first) {
+      roles.get(first.role)?.label == leader.role and leader.waves_begun == first.waves_begun
     }
 }
 
 pub spec fn Finding.names(self, role: Role) -> Bool {
   match self {
     :startup(pattern) | :fixed_age(pattern) | :irregular(pattern) => pattern.role == role.label
-    :waves(group) => group.roles.has(role.label)
+    :waves(named) => named.roles.has(role.label)
     :changing_arguments(_) | :never_seen(_) | :still_short(_) | :was_short(_) => false
   }
 }
@@ -167,19 +168,19 @@ fn role_findings(role: Role, is_mostly_in_waves: Bool, criteria: Criteria) -> Li
   found
 }
 
-fn wave_group(group: Waves, roles: [Role], criteria: Criteria) -> WaveGroup {
-  claim result.describes(group, roles)
+fn named_waves(found: Waves, roles: [Role], criteria: Criteria) -> NamedWaves {
+  claim result.describes(found, roles)
 
-  WaveGroup {
-    roles: group.roles.map(at => roles[at].label),
-    count: group.count,
-    leader: group.leader.map(first => Leader {
+  NamedWaves {
+    roles: found.roles.map(at => roles[at].label),
+    count: found.count,
+    leader: found.leader.map(first => Leader {
       role: roles[first.role].label,
       waves_begun: first.waves_begun,
     }),
-    longest: group.longest,
-    latest: group.latest,
-    may_be_in_step: group.roles.all(at => fixed_age(roles[at], criteria) is not none),
+    longest: found.longest,
+    latest: found.latest,
+    may_be_in_step: found.roles.all(at => fixed_age(roles[at], criteria) is not none),
   }
 }
 
@@ -194,15 +195,15 @@ pub fn find(roles: [Role], watched: Duration, criteria: Criteria) -> List<Findin
   }
 
   var found = List<Finding>(), is_mostly_in_waves = List.filled(roles.size, false)
-  for group in waves.find(roles, criteria, watched) {
+  for repeated in waves.find(roles, criteria, watched) {
     invariant every at, role in roles {
       if is_mostly_in_waves[at] {
         any finding in found { finding.names(role) }
       }
     }
 
-    found.push(:waves(wave_group(group, roles, criteria)))
-    for at in group.explained { is_mostly_in_waves[at] = true }
+    found.push(:waves(named_waves(repeated, roles, criteria)))
+    for at in repeated.explained { is_mostly_in_waves[at] = true }
   }
 
   for at, role in roles {

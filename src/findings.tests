@@ -5,8 +5,8 @@ fn describe(found: [Finding]) -> Text {
   found
     .map(finding => match finding {
       :never_seen(_) | :still_short(_) | :was_short(_) => "short"
-      :waves(group) =>
-        "waves from {group.leader?.role else "nobody"} in step {group.may_be_in_step}"
+      :waves(named) =>
+        "waves from {named.leader?.role else "nobody"} in step {named.may_be_in_step}"
       :startup(pattern) => "startup {pattern.deaths.count}"
       :fixed_age(pattern) => "fixed age {pattern.deaths.count}"
       :changing_arguments(changing) => "changing {changing.pattern}"

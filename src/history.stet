@@ -188,27 +188,27 @@ pub fn History.apply(edit self, change: Change) {
 // Gives each process once, under the last program that it became.
 pub fn History.lives_by_command(self) -> List<(Command, List<Life>)> {
   claim every id: ProcessId {
-    result.sum(group => group.1.count(life => life.id == id)) == Int(@command_of(id) is not none)
+    result.sum(each => each.1.count(life => life.id == id)) == Int(@command_of(id) is not none)
   }
 
-  claim every group in result {
-    every life in group.1 { @saw(life) and @command_of(life.id) == group.0 }
+  claim every each in result {
+    every life in each.1 { @saw(life) and @command_of(life.id) == each.0 }
   }
 
-  var groups = @commands.keys().map(command => (command, List<Life>()))
+  var found = @commands.keys().map(command => (command, List<Life>()))
   for id, entry in @entries {
-    invariant groups.size == @commands.size
-    invariant every at, group in groups { group.0 == @commands.entry_list()[at].key }
+    invariant found.size == @commands.size
+    invariant every at, each in found { each.0 == @commands.entry_list()[at].key }
     invariant every other: ProcessId {
-      groups.sum(group => group.1.count(life => life.id == other))
+      found.sum(each => each.1.count(life => life.id == other))
         == Int(@entries.has(other) and not _rest.has(other))
     }
 
-    invariant every group in groups {
-      every life in group.1 { @saw(life) and @command_of(life.id) == group.0 }
+    invariant every each in found {
+      every life in each.1 { @saw(life) and @command_of(life.id) == each.0 }
     }
 
-    groups[entry.command].1.push(Life {
+    found[entry.command].1.push(Life {
       id,
       launch: entry.launch,
       first_seen: entry.first_seen,
@@ -217,6 +217,6 @@ pub fn History.lives_by_command(self) -> List<(Command, List<Life>)> {
     })
   }
 
-  groups.retain(((_, group)) => not group.is_empty())
-  groups
+  found.retain(((_, lives)) => not lives.is_empty())
+  found
 }

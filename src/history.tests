@@ -106,5 +106,5 @@ test "whatever changes are admitted, each process has one valid life" (changes: 
     for sighting in each.seen { ids.add(sighting.id) }
   }
 
-  expect history.lives_by_command().sum(((_, group)) => group.size) == ids.size
+  expect history.lives_by_command().sum(((_, lives)) => lives.size) == ids.size
 }

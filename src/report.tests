@@ -90,9 +90,9 @@ test "a broker begins just the waves in which no death that counts was seen as e
     none
   }
 
-  expect findings_of(workers, 7_000_000, planned) is [:waves(group), ..]
-    and (group.roles, group.count, group.longest) == (["broker", "collector"], times.size, 800ms)
-    and group.leader == leader
+  expect findings_of(workers, 7_000_000, planned) is [:waves(named), ..]
+    and (named.roles, named.count, named.longest) == (["broker", "collector"], times.size, 800ms)
+    and named.leader == leader
 }
 
 // The window starts with the last sample that had the broker, before the first of three waves.
@@ -107,9 +107,9 @@ test "a death just before the window takes the lead, unless it couldn't without 
     + bystander.workers("other", until)
 
   planned: List<Int> = if bystander is :planned(_) { [until + 20_000] } else { [] }
-  expect findings_of(workers, 3_600_000, planned, last: 3_500_200ms) is [:waves(group)]
-    and group.count == 3
-    and (group.leader is none) == (bystander.counts() and offset >= -9)
+  expect findings_of(workers, 3_600_000, planned, last: 3_500_200ms) is [:waves(named)]
+    and named.count == 3
+    and (named.leader is none) == (bystander.counts() and offset >= -9)
 }
 
 test "a follower isn't blamed for a wave that the window's start cuts in two" {

@@ -207,14 +207,14 @@ fn lives_by_role(history: History, names: Naming) -> Map<Command, List<Life>> {
       == Int(is_reported(id, history, names))
   }
 
-  claim every role, group in result {
-    every life in group { belongs_to(life, role, history, names) }
+  claim every role, lives in result {
+    every life in lives { belongs_to(life, role, history, names) }
   }
 
   var by_role = Map<Command, List<Life>>()
-  groups = history.lives_by_command()
-  spec all = groups
-  for done, (command, group) in take groups {
+  by_command = history.lives_by_command()
+  spec all = by_command
+  for done, (command, lives) in take by_command {
     invariant every id: ProcessId {
       by_role.entry_list().sum(entry => entry.value.count(life => life.id == id))
         == if is_reported(id, history, names) {
@@ -228,13 +228,13 @@ fn lives_by_role(history: History, names: Naming) -> Map<Command, List<Life>> {
       every life in held { belongs_to(life, role, history, names) }
     }
 
-    prove every life in group { history.saw(life) and history.command_of(life.id) == command }
+    prove every life in lives { history.saw(life) and history.command_of(life.id) == command }
     prove every id: ProcessId {
-      history.command_of(id) == command or group.count(life => life.id == id) == 0
+      history.command_of(id) == command or lives.count(life => life.id == id) == 0
     }
 
     if not names.ignores(command) {
-      by_role.get_or_insert(names.stable(command), []).append(group)
+      by_role.get_or_insert(names.stable(command), []).append(lives)
     }
   }
 
@@ -260,7 +260,7 @@ pub fn of(history: History, names: Naming, periods: [Period]) -> List<Role> {
   }
 
   by_role = lives_by_role(history, names)
-  var roles = by_role.map((command, group) => Role.new(command, group, periods))
+  var roles = by_role.map((command, lives) => Role.new(command, lives, periods))
   prove every id: ProcessId {
     every at in 0..roles.size {
       roles[at].holds(id) == by_role.entry_list()[at].value.count(life => life.id == id)

@@ -2,7 +2,7 @@
 import printf
 import unicode
 import zone
-import ./findings { ChangingArguments, CrashLoop, Finding, WaveGroup }
+import ./findings { ChangingArguments, CrashLoop, Finding, NamedWaves }
 import ./history { History }
 import ./lives { BootTime }
 import ./outages { Shortage }
@@ -94,20 +94,20 @@ fn crash_loop(title: Str, pattern: CrashLoop) -> Text {
     + "to {length(deaths.oldest)}, the latest at {date(deaths.latest)}.\n"
 }
 
-fn waves(group: WaveGroup) -> Text {
-  var text = if group.leader is some(leader) {
+fn waves(named: NamedWaves) -> Text {
+  var text = if named.leader is some(leader) {
     "- Waves that begin with: {shown(leader.role)}\n"
-      + "  It went first in {leader.waves_begun} of {group.count} waves seen"
+      + "  It went first in {leader.waves_begun} of {named.count} waves seen"
   } else {
-    "- Roles that fail together\n  No one role went first in enough of {group.count} waves seen"
+    "- Roles that fail together\n  No one role went first in enough of {named.count} waves seen"
   }
 
-  text.add(", each over within {length(group.longest)}, the latest at {date(group.latest)}.\n")
-  for role in group.roles {
-    if role != group.leader?.role { text.add("    {shown(role)}\n") }
+  text.add(", each over within {length(named.longest)}, the latest at {date(named.latest)}.\n")
+  for role in named.roles {
+    if role != named.leader?.role { text.add("    {shown(role)}\n") }
   }
 
-  if group.may_be_in_step {
+  if named.may_be_in_step {
     text.add("  Each of these dies at a fixed age, so they may only be in step.\n")
   }
 
@@ -128,7 +128,7 @@ fn finding_list(found: [Finding]) -> Text {
     :never_seen(shortage) => too_few("Never seen", shortage)
     :still_short(shortage) => too_few("Still short", shortage)
     :was_short(shortage) => too_few("Was short", shortage)
-    :waves(group) => waves(group)
+    :waves(named) => waves(named)
     :startup(pattern) => crash_loop("Crashes at startup", pattern)
     :fixed_age(pattern) => crash_loop("Dies at a fixed age", pattern)
     :irregular(pattern) => crash_loop("Keeps restarting", pattern)

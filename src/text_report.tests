@@ -30,7 +30,7 @@ test "each finding is printed with its own role and counts" {
     deaths: Deaths { count: 7, youngest: 1s, oldest: 2s, latest },
   }
 
-  group = WaveGroup {
+  named = NamedWaves {
     roles: ["north", "broker", "south"],
     count: 5,
     leader: Leader { role: "broker", waves_begun: 4 },
@@ -39,7 +39,7 @@ test "each finding is printed with its own role and counts" {
     may_be_in_step: true,
   }
 
-  expect finding_list([:waves(group), :startup(pattern), :irregular(pattern)]) == """
+  expect finding_list([:waves(named), :startup(pattern), :irregular(pattern)]) == """
     Suspicious patterns:
     - Waves that begin with: broker
       It went first in 4 of 5 waves seen, each over within 1.00s, the latest at 2027-01-01T00:01:00Z.
