@@ -52,8 +52,18 @@ fn Target.matches(self, pattern: Str) -> Bool {
   glob.matches_wildcard(pattern, @file) or glob.matches_wildcard(pattern, @line)
 }
 
+// A fork's label has this ending, and so does a pattern for forks.
 const fork_mark = "(fork)"
 const fork_ending = " {fork_mark}"
+
+fn with_fork_ending(take text: Text, is_fork: Bool) -> Text {
+  if is_fork { text + fork_ending } else { text }
+}
+
+// Returns the text without a fork's ending, and whether it had one.
+fn split_fork_ending(text: Str) -> (Str, Bool) {
+  if text.strip_suffix(fork_ending) is some(rest) { (rest, true) } else { (text, false) }
+}
 
 // A pattern with a fork's ending is just for forks. Any other takes a program's forks with it.
 pub fn Naming.ignores(self, command: Command) -> Bool {
@@ -63,26 +73,25 @@ pub fn Naming.ignores(self, command: Command) -> Bool {
   }
 
   candidate = target(command)
-  @ignored.any(pattern => match pattern.strip_suffix(fork_ending) {
-    some(rest) => command.is_fork and candidate.matches(rest)
-    none => candidate.matches(pattern)
+  @ignored.any(pattern => {
+    (wanted, is_for_forks) = split_fork_ending(pattern)
+    (command.is_fork or not is_for_forks) and candidate.matches(wanted)
   })
 }
 
 // An expectation's pattern is either for forks or for the rest, so that a fork can't stand in for
 // the parent whose words it shows.
 pub fn Target.meets(self, pattern: Str) -> Bool {
-  match pattern.strip_suffix(fork_ending) {
-    some(rest) => @is_fork and @matches(rest)
-    none => not @is_fork and @matches(pattern)
-  }
+  (wanted, is_for_forks) = split_fork_ending(pattern)
+  @is_fork == is_for_forks and @matches(wanted)
 }
 
 const special = ascii_set(`*?\`)
 
 // Whatever meets the pattern has each of these in its line.
 pub fn literal_parts(pattern: Str) -> List<Str> {
-  pattern.trim_suffix(fork_ending).split_in(special).filter(part => not part.is_empty())
+  (wanted, _) = split_fork_ending(pattern)
+  wanted.split_in(special).filter(part => not part.is_empty())
 }
 
 // Quotes a word only if it would otherwise run into its neighbors, or pass for the mark of a fork.
@@ -92,5 +101,5 @@ pub fn label(command: Command) -> Text {
     if is_unclear { shlex.quote(word) } else { copy word }
   })
 
-  if command.is_fork { words.join(" ") + " " + fork_mark } else { words.join(" ") }
+  with_fork_ending(words.join(" "), command.is_fork)
 }
