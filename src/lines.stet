@@ -37,6 +37,40 @@ pub spec fn copies_in(lines: [Line], life: Life) -> Int {
   lines.sum(line => line.lives.count_of(life))
 }
 
+fn line_of(chain: Chain) -> Line {
+  claim every life: Life {
+    result.lives.count_of(life) == segments.copies_in(chain.segments, life)
+  }
+
+  all = chain.segments
+  var lives = List<Life>()
+  lives.reserve(all.sum(segment => segment.lives.size))
+  for done, segment in all {
+    // So the next segment can follow all of the processes so far.
+    invariant if done == 0 { lives.is_empty() } else { lives.last() == all[done - 1].latest() }
+
+    lives.extend(segment.lives)
+  }
+
+  Line { lives, ends: Ends { ..all[0].ends, has_break_after: chain.last().ends.has_break_after } }
+}
+
+// Puts each segment, whole, in one line.
+pub fn join(take all: List<Segment>) -> List<Line> {
+  claim every life: Life { copies_in(result, life) == segments.copies_in(old all, life) }
+
+  chains.of(all).map(chain => line_of(chain))
+}
+
+pub fn link(lives: [Life]) -> List<Line> {
+  // Each process is in exactly one line, once, and no line has any other.
+  claim every life: Life {
+    result.sum(line => line.lives.count_of(life)) == lives.count_of(life)
+  }
+
+  join(List.filled_by(lives.size, at => Segment.new(lives[at..at + 1])))
+}
+
 // No two processes of a line, however far apart, were seen alive together.
 pub proof fn line_never_overlaps(line: Line) {
   claim every j in 0..line.lives.size {
@@ -67,41 +101,4 @@ pub proof fn counts_agree(lines: [Line], lives: [Life], test: fn(Life) -> Bool) 
 
   prove is_permutation(all, lives)
   counting.by_pieces(lines, line => line.lives, test)
-}
-
-fn line_of(chain: Chain) -> Line {
-  claim every life: Life {
-    result.lives.count_of(life) == segments.copies_in(chain.segments, life)
-  }
-
-  all = chain.segments
-  var lives = List<Life>()
-  lives.reserve(all.sum(segment => segment.lives.size))
-  for done, segment in all {
-    invariant segments.are_in_succession(lives)
-    invariant if done == 0 { lives.is_empty() } else { lives.last() == all[done - 1].latest() }
-    invariant every life: Life {
-      lives.count_of(life) == segments.copies_in(all[..done], life)
-    }
-
-    lives.extend(segment.lives)
-  }
-
-  Line { lives, ends: Ends { ..all[0].ends, has_break_after: chain.last().ends.has_break_after } }
-}
-
-// Puts each segment, whole, in one line.
-pub fn join(take all: List<Segment>) -> List<Line> {
-  claim every life: Life { copies_in(result, life) == segments.copies_in(old all, life) }
-
-  chains.of(all).map(chain => line_of(chain))
-}
-
-pub fn link(lives: [Life]) -> List<Line> {
-  // Each process is in exactly one line, once, and no line has any other.
-  claim every life: Life {
-    result.sum(line => line.lives.count_of(life)) == lives.count_of(life)
-  }
-
-  join(List.filled_by(lives.size, at => Segment.new(lives[at..at + 1])))
 }

@@ -80,12 +80,6 @@ proof fn part_is_set(group: [Size], is_taken: fn(Size) -> Bool, role_count: Int)
   if group.size > 0 { part_is_set(group[..group.size - 1], is_taken, role_count) }
 }
 
-proof fn firsts_are_onsets(all: [Wave]) {
-  claim every death: Death {
-    all.count(wave => wave[0] == death) <= all.sum(wave => wave.count_of(death))
-  }
-}
-
 // No role begins more waves than it has crashes that went first.
 proof fn firsts_are_crashes(
   firsts: [Death],
@@ -105,7 +99,6 @@ proof fn firsts_are_crashes(
       death => death.role == role and may_begin_wave(death, deaths, roles, criteria)
     )
   } by {
-    prove counting.is_part_of(firsts, deaths) by { firsts_are_onsets(all) }
     counting.part_counts_less(
       firsts,
       deaths,
