@@ -108,6 +108,8 @@ fn suspect_parts(joined: [Line], periods: [Period], repeats: Int, since: BootTim
   for done, line in joined {
     invariant every life: Life { copies_in(found, life) <= copies_in(joined[..done], life) }
 
+    // Most lines are too short to be worth copying.
+    if line.lives.size <= repeats { continue }
     part = line.part_since(since) else continue
     if restarts.crashes(part, periods).size >= repeats { found.push(part) }
   }

@@ -25,11 +25,20 @@ type Pool {
 }
 
 // A place's stays[from..until], which may be one reload. That has several if it goes through a pool
-// one worker at a time. `was_used` means that an earlier stay in the place was no reload.
-data Candidate { place: Size, from: Size, until: Size, was_used: Bool }
+// one worker at a time.
+data Candidate {
+  place: Size,
+  from: Size,
+  until: Size,
+  length: Int,
+  cut: Cut?,
+  was_used: Bool,  // an earlier stay in the place was no reload
+}
 
 // Which of a role's samples cuts a reload short.
 type Cut = first_sample | last_sample
+
+fn Candidate.is_unfinished(self) -> Bool { @cut is some(:last_sample) }
 
 fn Candidate.margin(self) -> Int {
   if @was_used { margin_after_use } else { 1 }
@@ -76,41 +85,44 @@ fn Pool.time_empty(self, place: Size, next: Size) -> Int? {
   @start_of(try stays.get(next)) - @by_start[try stays.get(next - 1)?.left].last_seen()
 }
 
+fn Pool.candidate(self, place: Size, from: Size, until: Size, was_used: Bool) -> Candidate {
+  (first, last) = (@places[place][from], @places[place][until - 1])
+
+  // A lone stay that the first sample had is judged as a whole reload, since its start is known.
+  cut: Cut? = if last.left is none {
+    :last_sample
+  } else if until - from > 1 and @by_start[first.came].first_seen() == @first_sample {
+    :first_sample
+  } else {
+    none
+  }
+
+  Candidate { place, from, until, length: @end_of(last) - @start_of(first), cut, was_used }
+}
+
 fn Pool.stays_of(self, candidate: Candidate) -> [Stay] {
   @places[candidate.place][candidate.from..candidate.until]
 }
 
-fn Pool.length_of(self, candidate: Candidate) -> Int {
-  stays = @stays_of(candidate)
-  @end_of(stays[stays.size - 1]) - @start_of(stays[0])
-}
-
-// A lone stay that the first sample had is judged as a whole reload, since its start is known.
-fn Pool.cut_of(self, candidate: Candidate) -> Cut? {
-  stays = @stays_of(candidate)
-  if stays[stays.size - 1].left is none { return :last_sample }
-  began_unseen = @by_start[stays[0].came].first_seen() == @first_sample
-  if began_unseen and stays.size > 1 { :first_sample } else { none }
-}
-
-// The tests that take one step come first, since most candidates fail those.
+// These are the rules that NOTES.md gives. The quick tests come first, since most candidates fail
+// those.
 fn Pool.is_reload(self, candidate: Candidate) -> Bool {
   @is_quiet_before(candidate)
     and @is_quiet_after(candidate)
     and @stops_older_workers(candidate)
-    and (@cut_of(candidate) is not some(cut) or @is_convincing_part(candidate, cut))
+    and (candidate.cut is not some(cut) or @is_convincing_part(candidate, cut))
 }
 
 // The place was empty between stays[next - 1] and stays[next] for long enough to set the candidate
 // apart, or one of those doesn't exist.
 fn Pool.is_quiet_at(self, next: Size, candidate: Candidate) -> Bool {
   @time_empty(candidate.place, next) is not some(empty)
-    or empty / candidate.margin() > @length_of(candidate)
+    or empty / candidate.margin() > candidate.length
 }
 
 // A reload that's seen to end may come soon after another, unless the place has been in real use.
 fn Pool.is_quiet_before(self, candidate: Candidate) -> Bool {
-  is_needed = candidate.was_used or @cut_of(candidate) is some(:last_sample)
+  is_needed = candidate.was_used or candidate.is_unfinished()
   not is_needed or @is_quiet_at(candidate.from, candidate)
 }
 
@@ -122,18 +134,22 @@ fn Pool.is_quiet_after(self, candidate: Candidate) -> Bool {
 // have stopped, since an extra worker alone looks just like a late replacement.
 fn Pool.stops_older_workers(self, candidate: Candidate) -> Bool {
   stays = @stays_of(candidate)
-  (first, length) = (@by_start[stays[0].came], @length_of(candidate))
-  is_over = @cut_of(candidate) is not some(:last_sample)
+  first = @by_start[stays[0].came]
   for n, stay in stays {
     at = stay.left else return n > 0
     leaver = @by_start[at]
-    if first.started() - leaver.started() <= length { return false }
+    if not had_run_longer(leaver, first, candidate.length) { return false }
 
     // If the reload is seen to end, the age of the first worker that it stopped is proof enough.
-    if not (is_over and n == 0) and not @came_before(leaver, first) { return false }
+    if n == 0 and not candidate.is_unfinished() { continue }
+    if not @came_before(leaver, first) { return false }
   }
 
   true
+}
+
+fn had_run_longer(leaver: Segment, first: Segment, length: Int) -> Bool {
+  first.started() - leaver.started() > length
 }
 
 // As far as the samples show. Those of the first sample are told apart by their ages alone.
@@ -155,7 +171,7 @@ fn Pool.kept_usual_size(self, candidate: Candidate, cut: Cut) -> Bool {
   stays = @places[candidate.place]
   (next, seen_for) = match cut {
     :first_sample => (candidate.until, @end_of(stays[candidate.until - 1]) - @first_sample)
-    :last_sample => (candidate.from, @length_of(candidate))
+    :last_sample => (candidate.from, candidate.length)
   }
 
   from = stays.get(next - 1).map(stay => @end_of(stay)) else @first_sample
@@ -175,13 +191,21 @@ fn Pool.kept_usual_size(self, candidate: Candidate, cut: Cut) -> Bool {
 // Returns the reload that begins with the place's stays[from], or none if that stay is in none. One
 // that's still going at the last sample takes all of the rest. Otherwise it's the shortest.
 fn Pool.reload_at(self, place: Size, from: Size, was_used: Bool) -> Candidate? {
-  rest = Candidate { place, from, until: @places[place].size, was_used }
-  if @cut_of(rest) is some(:last_sample) and @is_reload(rest) { return rest }
-  for until in from + 1..=rest.until {
-    candidate = Candidate { ..rest, until }
+  stays = @places[place]
 
-    // A longer one would fail this too.
-    if not @is_quiet_before(candidate) { break }
+  // A reload has to stop a worker.
+  at = stays[from].left else return none
+  (leaver, first) = (@by_start[at], @by_start[stays[from].came])
+  rest = @candidate(place, from, stays.size, was_used)
+  if rest.is_unfinished() and @is_reload(rest) { return rest }
+  for until in from + 1..=stays.size {
+    candidate = @candidate(place, from, until, was_used)
+
+    // A longer one would fail these too.
+    if not had_run_longer(leaver, first, candidate.length) or not @is_quiet_before(candidate) {
+      break
+    }
+
     if @is_reload(candidate) { return candidate }
   }
 
@@ -196,8 +220,8 @@ pub fn find(by_start: [Segment]) -> Breaks {
   pool = Pool {
     by_start,
     places: stays_by_place(by_start),
-    first_sample: by_start.map(worker => worker.first_seen()).min() else panic("it has workers"),
-    last_sample: by_start.map(worker => worker.last_seen()).max() else panic("it has workers"),
+    first_sample: by_start.min_by(each => each.first_seen())?.first_seen() else return found,
+    last_sample: by_start.max_by(each => each.last_seen())?.last_seen() else return found,
   }
 
   for place, stays in pool.places {

@@ -175,7 +175,10 @@ pub fn Role.current_run(self) -> Duration? {
 }
 
 pub fn Role.longest_run(self) -> Duration {
-  @lives().map(life => life.min_age()).max() else panic("a role has a process")
+  @lines
+      .filter_map(line => line.lives_since(@since).max_by(life => life.min_age())?.min_age())
+      .max()
+    else panic("a role has a process")
 }
 
 pub fn Role.uptime(self, history: History) -> Duration {
