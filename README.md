@@ -173,8 +173,8 @@ These are the known ways in which a report can be wrong or incomplete.
   which its folder changes by more than a number gets no finding.
 - A pool whose supervisor waits long before each restart can look like graceful reloads, which aren't
   restarts. Two workers that each ran for 40 seconds and waited for 20, half a minute out of step,
-  crashed 60 times with no finding. Crashes in the rhythm of a reload that's cut short, at either end of
-  a watch, go uncounted too.
+  crashed 60 times with no finding. Any crashes in the rhythm of a reload go uncounted, and that
+  includes a reload that either end of the watch cuts short.
 - One sample with enough workers ends a shortfall, so a worker that's seen briefly more often than
   the grace has no outage, however little it runs. Its restarts still count.
 - An expectation can be met by the wrong process. `broker` matches the title `tail: /var/log/broker`,
@@ -252,9 +252,9 @@ watch. Otherwise, these can't take the lead from a role:
 - a crash of a role outside the group
 
 A wave is *large* if it took more than half of its group's roles. If a group has `--repeats` large
-waves, its leader is found from those alone. Where that changes the answer, to or from another role or
-none, the finding is about just those waves and the roles that were in one, and the other crashes are each
-role's own.
+waves, its leader is found from those alone. That can give it a different leader, a leader where it had
+none, or none where it had one. Then the finding is about just those waves and the roles that were in
+them, and the other crashes are each role's own.
 
 ## What's proved
 
