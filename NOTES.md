@@ -48,7 +48,8 @@ These are the ones that neither SPEC.md nor README.md gives.
 - A replacement continues the line that fell vacant most recently, however long ago that was. Any exit
   that's replaced is a restart, and a death with no replacement is none.
 - A maintenance period is one stretch of time, for every role, and has to give its offset, or Z. A restart
-  is planned if any moment from the last sighting to the replacement's first is in one, counting both ends.
+  is planned if any moment from the last sighting to the replacement's first is in one, counting both
+  ends.
 - A graceful reload is when an extra worker comes and then an older one stops, once or all through a pool.
   It has to stop at least one, take less time than those had run, and take less than the pool then keeps
   its size. If the pool has ever really been larger, it has to keep its size for ten times the reload's
